@@ -1,0 +1,14 @@
+// Who may do what.
+import server/verbs
+
+// A member's account holds the level. Each role may do all that the staff below it may.
+pub table Role | level: Int {
+  candidate    | 0
+  proctor      | 1
+  examiner     | 2
+  author       | 3
+  admin        | 4
+}
+
+// A route's caller, who has at least that role.
+pub type Author = verbs.HasRole<Text, 3>

@@ -1,0 +1,33 @@
+// The stored data, and the rules that every change to it has to follow.
+import server/saved_state { Tx }
+import server/store
+import ./bank { Bank }
+
+pub data State { questions: Bank = store.Table() }
+pub State is store.Tables
+
+pub const database = saved_state.Database<State>.new()
+
+pub State is saved_state.Stored {
+  keeps_members = true
+
+  // This runs after every change, whichever route or job made it. If a rule is broken, nothing is
+  // saved.
+  fn rules(before: State, after: State, edit tx: Tx) {
+    State { questions } = after  // A new table won't compile until it's listed here.
+
+    // Papers refer to questions by id, so an edit would change every paper that has the question.
+    is_question_fixed = questions.all_changes(before.questions, (_, was, now) => {
+      was is none or now?.content == was?.content
+    })
+
+    kept_questions = tx.keeps_rule("a question is never reworded or removed", is_question_fixed)
+    proved require kept_questions
+
+    tx.guard_rule(
+      "the bank has at most 50,000 questions",
+      questions.size() <= bank.max_questions,
+      message: "The question bank is full.",
+    )
+  }
+}

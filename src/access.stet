@@ -1,4 +1,6 @@
 // Who may do what.
+import json { Json }
+import server/http
 import server/verbs
 
 // A member's account holds the level. Each role may do all that the staff below it may.
@@ -10,5 +12,8 @@ pub table Role | level: Int {
   admin        | 4
 }
 
+pub Role is Json
+
 // A route's caller, who has at least that role.
 pub type Author = verbs.HasRole<Text, 3>
+pub type Admin = http.Staff<Text>

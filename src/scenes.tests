@@ -16,6 +16,13 @@ pub fn log_in(name: Str) -> TestClient {
     .with_login(anonymous().post("/login", "name={name}&password={name}+password", :form))
 }
 
+pub fn hire(name: Str, role: Str) -> TestClient {
+  member = sign_up(name)
+  body = json.object().put("role", role).finish()
+  expect log_in("admin").put("/members/{name}/role", body).status() == 204
+  member
+}
+
 // The right choice is always the one that says so.
 pub fn question_json(topic: Str, difficulty: Str, prompt: Str) -> Text {
   choices: List<Text> = ["wrong", "right", "worse"]

@@ -1,4 +1,5 @@
 // The question bank.
+import error
 import json { Json }
 import server/store
 
@@ -18,8 +19,53 @@ pub type Choices = List<Choice> where 2 <= it.size <= 10
 pub data Content { kind: Kind, prompt: Prompt, choices: Choices, correct: Size }
   where correct < choices.size
 
-pub data Question { content: Content }
+// A retired question goes on no new paper, but still counts on those that have it.
+pub type Status = active | retired
+pub Status is Json
+
+// `gives_away` has the ids of the questions that mustn't share a paper with this one. Each mark is
+// on both of its questions.
+pub data Question { content: Content, status: Status = :active, gives_away: List<Text> = [] }
 
 pub type Bank = store.Table<Text, Question>
 
 pub const max_questions = 50_000
+pub const max_marks = 100
+
+pub fn is_marked(bank: Bank, id: Str, other: Str) -> Bool {
+  bank.get(id) is some(question) and question.gives_away.has(other)
+}
+
+// Marks two questions as giving each other away.
+pub fn mark(edit bank: Bank, first: Str, second: Str) {
+  error.check(first != second, "a question can't give itself away")
+  add_mark(edit bank, first, second)
+  add_mark(edit bank, second, first)
+}
+
+fn add_mark(edit bank: Bank, id: Str, other: Str) {
+  var question = error.found(bank.get(id))
+  question.gives_away.push_unique(other)
+  if question.gives_away.size > max_marks {
+    fail error.conflict("a question can give away at most 100 others", code: "too_many_marks")
+  }
+
+  bank.put(id, question)
+}
+
+pub fn unmark(edit bank: Bank, first: Str, second: Str) {
+  remove_mark(edit bank, first, second)
+  remove_mark(edit bank, second, first)
+}
+
+fn remove_mark(edit bank: Bank, id: Str, other: Str) {
+  var question = error.found(bank.get(id))
+  question.gives_away.retain(marked => marked != other)
+  bank.put(id, question)
+}
+
+pub fn retire(edit bank: Bank, id: Str) {
+  var question = error.found(bank.get(id))
+  if question.status is :active { question.status = :retired }
+  bank.put(id, question)
+}

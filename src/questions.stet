@@ -3,18 +3,18 @@ import error
 import json { Json }
 import server/http { Created, Reply, Request, Response }
 import server/verbs { Verbs }
-import ./access { Author }
-import ./bank { Choices, Content, Difficulty, Kind, Prompt, Question, Topic }
+import ./access { Author, Examiner }
+import ./bank { Choices, Content, Difficulty, Kind, Prompt, Question, Status, Topic }
+import ./paging { Page, Wanted }
 import ./state { database }
 
-pub fn add_routes(edit router: http.Router<Text>) { router.write("POST /questions", add) }
-
-data NewQuestion is Json {
-  topic: Topic,
-  difficulty: Difficulty,
-  prompt: Prompt,
-  choices: Choices,
-  correct: Size,
+pub fn add_routes(edit router: http.Router<Text>) {
+  router.read("GET /questions", list)
+  router.read("GET /questions/:id", show)
+  router.write("POST /questions", add)
+  router.write("POST /questions/:id/retire", retire)
+  router.write("PUT /questions/:id/gives-away/:other", mark)
+  router.write("DELETE /questions/:id/gives-away/:other", unmark)
 }
 
 data QuestionView is Json {
@@ -24,23 +24,68 @@ data QuestionView is Json {
   prompt: Text,
   choices: Choices,
   correct: Int,
+  status: Status,
+  gives_away: List<Text>,
 }
 
 fn view(id: Str, question: Question) -> QuestionView {
-  Content { kind, prompt, choices, correct } = question.content
-  QuestionView { id, topic: kind.topic, difficulty: kind.difficulty, prompt, choices, correct }
+  Question { content, status, gives_away } = question
+  Content { kind: Kind { topic, difficulty }, prompt, choices, correct } = content
+  QuestionView { id, topic, difficulty, prompt, choices, correct, status, gives_away }
+}
+
+fn list(_: Examiner, request: Request, wanted: Wanted) -> Page<QuestionView> {
+  database.read(request, state => {
+    Page(state.questions.all().page(wanted.from, wanted.limit, (id, row) => view(id, row)))
+  })
+}
+
+fn show(_: Examiner, id: Str) -> QuestionView {
+  view(id, error.found(database.state().questions.get(id)))
+}
+
+// Marks that come with the question leave no moment at which a paper could be drawn without them.
+data NewQuestion is Json {
+  topic: Topic,
+  difficulty: Difficulty,
+  prompt: Prompt,
+  choices: Choices,
+  correct: Size,
+  gives_away: List<Text> = [],
 }
 
 fn add(author: Author, request: Request, new: NewQuestion) -> Response {
-  NewQuestion { topic, difficulty, prompt, choices, correct } = new
+  NewQuestion { topic, difficulty, prompt, choices, correct, gives_away } = new
   error.check(correct < choices.size, "`correct` must be the index of one of the choices")
   error.check(Set.of(choices).size == choices.size, "two of the choices are the same")
   content = Content { kind: Kind { topic, difficulty }, prompt, choices, correct }
 
   database.write(request, author.caller, (state, tx) => {
     id = tx.new_id()
-    question = Question { content }
-    state.questions.insert(id, question)
-    Created(view(id, question)).respond()
+    state.questions.insert(id, Question { content })
+    for other in gives_away { bank.mark(edit state.questions, id, other) }
+    added = state.questions.get(id) else panic("the question has just been added")
+    Created(view(id, added)).respond()
+  })
+}
+
+fn retire(author: Author, request: Request, id: Str) -> Response {
+  database.write(request, author.caller, (state, _) => {
+    bank.retire(edit state.questions, id)
+    http.empty(204)
+  })
+}
+
+fn mark(author: Author, request: Request, id: Str, other: Str) -> Response {
+  database.write(request, author.caller, (state, _) => {
+    bank.mark(edit state.questions, id, other)
+    http.empty(204)
+  })
+}
+
+fn unmark(author: Author, request: Request, id: Str, other: Str) -> Response {
+  database.write(request, author.caller, (state, _) => {
+    bank.unmark(edit state.questions, id, other)
+    http.empty(204)
   })
 }

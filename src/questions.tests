@@ -1,5 +1,5 @@
 import server/scenarios { anonymous }
-import ./scenes { log_in, question_json, sign_up, with_server }
+import ./scenes { add_question, hire, log_in, question_json, sign_up, with_server }
 
 test "only staff add questions" with scenarios {
   with_server(() => {
@@ -26,5 +26,56 @@ test "a question that can't be marked fairly is refused" with scenarios {
     ] {
       expect admin.post("/questions", bad).status() == 400
     }
+  })
+}
+
+test "a mark goes on both questions, and comes off both" with scenarios {
+  with_server(() => {
+    admin = log_in("admin")
+    (a, b) = (add_question(admin, "knots", "A?"), add_question(admin, "sails", "B?"))
+    for _ in 0..2 {
+      expect admin.put("/questions/{a}/gives-away/{b}", "").status() == 204
+    }
+
+    expect admin.get("/questions/{a}").json_at("gives_away") == "[\"{b}\"]"
+    expect admin.get("/questions/{b}").json_at("gives_away") == "[\"{a}\"]"
+
+    expect admin.delete("/questions/{b}/gives-away/{a}").status() == 204
+    expect admin.put("/questions/{a}/gives-away/{a}", "").status() == 400
+    expect admin.put("/questions/{a}/gives-away/missing", "").status() == 404
+    for id in [a, b] {
+      expect admin.get("/questions/{id}").int_at("gives_away.size") == 0
+    }
+  })
+}
+
+test "a question can be added with its marks, up to 100" with scenarios {
+  with_server(() => {
+    admin = log_in("admin")
+    hub = add_question(admin, "knots", "Hub?")
+    body = question_json("knots", "easy", "Spoke?").replace("\{", "\{\"gives_away\":[\"{hub}\"],")
+    for _ in 0..100 {
+      expect admin.post("/questions", body).text_at("gives_away.0") == hub
+    }
+
+    expect admin.post("/questions", body).text_at("error") == "too_many_marks"
+    expect admin.get("/questions?limit=200").int_at("items.size") == 101
+  })
+}
+
+test "examiners read the bank in pages, retired questions too, and proctors don't" with scenarios {
+  with_server(() => {
+    (admin, eve, pat) = (log_in("admin"), hire("eve", "examiner"), hire("pat", "proctor"))
+    ids = ["A?", "B?", "C?"].map(prompt => add_question(admin, "knots", prompt))
+    expect eve.post("/questions/{ids[0]}/retire", "").status() == 403
+    expect admin.post("/questions/{ids[0]}/retire", "").status() == 204
+
+    first = eve.get("/questions?limit=2")
+    expect first.text_at("items.0.status") == "retired"
+    expect first.text_at("items.1.status") == "active"
+    last = eve.get("/questions?limit=2&from={first.text_at("next")}")
+    expect last.text_at("items.0.id") == ids[2] and last.json_at("next") == "null"
+
+    expect pat.get("/questions").status() == 403 and pat.get("/questions/{ids[0]}").status() == 403
   })
 }

@@ -34,3 +34,8 @@ pub fn question_json(topic: Str, difficulty: Str, prompt: Str) -> Text {
     .put("correct", 1)
     .finish()
 }
+
+// Adds an easy question, and returns its id.
+pub fn add_question(author: TestClient, topic: Str, prompt: Str) -> Text {
+  author.post("/questions", question_json(topic, "easy", prompt)).text_at("id")
+}

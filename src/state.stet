@@ -24,6 +24,17 @@ pub State is saved_state.Stored {
     kept_questions = tx.keeps_rule("a question is never reworded or removed", is_question_fixed)
     proved require kept_questions
 
+    // The search for a paper relies on this.
+    are_marks_mutual = questions.all_changes(before.questions, (id, was, now) => {
+      marks = now?.gives_away else []
+      marks.all(other => bank.is_marked(questions, other, id))
+        and (was?.gives_away else []).all(other => {
+          marks.has(other) or not bank.is_marked(questions, other, id)
+        })
+    })
+
+    tx.guard_rule("a mark is on both of its questions", are_marks_mutual)
+
     tx.guard_rule(
       "the bank has at most 50,000 questions",
       questions.size() <= bank.max_questions,

@@ -10,6 +10,10 @@ fn question(prompt: bank.Prompt) -> Question {
 fn sample() -> State {
   var state = State {}
   for id in ["a", "b", "c"] { state.questions.insert(id, question(id)) }
+  for (id, other) in [("b", "c"), ("c", "b")] {
+    _ = state.questions.update(id, row => row.gives_away.push(other))
+  }
+
   state
 }
 
@@ -39,4 +43,13 @@ test "the bank has at most 50,000 questions" {
   })
 
   expect broken == if size == 50_000 { "" } else { "The question bank is full." }
+}
+
+test "a mark is on both of its questions" {
+  rule = "a mark is on both of its questions"
+  expect broken_rule("author", start, state => {
+    _ = state.questions.update("a", row => row.gives_away.push("c"))
+  }) == rule
+
+  expect broken_rule("author", start, state => state.questions.put("b", question("b"))) == rule
 }

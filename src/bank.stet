@@ -27,10 +27,30 @@ pub Status is Json
 // on both of its questions.
 pub data Question { content: Content, status: Status = :active, gives_away: List<Text> = [] }
 
-pub type Bank = store.Table<Text, Question>
+// `active` finds the questions that may go on a new paper, by topic and difficulty.
+pub data BankIndexes { active: store.Index<(Text, Text)> }
+
+pub BankIndexes is store.Indexes<Text, Question> {
+  fn add_keys(edit self, _id: Text, question: Question) {
+    if question.status is :active { @active.add(question.content.kind.key()) }
+  }
+}
+
+fn Kind.key(self) -> (Text, Text) { (@topic, @difficulty.name) }
+
+pub type Bank = store.Table<Text, Question, store.InMemory, BankIndexes>
 
 pub const max_questions = 50_000
 pub const max_marks = 100
+
+pub fn active_ids(bank: Bank, kind: Kind) -> List<Text> {
+  bank.all_with_key(it => it.active, kind.key()).keys()
+}
+
+// For an id that came from the stored data, and not from a request.
+pub fn known(bank: Bank, id: Str) -> Question {
+  bank.get(id) else panic("a question is never removed")
+}
 
 pub fn is_marked(bank: Bank, id: Str, other: Str) -> Bool {
   bank.get(id) is some(question) and question.gives_away.has(other)

@@ -64,8 +64,7 @@ fn add(author: Author, request: Request, new: NewQuestion) -> Response {
     id = tx.new_id()
     state.questions.insert(id, Question { content })
     for other in gives_away { bank.mark(edit state.questions, id, other) }
-    added = state.questions.get(id) else panic("the question has just been added")
-    Created(view(id, added)).respond()
+    Created(view(id, bank.known(state.questions, id))).respond()
   })
 }
 

@@ -1,0 +1,91 @@
+// A candidate's paper, and the check that it's fit to be handed out.
+import random { Rng }
+import ./bank { Bank, Kind }
+import ./plan { Need, Section }
+
+// `order` has the question's choices as this candidate sees them, each by its index in the bank.
+pub data Item { question: Text, order: List<u8> }
+pub data Paper { sections: List<List<Item>> }
+
+pub fn Paper.question_ids(self) -> List<Text> {
+  @sections.flat_map(items => items.map(item => item.question))
+}
+
+// Shuffles the questions within each section, and the choices of each question.
+pub fn Paper.shuffle(edit self, edit rng: Rng) {
+  for edit items in @sections {
+    rng.shuffle(edit items)
+    for edit item in items { rng.shuffle(edit item.order) }
+  }
+}
+
+// Every paper has to pass this before it's saved, so the search that drew it needn't be trusted.
+pub fn Paper.is_sound(self, plan: [Section], bank: Bank) -> Bool {
+  claim result == (@matches_plan(plan, bank) and @is_free_of_giveaways(bank) and @has_no_repeat())
+
+  if @sections.size != plan.size { return false }
+  for at, section in plan {
+    invariant every done in 0..at { meets_needs(@sections[done], plan[done].needs, bank) }
+
+    if not check_needs(@sections[at], section.needs, bank) { return false }
+  }
+
+  check_marks(@question_ids(), bank)
+}
+
+fn check_needs(items: [Item], needs: [Need], bank: Bank) -> Bool {
+  claim result == meets_needs(items, needs, bank)
+
+  kinds = items.map(item => active_kind(bank, item.question))
+  kinds.all(kind => needs.any(need => kind == some(need.kind))) and needs.all(need => {
+    wanted = needs.sum(other => if other.kind == need.kind { other.count } else { 0 })
+    kinds.count(kind => kind == some(need.kind)) == wanted
+  })
+}
+
+fn active_kind(bank: Bank, id: Str) -> Kind? {
+  question = try bank.get(id)
+  if question.status is :active { question.content.kind } else { none }
+}
+
+fn check_marks(ids: [Text], bank: Bank) -> Bool {
+  claim result == (are_unmarked(ids, bank) and are_distinct(ids))
+
+  on_paper = Set.of(ids)
+  ids.all(id => {
+    ids.count(other => other == id) == 1
+      and not (bank.get(id) is some(question) and question.gives_away.any(it => on_paper.has(it)))
+  })
+}
+
+// ## What the check is proved to mean
+
+spec fn Paper.matches_plan(self, plan: [Section], bank: Bank) -> Bool {
+  @sections.size == plan.size
+    and every at in 0..plan.size { meets_needs(@sections[at], plan[at].needs, bank) }
+}
+
+// The items are all active questions, and of every kind there are just as many as the needs ask
+// for, which is none of a kind that they don't name.
+spec fn meets_needs(items: [Item], needs: [Need], bank: Bank) -> Bool {
+  every item in items { bank.row(item.question)?.status == :active } and every kind: Kind {
+    items.count(item => bank.row(item.question)?.content.kind == kind)
+      == needs.sum(need => if need.kind == kind { need.count } else { 0 })
+  }
+}
+
+spec fn Paper.is_free_of_giveaways(self, bank: Bank) -> Bool { are_unmarked(@all_ids(), bank) }
+spec fn Paper.has_no_repeat(self) -> Bool { are_distinct(@all_ids()) }
+spec fn Paper.all_ids(self) -> [Text] { @sections.flat_map(items => items.map(it => it.question)) }
+
+spec fn are_unmarked(ids: [Text], bank: Bank) -> Bool {
+  every id in ids {
+    if bank.row(id) is some(question) {
+      every other in ids { not question.gives_away.has(other) }
+    }
+  }
+}
+
+spec fn are_distinct(ids: [Text]) -> Bool {
+  every id in ids { ids.count(it => it == id) == 1 }
+}

@@ -1,0 +1,33 @@
+import ./samples { bank_of, paper_of, section }
+
+fn is_sound(layout: Str) -> Bool {
+  var questions = bank_of("k1 k2 k3 k4 k5 k6! k7! s1 s2", marks: "k1-k4 k2-s2")
+  bank.retire(edit questions, "k5") catch _ { panic("it's there") }
+  two_sections = [section([("k", 2), ("k!", 1)]), section([("s", 1)])]
+  paper_of(layout).is_sound(two_sections, questions)
+}
+
+expect is_sound("k1 k2 k6! | s1")
+expect is_sound("k7! k3 k1 | s2")
+
+test "a paper that strays from the plan isn't sound" {
+  expect not is_sound(
+    each(
+      "k1 k6! | s1",
+      "k1 k2 k3 k6! | s1",
+      "k1 k2 k3 | s1",
+      "k1 k3 k6! s2 | s1",
+      "k1 k2 s1 | k6!",
+      "k1 k2 k6!",
+      "k1 k2 k6! | s1 |",
+    )
+  )
+}
+
+test "nor is one with a giveaway, in one section or across two" {
+  expect not is_sound(each("k1 k4 k6! | s1", "k1 k2 k6! | s2"))
+}
+
+test "nor is one with a question that's repeated, retired or unknown" {
+  expect not is_sound(each("k1 k1 k6! | s1", "k1 k5 k6! | s1", "k1 k9 k6! | s1"))
+}

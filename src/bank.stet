@@ -47,6 +47,8 @@ pub fn active_ids(bank: Bank, kind: Kind) -> List<Text> {
   bank.all_with_key(it => it.active, kind.key()).keys()
 }
 
+pub fn active_count(bank: Bank, kind: Kind) -> Int { bank.count_by(it => it.active, kind.key()) }
+
 // For an id that came from the stored data, and not from a request.
 pub fn known(bank: Bank, id: Str) -> Question {
   bank.get(id) else panic("a question is never removed")

@@ -15,6 +15,7 @@ pub table Role | level: Int {
 pub Role is Json
 
 // A route's caller, who has at least that role.
+pub type Proctor = verbs.HasRole<Text, 1>
 pub type Examiner = verbs.HasRole<Text, 2>
 pub type Author = verbs.HasRole<Text, 3>
 pub type Admin = http.Staff<Text>

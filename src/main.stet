@@ -12,12 +12,14 @@ import server/members
 import server/saved_state
 import ./access { Role }
 import ./accounts
+import ./exams
 import ./questions
 import ./state { database }
 
 fn add_routes(edit router: http.Router<Text>) {
   accounts.add_routes(edit router)
   questions.add_routes(edit router)
+  exams.add_routes(edit router)
   router.health("/healthz", () => true)
 }
 

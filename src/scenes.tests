@@ -39,3 +39,21 @@ pub fn question_json(topic: Str, difficulty: Str, prompt: Str) -> Text {
 pub fn add_question(author: TestClient, topic: Str, prompt: Str) -> Text {
   author.post("/questions", question_json(topic, "easy", prompt)).text_at("id")
 }
+
+// Ten minutes for two questions on knots, a break of five, and twenty for one on sails.
+pub const exam_json = """
+  \{"title": "Seamanship", "sections": [
+    \{"title": "Knots", "minutes": 10, "break_minutes": 5,
+      "needs": [\{"topic": "knots", "difficulty": "easy", "count": 2}]},
+    \{"title": "Sails", "minutes": 20,
+      "needs": [\{"topic": "sails", "difficulty": "easy", "count": 1}]}]}
+  """
+
+// Adds just enough questions for that exam, and returns their ids.
+pub fn fill_bank(author: TestClient) -> List<Text> {
+  [
+    add_question(author, "knots", "Knot A?"),
+    add_question(author, "knots", "Knot B?"),
+    add_question(author, "sails", "Sail A?"),
+  ]
+}

@@ -2,8 +2,14 @@
 import server/saved_state { Tx }
 import server/store
 import ./bank { Bank }
+import ./paper { Paper }
+import ./plan { Plan, Title }
 
-pub data State { questions: Bank = store.Table() }
+// `spare` is a paper that met the plan when the exam was added (see `draw.new_paper_or_spare`).
+pub data Exam { title: Title, plan: Plan, spare: Paper }
+
+pub data State { questions: Bank = store.Table(), exams: store.Table<Text, Exam> = store.Table() }
+
 pub State is store.Tables
 
 pub const database = saved_state.Database<State>.new()
@@ -14,7 +20,7 @@ pub State is saved_state.Stored {
   // This runs after every change, whichever route or job made it. If a rule is broken, nothing is
   // saved.
   fn rules(before: State, after: State, edit tx: Tx) {
-    State { questions } = after  // A new table won't compile until it's listed here.
+    State { questions, exams } = after  // A new table won't compile until it's listed here.
 
     // Papers refer to questions by id, so an edit would change every paper that has the question.
     is_question_fixed = questions.all_changes(before.questions, (_, was, now) => {
@@ -34,6 +40,10 @@ pub State is saved_state.Stored {
     })
 
     tx.guard_rule("a mark is on both of its questions", are_marks_mutual)
+
+    is_exam_fixed = exams.all_old_rows(before.exams, _ => false)
+    kept_exams = tx.keeps_rule("an exam is never changed or removed", is_exam_fixed)
+    proved require kept_exams
 
     tx.guard_rule(
       "the bank has at most 50,000 questions",

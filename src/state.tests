@@ -1,19 +1,11 @@
 // These tests break each rule in `State.rules` on purpose. The routes never do, so nothing else
 // would notice if a rule were weakened or removed.
-import ./bank { Content, Kind, Question }
-
-fn question(prompt: bank.Prompt) -> Question {
-  kind = Kind { topic: "knots", difficulty: :easy }
-  Question { content: Content { kind, prompt, choices: ["yes", "no"], correct: 0 } }
-}
+import ./samples { bank_of, paper_of, question, section }
 
 fn sample() -> State {
-  var state = State {}
-  for id in ["a", "b", "c"] { state.questions.insert(id, question(id)) }
-  for (id, other) in [("b", "c"), ("c", "b")] {
-    _ = state.questions.update(id, row => row.gives_away.push(other))
-  }
-
+  var state = State { questions: bank_of("k1 k2 k3 s1 s2", marks: "k2-s2") }
+  two_sections = [section([("k", 1)]), section([("s", 1)])]
+  state.exams.insert("exam", Exam { title: "Sea", plan: two_sections, spare: paper_of("k1 | s1") })
   state
 }
 
@@ -30,16 +22,16 @@ const start: Moment = Moment.epoch()
 
 test "a question is never reworded or removed" {
   rule = "a question is never reworded or removed"
-  expect broken_rule("author", start, state => state.questions.put("d", question("d"))) == ""
-  expect broken_rule("author", start, state => state.questions.put("a", question("d"))) == rule
-  expect broken_rule("author", start, state => state.questions.remove("a")) == rule
+  expect broken_rule("author", start, state => state.questions.put("k4", question("k4"))) == ""
+  expect broken_rule("author", start, state => state.questions.put("k1", question("k4"))) == rule
+  expect broken_rule("author", start, state => state.questions.remove("k1")) == rule
 }
 
 test "the bank has at most 50,000 questions" {
   set_time_limit(120s)
   size = each(50_000, 50_001)
   broken = broken_rule("author", start, state => {
-    for i in 3..size { state.questions.insert("{i}", question("more")) }
+    for i in 5..size { state.questions.insert("{i}", question("more")) }
   })
 
   expect broken == if size == 50_000 { "" } else { "The question bank is full." }
@@ -48,8 +40,16 @@ test "the bank has at most 50,000 questions" {
 test "a mark is on both of its questions" {
   rule = "a mark is on both of its questions"
   expect broken_rule("author", start, state => {
-    _ = state.questions.update("a", row => row.gives_away.push("c"))
+    _ = state.questions.update("k1", row => row.gives_away.push("s2"))
   }) == rule
 
-  expect broken_rule("author", start, state => state.questions.put("b", question("b"))) == rule
+  expect broken_rule("author", start, state => state.questions.put("k2", question("k2"))) == rule
+}
+
+test "an exam is never changed or removed" {
+  rule = "an exam is never changed or removed"
+  expect broken_rule("author", start, state => state.exams.remove("exam")) == rule
+  expect broken_rule("author", start, state => {
+    _ = state.exams.update("exam", exam => { exam.title = "Land" })
+  }) == rule
 }

@@ -1,0 +1,133 @@
+// A sitting's clocks. Nothing ticks: a Timer says how much time was left at one moment, and what's
+// left at any later one is worked out from that.
+import error
+import ./plan { Plan }
+
+pub const minute = 60_000
+pub const max_left = 7 * 24 * 60 * minute  // in one section, with all of its extra time
+
+pub type Millis = Int where 0 <= it <= max_left
+
+// While the timer runs, this has the moment that its `left` is from.
+pub type Pace = waiting | running(Moment) | paused
+
+// A sitting goes through stages: section 0, the break after it, section 1, and so on. `left` has
+// the time left in each, and only the first that has any runs down. A stage with none is over, so
+// a break of no minutes is passed at once.
+pub data Timer { left: List<Millis>, pace: Pace }
+
+pub fn section_stage(section: Size) -> Int { 2 * section }
+pub fn break_stage(section: Size) -> Int { 2 * section + 1 }
+
+pub fn Timer.new(sections: Plan) -> Timer {
+  claim result.pace is :waiting and result.left.size == 2 * sections.size
+  claim every at in 0..sections.size {
+    result.left[2 * at] == sections[at].minutes * 60_000
+      and result.left[2 * at + 1] == sections[at].break_minutes * 60_000
+  }
+
+  left = List.filled_by(2 * sections.size, stage => {
+    section = sections[stage / 2]
+    Millis(minute * if stage % 2 == 0 { section.minutes } else { section.break_minutes })
+  })
+
+  Timer { left, pace: :waiting }
+}
+
+// The timer as it stands at `now`. If the machine's clock has been set back, no time has passed.
+pub fn Timer.at(self, now: Moment) -> Timer {
+  claim result.pace == if @pace is :running(_) { :running(now) } else { @pace }
+  claim result.left.size == @left.size
+  claim every stage in 0..@left.size { result.left[stage] == @left_at(stage, now) }
+  claim result.left.sum() == max(@left.sum() - @passed(now), 0)
+
+  :running(since) = @pace else return self
+  var left = List<Millis>(), to_spend = max(now.ms() - since.ms(), 0)
+  for stage, time in @left {
+    invariant to_spend == max(@passed(now) - @left[..stage].sum(), 0)
+    invariant left.size == stage and every done in 0..stage { left[done] == @left_at(done, now) }
+    invariant left.sum() == max(@left[..stage].sum() - @passed(now), 0)
+
+    spent = min(time, to_spend)
+    left.push(time - spent)
+    to_spend -= spent
+  }
+
+  Timer { left, pace: :running(now) }
+}
+
+// The first stage that isn't over, or none if the sitting is finished.
+pub fn Timer.current(self) -> Size? { @left.find_where(time => time > 0) }
+
+pub fn Timer.is_finished(self) -> Bool { @current() is none }
+
+// Whether this stage is the one that's running down at `now`. A section can be read and answered
+// only then.
+pub fn Timer.is_open(self, stage: Int, now: Moment) -> Bool {
+  claim result
+    == (@pace is :running(_)
+      and 0 <= stage < @left.size
+      and @left[..stage].sum() <= @passed(now) < @left[..stage].sum() + @left[stage])
+
+  :running(since) = @pace else return false
+  if not (0 <= stage < @left.size) { return false }
+  opens = @left[..stage].sum()
+  opens <= max(now.ms() - since.ms(), 0) < opens + @left[stage]
+}
+
+// Fails with 409 and the reason, unless the stage is open.
+pub fn Timer.check_open(self, stage: Int, now: Moment) {
+  require 0 <= stage < @left.size
+  claim succeeds == @is_open(stage, now)
+
+  if @is_open(stage, now) { return }
+  if @at(now).left[stage] == 0 { fail closed() }
+  match @pace {
+    :waiting => fail error.conflict("the sitting hasn't started", code: "not_started")
+    :paused => fail error.conflict("the sitting is paused", code: "paused")
+    :running(_) => fail error.conflict("that part hasn't opened yet", code: "not_open")
+  }
+}
+
+fn closed() -> error.Error { error.conflict("that part has closed", code: "closed") }
+
+pub fn Timer.start(edit self, now: Moment) {
+  require @pace is :waiting
+  claim @left == old @left and @pace == :running(now)
+
+  @pace = :running(now)
+}
+
+// ## What the claims measure by
+
+// How long the timer has been running since its `left` was true.
+pub spec fn Timer.passed(self, now: Moment) -> Int {
+  if @pace is :running(since) { max(now.ms() - since.ms(), 0) } else { 0 }
+}
+
+// A stage has what remains until it and all before it have run out, but no more than it had.
+pub spec fn Timer.left_at(self, stage: Int, now: Moment) -> Int {
+  if 0 <= stage < @left.size {
+    min(@left[stage], max(@left[..stage].sum() + @left[stage] - @passed(now), 0))
+  } else {
+    0
+  }
+}
+
+// However often a timer is brought up to date and saved, it reads as if it never had been.
+pub proof fn saving_changes_nothing(timer: Timer, saved_at: Moment, now: Moment, stage: Int) {
+  require saved_at <= now, not (timer.pace is :running(since) and saved_at < since)
+  claim timer.at(saved_at).left_at(stage, now) == timer.left_at(stage, now)
+}
+
+// Once a stage's time has run out, it isn't open at any later time.
+pub proof fn a_late_stage_is_not_open(timer: Timer, stage: Size, ran_out: Moment, now: Moment) {
+  require stage < timer.left.size, timer.at(ran_out).left[stage] == 0, ran_out <= now
+  claim not timer.is_open(stage, now)
+}
+
+// The stage that a candidate is told they're in is the one, and the only one, that's open.
+pub proof fn the_current_stage_is_the_open_one(timer: Timer, stage: Size, now: Moment) {
+  require timer.pace is :running(_)
+  claim timer.is_open(stage, now) == (timer.at(now).current() == stage)
+}

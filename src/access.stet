@@ -1,7 +1,11 @@
 // Who may do what.
+import error
 import json { Json }
 import server/http
+import server/saved_state { Tx }
 import server/verbs
+import ./sitting { Sitting }
+import ./state { State }
 
 // A member's account holds the level. Each role may do all that the staff below it may.
 pub table Role | level: Int {
@@ -19,3 +23,29 @@ pub type Proctor = verbs.HasRole<Text, 1>
 pub type Examiner = verbs.HasRole<Text, 2>
 pub type Author = verbs.HasRole<Text, 3>
 pub type Admin = http.Staff<Text>
+
+// Staff can see the right answers or the clocks' controls, so they can't sit an exam.
+pub fn check_may_sit(level: Int) {
+  if level != Role.candidate.level {
+    fail error.forbidden("staff can't sit an exam", code: "is_staff")
+  }
+}
+
+// A sitting whose clocks the caller may see. Another candidate's gets 404, as if it didn't exist.
+pub fn visible_sitting(state: State, caller: http.SignedIn<Text>, id: Str) -> Sitting {
+  sitting = error.found(state.sittings.get(id))
+  if sitting.candidate != caller.id and caller.role < Role.proctor.level { fail error.not_found() }
+  sitting
+}
+
+// A sitting that this change's user may run. Someone who was booked before they joined the staff
+// can't run their own.
+pub fn proctored_sitting(state: State, tx: Tx, id: Str) -> Sitting {
+  sitting = error.found(state.sittings.get(id))
+  if not is_proctor_of(tx, sitting) { fail error.forbidden("you can't proctor this sitting") }
+  sitting
+}
+
+pub fn is_proctor_of(tx: Tx, sitting: Sitting) -> Bool {
+  tx.role >= Role.proctor.level and tx.user_id != sitting.candidate
+}

@@ -12,7 +12,9 @@ import server/members
 import server/saved_state
 import ./access { Role }
 import ./accounts
+import ./candidates
 import ./exams
+import ./proctoring
 import ./questions
 import ./state { database }
 
@@ -20,6 +22,8 @@ fn add_routes(edit router: http.Router<Text>) {
   accounts.add_routes(edit router)
   questions.add_routes(edit router)
   exams.add_routes(edit router)
+  proctoring.add_routes(edit router)
+  candidates.add_routes(edit router)
   router.health("/healthz", () => true)
 }
 

@@ -1,6 +1,6 @@
 // Helpers for the tests that run the real server on a simulated network, disk and clock.
 import json
-import server/scenarios { TestClient, anonymous, as_user }
+import server/scenarios { Reply, TestClient, anonymous, as_user }
 import ./main
 
 pub fn with_server(scene: fn()) {
@@ -56,4 +56,28 @@ pub fn fill_bank(author: TestClient) -> List<Text> {
     add_question(author, "knots", "Knot B?"),
     add_question(author, "sails", "Sail A?"),
   ]
+}
+
+pub fn book(proctor: TestClient, exam: Str, name: Str) -> Reply {
+  proctor.post("/exams/{exam}/sittings", json.object().put("candidate", name).finish())
+}
+
+// That exam, with Ann booked for it by Pat. `sitting` is her sitting's path.
+pub data Hall {
+  admin: TestClient,
+  pat: TestClient,
+  ann: TestClient,
+  questions: List<Text>,
+  exam: Text,
+  sitting: Text,
+}
+
+pub fn with_hall(scene: fn(Hall)) {
+  with_server(() => {
+    (admin, pat, ann) = (log_in("admin"), hire("pat", "proctor"), sign_up("ann"))
+    questions = fill_bank(admin)
+    exam = admin.post("/exams", exam_json).text_at("id")
+    sitting = "/sittings/{book(pat, exam, "ann").text_at("id")}"
+    scene(Hall { admin, pat, ann, questions, exam, sitting })
+  })
 }

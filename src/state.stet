@@ -2,17 +2,36 @@
 import server/saved_state { Tx }
 import server/store
 import ./bank { Bank }
+import ./draw
 import ./paper { Paper }
 import ./plan { Plan, Title }
+import ./sitting { Sitting, Sittings, SittingView }
 
 // `spare` is a paper that met the plan when the exam was added (see `draw.new_paper_or_spare`).
 pub data Exam { title: Title, plan: Plan, spare: Paper }
 
-pub data State { questions: Bank = store.Table(), exams: store.Table<Text, Exam> = store.Table() }
+pub data State {
+  questions: Bank = store.Table(),
+  exams: store.Table<Text, Exam> = store.Table(),
+  sittings: Sittings = store.Table(),
+}
 
 pub State is store.Tables
 
 pub const database = saved_state.Database<State>.new()
+
+pub fn State.exam_of(self, sitting: Sitting) -> Exam {
+  @exams.get(sitting.exam) else panic("an exam is never removed")
+}
+
+pub fn State.view_of(self, id: Str, sitting: Sitting, now: Moment) -> SittingView {
+  exam = @exam_of(sitting)
+  sitting.view(id, exam.title, exam.plan, now)
+}
+
+pub fn State.draw_paper(self, exam: Exam, seed: u64) -> Paper {
+  draw.new_paper_or_spare(exam.plan, @questions, exam.spare, seed)
+}
 
 pub State is saved_state.Stored {
   keeps_members = true
@@ -20,7 +39,8 @@ pub State is saved_state.Stored {
   // This runs after every change, whichever route or job made it. If a rule is broken, nothing is
   // saved.
   fn rules(before: State, after: State, edit tx: Tx) {
-    State { questions, exams } = after  // A new table won't compile until it's listed here.
+    // A new table won't compile until it's listed here.
+    State { questions, exams, sittings } = after
 
     // Papers refer to questions by id, so an edit would change every paper that has the question.
     is_question_fixed = questions.all_changes(before.questions, (_, was, now) => {
@@ -44,6 +64,19 @@ pub State is saved_state.Stored {
     is_exam_fixed = exams.all_old_rows(before.exams, _ => false)
     kept_exams = tx.keeps_rule("an exam is never changed or removed", is_exam_fixed)
     proved require kept_exams
+
+    is_sitting_kept = sittings.all_changes(before.sittings, (_, was, now) => match (was, now) {
+      (some(earlier), some(later)) =>
+        later.exam == earlier.exam and later.candidate == earlier.candidate
+      (some(earlier), none) => earlier.timer.pace is :waiting
+      (none, _) => true
+    })
+
+    kept_sittings = tx.keeps_rule(
+      "a sitting keeps its exam and candidate, and stays once it starts",
+      is_sitting_kept,
+    )
+    proved require kept_sittings
 
     tx.guard_rule(
       "the bank has at most 50,000 questions",

@@ -1,11 +1,26 @@
 // These tests break each rule in `State.rules` on purpose. The routes never do, so nothing else
 // would notice if a rule were weakened or removed.
 import ./samples { bank_of, paper_of, question, section }
+import ./timer { Timer }
 
+const start: Moment = Moment.epoch()
+
+// Ann's sitting began at `start`, and Bo's is waiting.
 fn sample() -> State {
   var state = State { questions: bank_of("k1 k2 k3 s1 s2", marks: "k2-s2") }
   two_sections = [section([("k", 1)]), section([("s", 1)])]
   state.exams.insert("exam", Exam { title: "Sea", plan: two_sections, spare: paper_of("k1 | s1") })
+  for name in ["ann", "bo"] {
+    var clocks = Timer(two_sections)
+    if name == "ann" { clocks.start(start) }
+    state.sittings.insert(name, Sitting {
+      exam: "exam",
+      candidate: name,
+      candidate_name: name,
+      timer: clocks,
+    })
+  }
+
   state
 }
 
@@ -17,8 +32,6 @@ fn broken_rule(user_id: Str, now: Moment, make_edit: fn(edit State)) -> Text {
   saved_state.run_rules(before, after, edit tx)
   if tx.broken_rule is some(broken) { "{broken.text()}" } else { "" }
 }
-
-const start: Moment = Moment.epoch()
 
 test "a question is never reworded or removed" {
   rule = "a question is never reworded or removed"
@@ -51,5 +64,18 @@ test "an exam is never changed or removed" {
   expect broken_rule("author", start, state => state.exams.remove("exam")) == rule
   expect broken_rule("author", start, state => {
     _ = state.exams.update("exam", exam => { exam.title = "Land" })
+  }) == rule
+}
+
+test "a sitting keeps its exam and candidate, and stays once it starts" {
+  rule = "a sitting keeps its exam and candidate, and stays once it starts"
+  expect broken_rule("pat", start, state => state.sittings.remove("bo")) == ""
+  expect broken_rule("pat", start, state => state.sittings.remove("ann")) == rule
+  expect broken_rule("pat", start, state => {
+    _ = state.sittings.update("ann", row => { row.candidate = "bo" })
+  }) == rule
+
+  expect broken_rule("pat", start, state => {
+    _ = state.sittings.update("ann", row => { row.exam = "other" })
   }) == rule
 }

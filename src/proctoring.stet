@@ -1,0 +1,73 @@
+// The routes by which proctors book and run sittings.
+import error
+import json { Json }
+import server/http { Created, Reply, Request, Response }
+import server/verbs { Verbs }
+import ./access { Proctor, Role }
+import ./draw
+import ./paging { Page, Wanted }
+import ./sitting { Sitting, SittingView }
+import ./state { database, State }
+import ./timer { Timer }
+
+pub fn add_routes(edit router: http.Router<Text>) {
+  router.read("GET /exams/:id/sittings", list)
+  router.write("POST /exams/:id/sittings", book)
+  router.write("DELETE /sittings/:id", cancel)
+}
+
+fn list(_: Proctor, request: Request, id: Str, wanted: Wanted) -> Page<SittingView> {
+  now = Clock.now()
+  database.read(request, state => {
+    _ = error.found(state.exams.get(id))
+    rows = state.sittings.all_with_key(it => it.exam, id)
+    Page(rows.page(wanted.from, wanted.limit, (key, row) => state.view_of(key, row, now)))
+  })
+}
+
+data Booking is Json { candidate: Text }
+
+fn book(proctor: Proctor, request: Request, id: Str, booking: Booking) -> Response {
+  // The bank may have changed since the exam was added. If it can no longer meet the plan, the
+  // proctor should find out before the candidate does.
+  seed = draw.fresh_seed()
+  _ = database.read(request, state => state.draw_paper(error.found(state.exams.get(id)), seed))
+
+  database.write(request, proctor.caller, (state, tx) => {
+    exam = error.found(state.exams.get(id))
+    member =
+      tx.members.any_by_name(booking.candidate) else fail error.not_found("no member has that name")
+
+    access.check_may_sit(member.role)
+    if has_unfinished_sitting(state, member.id, id, tx.now) {
+      fail error.conflict("they have yet to finish a sitting of this exam", code: "already_booked")
+    }
+
+    sitting_id = tx.new_id()
+    booked = Sitting {
+      exam: id,
+      candidate: member.id,
+      candidate_name: member.name,
+      timer: Timer(exam.plan),
+    }
+
+    state.sittings.insert(sitting_id, booked)
+    Created(state.view_of(sitting_id, booked, tx.now)).respond()
+  })
+}
+
+fn has_unfinished_sitting(state: State, candidate: Str, exam: Str, now: Moment) -> Bool {
+  theirs = state.sittings.all_with_key(it => it.candidate, candidate).values()
+  theirs.any(it => it.exam == exam and it.status(now) is not :finished)
+}
+
+fn cancel(proctor: Proctor, request: Request, id: Str) -> Response {
+  database.write(request, proctor.caller, (state, tx) => {
+    if access.proctored_sitting(state, tx, id).timer.pace is not :waiting {
+      fail error.conflict("the sitting has started", code: "started")
+    }
+
+    state.sittings.remove(id)
+    http.empty(204)
+  })
+}

@@ -38,6 +38,25 @@ pub fn visible_sitting(state: State, caller: http.SignedIn<Text>, id: Str) -> Si
   sitting
 }
 
+// A sitting that the caller may sit.
+pub fn own_sitting(state: State, caller: http.SignedIn<Text>, id: Str) -> Sitting {
+  sitting_to_sit(state, caller.id, caller.role, id)
+}
+
+// The same inside a change, where the rules go by `tx` and not by the handler's caller.
+pub fn own_sitting_to_change(state: State, tx: Tx, id: Str) -> Sitting {
+  sitting_to_sit(state, tx.user_id, tx.role, id)
+}
+
+fn sitting_to_sit(state: State, member_id: Str, level: Int, id: Str) -> Sitting {
+  claim if succeeds { result.candidate == member_id }
+
+  check_may_sit(level)
+  sitting = error.found(state.sittings.get(id))
+  if sitting.candidate != member_id { fail error.not_found() }
+  sitting
+}
+
 // A sitting that this change's user may run. Someone who was booked before they joined the staff
 // can't run their own.
 pub fn proctored_sitting(state: State, tx: Tx, id: Str) -> Sitting {

@@ -1,11 +1,29 @@
 // A candidate's paper, and the check that it's fit to be handed out.
 import random { Rng }
+import server/store
 import ./bank { Bank, Kind }
 import ./plan { Need, Section }
 
 // `order` has the question's choices as this candidate sees them, each by its index in the bank.
 pub data Item { question: Text, order: List<u8> }
 pub data Paper { sections: List<List<Item>> }
+
+pub data PaperIndexes { question: store.Index<Text> }
+
+pub PaperIndexes is store.Indexes<Text, Paper> {
+  fn add_keys(edit self, _sitting: Text, paper: Paper) {
+    for id in paper.question_ids() { @question.add(id) }
+  }
+}
+
+// By the sitting's id. Papers are kept apart from sittings, which are saved again as clocks change.
+pub type Papers = store.Table<Text, Paper, store.InMemory, PaperIndexes>
+
+pub fn any_has_both(papers: Papers, first: Str, second: Str) -> Bool {
+  if [first, second].any(id => papers.count_by(it => it.question, id) == 0) { return false }
+  with_first = Set.of(papers.all_with_key(it => it.question, first).keys())
+  papers.all_with_key(it => it.question, second).keys().any(sitting => with_first.has(sitting))
+}
 
 pub fn Paper.question_ids(self) -> List<Text> {
   @sections.flat_map(items => items.map(item => item.question))

@@ -7,9 +7,9 @@ test "a booked sitting waits, and only its candidate and staff see it" with scen
     seen = ann.get(sitting)
     expect seen.text_at("status") == "waiting" and seen.json_at("section") == "null"
     expect seen.json_at("sections.0") == `{"title":"Knots","left_ms":600000,"break_left_ms":300000}`
-    expect pat.get(sitting).body == seen.body
-    expect ann.get("/sittings").json_at("items.0") == seen.body
-    expect pat.get("/exams/{exam}/sittings").json_at("items.0") == seen.body
+    expect pat.get(sitting).json_at("sections") == seen.json_at("sections")
+    expect ann.get("/sittings").text_at("items.0.id") == seen.text_at("id")
+    expect pat.get("/exams/{exam}/sittings").text_at("items.0.id") == seen.text_at("id")
 
     bo = sign_up("bo")
     expect bo.get(sitting).status() == 404 and bo.get("/sittings").int_at("items.size") == 0

@@ -81,3 +81,8 @@ pub fn with_hall(scene: fn(Hall)) {
     scene(Hall { admin, pat, ann, questions, exam, sitting })
   })
 }
+
+// When the section that's running in this view of a sitting will close.
+pub fn closing_time(view: Reply, section: Int) -> Int {
+  view.int_at("as_of_ms") + view.int_at("sections.{section}.left_ms")
+}

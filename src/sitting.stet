@@ -1,4 +1,5 @@
 // One candidate's attempt at an exam, and how it's shown to them and to staff.
+import error
 import json { Json }
 import server/store
 import ./plan { Plan }
@@ -18,6 +19,13 @@ pub SittingIndexes is store.Indexes<Text, Sitting> {
 
 pub type Sittings = store.Table<Text, Sitting, store.InMemory, SittingIndexes>
 
+// The timer's stage for a section that a request names. Fails with 404 if there's no such section.
+pub fn Sitting.section_stage(self, section: Size) -> Size {
+  stage = timer.section_stage(section)
+  if stage >= @timer.left.size { fail error.not_found("there's no such section") }
+  stage
+}
+
 pub type Status = waiting | in_section | on_break | paused | finished
 pub Status is Json
 
@@ -32,7 +40,8 @@ pub fn Sitting.status(self, now: Moment) -> Status {
 
 pub data SectionClock is Json { title: Text, left_ms: Int, break_left_ms: Int }
 
-// `section` is the one that's under way, or that the break follows.
+// `section` is the one that's under way, or that the break follows. `as_of_ms` is the server's
+// time when the clocks were read, in milliseconds since 1970.
 pub data SittingView {
   id: Text,
   exam: Text,
@@ -40,6 +49,7 @@ pub data SittingView {
   candidate: Text,
   status: Status,
   section: Int?,
+  as_of_ms: Int,
   sections: List<SectionClock>,
 }
 
@@ -54,6 +64,7 @@ pub fn Sitting.view(self, id: Str, title: Str, sections: Plan, now: Moment) -> S
     candidate: @candidate_name,
     status: @status(now),
     section: if clocks.pace is :waiting { none } else { clocks.current().map(stage => stage / 2) },
+    as_of_ms: now.ms(),
     sections: List.filled_by(sections.size, at => SectionClock {
       title: sections[at].title,
       left_ms: clocks.left[timer.section_stage(at)],

@@ -3,7 +3,7 @@ import server/saved_state { Tx }
 import server/store
 import ./bank { Bank }
 import ./draw
-import ./paper { Paper }
+import ./paper { Paper, Papers }
 import ./plan { Plan, Title }
 import ./sitting { Sitting, Sittings, SittingView }
 
@@ -14,6 +14,7 @@ pub data State {
   questions: Bank = store.Table(),
   exams: store.Table<Text, Exam> = store.Table(),
   sittings: Sittings = store.Table(),
+  papers: Papers = store.Table(),
 }
 
 pub State is store.Tables
@@ -22,6 +23,10 @@ pub const database = saved_state.Database<State>.new()
 
 pub fn State.exam_of(self, sitting: Sitting) -> Exam {
   @exams.get(sitting.exam) else panic("an exam is never removed")
+}
+
+pub fn State.paper_of(self, sitting_id: Str) -> Paper {
+  @papers.get(sitting_id) else panic("a sitting that has started has a paper")
 }
 
 pub fn State.view_of(self, id: Str, sitting: Sitting, now: Moment) -> SittingView {
@@ -40,7 +45,7 @@ pub State is saved_state.Stored {
   // saved.
   fn rules(before: State, after: State, edit tx: Tx) {
     // A new table won't compile until it's listed here.
-    State { questions, exams, sittings } = after
+    State { questions, exams, sittings, papers } = after
 
     // Papers refer to questions by id, so an edit would change every paper that has the question.
     is_question_fixed = questions.all_changes(before.questions, (_, was, now) => {
@@ -77,6 +82,31 @@ pub State is saved_state.Stored {
       is_sitting_kept,
     )
     proved require kept_sittings
+
+    is_paper_fixed = papers.all_old_rows(before.papers, _ => false)
+    kept_papers = tx.keeps_rule("a paper is never changed or removed", is_paper_fixed)
+    proved require kept_papers
+
+    is_paper_sound = papers.all_changes(before.papers, (id, _, now) => {
+      now is some(drawn)
+        and sittings.get(id) is some(sitting)
+        and drawn.is_sound(after.exam_of(sitting).plan, questions)
+    })
+
+    tx.guard_rule("a new paper matches its plan, and has no giveaway", is_paper_sound)
+
+    // A request may break this rule and the next, so each has a message, which is sent with a 409.
+    is_mark_in_time = questions.all_changes(before.questions, (id, was, now) => {
+      (now?.gives_away else []).all(other => {
+        (was?.gives_away else []).has(other) or not paper.any_has_both(papers, id, other)
+      })
+    })
+
+    tx.guard_rule(
+      "no paper has both questions of a new mark",
+      is_mark_in_time,
+      message: "A paper already has both questions. Retire one, and add it again with the mark.",
+    )
 
     tx.guard_rule(
       "the bank has at most 50,000 questions",

@@ -21,6 +21,7 @@ fn sample() -> State {
     })
   }
 
+  state.papers.insert("ann", paper_of("k1 | s1"))
   state
 }
 
@@ -78,4 +79,18 @@ test "a sitting keeps its exam and candidate, and stays once it starts" {
   expect broken_rule("pat", start, state => {
     _ = state.sittings.update("ann", row => { row.exam = "other" })
   }) == rule
+}
+
+test "a paper is never changed or removed" {
+  rule = "a paper is never changed or removed"
+  expect broken_rule("ann", start, state => state.papers.put("ann", paper_of("k3 | s1"))) == rule
+  expect broken_rule("ann", start, state => state.papers.remove("ann")) == rule
+}
+
+test "a new paper matches its plan, and has no giveaway" {
+  rule = "a new paper matches its plan, and has no giveaway"
+  expect broken_rule("bo", start, state => state.papers.put("bo", paper_of("k2 | s1"))) == ""
+  expect broken_rule("bo", start, state => state.papers.put("bo", paper_of("k2 | s2"))) == rule
+  expect broken_rule("bo", start, state => state.papers.put("bo", paper_of("s1 | k2"))) == rule
+  expect broken_rule("bo", start, state => state.papers.put("cy", paper_of("k2 | s1"))) == rule
 }

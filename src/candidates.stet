@@ -1,12 +1,15 @@
 // The routes by which a candidate sits an exam.
+import error
 import json { Json }
 import server/http { Request, Response, SignedIn }
 import server/rules
+import server/saved_state { Tx }
 import server/verbs { Verbs }
 import ./access
 import ./bank
 import ./draw
 import ./paging { Page, Wanted }
+import ./paper { Item }
 import ./sitting { Sitting, SittingView }
 import ./state { database, State }
 import ./timer
@@ -16,6 +19,8 @@ pub fn add_routes(edit router: http.Router<Text>) {
   router.read("GET /sittings/:id", show)
   router.write("POST /sittings/:id/start", start)
   router.read("GET /sittings/:id/sections/:section", show_section)
+  router.write("PUT /sittings/:id/sections/:section/answers/:place", answer)
+  router.write("DELETE /sittings/:id/sections/:section/answers/:place", clear_answer)
 }
 
 fn list(caller: SignedIn<Text>, request: Request, wanted: Wanted) -> Page<SittingView> {
@@ -66,7 +71,9 @@ fn start(caller: SignedIn<Text>, request: Request, id: Str) -> Response {
 }
 
 // This leaves out the question's id, which would let candidates match up their papers.
-data ItemView is Json { prompt: Text, choices: List<Text> }
+data ItemView { prompt: Text, choices: List<Text>, answer: Int? }
+ItemView is Json { writes_null = true }
+
 data SectionView is Json { title: Text, left_ms: Int, questions: List<ItemView> }
 
 // The questions are hidden in a pause too, or it would be extra time.
@@ -77,12 +84,58 @@ fn show_section(caller: SignedIn<Text>, request: Request, id: Str, section: Size
     stage = sitting.section_stage(section)
     sitting.timer.check_open(stage, now)
 
-    questions = state.paper_of(id).sections[section].map(item => {
+    var questions = List<ItemView>()
+    for place, item in state.paper_of(id).sections[section] {
       content = bank.known(state.questions, item.question).content
-      ItemView { prompt: content.prompt, choices: item.order.map(at => content.choices[at]) }
-    })
+      questions.push(ItemView {
+        prompt: content.prompt,
+        choices: item.order.map(at => content.choices[at]),
+        answer: state.answers.get((id, section, place)),
+      })
+    }
 
     title = state.exam_of(sitting).plan[section].title
     SectionView { title, left_ms: sitting.timer.at(now).left[stage], questions }
   })
+}
+
+data Answer is Json { choice: Size }
+
+fn answer(
+  caller: SignedIn<Text>,
+  request: Request,
+  id: Str,
+  section: Size,
+  place: Size,
+  given: Answer,
+) -> Response {
+  database.write(request, caller, (state, tx) => {
+    item = item_to_answer(state, tx, id, section, place)
+    error.check(given.choice < item.order.size, "the question has no such choice")
+    state.answers.put((id, section, place), given.choice)
+    http.empty(204)
+  })
+}
+
+fn clear_answer(
+  caller: SignedIn<Text>,
+  request: Request,
+  id: Str,
+  section: Size,
+  place: Size,
+) -> Response {
+  database.write(request, caller, (state, tx) => {
+    _ = item_to_answer(state, tx, id, section, place)
+    state.answers.remove((id, section, place))
+    http.empty(204)
+  })
+}
+
+// An answer is timed as it's saved, which is after all of it has arrived. So a client gains nothing
+// by opening a request in time and sending its body late.
+fn item_to_answer(state: State, tx: Tx, id: Str, section: Size, place: Size) -> Item {
+  sitting = access.own_sitting_to_change(state, tx, id)
+  sitting.timer.check_open(sitting.section_stage(section), tx.now)
+  state.paper_of(id).sections[section].get(place)
+    else fail error.not_found("there's no such question")
 }

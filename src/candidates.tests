@@ -1,6 +1,6 @@
 import tasks
-import server/scenarios { kill, wait }
-import ./scenes { Hall, add_question, book, closing_time, log_in, sign_up, with_hall }
+import server/scenarios { kill, stored_rows, wait }
+import ./scenes { Hall, add_question, book, choose, closing_time, log_in, sign_up, with_hall }
 
 test "a section can be read only while it's open, and shows no right answer" with scenarios {
   with_hall(Hall { ann, questions, sitting, .. } => {
@@ -101,5 +101,60 @@ test "when two starts and a mark race, there's one paper, and it or the mark giv
     seen = ann.get("{sitting}/sections/0")
     expect first == 200 and second == 200
     expect marked == if seen.contains("Knot A?") and seen.contains("Knot B?") { 409 } else { 204 }
+  })
+}
+
+test "a candidate answers in any order, and can change or clear an answer" with scenarios {
+  with_hall(Hall { pat, ann, sitting, .. } => {
+    expect choose(ann, sitting, 0, 0, 0).text_at("error") == "not_started"
+    _ = ann.post("{sitting}/start", "")
+    for (place, choice) in [(1, 2), (0, 0), (1, 1)] {
+      expect choose(ann, sitting, 0, place, choice).status() == 204
+    }
+
+    expect ann.delete("{sitting}/sections/0/answers/0").status() == 204
+    expect choose(ann, sitting, 0, 1, 3).status() == 400
+    expect choose(ann, sitting, 0, 2, 0).status() == 404
+    expect choose(ann, sitting, 2, 0, 0).status() == 404
+    expect choose(ann, sitting, 1, 0, 0).text_at("error") == "not_open"
+    expect choose(sign_up("bo"), sitting, 0, 1, 0).status() == 404
+    expect choose(pat, sitting, 0, 1, 0).status() == 403
+
+    seen = ann.get("{sitting}/sections/0")
+    expect seen.json_at("questions.0.answer") == "null" and seen.int_at("questions.1.answer") == 1
+  })
+}
+
+test "a late answer isn't saved, even if its request began in time" with scenarios {
+  with_hall(Hall { ann, sitting, .. } => {
+    _ = ann.post("{sitting}/start", "")
+    wait(10m - 5s)
+    expect choose(ann, sitting, 0, 0, 1).status() == 204
+    saved = stored_rows("answers")
+
+    expect choose(ann.with_slow_body(10s), sitting, 0, 1, 1).text_at("error") == "closed"
+    expect choose(ann, sitting, 0, 0, 2).text_at("error") == "closed"
+    expect ann.delete("{sitting}/sections/0/answers/0").text_at("error") == "closed"
+    expect saved.size == 1 and stored_rows("answers") == saved
+  })
+}
+
+// This runs many times, with a crash, a power loss or a disk fault at each write in turn.
+test "whatever fails, a start and the answers that were acknowledged are kept" with scenarios {
+  set_time_limit(120s)
+  with_hall(Hall { ann, sitting, .. } => {
+    (started, answered) = simulate(() => {
+      (
+        ann.post("{sitting}/start", ""),
+        tasks.map_index(2, place => choose(ann, sitting, 0, place, 2)),
+      )
+    })
+
+    again = ann.post("{sitting}/start", "")
+    if started.end is :status(200) { expect closing_time(again, 0) == closing_time(started, 0) }
+    seen = ann.get("{sitting}/sections/0")
+    for place, reply in answered {
+      if reply.end is :status(204) { expect seen.int_at("questions.{place}.answer") == 2 }
+    }
   })
 }

@@ -86,3 +86,8 @@ pub fn with_hall(scene: fn(Hall)) {
 pub fn closing_time(view: Reply, section: Int) -> Int {
   view.int_at("as_of_ms") + view.int_at("sections.{section}.left_ms")
 }
+
+pub fn choose(client: TestClient, sitting: Str, section: Int, place: Int, choice: Int) -> Reply {
+  body = json.object().put("choice", choice).finish()
+  client.put("{sitting}/sections/{section}/answers/{place}", body)
+}

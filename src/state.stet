@@ -6,15 +6,21 @@ import ./draw
 import ./paper { Paper, Papers }
 import ./plan { Plan, Title }
 import ./sitting { Sitting, Sittings, SittingView }
+import ./timer
 
 // `spare` is a paper that met the plan when the exam was added (see `draw.new_paper_or_spare`).
 pub data Exam { title: Title, plan: Plan, spare: Paper }
+
+// By sitting, section and place in the section. Each has the place of the chosen choice, in the
+// order that the candidate sees.
+pub type Answers = store.Table<(Text, Size, Size), Size>
 
 pub data State {
   questions: Bank = store.Table(),
   exams: store.Table<Text, Exam> = store.Table(),
   sittings: Sittings = store.Table(),
   papers: Papers = store.Table(),
+  answers: Answers = store.Table(),
 }
 
 pub State is store.Tables
@@ -45,7 +51,7 @@ pub State is saved_state.Stored {
   // saved.
   fn rules(before: State, after: State, edit tx: Tx) {
     // A new table won't compile until it's listed here.
-    State { questions, exams, sittings, papers } = after
+    State { questions, exams, sittings, papers, answers } = after
 
     // Papers refer to questions by id, so an edit would change every paper that has the question.
     is_question_fixed = questions.all_changes(before.questions, (_, was, now) => {
@@ -94,6 +100,18 @@ pub State is saved_state.Stored {
     })
 
     tx.guard_rule("a new paper matches its plan, and has no giveaway", is_paper_sound)
+
+    is_answer_in_time = answers.all_changes(before.answers, ((id, section, _), _, _) => {
+      before.sittings.get(id) is some(sitting)
+        and sitting.candidate == tx.user_id
+        and sitting.timer.is_open(timer.section_stage(section), tx.now)
+    })
+
+    kept_answers = tx.keeps_rule(
+      "only its candidate changes an answer, while its section is open",
+      is_answer_in_time,
+    )
+    proved require kept_answers
 
     // A request may break this rule and the next, so each has a message, which is sent with a 409.
     is_mark_in_time = questions.all_changes(before.questions, (id, was, now) => {

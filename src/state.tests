@@ -22,6 +22,7 @@ fn sample() -> State {
   }
 
   state.papers.insert("ann", paper_of("k1 | s1"))
+  state.answers.insert(("ann", 0, 0), 1)
   state
 }
 
@@ -93,4 +94,15 @@ test "a new paper matches its plan, and has no giveaway" {
   expect broken_rule("bo", start, state => state.papers.put("bo", paper_of("k2 | s2"))) == rule
   expect broken_rule("bo", start, state => state.papers.put("bo", paper_of("s1 | k2"))) == rule
   expect broken_rule("bo", start, state => state.papers.put("cy", paper_of("k2 | s1"))) == rule
+}
+
+test "only its candidate changes an answer, while its section is open" {
+  rule = "only its candidate changes an answer, while its section is open"
+  expect broken_rule("ann", start + 9m, state => state.answers.put(("ann", 0, 0), 0)) == ""
+  expect broken_rule("ann", start + 10m, state => state.answers.put(("ann", 0, 0), 0)) == rule
+  expect broken_rule("ann", start + 10m, state => state.answers.remove(("ann", 0, 0))) == rule
+  expect broken_rule("ann", start + 14m, state => state.answers.put(("ann", 1, 0), 0)) == rule
+  expect broken_rule("ann", start + 15m, state => state.answers.put(("ann", 1, 0), 0)) == ""
+  expect broken_rule("bo", start, state => state.answers.put(("ann", 0, 0), 0)) == rule
+  expect broken_rule("bo", start, state => state.answers.put(("bo", 0, 0), 0)) == rule
 }

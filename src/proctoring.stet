@@ -3,9 +3,10 @@ import error
 import json { Json }
 import server/http { Created, Reply, Request, Response }
 import server/verbs { Verbs }
-import ./access { Proctor, Role }
+import ./access { Proctor }
 import ./draw
 import ./paging { Page, Wanted }
+import ./plan { Minutes }
 import ./sitting { Sitting, SittingView }
 import ./state { database, State }
 import ./timer { Timer }
@@ -14,6 +15,9 @@ pub fn add_routes(edit router: http.Router<Text>) {
   router.read("GET /exams/:id/sittings", list)
   router.write("POST /exams/:id/sittings", book)
   router.write("DELETE /sittings/:id", cancel)
+  router.write("POST /sittings/:id/pause", pause)
+  router.write("POST /sittings/:id/resume", resume)
+  router.write("POST /sittings/:id/sections/:section/extra-time", grant_extra_time)
 }
 
 fn list(_: Proctor, request: Request, id: Str, wanted: Wanted) -> Page<SittingView> {
@@ -69,5 +73,38 @@ fn cancel(proctor: Proctor, request: Request, id: Str) -> Response {
 
     state.sittings.remove(id)
     http.empty(204)
+  })
+}
+
+fn pause(proctor: Proctor, request: Request, id: Str) -> Response {
+  database.write(request, proctor.caller, (state, tx) => {
+    var sitting = access.proctored_sitting(state, tx, id)
+    sitting.timer.pause(tx.now)
+    state.save_and_show(id, sitting, tx.now)
+  })
+}
+
+fn resume(proctor: Proctor, request: Request, id: Str) -> Response {
+  database.write(request, proctor.caller, (state, tx) => {
+    var sitting = access.proctored_sitting(state, tx, id)
+    sitting.timer.resume(tx.now)
+    state.save_and_show(id, sitting, tx.now)
+  })
+}
+
+data ExtraTime is Json { minutes: Minutes }
+
+// The path names the section, so a grant that comes just too late can't land on the next one.
+fn grant_extra_time(
+  proctor: Proctor,
+  request: Request,
+  id: Str,
+  section: Size,
+  extra: ExtraTime,
+) -> Response {
+  database.write(request, proctor.caller, (state, tx) => {
+    var sitting = access.proctored_sitting(state, tx, id)
+    sitting.timer.extend(sitting.section_stage(section), extra.minutes, tx.now)
+    state.save_and_show(id, sitting, tx.now)
   })
 }

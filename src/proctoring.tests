@@ -1,6 +1,6 @@
 import tasks
-import server/scenarios
-import ./scenes { Hall, sign_up, with_hall }
+import server/scenarios { kill, start, wait }
+import ./scenes { Hall, choose, closing_time, hire, sign_up, with_hall }
 
 test "a booked sitting waits, and only its candidate and staff see it" with scenarios {
   with_hall(Hall { pat, ann, exam, sitting, .. } => {
@@ -37,5 +37,69 @@ test "nobody is booked for a plan that the bank can no longer meet" with scenari
     _ = sign_up("bo")
     expect admin.post("/questions/{questions[2]}/retire", "").status() == 204
     expect scenes.book(pat, exam, "bo").text_at("error") == "too_few_questions"
+  })
+}
+
+test "a pause hides the questions and costs no time, even across a restart" with scenarios {
+  with_hall(Hall { pat, ann, sitting, .. } => {
+    expect pat.post("{sitting}/pause", "").text_at("error") == "not_started"
+    closes_at = closing_time(ann.post("{sitting}/start", ""), 0)
+    wait(4m)
+    expect ann.post("{sitting}/pause", "").status() == 403
+    paused = pat.post("{sitting}/pause", "")
+    expect paused.text_at("status") == "paused" and closing_time(paused, 0) == closes_at
+
+    kill()
+    wait(2h)
+    start([])
+    expect ann.post("{sitting}/start", "").text_at("status") == "paused"
+    expect ann.get("{sitting}/sections/0").text_at("error") == "paused"
+    expect choose(ann, sitting, 0, 0, 0).text_at("error") == "paused"
+
+    expect pat.post("{sitting}/resume", "").json_at("sections") == paused.json_at("sections")
+    expect choose(ann, sitting, 0, 0, 0).status() == 204
+    wait(31m)
+    expect pat.post("{sitting}/pause", "").text_at("error") == "finished"
+  })
+}
+
+test "extra time goes to the named section, and never reopens one" with scenarios {
+  with_hall(Hall { pat, ann, sitting, .. } => {
+    five = `{"minutes":5}`
+    expect pat.post("{sitting}/sections/1/extra-time", five).status() == 200
+    expect pat.post("{sitting}/sections/2/extra-time", five).status() == 404
+    expect pat.post("{sitting}/sections/0/extra-time", `{"minutes":-5}`).status() == 400
+    expect ann.post("{sitting}/sections/0/extra-time", five).status() == 403
+
+    _ = ann.post("{sitting}/start", "")
+    wait(9m)
+    expect pat.post("{sitting}/sections/0/extra-time", five).status() == 200
+    wait(5m)
+    expect choose(ann, sitting, 0, 0, 0).status() == 204
+    wait(1m)
+    expect pat.post("{sitting}/sections/0/extra-time", five).text_at("error") == "closed"
+    expect ann.get(sitting).int_at("sections.1.left_ms") == 25 * 60_000
+  })
+}
+
+test "grants that race all count, and a repeat of one doesn't" with scenarios {
+  with_hall(Hall { pat, ann, sitting, .. } => {
+    pam = hire("pam", "proctor")
+    closes_at = closing_time(ann.post("{sitting}/start", ""), 0)
+    callers = [pat, pat, pam].map(it => it.with_header("idempotency-key", "grant"))
+    _ = simulate(only: [], () => tasks.map_index(3, i => {
+      callers[i].post("{sitting}/sections/0/extra-time", `{"minutes":1}`)
+    }))
+
+    expect closing_time(ann.get(sitting), 0) == closes_at + 2 * 60_000
+  })
+}
+
+test "a candidate who becomes a proctor can't run their own sitting" with scenarios {
+  with_hall(Hall { admin, ann, sitting, .. } => {
+    _ = ann.post("{sitting}/start", "")
+    expect admin.put("/members/ann/role", `{"role":"proctor"}`).status() == 204
+    expect ann.post("{sitting}/pause", "").status() == 403
+    expect ann.post("{sitting}/sections/0/extra-time", `{"minutes":1}`).status() == 403
   })
 }

@@ -1,12 +1,14 @@
 // The stored data, and the rules that every change to it has to follow.
+import server/http
 import server/saved_state { Tx }
 import server/store
+import ./access
 import ./bank { Bank }
 import ./draw
 import ./paper { Paper, Papers }
 import ./plan { Plan, Title }
 import ./sitting { Sitting, Sittings, SittingView }
-import ./timer
+import ./timer { Timer }
 
 // `spare` is a paper that met the plan when the exam was added (see `draw.new_paper_or_spare`).
 pub data Exam { title: Title, plan: Plan, spare: Paper }
@@ -38,6 +40,11 @@ pub fn State.paper_of(self, sitting_id: Str) -> Paper {
 pub fn State.view_of(self, id: Str, sitting: Sitting, now: Moment) -> SittingView {
   exam = @exam_of(sitting)
   sitting.view(id, exam.title, exam.plan, now)
+}
+
+pub fn State.save_and_show(edit self, id: Str, sitting: Sitting, now: Moment) -> http.Response {
+  @sittings.put(id, sitting)
+  http.json_of(200, @view_of(id, sitting, now))
 }
 
 pub fn State.draw_paper(self, exam: Exam, seed: u64) -> Paper {
@@ -89,6 +96,31 @@ pub State is saved_state.Stored {
     )
     proved require kept_sittings
 
+    stays_closed = all_timer_edits(before, after, tx.now, (_, due, saved) => {
+      saved.left.size == due.left.size
+        and every stage in 0..due.left.size { due.left[stage] > 0 or saved.left[stage] == 0 }
+    })
+
+    kept_closed = tx.keeps_rule("a closed section never reopens", stays_closed)
+    proved require kept_closed
+
+    is_gain_granted = all_timer_edits(before, after, tx.now, (sitting, due, saved) => {
+      is_starting = due.pace is :waiting and saved.pace == :running(tx.now)
+      access.is_proctor_of(tx, sitting)
+        or (saved.has_no_more_than(due) and (saved.pace == due.pace or is_starting))
+    })
+
+    kept_gains = tx.keeps_rule("only a proctor adds time, pauses or resumes", is_gain_granted)
+    proved require kept_gains
+
+    is_loss_chosen = all_timer_edits(before, after, tx.now, (sitting, due, saved) => {
+      is_backdated = saved.pace is :running(since) and since != tx.now
+      sitting.candidate == tx.user_id or (due.has_no_more_than(saved) and not is_backdated)
+    })
+
+    kept_losses = tx.keeps_rule("only its candidate gives up a sitting's time", is_loss_chosen)
+    proved require kept_losses
+
     is_paper_fixed = papers.all_old_rows(before.papers, _ => false)
     kept_papers = tx.keeps_rule("a paper is never changed or removed", is_paper_fixed)
     proved require kept_papers
@@ -132,4 +164,18 @@ pub State is saved_state.Stored {
       message: "The question bank is full.",
     )
   }
+}
+
+// Tests each timer that a change edits. `rule` is given its sitting, the timer as it would stand at
+// `now` if it had been left alone, and the timer as it's being saved.
+fn all_timer_edits(
+  before: State,
+  after: State,
+  now: Moment,
+  rule: fn(Sitting, Timer, Timer) -> Bool,
+) -> Bool {
+  after.sittings.all_changes(before.sittings, (_, old_row, new_row) => match (old_row, new_row) {
+    (some(earlier), some(later)) => rule(earlier, earlier.timer.at(now), later.timer)
+    else => true
+  })
 }

@@ -27,9 +27,9 @@ fn sample() -> State {
 }
 
 // Returns the name or the message of the rule that this edit of the sample breaks, or "" if none.
-fn broken_rule(user_id: Str, now: Moment, make_edit: fn(edit State)) -> Text {
+fn broken_rule(user_id: Str, now: Moment, make_edit: fn(edit State), role: Int = 0) -> Text {
   before = sample()
-  var after = copy before, tx = saved_state.fake_tx(user_id, now)
+  var after = copy before, tx = saved_state.fake_tx(user_id, now, role: role)
   make_edit(edit after)
   saved_state.run_rules(before, after, edit tx)
   if tx.broken_rule is some(broken) { "{broken.text()}" } else { "" }
@@ -105,4 +105,39 @@ test "only its candidate changes an answer, while its section is open" {
   expect broken_rule("ann", start + 15m, state => state.answers.put(("ann", 1, 0), 0)) == ""
   expect broken_rule("bo", start, state => state.answers.put(("ann", 0, 0), 0)) == rule
   expect broken_rule("bo", start, state => state.answers.put(("bo", 0, 0), 0)) == rule
+}
+
+// The rule that's broken if Ann's timer is saved like this, 12 minutes in. Left alone, it would be
+// running, with [0, 3, 10, 5] minutes left.
+fn timer_rule(
+  user_id: Str,
+  role: access.Role,
+  minutes: [u8],
+  pace: timer.Pace = :running(start + 12m),
+) -> Text {
+  saved = Timer { left: minutes.map(it => timer.Millis(Int(it) * 60_000)), pace }
+  broken_rule(user_id, start + 12m, role: role.level, state => {
+    _ = state.sittings.update("ann", row => { row.timer = saved })
+  })
+}
+
+test "a closed section never reopens" {
+  expect timer_rule("pat", :proctor, [1, 3, 10, 5]) == "a closed section never reopens"
+}
+
+test "only a proctor adds time, pauses or resumes" {
+  rule = "only a proctor adds time, pauses or resumes"
+  expect timer_rule("pat", :proctor, [0, 3, 11, 5], :paused) == ""
+  expect timer_rule("", :candidate, [0, 3, 10, 5]) == ""
+  (user_id, role) = each(("ann", access.Role.candidate), ("ann", :proctor), ("bo", :candidate))
+  expect timer_rule(user_id, role, [0, 3, 11, 5]) == rule
+  expect timer_rule(user_id, role, [0, 3, 10, 5], :paused) == rule
+  expect timer_rule(user_id, role, [0, 3, 10, 5], :running(start + 13m)) == rule
+}
+
+test "only its candidate gives up a sitting's time" {
+  rule = "only its candidate gives up a sitting's time"
+  expect timer_rule("ann", :candidate, [0, 0, 10, 5]) == ""
+  expect timer_rule("pat", :proctor, [0, 0, 10, 5]) == rule
+  expect timer_rule("pat", :proctor, [0, 3, 10, 5], :running(start)) == rule
 }

@@ -1,7 +1,7 @@
 // A sitting's clocks. Nothing ticks: a Timer says how much time was left at one moment, and what's
 // left at any later one is worked out from that.
 import error
-import ./plan { Plan }
+import ./plan { Minutes, Plan }
 
 pub const minute = 60_000
 pub const max_left = 7 * 24 * 60 * minute  // in one section, with all of its extra time
@@ -61,6 +61,12 @@ pub fn Timer.current(self) -> Size? { @left.find_where(time => time > 0) }
 
 pub fn Timer.is_finished(self) -> Bool { @current() is none }
 
+// Whether no stage has more time left here than in `other`.
+pub fn Timer.has_no_more_than(self, other: Timer) -> Bool {
+  @left.size == other.left.size
+    and every stage in 0..@left.size { @left[stage] <= other.left[stage] }
+}
+
 // Whether this stage is the one that's running down at `now`. A section can be read and answered
 // only then.
 pub fn Timer.is_open(self, stage: Int, now: Moment) -> Bool {
@@ -83,10 +89,14 @@ pub fn Timer.check_open(self, stage: Int, now: Moment) {
   if @is_open(stage, now) { return }
   if @at(now).left[stage] == 0 { fail closed() }
   match @pace {
-    :waiting => fail error.conflict("the sitting hasn't started", code: "not_started")
+    :waiting => fail not_started()
     :paused => fail error.conflict("the sitting is paused", code: "paused")
     :running(_) => fail error.conflict("that part hasn't opened yet", code: "not_open")
   }
+}
+
+fn not_started() -> error.Error {
+  error.conflict("the sitting hasn't started", code: "not_started")
 }
 
 fn closed() -> error.Error { error.conflict("that part has closed", code: "closed") }
@@ -96,6 +106,50 @@ pub fn Timer.start(edit self, now: Moment) {
   claim @left == old @left and @pace == :running(now)
 
   @pace = :running(now)
+}
+
+// Pausing a timer that's paused changes nothing, so two proctors can both do it.
+pub fn Timer.pause(edit self, now: Moment) {
+  claim fails == (old @pace is :waiting or (old self).at(now).is_finished())
+  claim if succeeds { @pace is :paused and @left == (old self).at(now).left }
+
+  if @pace is :waiting { fail not_started() }
+  self = @at(now)
+  if @is_finished() {
+    fail error.conflict("the sitting has finished", code: "finished")
+  }
+
+  @pace = :paused
+}
+
+// Nor does resuming one that's running.
+pub fn Timer.resume(edit self, now: Moment) {
+  claim fails == (old @pace is :waiting)
+  claim if succeeds { @pace == :running(now) and @left == (old self).at(now).left }
+
+  if @pace is :waiting { fail not_started() }
+  self = Timer { left: @at(now).left, pace: :running(now) }
+}
+
+// Adds time to a stage that isn't over, even before the start or in a pause.
+pub fn Timer.extend(edit self, stage: Size, minutes: Minutes, now: Moment) {
+  require stage < @left.size
+  claim succeeds == (0 < (old self).left_at(stage, now) <= max_left - minutes * 60_000)
+  claim if succeeds {
+    @pace == (old self).at(now).pace and @left.size == old @left.size
+  }
+
+  claim if succeeds {
+    every other in 0..@left.size {
+      @left[other]
+        == (old self).left_at(other, now) + if other == stage { minutes * 60_000 } else { 0 }
+    }
+  }
+
+  self = @at(now)
+  if @left[stage] == 0 { fail closed() }
+  @left[stage] = Millis.of(@left[stage] + minutes * minute)
+    else fail error.conflict("a section can't have over a week left", code: "too_long")
 }
 
 // ## What the claims measure by

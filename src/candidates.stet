@@ -21,6 +21,8 @@ pub fn add_routes(edit router: http.Router<Text>) {
   router.read("GET /sittings/:id/sections/:section", show_section)
   router.write("PUT /sittings/:id/sections/:section/answers/:place", answer)
   router.write("DELETE /sittings/:id/sections/:section/answers/:place", clear_answer)
+  router.write("POST /sittings/:id/sections/:section/finish", finish_section)
+  router.write("POST /sittings/:id/sections/:section/end-break", end_break)
 }
 
 fn list(caller: SignedIn<Text>, request: Request, wanted: Wanted) -> Page<SittingView> {
@@ -138,4 +140,21 @@ fn item_to_answer(state: State, tx: Tx, id: Str, section: Size, place: Size) -> 
   sitting.timer.check_open(sitting.section_stage(section), tx.now)
   state.paper_of(id).sections[section].get(place)
     else fail error.not_found("there's no such question")
+}
+
+// The path names the section, so a request that's repeated or late can't end the next one.
+fn finish_section(caller: SignedIn<Text>, request: Request, id: Str, section: Size) -> Response {
+  database.write(request, caller, (state, tx) => {
+    var sitting = access.own_sitting_to_change(state, tx, id)
+    sitting.timer.end_early(sitting.section_stage(section), tx.now)
+    state.save_and_show(id, sitting, tx.now)
+  })
+}
+
+fn end_break(caller: SignedIn<Text>, request: Request, id: Str, section: Size) -> Response {
+  database.write(request, caller, (state, tx) => {
+    var sitting = access.own_sitting_to_change(state, tx, id)
+    sitting.timer.end_early(sitting.break_stage(section), tx.now)
+    state.save_and_show(id, sitting, tx.now)
+  })
 }

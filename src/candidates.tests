@@ -158,3 +158,19 @@ test "whatever fails, a start and the answers that were acknowledged are kept" w
     }
   })
 }
+
+test "a section or a break can be ended early, and its time isn't carried over" with scenarios {
+  with_hall(Hall { ann, sitting, .. } => {
+    _ = ann.post("{sitting}/start", "")
+    expect ann.post("{sitting}/sections/0/end-break", "").text_at("error") == "not_open"
+    on_break = ann.post("{sitting}/sections/0/finish", "")
+    expect on_break.text_at("status") == "on_break"
+    expect on_break.int_at("sections.0.break_left_ms") == 5 * 60_000
+    expect choose(ann, sitting, 0, 0, 0).text_at("error") == "closed"
+
+    expect ann.post("{sitting}/sections/0/end-break", "").int_at("sections.1.left_ms")
+      == 20 * 60_000
+    expect ann.post("{sitting}/sections/0/finish", "").text_at("error") == "closed"
+    expect ann.post("{sitting}/sections/1/finish", "").text_at("status") == "finished"
+  })
+}

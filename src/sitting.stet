@@ -19,9 +19,11 @@ pub SittingIndexes is store.Indexes<Text, Sitting> {
 
 pub type Sittings = store.Table<Text, Sitting, store.InMemory, SittingIndexes>
 
-// The timer's stage for a section that a request names. Fails with 404 if there's no such section.
-pub fn Sitting.section_stage(self, section: Size) -> Size {
-  stage = timer.section_stage(section)
+// The timer's stages for a section that a request names. They fail with 404 if there's none such.
+pub fn Sitting.section_stage(self, section: Size) -> Size { @found(timer.section_stage(section)) }
+pub fn Sitting.break_stage(self, section: Size) -> Size { @found(timer.break_stage(section)) }
+
+fn Sitting.found(self, stage: Int) -> Size {
   if stage >= @timer.left.size { fail error.not_found("there's no such section") }
   stage
 }

@@ -152,6 +152,22 @@ pub fn Timer.extend(edit self, stage: Size, minutes: Minutes, now: Moment) {
     else fail error.conflict("a section can't have over a week left", code: "too_long")
 }
 
+// Gives up the rest of an open stage. The next one starts at once, and gets none of that time.
+pub fn Timer.end_early(edit self, stage: Size, now: Moment) {
+  require stage < @left.size
+  claim succeeds == (old self).is_open(stage, now)
+  claim if succeeds { @pace == :running(now) and @left.size == old @left.size }
+  claim if succeeds {
+    every other in 0..@left.size {
+      @left[other] == if other == stage { 0 } else { (old self).left_at(other, now) }
+    }
+  }
+
+  @check_open(stage, now)
+  self = @at(now)
+  @left[stage] = 0
+}
+
 // ## What the claims measure by
 
 // How long the timer has been running since its `left` was true.

@@ -43,3 +43,49 @@ test "setting the clock back doesn't reopen a section that was saved as closed" 
   saved = started().at(nine + 11m)
   expect minutes_left(saved, nine) == [0, 4, 10, 5] and refusal(saved, 0, nine) == "closed"
 }
+
+type Stage = Int where 0 <= it < 4
+type Few = Int where 1 <= it <= 6
+type Step = pass(Few) | pause | resume | extend(Stage, Few) | end_early(Stage) | save
+
+// The model is an egg timer for each stage, which is turned down one minute at a time.
+test "a timer agrees with a model that ticks" (steps: List<Step>) {
+  var timer = started(), now = nine
+  var eggs = [10, 5, 10, 5], is_paused = false
+  for step in steps {
+    running = if is_paused { none } else { eggs.find_where(egg => egg > 0) }
+    for stage in 0..4 { expect timer.is_open(stage, now) == (running == stage) }
+
+    match step {
+      :pass(minutes) => for _ in 0..minutes {
+        now += 1m
+        if not is_paused and eggs.find_where(egg => egg > 0) is some(first) { eggs[first] -= 1 }
+      }
+      :pause => if eggs.sum() > 0 {
+        timer.pause(now)
+        is_paused = true
+      } else {
+        expect timer.pause(now) fails _
+      }
+      :resume => {
+        timer.resume(now)
+        is_paused = false
+      }
+      :extend(stage, minutes) => if eggs[stage] > 0 {
+        timer.extend(stage, minutes, now)
+        eggs[stage] += minutes
+      } else {
+        expect timer.extend(stage, minutes, now) fails _
+      }
+      :end_early(stage) => if running == stage {
+        timer.end_early(stage, now)
+        eggs[stage] = 0
+      } else {
+        expect timer.end_early(stage, now) fails _
+      }
+      :save => timer = timer.at(now)
+    }
+
+    for stage, egg in eggs { expect timer.at(now).left[stage] == egg * 60_000 }
+  }
+}

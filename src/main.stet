@@ -13,6 +13,7 @@ import server/saved_state
 import ./access { Role }
 import ./accounts
 import ./candidates
+import ./closing
 import ./exams
 import ./proctoring
 import ./questions
@@ -24,6 +25,7 @@ fn add_routes(edit router: http.Router<Text>) {
   exams.add_routes(edit router)
   proctoring.add_routes(edit router)
   candidates.add_routes(edit router)
+  closing.add_job(edit router)
   router.health("/healthz", () => true)
 }
 

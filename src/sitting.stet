@@ -8,12 +8,17 @@ import ./timer { Timer }
 // `candidate` is a member's id, and `exam` is an exam's.
 pub data Sitting { exam: Text, candidate: Text, candidate_name: Text, timer: Timer }
 
-pub data SittingIndexes { exam: store.Index<Text>, candidate: store.Index<Text> }
+pub data SittingIndexes {
+  exam: store.Index<Text>,
+  candidate: store.Index<Text>,
+  stage_ends: store.Due,
+}
 
 pub SittingIndexes is store.Indexes<Text, Sitting> {
   fn add_keys(edit self, _id: Text, sitting: Sitting) {
     @exam.add(sitting.exam)
     @candidate.add(sitting.candidate)
+    @stage_ends.add(sitting.timer.stage_ends())
   }
 }
 

@@ -61,6 +61,12 @@ pub fn Timer.current(self) -> Size? { @left.find_where(time => time > 0) }
 
 pub fn Timer.is_finished(self) -> Bool { @current() is none }
 
+// When the current stage will run out, or none if no stage is running down.
+pub fn Timer.stage_ends(self) -> Moment? {
+  :running(since) = @pace else return none
+  since + Duration.from_ms(@left[try @current()])
+}
+
 // Whether no stage has more time left here than in `other`.
 pub fn Timer.has_no_more_than(self, other: Timer) -> Bool {
   @left.size == other.left.size

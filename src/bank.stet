@@ -19,8 +19,9 @@ pub type Choices = List<Choice> where 2 <= it.size <= 10
 pub data Content { kind: Kind, prompt: Prompt, choices: Choices, correct: Size }
   where correct < choices.size
 
-// A retired question goes on no new paper, but still counts on those that have it.
-pub type Status = active | retired
+// A retired question goes on no new paper, but still counts on those that have it. A withdrawn
+// one counts on none.
+pub type Status = active | retired | withdrawn
 pub Status is Json
 
 // `gives_away` has the ids of the questions that mustn't share a paper with this one. Each mark is
@@ -89,5 +90,11 @@ fn remove_mark(edit bank: Bank, id: Str, other: Str) {
 pub fn retire(edit bank: Bank, id: Str) {
   var question = error.found(bank.get(id))
   if question.status is :active { question.status = :retired }
+  bank.put(id, question)
+}
+
+pub fn withdraw(edit bank: Bank, id: Str) {
+  var question = error.found(bank.get(id))
+  question.status = :withdrawn
   bank.put(id, question)
 }

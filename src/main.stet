@@ -17,6 +17,7 @@ import ./closing
 import ./exams
 import ./proctoring
 import ./questions
+import ./scores
 import ./state { database }
 
 fn add_routes(edit router: http.Router<Text>) {
@@ -25,6 +26,7 @@ fn add_routes(edit router: http.Router<Text>) {
   exams.add_routes(edit router)
   proctoring.add_routes(edit router)
   candidates.add_routes(edit router)
+  scores.add_routes(edit router)
   closing.add_job(edit router)
   router.health("/healthz", () => true)
 }

@@ -68,6 +68,13 @@ pub State is saved_state.Stored {
     kept_questions = tx.keeps_rule("a question is never reworded or removed", is_question_fixed)
     proved require kept_questions
 
+    stays_withdrawn = questions.all_changes(before.questions, (_, was, now) => {
+      was?.status != :withdrawn or now?.status == :withdrawn
+    })
+
+    kept_withdrawals = tx.keeps_rule("a withdrawn question stays withdrawn", stays_withdrawn)
+    proved require kept_withdrawals
+
     // The search for a paper relies on this.
     are_marks_mutual = questions.all_changes(before.questions, (id, was, now) => {
       marks = now?.gives_away else []

@@ -8,6 +8,7 @@ const start: Moment = Moment.epoch()
 // Ann's sitting began at `start`, and Bo's is waiting.
 fn sample() -> State {
   var state = State { questions: bank_of("k1 k2 k3 s1 s2", marks: "k2-s2") }
+  state.questions.put("k3", bank.Question { ..question("k3"), status: :withdrawn })
   two_sections = [section([("k", 1)]), section([("s", 1)])]
   state.exams.insert("exam", Exam { title: "Sea", plan: two_sections, spare: paper_of("k1 | s1") })
   for name in ["ann", "bo"] {
@@ -140,4 +141,9 @@ test "only its candidate gives up a sitting's time" {
   expect timer_rule("ann", :candidate, [0, 0, 10, 5]) == ""
   expect timer_rule("pat", :proctor, [0, 0, 10, 5]) == rule
   expect timer_rule("pat", :proctor, [0, 3, 10, 5], :running(start)) == rule
+}
+
+test "a withdrawn question stays withdrawn" {
+  rule = "a withdrawn question stays withdrawn"
+  expect broken_rule("eve", start, state => state.questions.put("k3", question("k3"))) == rule
 }

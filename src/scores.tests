@@ -1,0 +1,94 @@
+import server/scenarios { Reply, TestClient, wait }
+import ./scenes { Hall, add_question, book, choose, hire, sign_up, with_hall }
+
+// Finds the question and the choice by their words, wherever they are on this paper.
+fn pick(client: TestClient, sitting: Str, section: Int, prompt: Str, choice: Str) {
+  seen = client.get("{sitting}/sections/{section}")
+  for place in 0..seen.int_at("questions.size") {
+    for at in 0..3 {
+      if seen.text_at("questions.{place}.prompt") == prompt
+          and seen.text_at("questions.{place}.choices.{at}") == choice {
+        expect choose(client, sitting, section, place, at).status() == 204
+        return
+      }
+    }
+  }
+
+  panic("the paper doesn't have it")
+}
+
+fn fraction(reply: Reply, path: Str) -> Text {
+  "{reply.int_at("{path}.points")}/{reply.int_at("{path}.out_of")}"
+}
+
+test "scores follow the shuffled choices, and are recalculated at each withdrawal" with scenarios {
+  with_hall(Hall { admin, pat, ann, questions, exam, sitting } => {
+    (eve, bo) = (hire("eve", "examiner"), sign_up("bo"))
+    his = "/sittings/{book(pat, exam, "bo").text_at("id")}"
+    _ = (ann.post("{sitting}/start", ""), bo.post("{his}/start", ""))
+    pick(ann, sitting, 0, "Knot A?", "right")
+    pick(ann, sitting, 0, "Knot B?", "right")
+    pick(bo, his, 0, "Knot A?", "worse")
+    pick(bo, his, 0, "Knot B?", "right")
+    wait(15m)
+    pick(ann, sitting, 1, "Sail A?", "right")
+    wait(20m)
+
+    scores = eve.get("/exams/{exam}/scores")
+    expect scores.text_at("items.0.candidate") == "ann" and fraction(scores, "items.0") == "3/3"
+    expect scores.text_at("items.1.candidate") == "bo" and fraction(scores, "items.1") == "1/3"
+    marked = eve.get("{his}/score")
+    expect fraction(marked, "score") == "1/3" and fraction(marked, "sections.0") == "1/2"
+    expect marked.contains("\"question\":\"{questions[0]}\",\"answer\":2,\"outcome\":\"wrong\"")
+    expect marked.text_at("sections.1.questions.0.outcome") == "unanswered"
+
+    for (at, hers, bos) in [
+      (0, "2/2", "1/2"),
+      (0, "2/2", "1/2"),
+      (1, "1/1", "0/1"),
+      (2, "0/0", "0/0"),
+    ] {
+      // Retiring a question changes no score, before its withdrawal or after.
+      expect eve.post("/questions/{questions[at]}/withdraw", "").status() == 204
+      for id in questions {
+        expect admin.post("/questions/{id}/retire", "").status() == 204
+      }
+
+      later = eve.get("/exams/{exam}/scores")
+      expect fraction(later, "items.0") == hers and fraction(later, "items.1") == bos
+    }
+  })
+}
+
+test "a withdrawal leaves a paper that's under way alone, and keeps the question off new ones"
+    with scenarios {
+  with_hall(Hall { admin, pat, ann, questions, exam, sitting } => {
+    bo = sign_up("bo")
+    his = "/sittings/{book(pat, exam, "bo").text_at("id")}"
+    _ = ann.post("{sitting}/start", "")
+    paper = ann.get("{sitting}/sections/0").json_at("questions")
+    expect admin.post("/questions/{questions[0]}/withdraw", "").status() == 204
+    expect ann.get("{sitting}/sections/0").json_at("questions") == paper
+
+    // Bo gets no short paper, and loses no time while he waits for a replacement.
+    expect bo.post("{his}/start", "").text_at("error") == "too_few_questions"
+    wait(1m)
+    _ = add_question(admin, "knots", "Knot C?")
+    expect bo.post("{his}/start", "").int_at("sections.0.left_ms") == 600_000
+    expect not bo.get("{his}/sections/0").contains("Knot A?")
+  })
+}
+
+test "only examiners withdraw or get scores, and only of finished sittings" with scenarios {
+  with_hall(Hall { admin, pat, ann, questions, exam, sitting } => {
+    _ = ann.post("{sitting}/start", "")
+    expect admin.get("{sitting}/score").text_at("error") == "not_finished"
+    expect admin.get("/exams/{exam}/scores").int_at("items.size") == 0
+    wait(35m)
+    for client in [pat, ann] {
+      expect client.get("{sitting}/score").status() == 403
+      expect client.get("/exams/{exam}/scores").status() == 403
+      expect client.post("/questions/{questions[0]}/withdraw", "").status() == 403
+    }
+  })
+}

@@ -1,0 +1,89 @@
+// Tests of all the routes together. Each finds a new route by itself.
+import server/access_test { Customer }
+import server/request_search
+import server/scenarios
+import ./scenes {
+  add_question, book, choose, exam_json, hire, log_in, question_json, sign_up, with_server,
+}
+
+// A customer is one candidate, who has a sitting that's finished, one that's under way and one
+// that's waiting. The bank is shared, so each has topics of their own, or a question that's rightly
+// on both of their papers would be taken for a leak.
+fn set_up_customer(name: Str) -> Customer {
+  (admin, candidate, spare) = (log_in("admin"), sign_up(name), log_in(name))
+  (proctor, examiner) = (hire("{name}-proctor", "proctor"), hire("{name}-examiner", "examiner"))
+  author = hire("{name}-author", "author")
+  ids = ["knots", "knots", "knots", "sails", "sails"].map(
+    topic => add_question(author, "{name} {topic}", "Which, {name}?")
+  )
+  expect author.put("/questions/{ids[0]}/gives-away/{ids[3]}", "").status() == 204
+
+  their_exam = exam_json.replace("knots", "{name} knots").replace("sails", "{name} sails")
+  for difficulty in ["medium", "hard"] {
+    for topic in ["knots", "knots", "sails"] {
+      _ = author.post("/questions", question_json("{name} {topic}", difficulty, "Which, {name}?"))
+    }
+
+    expect author.post("/exams", their_exam.replace("easy", difficulty)).status() == 201
+  }
+
+  for stage in ["finished", "under way", "waiting"] {
+    exam = author.post("/exams", their_exam).text_at("id")
+    sitting = "/sittings/{book(proctor, exam, name).text_at("id")}"
+    if stage == "waiting" { continue }
+
+    _ = candidate.post("{sitting}/start", "")
+    _ = proctor.post("{sitting}/pause", "")
+    _ = proctor.post("{sitting}/sections/0/extra-time", `{"minutes":1}`)
+    _ = proctor.post("{sitting}/resume", "")
+    _ = candidate.get("{sitting}/sections/0")
+    _ = candidate.delete("{sitting}/sections/0/answers/0")
+    expect choose(candidate, sitting, 0, 0, 1).status() == 204
+    if stage == "under way" { continue }
+
+    for step in ["0/finish", "0/end-break", "1/finish"] {
+      expect candidate.post("{sitting}/sections/{step}", "").status() == 200
+    }
+
+    expect examiner.get("{sitting}/score").status() == 200
+  }
+
+  Customer {
+    people: [candidate],
+    staff: [admin, author, examiner, proctor],
+    staff_only: [
+      "/members/*",
+      "/questions/*",
+      "/exams/*",
+      "DELETE /sittings/:id",
+      "/sittings/:id/pause",
+      "/sittings/:id/resume",
+      "/sittings/:id/sections/:section/extra-time",
+      "/sittings/:id/score",
+    ],
+    refused: [
+      (proctor, "/members/*"),
+      (proctor, "/questions/*"),
+      (proctor, "/exams/:id/scores"),
+      (proctor, "/sittings/:id/score"),
+      (examiner, "POST /exams"),
+      (examiner, "POST /questions"),
+      (examiner, "/questions/:id/retire"),
+      (examiner, "/questions/:id/gives-away/*"),
+      (author, "/members/*"),
+    ],
+    leavers: [(spare, spare.new_request("POST", "/logout", ""))],
+  }
+}
+
+test "each route keeps candidates apart, and keeps to its role" with scenarios {
+  set_time_limit(5m)
+  access_test.run(with_server, set_up_customer)
+}
+
+// This sends thousands of generated requests, and fails if one breaks a rule in state.stet, causes
+// a panic or gets a 500.
+test "no sequence of requests breaks a rule" (seed: request_search.Seed) with scenarios {
+  set_time_limit(5m)
+  request_search.run(with_server, seed, set_up_customer)
+}

@@ -3,7 +3,7 @@ import server/http
 import server/saved_state { Tx }
 import server/store
 import ./access
-import ./bank { Bank }
+import ./bank { Bank, Question }
 import ./draw
 import ./paper { Paper, Papers }
 import ./plan { Plan, Title }
@@ -60,6 +60,8 @@ pub State is saved_state.Stored {
     // A new table won't compile until it's listed here.
     State { questions, exams, sittings, papers, answers } = after
 
+    // ## The bank
+
     // Papers refer to questions by id, so an edit would change every paper that has the question.
     is_question_fixed = questions.all_changes(before.questions, (_, was, now) => {
       was is none or now?.content == was?.content
@@ -77,14 +79,30 @@ pub State is saved_state.Stored {
 
     // The search for a paper relies on this.
     are_marks_mutual = questions.all_changes(before.questions, (id, was, now) => {
-      marks = now?.gives_away else []
-      marks.all(other => bank.is_marked(questions, other, id))
-        and (was?.gives_away else []).all(other => {
-          marks.has(other) or not bank.is_marked(questions, other, id)
-        })
+      marks_only_in(now, was).all(other => bank.is_marked(questions, other, id))
+        and marks_only_in(was, now).all(other => not bank.is_marked(questions, other, id))
     })
 
     tx.guard_rule("a mark is on both of its questions", are_marks_mutual)
+
+    // A request may break this rule and the next, so each has a message, which is sent with a 409.
+    is_mark_in_time = questions.all_changes(before.questions, (id, was, now) => {
+      marks_only_in(now, was).all(other => not paper.any_has_both(papers, id, other))
+    })
+
+    tx.guard_rule(
+      "no paper has both questions of a new mark",
+      is_mark_in_time,
+      message: "A paper already has both questions. Retire one, and add it again with the mark.",
+    )
+
+    tx.guard_rule(
+      "the bank has at most 50,000 questions",
+      questions.size() <= bank.max_questions,
+      message: "The question bank is full.",
+    )
+
+    // ## Exams, sittings and their timers
 
     is_exam_fixed = exams.all_old_rows(before.exams, _ => false)
     kept_exams = tx.keeps_rule("an exam is never changed or removed", is_exam_fixed)
@@ -128,6 +146,8 @@ pub State is saved_state.Stored {
     kept_losses = tx.keeps_rule("only its candidate gives up a sitting's time", is_loss_chosen)
     proved require kept_losses
 
+    // ## Papers and answers
+
     is_paper_fixed = papers.all_old_rows(before.papers, _ => false)
     kept_papers = tx.keeps_rule("a paper is never changed or removed", is_paper_fixed)
     proved require kept_papers
@@ -151,26 +171,13 @@ pub State is saved_state.Stored {
       is_answer_in_time,
     )
     proved require kept_answers
-
-    // A request may break this rule and the next, so each has a message, which is sent with a 409.
-    is_mark_in_time = questions.all_changes(before.questions, (id, was, now) => {
-      (now?.gives_away else []).all(other => {
-        (was?.gives_away else []).has(other) or not paper.any_has_both(papers, id, other)
-      })
-    })
-
-    tx.guard_rule(
-      "no paper has both questions of a new mark",
-      is_mark_in_time,
-      message: "A paper already has both questions. Retire one, and add it again with the mark.",
-    )
-
-    tx.guard_rule(
-      "the bank has at most 50,000 questions",
-      questions.size() <= bank.max_questions,
-      message: "The question bank is full.",
-    )
   }
+}
+
+// The marks that one version of a question has, and the other lacks.
+fn marks_only_in(version: Question?, other_version: Question?) -> List<Text> {
+  in_other = Set.of(other_version?.gives_away else [])
+  (version?.gives_away else []).filter(id => not in_other.has(id))
 }
 
 // Tests each timer that a change edits. `rule` is given its sitting, the timer as it would stand at

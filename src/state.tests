@@ -8,7 +8,7 @@ const start: Moment = Moment.epoch()
 // Ann's sitting began at `start`, and Bo's is waiting.
 fn sample() -> State {
   var state = State { questions: bank_of("k1 k2 k3 s1 s2", marks: "k2-s2") }
-  state.questions.put("k3", bank.Question { ..question("k3"), status: :withdrawn })
+  state.questions.put("k3", Question { ..question("k3"), status: :withdrawn })
   two_sections = [section([("k", 1)]), section([("s", 1)])]
   state.exams.insert("exam", Exam { title: "Sea", plan: two_sections, spare: paper_of("k1 | s1") })
   for name in ["ann", "bo"] {

@@ -1,32 +1,123 @@
-// A short check of the built server, on real sockets and files. It runs in an empty folder, with
-// the program's path in PROGRAM, a free port in PORT, and its address in URL.
+// Sits the largest paper on the built server, with real sockets and files, and kills the server
+// partway. It runs in an empty folder, with the program's path in PROGRAM, a free port in PORT, and
+// its address in URL.
 import exec
 import json { Json }
 import settings
+import tasks
 import web
+
+const paper_size = 500
 
 data Login is Json { name: Text, password: Text }
 data Joined is Json { token: Text }
+data Added is Json { id: Text }
+
+data Question is Json {
+  topic: Text,
+  difficulty: Text,
+  prompt: Text,
+  choices: List<Text>,
+  correct: Int,
+  gives_away: List<Text>,
+}
+
+data Need is Json { topic: Text, difficulty: Text, count: Int }
+data Section is Json { title: Text, minutes: Int, needs: List<Need> }
+data Exam is Json { title: Text, sections: List<Section> }
+
+data Item is Json { prompt: Text, choices: List<Text> }
+data Paper is Json { questions: List<Item> }
+data SectionClock is Json { left_ms: Int }
+data Sitting is Json { as_of_ms: Int, sections: List<SectionClock> }
+data Score is Json { points: Int, out_of: Int }
+data Scores is Json { items: List<Score> }
 
 // Starts the server, and waits until it says that it's ready.
 fn start() -> exec.Child {
   program = settings.program("PROGRAM") else panic("PROGRAM isn't set")
-  options = exec.Start { output: :pipe, error: :inherit, overrides: exec.any_environment() }
+  options = exec.Start {
+    output: :pipe,
+    error: :inherit,
+    overrides: exec.any_environment(),
+    settings: [
+      exec.EnvVar { name: "ADMIN_NAME", value: "admin" },
+      exec.EnvVar { name: "ADMIN_PASSWORD", value: "a long password" },
+    ],
+  }
+
   :started(server) = exec.start(program, options) else panic("the server didn't start")
   if Exec.stream(server, :output)?.next() is none { panic("the server didn't start") }
   server
 }
 
-fn main() {
+fn signed_in(name: Str, is_new: Bool) -> web.Client {
   url = settings.url("URL") else panic("URL isn't set")
-  var api = web.Client { site: web.site(url) }, server = start()
-  login = json.encode(Login { name: "ann", password: "a long password" })
-  _ = api.post_json<Joined>("/join", login)
+  var api = web.Client { site: web.site(url) }
+  login = json.encode(Login { name, password: "a long password" })
+  token = api.post_json<Joined>(if is_new { "/join" } else { "/login" }, login).token
+  api.auth = web.bearer_from_secret(copy token, url)
+  api
+}
 
-  // The account is really on the disk.
+// Every text is as long as it may be. A prompt begins with its family, and the right choice with 7.
+fn add_question(admin: web.Client, family: Int, gives_away: [Text]) -> Text {
+  question = Question {
+    topic: "knots",
+    difficulty: "hard",
+    prompt: "{family} ".pad_end(10_000, '?'),
+    choices: List.filled_by(10, i => "{i}".pad_end(1_000, '.')),
+    correct: 7,
+    gives_away: copy gives_away,
+  }
+
+  admin.post_json<Added>("/questions", json.encode(question)).id
+}
+
+fn closing_time(sitting: Sitting) -> Int { sitting.as_of_ms + sitting.sections[0].left_ms }
+
+fn main() {
+  var server = start()
+  (admin, ann) = (signed_in("admin", is_new: false), signed_in("ann", is_new: true))
+
+  // The two questions of a family give each other away, so the paper needs one from every family.
+  ids = List.filled_by(paper_size, family => add_question(admin, family, []))
+  twins = List.filled_by(paper_size, family => add_question(admin, family, [ids[family]]))
+  needs: List<Need> = [Need { topic: "knots", difficulty: "hard", count: paper_size }]
+  plan = Exam { title: "Long", sections: [Section { title: "All", minutes: 60, needs }] }
+  exam = admin.post_json<Added>("/exams", json.encode(plan)).id
+  id = admin.post_json<Added>("/exams/{exam}/sittings", `{"candidate":"ann"}`).id
+
+  closes_at = closing_time(ann.post_json<Sitting>("/sittings/{id}/start", "\{}"))
+  paper = ann.get_json<Paper>("/sittings/{id}/sections/0")
+  families = Set.of(paper.questions.map(item => item.prompt))
+  if paper.questions.size != paper_size or families.size != paper_size { panic("a bad paper") }
+
+  _ = tasks.map_index(
+    10,
+    first => for place in first..paper_size by 10 {
+      choice =
+        paper.questions[place].choices.find_where(it => it.starts_with("7")) else panic("lost")
+      request = web.Request {
+        method: "PUT",
+        body: :json(json.object().put("choice", choice).finish()),
+      }
+
+      _ = ann.request("/sittings/{id}/sections/0/answers/{place}", request)
+    },
+  )
+
   _ = exec.stop(server, :kill, 0s)
   server = start()
-  _ = api.post_json<Joined>("/login", login)
+  if ann.get_json<Paper>("/sittings/{id}/sections/0") != paper { panic("the paper changed") }
+  if closing_time(ann.get_json<Sitting>("/sittings/{id}")) != closes_at {
+    panic("the clock changed")
+  }
+
+  _ = ann.post("/sittings/{id}/sections/0/finish", :empty)
+  for faulty in [ids[0], twins[0]] { _ = admin.post("/questions/{faulty}/withdraw", :empty) }
+  scores = admin.get_json<Scores>("/exams/{exam}/scores").items
+  if scores != [Score { points: paper_size - 1, out_of: paper_size - 1 }] { panic("a wrong score") }
 
   if exec.stop(server, :term, 10s) is not :exited(0) { panic("the server didn't stop cleanly") }
 }

@@ -13,3 +13,20 @@
 5. A break or a pause costs me no time, and I get exactly the extra minutes that I was granted.
 6. My score counts each question that I got right and that hasn't been withdrawn, and nothing else.
 7. Nobody else can answer for me, and no candidate sees another's paper, the right answers, or a section that isn't open.
+
+## Other rules that a user would notice
+- One server is one provider, with one bank. All of its staff serve every exam.
+- Anyone can join under any free name, so the proctor who books a name has to know whose it is. Accounts can't be renamed or deleted.
+- Staff can't be booked or sit an exam. An admin comes only from the server's settings.
+- A candidate can retake an exam, but has only one unfinished sitting of it at a time.
+- Questions and exams can't be edited. To correct a question, retire or withdraw it and add another, with its marks.
+- Topics match exactly, including case. A mark holds both ways and across sections, but isn't passed along: A with B and B with C still allows A with C.
+- A paper is drawn when its candidate starts. Both the questions in a section and each question's choices are shuffled, so a choice mustn't say "all of the above".
+- If no paper is found, adding the exam, booking and starting are refused, and no clock starts. The search is limited, so it can miss a paper in a very tight bank. A candidate then gets the questions that were found when the exam was added, shuffled anew, if they're still allowed.
+- Each section and break starts by itself when the last one ends, whether or not the candidate is connected. Unused time isn't carried over.
+- An answer is timed when the server saves it, with no grace period. The last one to arrive counts.
+- In a pause or a break, no questions can be read or answered. A pause lasts until a proctor resumes it.
+- If the machine's clock is set back, a running section can gain that much time, and one that was saved as closed stays closed. If it's set forward, the time is lost.
+- Every question is worth one point, and a wrong answer costs nothing. Candidates don't see their scores, and aren't told of a withdrawal.
+- The bank holds 50,000 questions, each with 2 to 10 choices and up to 100 marks. A prompt has up to 10,000 bytes, a choice 1,000, and a topic or a title 200.
+- A paper has up to 50 sections and 500 questions. A section, a break or one grant is up to 1,440 minutes, and a section can have at most a week left.

@@ -121,11 +121,8 @@ pub State is saved_state.Stored {
     )
     proved require kept_sittings
 
-    stays_closed = all_timer_edits(before, after, tx.now, (_, due, saved) => {
-      saved.left.size == due.left.size
-        and every stage in 0..due.left.size { due.left[stage] > 0 or saved.left[stage] == 0 }
-    })
-
+    stays_closed =
+      all_timer_edits(before, after, tx.now, (_, due, saved) => saved.keeps_closed(due))
     kept_closed = tx.keeps_rule("a closed section never reopens", stays_closed)
     proved require kept_closed
 

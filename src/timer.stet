@@ -73,6 +73,12 @@ pub fn Timer.has_no_more_than(self, other: Timer) -> Bool {
     and every stage in 0..@left.size { @left[stage] <= other.left[stage] }
 }
 
+// Whether every stage that's over in `other` is over here too.
+pub fn Timer.keeps_closed(self, other: Timer) -> Bool {
+  @left.size == other.left.size
+    and every stage in 0..@left.size { other.left[stage] > 0 or @left[stage] == 0 }
+}
+
 // Whether this stage is the one that's running down at `now`. A section can be read and answered
 // only then.
 pub fn Timer.is_open(self, stage: Int, now: Moment) -> Bool {

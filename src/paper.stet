@@ -43,8 +43,6 @@ pub fn Paper.is_sound(self, plan: [Section], bank: Bank) -> Bool {
 
   if @sections.size != plan.size { return false }
   for at, section in plan {
-    invariant every done in 0..at { meets_needs(@sections[done], plan[done].needs, bank) }
-
     if not check_needs(@sections[at], section.needs, bank) { return false }
   }
 

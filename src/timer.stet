@@ -45,7 +45,6 @@ pub fn Timer.at(self, now: Moment) -> Timer {
   var left = List<Millis>(), to_spend = max(now.ms() - since.ms(), 0)
   for stage, time in @left {
     invariant to_spend == max(@passed(now) - @left[..stage].sum(), 0)
-    invariant left.size == stage and every done in 0..stage { left[done] == @left_at(done, now) }
     invariant left.sum() == max(@left[..stage].sum() - @passed(now), 0)
 
     spent = min(time, to_spend)

@@ -66,5 +66,10 @@ pub fn proctored_sitting(state: State, tx: Tx, id: Str) -> Sitting {
 }
 
 pub fn is_proctor_of(tx: Tx, sitting: Sitting) -> Bool {
+  // The rules and the routes both call this, so only this claim would notice a mistake in it.
+  claim if result {
+    tx.role > Role.candidate.level and tx.user_id != sitting.candidate
+  }
+
   tx.role >= Role.proctor.level and tx.user_id != sitting.candidate
 }

@@ -212,3 +212,10 @@ pub proof fn the_current_stage_is_the_open_one(timer: Timer, stage: Size, now: M
   require timer.pace is :running(_)
   claim timer.is_open(stage, now) == (timer.at(now).current() == stage)
 }
+
+// The rules and the routes both find a section's stage by these, so tie them to the plan.
+pub proof fn stages_follow_the_plan(sections: Plan, at: Size) {
+  require at < sections.size
+  claim Timer(sections).left[section_stage(at)] == sections[at].minutes * 60_000
+  claim Timer(sections).left[break_stage(at)] == sections[at].break_minutes * 60_000
+}

@@ -3,7 +3,8 @@ import server/access_test { Customer }
 import server/request_search
 import server/scenarios
 import ./scenes {
-  add_question, book, choose, exam_json, hire, log_in, question_json, sign_up, with_server,
+  add_question, book, choose, exam_json, fill_bank, hire, log_in, question_json, sign_up,
+  with_server,
 }
 
 // A customer is one candidate, who has a sitting that's finished, one that's under way and one
@@ -81,9 +82,27 @@ test "each route keeps candidates apart, and keeps to its role" with scenarios {
   access_test.run(with_server, set_up_customer)
 }
 
-// This sends thousands of generated requests, and fails if one breaks a rule in state.stet, causes
+// The search repeats its set-up many times, so this one is short. It passes through every state of
+// a sitting, and lists staff as `people`, so that they send requests too.
+fn set_up_search(name: Str) -> Customer {
+  (admin, candidate) = (log_in("admin"), sign_up(name))
+  ids = fill_bank(admin)
+  exam = admin.post("/exams", exam_json).text_at("id")
+  sitting = "/sittings/{book(admin, exam, name).text_at("id")}"
+  _ = candidate.post("{sitting}/start", "")
+  _ = admin.post("{sitting}/pause", "")
+  _ = admin.post("{sitting}/resume", "")
+  _ = candidate.post("{sitting}/sections/0/finish", "")
+  _ = candidate.post("{sitting}/sections/0/end-break", "")
+  _ = choose(candidate, sitting, 1, 0, 1)
+  _ = candidate.delete("{sitting}/sections/1/answers/0")
+  _ = admin.put("/questions/{ids[0]}/gives-away/{add_question(admin, "knots", "Which?")}", "")
+  Customer { people: [admin, candidate] }
+}
+
+// This sends generated requests, and fails if one breaks a rule in state.stet, causes
 // a panic or gets a 500.
 test "no sequence of requests breaks a rule" (seed: request_search.Seed) with scenarios {
   set_time_limit(5m)
-  request_search.run(with_server, seed, set_up_customer)
+  request_search.run(with_server, seed, set_up_search, requests: 300)
 }

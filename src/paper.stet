@@ -39,7 +39,11 @@ pub fn Paper.shuffle(edit self, edit rng: Rng) {
 
 // Every paper has to pass this before it's saved, so the search that drew it needn't be trusted.
 pub fn Paper.is_sound(self, plan: [Section], bank: Bank) -> Bool {
-  claim result == (@matches_plan(plan, bank) and @is_free_of_giveaways(bank) and @has_no_repeat())
+  claim result
+    == (@matches_plan(plan, bank)
+      and @is_free_of_giveaways(bank)
+      and @has_no_repeat()
+      and @offers_every_choice(bank))
 
   if @sections.size != plan.size { return false }
   for at, section in plan {
@@ -47,6 +51,16 @@ pub fn Paper.is_sound(self, plan: [Section], bank: Bank) -> Bool {
   }
 
   check_marks(@question_ids(), bank)
+    and @sections.all(items => items.all(item => check_order(item, bank)))
+}
+
+fn check_order(item: Item, bank: Bank) -> Bool {
+  claim result == item.offers_each_choice_once(bank)
+
+  count = bank.read(item.question, question => question.content.choices.size) else return false
+  item.order.size == count
+    and item.order.all(choice => choice < count)
+    and every choice in 0..count { item.order.count(it => it == choice) == 1 }
 }
 
 fn check_needs(items: [Item], needs: [Need], bank: Bank) -> Bool {
@@ -93,6 +107,42 @@ spec fn meets_needs(items: [Item], needs: [Need], bank: Bank) -> Bool {
 spec fn Paper.is_free_of_giveaways(self, bank: Bank) -> Bool { are_unmarked(@all_ids(), bank) }
 spec fn Paper.has_no_repeat(self) -> Bool { are_distinct(@all_ids()) }
 spec fn Paper.all_ids(self) -> [Text] { @sections.flat_map(items => items.map(it => it.question)) }
+
+spec fn Paper.offers_every_choice(self, bank: Bank) -> Bool {
+  every items in @sections {
+    every item in items { item.offers_each_choice_once(bank) }
+  }
+}
+
+spec fn Item.offers_each_choice_once(self, bank: Bank) -> Bool {
+  bank.row(@question) is some(question)
+    and @order.size == question.content.choices.size
+    and every choice in @order { choice < question.content.choices.size }
+    and every choice in 0..question.content.choices.size { @times_offered(choice) == 1 }
+}
+
+spec fn Item.times_offered(self, choice: Int) -> Int {
+  opaque
+  @order.count(it => it == choice)
+}
+
+// Whoever is asked a question is offered its right choice, and just once.
+pub proof fn the_right_choice_is_offered(
+  paper: Paper,
+  plan: [Section],
+  bank: Bank,
+  section: Size,
+  place: Size,
+) {
+  require paper.is_sound(plan, bank)
+  require section < paper.sections.size, place < paper.sections[section].size
+
+  spec item = paper.sections[section][place]
+  claim bank.row(item.question) is some(question)
+    and item.times_offered(question.content.correct) == 1
+
+  prove item.offers_each_choice_once(bank)
+}
 
 spec fn are_unmarked(ids: [Text], bank: Bank) -> Bool {
   every id in ids {

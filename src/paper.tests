@@ -31,3 +31,25 @@ test "nor is one with a giveaway, in one section or across two" {
 test "nor is one with a question that's repeated, retired or unknown" {
   expect not is_sound(each("k1 k1 k6! | s1", "k1 k5 k6! | s1", "k1 k9 k6! | s1"))
 }
+
+fn is_sound_with_order(order: [u8], section_at: Size, place: Size) -> Bool {
+  var paper = paper_of("k1 k2 | s1 s2")
+  paper.sections[section_at][place].order = copy order
+  paper.is_sound([section([("k", 2)]), section([("s", 2)])], bank_of("k1 k2 s1 s2"))
+}
+
+test "nor is one that repeats, leaves out or makes up a choice" {
+  (at, place) = (each(0, 1), each(0, 1))
+  expect is_sound_with_order([2, 0, 1], at, place)
+
+  bad_orders: List<List<u8>> = [
+    [],
+    [1, 2],
+    [0, 1],
+    [1, 1, 2],
+    [0, 1, 3],
+    [0, 1, 2, 0],
+    [0, 1, 2, 3],
+  ]
+  for order in bad_orders { expect not is_sound_with_order(order, at, place) }
+}

@@ -12,7 +12,18 @@ pub data PaperIndexes { question: store.Index<Text> }
 
 pub PaperIndexes is store.Indexes<Text, Paper> {
   fn add_keys(edit self, _sitting: Text, paper: Paper) {
-    for id in paper.question_ids() { @question.add(id) }
+    claim every id: Text {
+      @question.has(id) == ((old @question).has(id) or paper.asks(id))
+    }
+
+    ids = paper.question_ids()
+    for done, id in ids {
+      invariant every key: Text {
+        @question.has(key) == ((old @question).has(key) or ids[..done].has(key))
+      }
+
+      @question.add(id)
+    }
   }
 }
 
@@ -20,6 +31,10 @@ pub PaperIndexes is store.Indexes<Text, Paper> {
 pub type Papers = store.Table<Text, Paper, store.InMemory, PaperIndexes>
 
 pub fn any_has_both(papers: Papers, first: Str, second: Str) -> Bool {
+  claim result == any sitting: Text {
+    papers.row(sitting) is some(paper) and paper.asks(first) and paper.asks(second)
+  }
+
   if [first, second].any(id => papers.count_by(it => it.question, id) == 0) { return false }
   with_first = Set.of(papers.all_with_key(it => it.question, first).keys())
   papers.all_with_key(it => it.question, second).keys().any(sitting => with_first.has(sitting))
@@ -104,9 +119,11 @@ spec fn meets_needs(items: [Item], needs: [Need], bank: Bank) -> Bool {
   }
 }
 
-spec fn Paper.is_free_of_giveaways(self, bank: Bank) -> Bool { are_unmarked(@all_ids(), bank) }
+pub spec fn Paper.is_free_of_giveaways(self, bank: Bank) -> Bool { are_unmarked(@all_ids(), bank) }
 spec fn Paper.has_no_repeat(self) -> Bool { are_distinct(@all_ids()) }
 spec fn Paper.all_ids(self) -> [Text] { @sections.flat_map(items => items.map(it => it.question)) }
+
+pub spec fn Paper.asks(self, id: Str) -> Bool { @all_ids().has(id) }
 
 spec fn Paper.offers_every_choice(self, bank: Bank) -> Bool {
   every items in @sections {

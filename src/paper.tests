@@ -53,3 +53,11 @@ test "nor is one that repeats, leaves out or makes up a choice" {
   ]
   for order in bad_orders { expect not is_sound_with_order(order, at, place) }
 }
+
+test "two questions are found together only if one paper has both" {
+  var papers = Papers()
+  papers.insert("ann", paper_of("k1 k2 | s1"))
+  papers.insert("bo", paper_of("k2 k3 | s2"))
+  expect any_has_both(papers, "k1", "s1") and any_has_both(papers, "k3", "k2")
+  expect not any_has_both(papers, "k1", "k3") and not any_has_both(papers, "k1", "k9")
+}

@@ -1,4 +1,6 @@
 // The stored data, and the rules that every change to it has to follow.
+part giveaways
+
 import server/http
 import server/saved_state { Tx }
 import server/store
@@ -86,10 +88,7 @@ pub State is saved_state.Stored {
     tx.guard_rule("a mark is on both of its questions", are_marks_mutual)
 
     // A request may break this rule and the next, so each has a message, which is sent with a 409.
-    is_mark_in_time = questions.all_changes(before.questions, (id, was, now) => {
-      marks_only_in(now, was).all(other => not paper.any_has_both(papers, id, other))
-    })
-
+    is_mark_in_time = are_new_marks_in_time(before, after)
     tx.guard_rule(
       "no paper has both questions of a new mark",
       is_mark_in_time,
@@ -149,12 +148,7 @@ pub State is saved_state.Stored {
     kept_papers = tx.keeps_rule("a paper is never changed or removed", is_paper_fixed)
     proved require kept_papers
 
-    is_paper_sound = papers.all_changes(before.papers, (id, _, now) => {
-      now is some(drawn)
-        and sittings.get(id) is some(sitting)
-        and drawn.is_sound(after.exam_of(sitting).plan, questions)
-    })
-
+    is_paper_sound = are_new_papers_sound(before, after)
     tx.guard_rule("a new paper matches its plan, and has no giveaway", is_paper_sound)
 
     is_answer_in_time = answers.all_changes(before.answers, ((id, section, _), _, _) => {
@@ -168,14 +162,20 @@ pub State is saved_state.Stored {
       is_answer_in_time,
     )
     proved require kept_answers
+
+    // ## What the rules add up to
+
+    // Each rule looks only at the rows that changed. This says that they miss nothing between them.
+    if not tx.skips_proof and is_mark_in_time and is_paper_sound {
+      prove questions.has_same_origin(before.questions)
+      prove papers.has_same_origin(before.papers)
+      proof no_giveaway_gets_in(before, after)
+      proved require if before.has_no_giveaway() { after.has_no_giveaway() }
+    }
   }
 }
 
-// The marks that one version of a question has, and the other lacks.
-fn marks_only_in(version: Question?, other_version: Question?) -> List<Text> {
-  in_other = Set.of(other_version?.gives_away else [])
-  (version?.gives_away else []).filter(id => not in_other.has(id))
-}
+pub proof fn a_new_server_is_in_order() { claim State {}.has_no_giveaway() }
 
 // Tests each timer that a change edits. `rule` is given its sitting, the timer as it would stand at
 // `now` if it had been left alone, and the timer as it's being saved.

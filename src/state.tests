@@ -36,6 +36,10 @@ fn broken_rule(user_id: Str, now: Moment, make_edit: fn(edit State), role: Int =
   if tx.broken_rule is some(broken) { "{broken.text()}" } else { "" }
 }
 
+fn add_mark(edit state: State, first: Str, second: Str) {
+  bank.mark(edit state.questions, first, second) catch _ { panic("both are in the sample") }
+}
+
 test "a question is never reworded or removed" {
   rule = "a question is never reworded or removed"
   expect broken_rule("author", start, state => state.questions.put("k4", question("k4"))) == ""
@@ -60,6 +64,12 @@ test "a mark is on both of its questions" {
   }) == rule
 
   expect broken_rule("author", start, state => state.questions.put("k2", question("k2"))) == rule
+}
+
+test "no paper has both questions of a new mark" {
+  expect broken_rule("author", start, state => add_mark(edit state, "k1", "s2")) == ""
+  expect broken_rule("author", start, state => add_mark(edit state, "k1", "s1"))
+    .starts_with("A paper already has both")
 }
 
 test "an exam is never changed or removed" {

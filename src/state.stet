@@ -120,6 +120,28 @@ pub State is saved_state.Stored {
     )
     proved require kept_sittings
 
+    is_booked_afresh = sittings.all_changes(before.sittings, (_, was, now) => match (was, now) {
+      (none, some(booked)) =>
+        exams.get(booked.exam) is some(exam) and booked.timer == Timer(exam.plan)
+      else => true
+    })
+
+    kept_bookings =
+      tx.keeps_rule("a new sitting is waiting, with its plan's times", is_booked_afresh)
+    proved require kept_bookings
+
+    is_started_once = all_timer_edits(before, after, tx.now, (sitting, due, saved) => {
+      match (due.pace, saved.pace) {
+        (:waiting, :waiting) => true
+        (:waiting, _) => sitting.candidate == tx.user_id and saved.pace == :running(tx.now)
+        (_, _) => saved.pace is not :waiting
+      }
+    })
+
+    kept_starts =
+      tx.keeps_rule("only its candidate starts a sitting, and only once", is_started_once)
+    proved require kept_starts
+
     stays_closed =
       all_timer_edits(before, after, tx.now, (_, due, saved) => saved.keeps_closed(due))
     kept_closed = tx.keeps_rule("a closed section never reopens", stays_closed)
@@ -151,6 +173,17 @@ pub State is saved_state.Stored {
     is_paper_sound = are_new_papers_sound(before, after)
     tx.guard_rule("a new paper matches its plan, and has no giveaway", is_paper_sound)
 
+    comes_with_start = papers.all_changes(
+      before.papers,
+      (id, _, _) => has_started(sittings.get(id)),
+    )
+      and sittings.all_changes(before.sittings, (id, was, now) => {
+        has_started(was) or not has_started(now) or papers.has(id)
+      })
+
+    kept_handouts = tx.keeps_rule("a sitting gets its paper as it starts", comes_with_start)
+    proved require kept_handouts
+
     is_answer_in_time = answers.all_changes(before.answers, ((id, section, _), _, _) => {
       before.sittings.get(id) is some(sitting)
         and sitting.candidate == tx.user_id
@@ -171,11 +204,26 @@ pub State is saved_state.Stored {
       prove papers.has_same_origin(before.papers)
       proof no_giveaway_gets_in(before, after)
       proved require if before.has_no_giveaway() { after.has_no_giveaway() }
+      proved require if before.has_a_paper_for_each_start() { after.has_a_paper_for_each_start() }
     }
   }
 }
 
-pub proof fn a_new_server_is_in_order() { claim State {}.has_no_giveaway() }
+// A sitting has a paper exactly when it has started, and there are no other papers.
+spec fn State.has_a_paper_for_each_start(self) -> Bool {
+  every id: Text {
+    (@papers.row(id) is not none)
+      == (@sittings.row(id) is some(sitting) and sitting.timer.pace is not :waiting)
+  }
+}
+
+pub proof fn a_new_server_is_in_order() {
+  claim State {}.has_no_giveaway() and State {}.has_a_paper_for_each_start()
+}
+
+fn has_started(row: Sitting?) -> Bool {
+  row is some(sitting) and sitting.timer.pace is not :waiting
+}
 
 // Tests each timer that a change edits. `rule` is given its sitting, the timer as it would stand at
 // `now` if it had been left alone, and the timer as it's being saved.

@@ -36,6 +36,10 @@ fn broken_rule(user_id: Str, now: Moment, make_edit: fn(edit State), role: Int =
   if tx.broken_rule is some(broken) { "{broken.text()}" } else { "" }
 }
 
+fn timer_of(minutes: [u8], pace: timer.Pace) -> Timer {
+  Timer { left: minutes.map(it => timer.Millis(Int(it) * 60_000)), pace }
+}
+
 fn add_mark(edit state: State, first: Str, second: Str) {
   bank.mark(edit state.questions, first, second) catch _ { panic("both are in the sample") }
 }
@@ -93,6 +97,35 @@ test "a sitting keeps its exam and candidate, and stays once it starts" {
   }) == rule
 }
 
+fn booking_rule(exam: Str, minutes: [u8], pace: timer.Pace) -> Text {
+  booked = Sitting { exam, candidate: "cy", candidate_name: "cy", timer: timer_of(minutes, pace) }
+  broken_rule("pat", start, state => state.sittings.put("cy", booked))
+}
+
+test "a new sitting is waiting, with its plan's times" {
+  rule = "a new sitting is waiting, with its plan's times"
+  expect booking_rule("exam", [10, 5, 10, 5], :waiting) == ""
+  expect booking_rule("other", [10, 5, 10, 5], :waiting) == rule
+  expect booking_rule("exam", [10, 5, 10, 5], :running(start)) == rule
+  expect booking_rule("exam", [10, 5, 10, 5], :paused) == rule
+  expect booking_rule("exam", [10, 5, 11, 5], :waiting) == rule
+  expect booking_rule("exam", [10, 0, 10, 5], :waiting) == rule
+  expect booking_rule("exam", [10, 5], :waiting) == rule
+}
+
+fn start_bo(edit state: State, drawn: Paper?) {
+  _ = state.sittings.update("bo", row => row.timer.start(start))
+  if drawn is some(it) { state.papers.put("bo", it) }
+}
+
+test "only its candidate starts a sitting, and only once" {
+  rule = "only its candidate starts a sitting, and only once"
+  (user_id, role) = each(("ann", 0), ("", 0), ("pat", 1))
+  expect broken_rule(user_id, start, role: role, state => start_bo(edit state, paper_of("k2 | s1")))
+    == rule
+  expect timer_rule(user_id, access.Role.all[role], [0, 3, 10, 5], :waiting) == rule
+}
+
 test "a paper is never changed or removed" {
   rule = "a paper is never changed or removed"
   expect broken_rule("ann", start, state => state.papers.put("ann", paper_of("k3 | s1"))) == rule
@@ -101,10 +134,20 @@ test "a paper is never changed or removed" {
 
 test "a new paper matches its plan, and has no giveaway" {
   rule = "a new paper matches its plan, and has no giveaway"
-  expect broken_rule("bo", start, state => state.papers.put("bo", paper_of("k2 | s1"))) == ""
-  expect broken_rule("bo", start, state => state.papers.put("bo", paper_of("k2 | s2"))) == rule
-  expect broken_rule("bo", start, state => state.papers.put("bo", paper_of("s1 | k2"))) == rule
+  expect broken_rule("bo", start, state => start_bo(edit state, paper_of("k2 | s1"))) == ""
+  expect broken_rule("bo", start, state => start_bo(edit state, paper_of("k2 | s2"))) == rule
+  expect broken_rule("bo", start, state => start_bo(edit state, paper_of("s1 | k2"))) == rule
   expect broken_rule("bo", start, state => state.papers.put("cy", paper_of("k2 | s1"))) == rule
+
+  var without_right_choice = paper_of("k2 | s1")
+  without_right_choice.sections[1][0].order = [1, 1, 2]
+  expect broken_rule("bo", start, state => start_bo(edit state, without_right_choice)) == rule
+}
+
+test "a sitting gets its paper as it starts" {
+  rule = "a sitting gets its paper as it starts"
+  expect broken_rule("bo", start, state => start_bo(edit state, none)) == rule
+  expect broken_rule("bo", start, state => state.papers.put("bo", paper_of("k2 | s1"))) == rule
 }
 
 test "only its candidate changes an answer, while its section is open" {
@@ -126,7 +169,7 @@ fn timer_rule(
   minutes: [u8],
   pace: timer.Pace = :running(start + 12m),
 ) -> Text {
-  saved = Timer { left: minutes.map(it => timer.Millis(Int(it) * 60_000)), pace }
+  saved = timer_of(minutes, pace)
   broken_rule(user_id, start + 12m, role: role.level, state => {
     _ = state.sittings.update("ann", row => { row.timer = saved })
   })

@@ -164,6 +164,29 @@ pub State is saved_state.Stored {
     kept_losses = tx.keeps_rule("only its candidate gives up a sitting's time", is_loss_chosen)
     proved require kept_losses
 
+    is_pace_free = all_timer_edits(before, after, tx.now, (_, due, saved) => {
+      saved.pace == due.pace or saved.left == due.left
+    })
+
+    kept_pauses = tx.keeps_rule("starting, pausing and resuming change no clock", is_pace_free)
+    proved require kept_pauses
+
+    is_gain_a_grant =
+      all_timer_edits(before, after, tx.now, (_, due, saved) => saved.gains_only_a_grant(due))
+    kept_grants =
+      tx.keeps_rule("extra time is up to 1,440 whole minutes, for one section", is_gain_a_grant)
+    proved require kept_grants
+
+    is_loss_an_ending = all_timer_edits(
+      before,
+      after,
+      tx.now,
+      (_, due, saved) => saved.loses_only_the_open_stage(due),
+    )
+    kept_endings =
+      tx.keeps_rule("only the rest of the open section or break is given up", is_loss_an_ending)
+    proved require kept_endings
+
     // ## Papers and answers
 
     is_paper_fixed = papers.all_old_rows(before.papers, _ => false)

@@ -181,7 +181,8 @@ test "a closed section never reopens" {
 
 test "only a proctor adds time, pauses or resumes" {
   rule = "only a proctor adds time, pauses or resumes"
-  expect timer_rule("pat", :proctor, [0, 3, 11, 5], :paused) == ""
+  expect timer_rule("pat", :proctor, [0, 3, 11, 5]) == ""
+  expect timer_rule("pat", :proctor, [0, 3, 10, 5], :paused) == ""
   expect timer_rule("", :candidate, [0, 3, 10, 5]) == ""
   (user_id, role) = each(("ann", access.Role.candidate), ("ann", :proctor), ("bo", :candidate))
   expect timer_rule(user_id, role, [0, 3, 11, 5]) == rule
@@ -194,6 +195,45 @@ test "only its candidate gives up a sitting's time" {
   expect timer_rule("ann", :candidate, [0, 0, 10, 5]) == ""
   expect timer_rule("pat", :proctor, [0, 0, 10, 5]) == rule
   expect timer_rule("pat", :proctor, [0, 3, 10, 5], :running(start)) == rule
+}
+
+test "starting, pausing and resuming change no clock" {
+  rule = "starting, pausing and resuming change no clock"
+  expect timer_rule("pat", :proctor, [0, 3, 11, 5], :paused) == rule
+  expect broken_rule("bo", start, state => {
+    start_bo(edit state, paper_of("k2 | s1"))
+    _ = state.sittings.update("bo", row => { row.timer.left[0] = 0 })
+  }) == rule
+}
+
+test "extra time is up to 1,440 whole minutes, for one section" {
+  rule = "extra time is up to 1,440 whole minutes, for one section"
+  for (gains, expected) in [
+    ([60_000, 0, 0, 0], ""),
+    ([0, 0, 1_440 * 60_000, 0], ""),
+    ([0, 0, 1_441 * 60_000, 0], rule),
+    ([60_001, 0, 0, 0], rule),
+    ([0, 60_000, 0, 0], rule),
+    ([60_000, 0, 60_000, 0], rule),
+  ] {
+    expect broken_rule("pat", start, role: 1, state => {
+      _ = state.sittings.update(
+        "bo",
+        row => for stage, gain in gains { row.timer.left[stage] += gain },
+      )
+    }) == expected
+  }
+}
+
+test "only the rest of the open section or break is given up" {
+  rule = "only the rest of the open section or break is given up"
+  expect timer_rule("ann", :candidate, [0, 2, 10, 5]) == rule
+  expect timer_rule("ann", :candidate, [0, 3, 0, 5]) == rule
+  expect timer_rule("ann", :candidate, [0, 0, 0, 5]) == rule
+  expect timer_rule("ann", :candidate, [0, 0, 9, 5]) == rule
+  expect broken_rule("bo", start, state => {
+    _ = state.sittings.update("bo", row => { row.timer.left[0] = 0 })
+  }) == rule
 }
 
 test "a withdrawn question stays withdrawn" {

@@ -78,6 +78,33 @@ pub fn Timer.keeps_closed(self, other: Timer) -> Bool {
     and every stage in 0..@left.size { other.left[stage] > 0 or @left[stage] == 0 }
 }
 
+// Whether any time that this has over `other` is what one grant could add.
+pub fn Timer.gains_only_a_grant(self, other: Timer) -> Bool {
+  @left.size == other.left.size and every stage in 0..@left.size {
+    @left[stage] <= other.left[stage]
+      or (stage % 2 == 0
+        and is_grant(@left[stage] - other.left[stage])
+        and @differs_only_in(stage, other))
+  }
+}
+
+fn is_grant(millis: Int) -> Bool { millis % minute == 0 and millis <= plan.max_minutes * minute }
+
+// Whether any time that `other` has over this is all that's left of the stage that's running there.
+pub fn Timer.loses_only_the_open_stage(self, other: Timer) -> Bool {
+  @left.size == other.left.size and every stage in 0..@left.size {
+    @left[stage] >= other.left[stage]
+      or (@left[stage] == 0
+        and other.pace is :running(_)
+        and every earlier in 0..stage { other.left[earlier] == 0 })
+  }
+}
+
+fn Timer.differs_only_in(self, stage: Int, other: Timer) -> Bool {
+  @left.size == other.left.size
+    and every at in 0..@left.size { at == stage or @left[at] == other.left[at] }
+}
+
 // Whether this stage is the one that's running down at `now`. A section can be read and answered
 // only then.
 pub fn Timer.is_open(self, stage: Int, now: Moment) -> Bool {
@@ -157,6 +184,8 @@ pub fn Timer.extend(edit self, stage: Size, minutes: Minutes, now: Moment) {
     }
   }
 
+  claim if succeeds and stage % 2 == 0 { @gains_only_a_grant((old self).at(now)) }
+
   self = @at(now)
   if @left[stage] == 0 { fail closed() }
   @left[stage] = Millis.of(@left[stage] + minutes * minute)
@@ -173,6 +202,8 @@ pub fn Timer.end_early(edit self, stage: Size, now: Moment) {
       @left[other] == if other == stage { 0 } else { (old self).left_at(other, now) }
     }
   }
+
+  claim if succeeds { @loses_only_the_open_stage((old self).at(now)) }
 
   @check_open(stage, now)
   self = @at(now)

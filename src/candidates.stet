@@ -7,6 +7,7 @@ import server/saved_state { Tx }
 import server/verbs { Verbs }
 import ./access
 import ./bank
+import ./clocks
 import ./draw
 import ./paging { Page, Wanted }
 import ./paper { Item }
@@ -144,17 +145,13 @@ fn item_to_answer(state: State, tx: Tx, id: Str, section: Size, place: Size) -> 
 
 // The path names the section, so a request that's repeated or late can't end the next one.
 fn finish_section(caller: SignedIn<Text>, request: Request, id: Str, section: Size) -> Response {
-  database.write(request, caller, (state, tx) => {
-    var sitting = access.own_sitting_to_change(state, tx, id)
-    sitting.timer.end_early(sitting.section_stage(section), tx.now)
-    state.save_and_show(id, sitting, tx.now)
-  })
+  claim before clocks.finish_section(_, _, sitting, at) { sitting == id and at == section }
+
+  database.write(request, caller, (state, tx) => clocks.finish_section(edit state, tx, id, section))
 }
 
 fn end_break(caller: SignedIn<Text>, request: Request, id: Str, section: Size) -> Response {
-  database.write(request, caller, (state, tx) => {
-    var sitting = access.own_sitting_to_change(state, tx, id)
-    sitting.timer.end_early(sitting.break_stage(section), tx.now)
-    state.save_and_show(id, sitting, tx.now)
-  })
+  claim before clocks.end_break(_, _, sitting, at) { sitting == id and at == section }
+
+  database.write(request, caller, (state, tx) => clocks.end_break(edit state, tx, id, section))
 }

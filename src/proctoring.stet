@@ -4,6 +4,7 @@ import json { Json }
 import server/http { Created, Reply, Request, Response }
 import server/verbs { Verbs }
 import ./access { Proctor }
+import ./clocks
 import ./draw
 import ./paging { Page, Wanted }
 import ./plan { Minutes }
@@ -77,19 +78,15 @@ fn cancel(proctor: Proctor, request: Request, id: Str) -> Response {
 }
 
 fn pause(proctor: Proctor, request: Request, id: Str) -> Response {
-  database.write(request, proctor.caller, (state, tx) => {
-    var sitting = access.proctored_sitting(state, tx, id)
-    sitting.timer.pause(tx.now)
-    state.save_and_show(id, sitting, tx.now)
-  })
+  claim before clocks.pause(_, _, sitting) { sitting == id }
+
+  database.write(request, proctor.caller, (state, tx) => clocks.pause(edit state, tx, id))
 }
 
 fn resume(proctor: Proctor, request: Request, id: Str) -> Response {
-  database.write(request, proctor.caller, (state, tx) => {
-    var sitting = access.proctored_sitting(state, tx, id)
-    sitting.timer.resume(tx.now)
-    state.save_and_show(id, sitting, tx.now)
-  })
+  claim before clocks.resume(_, _, sitting) { sitting == id }
+
+  database.write(request, proctor.caller, (state, tx) => clocks.resume(edit state, tx, id))
 }
 
 data ExtraTime is Json { minutes: Minutes }
@@ -102,9 +99,11 @@ fn grant_extra_time(
   section: Size,
   extra: ExtraTime,
 ) -> Response {
+  claim before clocks.grant(_, _, sitting, at, minutes) {
+    sitting == id and at == section and minutes == extra.minutes
+  }
+
   database.write(request, proctor.caller, (state, tx) => {
-    var sitting = access.proctored_sitting(state, tx, id)
-    sitting.timer.extend(sitting.section_stage(section), extra.minutes, tx.now)
-    state.save_and_show(id, sitting, tx.now)
+    clocks.grant(edit state, tx, id, section, extra.minutes)
   })
 }

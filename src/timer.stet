@@ -108,10 +108,7 @@ fn Timer.differs_only_in(self, stage: Int, other: Timer) -> Bool {
 // Whether this stage is the one that's running down at `now`. A section can be read and answered
 // only then.
 pub fn Timer.is_open(self, stage: Int, now: Moment) -> Bool {
-  claim result
-    == (@pace is :running(_)
-      and 0 <= stage < @left.size
-      and @left[..stage].sum() <= @passed(now) < @left[..stage].sum() + @left[stage])
+  claim result == @runs(stage, now)
 
   :running(since) = @pace else return false
   if not (0 <= stage < @left.size) { return false }
@@ -226,6 +223,13 @@ pub spec fn Timer.left_at(self, stage: Int, now: Moment) -> Int {
   }
 }
 
+// The timer is running, the stages before this one have run out, and this one hasn't.
+pub spec fn Timer.runs(self, stage: Int, now: Moment) -> Bool {
+  @pace is :running(_)
+    and 0 <= stage < @left.size
+    and @left[..stage].sum() <= @passed(now) < @left[..stage].sum() + @left[stage]
+}
+
 // However often a timer is brought up to date and saved, it reads as if it never had been.
 pub proof fn saving_changes_nothing(timer: Timer, saved_at: Moment, now: Moment, stage: Int) {
   require saved_at <= now, not (timer.pace is :running(since) and saved_at < since)
@@ -242,6 +246,16 @@ pub proof fn a_late_stage_is_not_open(timer: Timer, stage: Size, ran_out: Moment
 pub proof fn the_current_stage_is_the_open_one(timer: Timer, stage: Size, now: Moment) {
   require timer.pace is :running(_)
   claim timer.is_open(stage, now) == (timer.at(now).current() == stage)
+
+  if stage < timer.left.size { stages_run_out_in_order(timer, stage, now) }
+}
+
+proof fn stages_run_out_in_order(timer: Timer, stage: Size, now: Moment) {
+  require stage <= timer.left.size
+  claim (timer.left[..stage].sum() <= timer.passed(now))
+    == every earlier in 0..stage { timer.left_at(earlier, now) == 0 }
+
+  if stage > 0 { stages_run_out_in_order(timer, stage - 1, now) }
 }
 
 // The rules and the routes both find a section's stage by these, so tie them to the plan.

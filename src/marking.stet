@@ -15,6 +15,7 @@ pub fn outcome(item: Item, answer: Size?, questions: Bank) -> Outcome {
       == (question.status is not :withdrawn
         and answer is some(place)
         and item.order[place] == question.content.correct)
+  claim result is :withdrawn or (result is :unanswered) == (answer is none)
 
   question = bank.known(questions, item.question)
   if question.status is :withdrawn { return :withdrawn }

@@ -1,4 +1,6 @@
 // The routes for examiners.
+part score_terms
+
 import error
 import json { Json }
 import server/http { Request, Response }
@@ -7,6 +9,7 @@ import ./access { Examiner }
 import ./bank
 import ./marking { Outcome, Score }
 import ./paging { Page, Wanted }
+import ./paper { Item }
 import ./sitting { Sitting }
 import ./state { database, State }
 
@@ -21,10 +24,21 @@ data MarkedItem { question: Text, answer: Int?, outcome: Outcome }
 MarkedItem is Json { writes_null = true }
 
 fn mark_paper(state: State, id: Str) -> List<List<MarkedItem>> {
+  claim state.papers.row(id)?.sections.size == result.size
+  claim every section, questions in result { marks_section(questions, state, id, section) }
+
   var marked = List<List<MarkedItem>>()
   for section, items in state.paper_of(id).sections {
+    invariant marked.size == section
+    invariant every done, questions in marked { marks_section(questions, state, id, done) }
+
     var in_section = List<MarkedItem>()
     for place, item in items {
+      invariant in_section.size == place
+      invariant every done, question in in_section {
+        marks_item(question, state, id, section, done)
+      }
+
       answer = state.answers.get((id, section, place))
       in_section.push(MarkedItem {
         question: item.question,
@@ -39,47 +53,102 @@ fn mark_paper(state: State, id: Str) -> List<List<MarkedItem>> {
   marked
 }
 
-fn score_of(items: [MarkedItem]) -> Score { marking.score(items.map(item => item.outcome)) }
+fn score_of(items: [MarkedItem]) -> Score {
+  claim result.points == points_in(items) and result.out_of == counted_in(items)
 
+  marking.score(items.map(item => item.outcome))
+}
+
+data SectionScore is Json { points: Int, out_of: Int, questions: List<MarkedItem> }
 data ScoreView is Json { sitting: Text, candidate: Text, points: Int, out_of: Int }
+data MarkedPaper is Json { score: ScoreView, sections: List<SectionScore> }
+
+fn section_score(questions: [MarkedItem]) -> SectionScore {
+  claim result.questions == questions
+  claim result.points == points_in(questions) and result.out_of == counted_in(questions)
+
+  Score { points, out_of } = score_of(questions)
+  SectionScore { points, out_of, questions }
+}
 
 fn total(id: Str, sitting: Sitting, marked: [List<MarkedItem>]) -> ScoreView {
+  claim result.sitting == id and result.candidate == sitting.candidate_name
+  claim result.points == marked.sum(items => points_in(items))
+  claim result.out_of == marked.sum(items => counted_in(items))
+
+  proof sections_add_up(marked)
   Score { points, out_of } = score_of(marked.flat_map(items => items))
   ScoreView { sitting: id, candidate: sitting.candidate_name, points, out_of }
 }
 
 // Only finished sittings are scored, or a score would tell which answers are right while they can
 // still be changed.
-fn list(_: Examiner, request: Request, id: Str, wanted: Wanted) -> Page<ScoreView> {
-  now = Clock.now()
-  database.read(request, state => {
-    _ = error.found(state.exams.get(id))
-    rows = state.sittings.all_with_key(it => it.exam, id)
-    Page(rows.page(wanted.from, wanted.limit, (key, row) => {
-      if row.status(now) is :finished { total(key, row, mark_paper(state, key)) } else { none }
-    }))
-  })
+fn final_score(state: State, id: Str, sitting: Sitting, now: Moment) -> ScoreView? {
+  claim (result is not none) == has_run_out(sitting, now)
+  claim if result is some(score) { is_score_of(score, state, id, sitting) }
+
+  if sitting.status(now) is not :finished { return none }
+  marked = mark_paper(state, id)
+  proof marks_add_up(marked, state, id)
+  total(id, sitting, marked)
 }
 
-data SectionScore is Json { points: Int, out_of: Int, questions: List<MarkedItem> }
-data MarkedPaper is Json { score: ScoreView, sections: List<SectionScore> }
+fn final_scores(state: State, exam: Str, wanted: Wanted, now: Moment) -> Page<ScoreView> {
+  claim succeeds == (state.exams.row(exam) is not none)
+  claim if succeeds {
+    every score in result.items {
+      state.sittings.row(score.sitting) is some(sitting)
+        and sitting.exam == exam
+        and has_run_out(sitting, now)
+        and is_score_of(score, state, score.sitting, sitting)
+    }
+  }
+
+  _ = error.found(state.exams.get(exam))
+  rows = state.sittings.all_with_key(it => it.exam, exam)
+  Page(rows.page(wanted.from, wanted.limit, (id, sitting) => final_score(state, id, sitting, now)))
+}
+
+fn marked_paper(state: State, id: Str, now: Moment) -> MarkedPaper {
+  claim succeeds == (state.sittings.row(id) is some(row) and has_run_out(row, now))
+  claim if succeeds {
+    state.sittings.row(id) is some(row) and is_score_of(result.score, state, id, row)
+  }
+
+  claim if succeeds {
+    result.sections.size == section_count(state, id) and every section, score in result.sections {
+      marks_section(score.questions, state, id, section)
+        and score.points == points_in(score.questions)
+        and score.out_of == counted_in(score.questions)
+    }
+  }
+
+  sitting = error.found(state.sittings.get(id))
+  if sitting.status(now) is not :finished {
+    fail error.conflict("the sitting hasn't finished", code: "not_finished")
+  }
+
+  marked = mark_paper(state, id)
+  proof marks_add_up(marked, state, id)
+  MarkedPaper { score: total(id, sitting, marked), sections: marked.map(it => section_score(it)) }
+}
+
+fn list(_: Examiner, request: Request, id: Str, wanted: Wanted) -> Page<ScoreView> {
+  claim if succeeds {
+    any final_scores(_, exam, _, _) returned page { exam == id and identical(page, result) }
+  }
+
+  now = Clock.now()
+  database.read(request, state => final_scores(state, id, wanted, now))
+}
 
 fn show(_: Examiner, request: Request, id: Str) -> MarkedPaper {
+  claim if succeeds {
+    any marked_paper(_, sitting, _) returned marked { sitting == id and identical(marked, result) }
+  }
+
   now = Clock.now()
-  database.read(request, state => {
-    sitting = error.found(state.sittings.get(id))
-    if sitting.status(now) is not :finished {
-      fail error.conflict("the sitting hasn't finished", code: "not_finished")
-    }
-
-    marked = mark_paper(state, id)
-    sections = marked.map(questions => {
-      Score { points, out_of } = score_of(questions)
-      SectionScore { points, out_of, questions }
-    })
-
-    MarkedPaper { score: total(id, sitting, marked), sections }
-  })
+  database.read(request, state => marked_paper(state, id, now))
 }
 
 fn withdraw(examiner: Examiner, request: Request, id: Str) -> Response {

@@ -92,3 +92,27 @@ test "only examiners withdraw or get scores, and only of finished sittings" with
     }
   })
 }
+
+test "the pages of scores have each finished sitting once, and a retake is scored apart"
+    with scenarios {
+  with_hall(Hall { admin, pat, ann, exam, sitting, .. } => {
+    _ = ann.post("{sitting}/start", "")
+    pick(ann, sitting, 0, "Knot A?", "right")
+    wait(35m)
+
+    // Neither a sitting that's waiting nor one of another exam belongs in the list.
+    _ = sign_up("bo")
+    expect book(pat, exam, "bo").status() == 201
+    other_exam = admin.post("/exams", scenes.exam_json).text_at("id")
+    later = [other_exam, exam].map(it => book(pat, it, "ann").text_at("id"))
+    for id in later { expect ann.post("/sittings/{id}/start", "").status() == 200 }
+    wait(35m)
+
+    first = admin.get("/exams/{exam}/scores?limit=1")
+    expect "/sittings/{first.text_at("items.0.sitting")}" == sitting
+    expect fraction(first, "items.0") == "1/3"
+    second = admin.get("/exams/{exam}/scores?limit=1&from={first.text_at("next")}")
+    expect second.text_at("items.0.sitting") == later[1] and fraction(second, "items.0") == "0/3"
+    expect second.json_at("next") == "null"
+  })
+}

@@ -37,6 +37,8 @@ pub type Status = waiting | in_section | on_break | paused | finished
 pub Status is Json
 
 pub fn Sitting.status(self, now: Moment) -> Status {
+  claim (result is :finished) == every at in 0..@timer.left.size { @timer.left_at(at, now) == 0 }
+
   stage = @timer.at(now).current() else return :finished
   match @timer.pace {
     :waiting => :waiting

@@ -1,0 +1,102 @@
+// What the claims in scores.stet mean by a score. It's defined from the saved rows alone, without
+// the code that marks a paper.
+part of scores
+
+// A point for each place on the paper that earned one, out of all the places that count.
+spec fn is_score_of(score: ScoreView, state: State, id: Str, sitting: Sitting) -> Bool {
+  sections = range_list(0, section_count(state, id))
+  score.sitting == id
+    and score.candidate == sitting.candidate_name
+    and score.points == sections.sum(section => points_earned(state, id, section))
+    and score.out_of == sections.sum(section => points_possible(state, id, section))
+}
+
+spec fn points_earned(state: State, id: Str, section: Int) -> Int {
+  range_list(0, items_of(state, id, section).size)
+    .count(place => earns_a_point(state, id, section, place))
+}
+
+spec fn points_possible(state: State, id: Str, section: Int) -> Int {
+  items_of(state, id, section).count(item => not is_withdrawn(state, item))
+}
+
+// This sitting's answer at this place is the right choice, in the order that this paper has them.
+spec fn earns_a_point(state: State, id: Str, section: Int, place: Int) -> Bool {
+  items_of(state, id, section).get(place) is some(item)
+    and state.questions.row(item.question) is some(question)
+    and question.status is not :withdrawn
+    and chosen(state, id, section, place) == question.content.correct
+}
+
+// The index in the bank of the choice that the candidate picked.
+spec fn chosen(state: State, id: Str, section: Int, place: Int) -> Int? {
+  item = try items_of(state, id, section).get(place)
+  answer = try state.answers.row((id, try Size.of(section), try Size.of(place)))
+  Int(try item.order.get(answer))
+}
+
+spec fn is_withdrawn(state: State, item: Item) -> Bool {
+  state.questions.row(item.question)?.status == :withdrawn
+}
+
+spec fn section_count(state: State, id: Str) -> Int { state.papers.row(id)?.sections.size else 0 }
+
+spec fn items_of(state: State, id: Str, section: Int) -> [Item] {
+  if state.papers.row(id) is some(saved) and 0 <= section < saved.sections.size {
+    saved.sections[section]
+  } else {
+    []
+  }
+}
+
+spec fn has_run_out(sitting: Sitting, now: Moment) -> Bool {
+  every stage in 0..sitting.timer.left.size { sitting.timer.left_at(stage, now) == 0 }
+}
+
+// ## A marked paper
+
+// It has each of the section's questions once, in the paper's order.
+spec fn marks_section(marked: [MarkedItem], state: State, id: Str, section: Int) -> Bool {
+  marked.size == items_of(state, id, section).size
+    and every place, question in marked { marks_item(question, state, id, section, place) }
+}
+
+spec fn marks_item(marked: MarkedItem, state: State, id: Str, section: Int, place: Int) -> Bool {
+  items_of(state, id, section).get(place) is some(item)
+    and marked.question == item.question
+    and marked.answer == chosen(state, id, section, place)
+    and (marked.outcome is :right) == earns_a_point(state, id, section, place)
+    and (marked.outcome is :withdrawn) == is_withdrawn(state, item)
+    and (marked.outcome is :unanswered) == (marked.answer is none and not is_withdrawn(state, item))
+}
+
+spec fn points_in(marked: [MarkedItem]) -> Int { marked.count(it => it.outcome is :right) }
+spec fn counted_in(marked: [MarkedItem]) -> Int { marked.count(it => it.outcome is not :withdrawn) }
+
+// ## Why adding up a marked paper gives that score
+
+proof fn sections_add_up(marked: [List<MarkedItem>]) {
+  claim points_in(marked.flat_map(items => items)) == marked.sum(items => points_in(items))
+  claim counted_in(marked.flat_map(items => items)) == marked.sum(items => counted_in(items))
+}
+
+proof fn a_section_adds_up(marked: [MarkedItem], state: State, id: Str, section: Int) {
+  require marks_section(marked, state, id, section)
+  claim points_in(marked) == points_earned(state, id, section)
+  claim counted_in(marked) == points_possible(state, id, section)
+}
+
+proof fn marks_add_up(marked: [List<MarkedItem>], state: State, id: Str) {
+  require every section, items in marked { marks_section(items, state, id, section) }
+  claim marked.sum(items => points_in(items))
+    == range_list(0, marked.size).sum(section => points_earned(state, id, section))
+  claim marked.sum(items => counted_in(items))
+    == range_list(0, marked.size).sum(section => points_possible(state, id, section))
+
+  prove every section in 0..marked.size {
+    points_in(marked[section]) == points_earned(state, id, section)
+      and counted_in(marked[section]) == points_possible(state, id, section)
+  } by {
+    a_section_adds_up(marked[section], state, id, section)
+  }
+}

@@ -1,19 +1,15 @@
 // The routes by which a candidate sits an exam.
-import error
 import json { Json }
 import server/http { Request, Response, SignedIn }
 import server/rules
-import server/saved_state { Tx }
 import server/verbs { Verbs }
 import ./access
-import ./bank
+import ./answering { SectionView }
 import ./clocks
 import ./draw
 import ./paging { Page, Wanted }
-import ./paper { Item }
 import ./sitting { Sitting, SittingView }
 import ./state { database, State }
-import ./timer
 
 pub fn add_routes(edit router: http.Router<Text>) {
   router.read("GET /sittings", list)
@@ -73,33 +69,15 @@ fn start(caller: SignedIn<Text>, request: Request, id: Str) -> Response {
   })
 }
 
-// This leaves out the question's id, which would let candidates match up their papers.
-data ItemView { prompt: Text, choices: List<Text>, answer: Int? }
-ItemView is Json { writes_null = true }
-
-data SectionView is Json { title: Text, left_ms: Int, questions: List<ItemView> }
-
-// The questions are hidden in a pause too, or it would be extra time.
 fn show_section(caller: SignedIn<Text>, request: Request, id: Str, section: Size) -> SectionView {
-  now = Clock.now()
-  database.read(request, state => {
-    sitting = access.own_sitting(state, caller, id)
-    stage = sitting.section_stage(section)
-    sitting.timer.check_open(stage, now)
-
-    var questions = List<ItemView>()
-    for place, item in state.paper_of(id).sections[section] {
-      content = bank.known(state.questions, item.question).content
-      questions.push(ItemView {
-        prompt: content.prompt,
-        choices: item.order.map(at => content.choices[at]),
-        answer: state.answers.get((id, section, place)),
-      })
+  claim if succeeds {
+    any answering.show_section(_, viewer, sitting, at, _) returned view {
+      identical(viewer, caller) and sitting == id and at == section and view == result
     }
+  }
 
-    title = state.exam_of(sitting).plan[section].title
-    SectionView { title, left_ms: sitting.timer.at(now).left[stage], questions }
-  })
+  now = Clock.now()
+  database.read(request, state => answering.show_section(state, caller, id, section, now))
 }
 
 data Answer is Json { choice: Size }
@@ -112,11 +90,12 @@ fn answer(
   place: Size,
   given: Answer,
 ) -> Response {
+  claim before answering.answer(_, _, sitting, at, item, choice) {
+    sitting == id and at == section and item == place and choice == given.choice
+  }
+
   database.write(request, caller, (state, tx) => {
-    item = item_to_answer(state, tx, id, section, place)
-    error.check(given.choice < item.order.size, "the question has no such choice")
-    state.answers.put((id, section, place), given.choice)
-    http.empty(204)
+    answering.answer(edit state, tx, id, section, place, given.choice)
   })
 }
 
@@ -127,20 +106,13 @@ fn clear_answer(
   section: Size,
   place: Size,
 ) -> Response {
-  database.write(request, caller, (state, tx) => {
-    _ = item_to_answer(state, tx, id, section, place)
-    state.answers.remove((id, section, place))
-    http.empty(204)
-  })
-}
+  claim before answering.clear_answer(_, _, sitting, at, item) {
+    sitting == id and at == section and item == place
+  }
 
-// An answer is timed as it's saved, which is after all of it has arrived. So a client gains nothing
-// by opening a request in time and sending its body late.
-fn item_to_answer(state: State, tx: Tx, id: Str, section: Size, place: Size) -> Item {
-  sitting = access.own_sitting_to_change(state, tx, id)
-  sitting.timer.check_open(sitting.section_stage(section), tx.now)
-  state.paper_of(id).sections[section].get(place)
-    else fail error.not_found("there's no such question")
+  database.write(request, caller, (state, tx) => {
+    answering.clear_answer(edit state, tx, id, section, place)
+  })
 }
 
 // The path names the section, so a request that's repeated or late can't end the next one.

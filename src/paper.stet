@@ -44,6 +44,10 @@ pub fn Paper.question_ids(self) -> List<Text> {
   @sections.flat_map(items => items.map(item => item.question))
 }
 
+pub fn Paper.has_choice(self, section: Size, place: Size, choice: Size) -> Bool {
+  @sections.get(section)?.get(place) is some(item) and choice < item.order.size
+}
+
 // Shuffles the questions within each section, and the choices of each question.
 pub fn Paper.shuffle(edit self, edit rng: Rng) {
   for edit items in @sections {

@@ -12,17 +12,17 @@ spec fn is_score_of(score: ScoreView, state: State, id: Str, sitting: Sitting) -
 }
 
 spec fn points_earned(state: State, id: Str, section: Int) -> Int {
-  range_list(0, items_of(state, id, section).size)
+  range_list(0, state.items_of(id, section).size)
     .count(place => earns_a_point(state, id, section, place))
 }
 
 spec fn points_possible(state: State, id: Str, section: Int) -> Int {
-  items_of(state, id, section).count(item => not is_withdrawn(state, item))
+  state.items_of(id, section).count(item => not is_withdrawn(state, item))
 }
 
 // This sitting's answer at this place is the right choice, in the order that this paper has them.
 spec fn earns_a_point(state: State, id: Str, section: Int, place: Int) -> Bool {
-  items_of(state, id, section).get(place) is some(item)
+  state.items_of(id, section).get(place) is some(item)
     and state.questions.row(item.question) is some(question)
     and question.status is not :withdrawn
     and chosen(state, id, section, place) == question.content.correct
@@ -30,8 +30,8 @@ spec fn earns_a_point(state: State, id: Str, section: Int, place: Int) -> Bool {
 
 // The index in the bank of the choice that the candidate picked.
 spec fn chosen(state: State, id: Str, section: Int, place: Int) -> Int? {
-  item = try items_of(state, id, section).get(place)
-  answer = try state.answers.row((id, try Size.of(section), try Size.of(place)))
+  item = try state.items_of(id, section).get(place)
+  answer = try state.answer_at(id, section, place)
   Int(try item.order.get(answer))
 }
 
@@ -41,14 +41,6 @@ spec fn is_withdrawn(state: State, item: Item) -> Bool {
 
 spec fn section_count(state: State, id: Str) -> Int { state.papers.row(id)?.sections.size else 0 }
 
-spec fn items_of(state: State, id: Str, section: Int) -> [Item] {
-  if state.papers.row(id) is some(saved) and 0 <= section < saved.sections.size {
-    saved.sections[section]
-  } else {
-    []
-  }
-}
-
 spec fn has_run_out(sitting: Sitting, now: Moment) -> Bool {
   every stage in 0..sitting.timer.left.size { sitting.timer.left_at(stage, now) == 0 }
 }
@@ -57,12 +49,12 @@ spec fn has_run_out(sitting: Sitting, now: Moment) -> Bool {
 
 // It has each of the section's questions once, in the paper's order.
 spec fn marks_section(marked: [MarkedItem], state: State, id: Str, section: Int) -> Bool {
-  marked.size == items_of(state, id, section).size
+  marked.size == state.items_of(id, section).size
     and every place, question in marked { marks_item(question, state, id, section, place) }
 }
 
 spec fn marks_item(marked: MarkedItem, state: State, id: Str, section: Int, place: Int) -> Bool {
-  items_of(state, id, section).get(place) is some(item)
+  state.items_of(id, section).get(place) is some(item)
     and marked.question == item.question
     and marked.answer == chosen(state, id, section, place)
     and (marked.outcome is :right) == earns_a_point(state, id, section, place)

@@ -7,7 +7,7 @@ import server/store
 import ./access
 import ./bank { Bank, Question }
 import ./draw
-import ./paper { Paper, Papers }
+import ./paper { Item, Paper, Papers }
 import ./plan { Plan, Title }
 import ./sitting { Sitting, Sittings, SittingView }
 import ./timer { Timer }
@@ -37,6 +37,19 @@ pub fn State.exam_of(self, sitting: Sitting) -> Exam {
 
 pub fn State.paper_of(self, sitting_id: Str) -> Paper {
   @papers.get(sitting_id) else panic("a sitting that has started has a paper")
+}
+
+// How claims read a sitting's paper and its answers.
+pub spec fn State.items_of(self, id: Str, section: Int) -> [Item] {
+  if @papers.row(id) is some(saved) and 0 <= section < saved.sections.size {
+    saved.sections[section]
+  } else {
+    []
+  }
+}
+
+pub spec fn State.answer_at(self, id: Str, section: Int, place: Int) -> Int? {
+  Int(try @answers.row((id, try Size.of(section), try Size.of(place))))
 }
 
 pub fn State.view_of(self, id: Str, sitting: Sitting, now: Moment) -> SittingView {
@@ -218,6 +231,15 @@ pub State is saved_state.Stored {
       is_answer_in_time,
     )
     proved require kept_answers
+
+    // Marking would panic at any other, and take a whole page of scores with it.
+    is_a_choice = answers.all_changes(before.answers, ((id, section, place), _, now) => {
+      choice = now else return true
+      papers.read(id, saved => saved.has_choice(section, place, choice)) else false
+    })
+
+    kept_choices = tx.keeps_rule("an answer is a choice that's on the paper", is_a_choice)
+    proved require kept_choices
 
     // ## What the rules add up to
 

@@ -161,6 +161,13 @@ test "only its candidate changes an answer, while its section is open" {
   expect broken_rule("bo", start, state => state.answers.put(("bo", 0, 0), 0)) == rule
 }
 
+test "an answer is a choice that's on the paper" {
+  rule = "an answer is a choice that's on the paper"
+  expect broken_rule("ann", start, state => state.answers.put(("ann", 0, 0), 2)) == ""
+  expect broken_rule("ann", start, state => state.answers.put(("ann", 0, 0), 3)) == rule
+  expect broken_rule("ann", start, state => state.answers.put(("ann", 0, 1), 0)) == rule
+}
+
 // The rule that's broken if Ann's timer is saved like this, 12 minutes in. Left alone, it would be
 // running, with [0, 3, 10, 5] minutes left.
 fn timer_rule(

@@ -24,15 +24,25 @@ pub fn add_routes(edit router: http.Router<Text>) {
 
 fn list(caller: SignedIn<Text>, request: Request, wanted: Wanted) -> Page<SittingView> {
   now = Clock.now()
-  database.read(request, state => {
-    rows = state.sittings.all_with_key(it => it.candidate, caller.id)
-    Page(rows.page(wanted.from, wanted.limit, (id, row) => state.view_of(id, row, now)))
-  })
+  database.read(request, state => own_sittings(state, caller, wanted, now))
+}
+
+pub fn own_sittings(
+  state: State,
+  caller: SignedIn<Text>,
+  wanted: Wanted,
+  now: Moment,
+) -> Page<SittingView> {
+  rows = state.sittings.all_with_key(it => it.candidate, caller.id)
+  Page(rows.page(wanted.from, wanted.limit, (id, row) => state.view_of(id, row, now)))
 }
 
 fn show(caller: SignedIn<Text>, id: Str) -> SittingView {
-  state = database.state()
-  state.view_of(id, access.visible_sitting(state, caller, id), Clock.now())
+  sitting_view(database.state(), caller, id, Clock.now())
+}
+
+pub fn sitting_view(state: State, caller: SignedIn<Text>, id: Str, now: Moment) -> SittingView {
+  state.view_of(id, access.visible_sitting(state, caller, id), now)
 }
 
 // Draws the paper and starts the first section. A client that isn't sure whether it has started can

@@ -8,7 +8,7 @@ import ./bank { Difficulty, Kind, Topic }
 import ./draw
 import ./paging { Page, Wanted }
 import ./plan { BreakMinutes, Count, Minutes, Need, Plan, Section, Title }
-import ./state { database, Exam }
+import ./state { database, Exam, State }
 
 pub fn add_routes(edit router: http.Router<Text>) {
   router.read("GET /exams", list)
@@ -28,7 +28,7 @@ data SectionJson is Json {
 
 type PlanJson = List<SectionJson> where 1 <= it.size <= plan.max_sections
 
-data ExamView is Json { id: Text, title: Text, sections: List<SectionJson> }
+pub data ExamView is Json { id: Text, title: Text, sections: List<SectionJson> }
 
 fn view(id: Str, exam: Exam) -> ExamView {
   sections = exam.plan.map(Section { title, minutes, break_minutes, needs } => SectionJson {
@@ -46,12 +46,16 @@ fn view(id: Str, exam: Exam) -> ExamView {
 }
 
 fn list(_: Proctor, request: Request, wanted: Wanted) -> Page<ExamView> {
-  database.read(request, state => {
-    Page(state.exams.all().page(wanted.from, wanted.limit, (id, exam) => view(id, exam)))
-  })
+  database.read(request, state => exam_views(state, wanted))
 }
 
-fn show(_: Proctor, id: Str) -> ExamView { view(id, error.found(database.state().exams.get(id))) }
+pub fn exam_views(state: State, wanted: Wanted) -> Page<ExamView> {
+  Page(state.exams.all().page(wanted.from, wanted.limit, (id, exam) => view(id, exam)))
+}
+
+fn show(_: Proctor, id: Str) -> ExamView { exam_view(database.state(), id) }
+
+pub fn exam_view(state: State, id: Str) -> ExamView { view(id, error.found(state.exams.get(id))) }
 
 data NewExam is Json { title: Title, sections: PlanJson }
 

@@ -15,6 +15,7 @@ import ./accounts
 import ./candidates
 import ./closing
 import ./exams
+import ./privacy
 import ./proctoring
 import ./questions
 import ./scores

@@ -2,6 +2,7 @@
 import error
 import json { Json }
 import server/http { Created, Reply, Request, Response }
+import server/saved_state { Tx }
 import server/verbs { Verbs }
 import ./access { Proctor }
 import ./clocks
@@ -23,11 +24,13 @@ pub fn add_routes(edit router: http.Router<Text>) {
 
 fn list(_: Proctor, request: Request, id: Str, wanted: Wanted) -> Page<SittingView> {
   now = Clock.now()
-  database.read(request, state => {
-    _ = error.found(state.exams.get(id))
-    rows = state.sittings.all_with_key(it => it.exam, id)
-    Page(rows.page(wanted.from, wanted.limit, (key, row) => state.view_of(key, row, now)))
-  })
+  database.read(request, state => sittings_of(state, id, wanted, now))
+}
+
+pub fn sittings_of(state: State, exam: Str, wanted: Wanted, now: Moment) -> Page<SittingView> {
+  _ = error.found(state.exams.get(exam))
+  rows = state.sittings.all_with_key(it => it.exam, exam)
+  Page(rows.page(wanted.from, wanted.limit, (id, row) => state.view_of(id, row, now)))
 }
 
 data Booking is Json { candidate: Text }
@@ -67,14 +70,16 @@ fn has_unfinished_sitting(state: State, candidate: Str, exam: Str, now: Moment) 
 }
 
 fn cancel(proctor: Proctor, request: Request, id: Str) -> Response {
-  database.write(request, proctor.caller, (state, tx) => {
-    if access.proctored_sitting(state, tx, id).timer.pace is not :waiting {
-      fail error.conflict("the sitting has started", code: "started")
-    }
+  database.write(request, proctor.caller, (state, tx) => cancel_sitting(edit state, tx, id))
+}
 
-    state.sittings.remove(id)
-    http.empty(204)
-  })
+pub fn cancel_sitting(edit state: State, tx: Tx, id: Str) -> Response {
+  if access.proctored_sitting(state, tx, id).timer.pace is not :waiting {
+    fail error.conflict("the sitting has started", code: "started")
+  }
+
+  state.sittings.remove(id)
+  http.empty(204)
 }
 
 fn pause(proctor: Proctor, request: Request, id: Str) -> Response {

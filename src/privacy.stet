@@ -1,0 +1,148 @@
+// Proves that candidates and proctors learn nothing of the bank, the papers or the answers, except
+// for the words and the answers in a candidate's own open section. Nothing calls this code.
+//
+// Each proof makes one request of two servers that have the same exams and sittings, and shows that
+// they give the same reply or the same refusal. Their other tables may differ in any way, so that
+// covers the right answers, withdrawals, other sections and other candidates' papers.
+//
+// Booking and starting draw from the bank, and aren't covered. privacy.tests tests them.
+import error
+import server/http { Response, SignedIn }
+import server/saved_state { Tx }
+import ./answering
+import ./candidates
+import ./clocks
+import ./exams
+import ./paging { Wanted }
+import ./paper { Item }
+import ./plan { Minutes }
+import ./proctoring
+import ./state { State }
+
+// The routes that a candidate or a proctor may call. Add a case for each new one.
+pub type Read = own_sittings(Wanted) | sitting | exams(Wanted) | exam | sittings_of_exam(Wanted)
+
+pub type Write =
+  | answer(section: Size, place: Size, choice: Size)
+  | clear_answer(section: Size, place: Size)
+  | finish_section(Size)
+  | end_break(Size)
+  | cancel
+  | pause
+  | resume
+  | grant(Size, Minutes)
+
+type Outcome<T> = replied(T) | refused(error.Error)
+
+fn outcome<T>(reply: fn() -> T fails error.Error) -> Outcome<T> {
+  :replied(reply() catch refusal { return :refused(refusal) })
+}
+
+fn reply_to_read(
+  state: State,
+  caller: SignedIn<Text>,
+  id: Str,
+  request: Read,
+  now: Moment,
+) -> Response {
+  match request {
+    :own_sittings(wanted) => http.json_of(200, candidates.own_sittings(state, caller, wanted, now))
+    :sitting => http.json_of(200, candidates.sitting_view(state, caller, id, now))
+    :exams(wanted) => http.json_of(200, exams.exam_views(state, wanted))
+    :exam => http.json_of(200, exams.exam_view(state, id))
+    :sittings_of_exam(wanted) => http.json_of(200, proctoring.sittings_of(state, id, wanted, now))
+  }
+}
+
+fn reply_to_write(edit state: State, tx: Tx, id: Str, request: Write) -> Response {
+  match request {
+    :answer(section, place, choice) => answering.answer(edit state, tx, id, section, place, choice)
+    :clear_answer(section, place) => answering.clear_answer(edit state, tx, id, section, place)
+    :finish_section(section) => clocks.finish_section(edit state, tx, id, section)
+    :end_break(section) => clocks.end_break(edit state, tx, id, section)
+    :cancel => proctoring.cancel_sitting(edit state, tx, id)
+    :pause => clocks.pause(edit state, tx, id)
+    :resume => clocks.resume(edit state, tx, id)
+    :grant(section, minutes) => clocks.grant(edit state, tx, id, section, minutes)
+  }
+}
+
+pub fn a_read_tells_no_secret(
+  one: State,
+  other: State,
+  caller: SignedIn<Text>,
+  id: Str,
+  request: Read,
+  now: Moment,
+) -> ProofOnly<Bool> fails nothing {
+  claim result
+
+  first = outcome(() => reply_to_read(one, caller, id, request, now))
+  second = outcome(() => reply_to_read(other, caller, id, request, now))
+  proof_only(not share_a_timetable(one, other) or identical(first, second))
+}
+
+// The servers still share a timetable afterward, so a write can't leave a secret there either.
+pub fn a_write_tells_no_secret(
+  edit one: State,
+  edit other: State,
+  tx: Tx,
+  id: Str,
+  request: Write,
+) -> ProofOnly<Bool> fails nothing {
+  claim result
+
+  spec were_alike = look_alike(one, other, tx.user_id, tx.role, id, tx.now)
+  first = outcome(() => reply_to_write(edit one, tx, id, request))
+  second = outcome(() => reply_to_write(edit other, tx, id, request))
+  proof_only(not were_alike or (identical(first, second) and share_a_timetable(one, other)))
+}
+
+pub fn a_section_tells_no_secret(
+  one: State,
+  other: State,
+  caller: SignedIn<Text>,
+  id: Str,
+  section: Size,
+  now: Moment,
+) -> ProofOnly<Bool> fails nothing {
+  claim result
+
+  first = outcome(() => answering.show_section(one, caller, id, section, now))
+  second = outcome(() => answering.show_section(other, caller, id, section, now))
+  proof_only(
+    not look_alike(one, other, caller.id, caller.role, id, now) or identical(first, second)
+  )
+}
+
+// ## What the two servers have in common
+
+spec fn share_a_timetable(one: State, other: State) -> Bool {
+  identical(one.exams, other.exams) and identical(one.sittings, other.sittings)
+}
+
+// They share a timetable, and if the member is in a section of this sitting, that reads the same.
+spec fn look_alike(one: State, other: State, member: Str, role: Int, id: Str, now: Moment) -> Bool {
+  share_a_timetable(one, other) and every section: Size {
+    if clocks.is_open_to(one, member, role, id, 2 * section, now) {
+      one.items_of(id, section).size == other.items_of(id, section).size
+        and every place in 0..one.items_of(id, section).size {
+          read_alike(
+            one,
+            one.items_of(id, section)[place],
+            other,
+            other.items_of(id, section)[place],
+          ) and one.answer_at(id, section, place) == other.answer_at(id, section, place)
+        }
+    }
+  }
+}
+
+// Two items have the same words in the same order. They needn't even be the same question.
+spec fn read_alike(one: State, item: Item, other: State, other_item: Item) -> Bool {
+  content = one.questions.row(item.question)?.content
+  other_content = other.questions.row(other_item.question)?.content
+  item.order == other_item.order
+    and content?.prompt == other_content?.prompt
+    and content?.choices == other_content?.choices
+}

@@ -61,3 +61,16 @@ test "when the search gives up, the spare is used, but only while it's sound" {
   bank.mark(edit questions, "k1", "k2")
   expect new_paper_or_spare(sections, questions, spare, seed, effort: 0) fails _
 }
+
+type Correct = Int where 0 <= it < 3
+
+test "a draw doesn't depend on the right answers" (corrects: [Correct; 9], seed: u64) {
+  one = bank_of(ids.join(" "), "k1-k2 k3-s1")
+  var other = bank_of(ids.join(" "), "k1-k2 k3-s1")
+  for at, id in ids {
+    _ = other.update(id, row => { row.content.correct = corrects[at] })
+  }
+
+  sections = [section([("k", 2), ("k!", 1)]), section([("s", 2)])]
+  expect new_paper(sections, one, seed) == new_paper(sections, other, seed)
+}

@@ -91,3 +91,19 @@ pub fn choose(client: TestClient, sitting: Str, section: Int, place: Int, choice
   body = json.object().put("choice", choice).finish()
   client.put("{sitting}/sections/{section}/answers/{place}", body)
 }
+
+// Finds the question and the choice by their words, wherever they are on this paper.
+pub fn pick(client: TestClient, sitting: Str, section: Int, prompt: Str, choice: Str) {
+  seen = client.get("{sitting}/sections/{section}")
+  for place in 0..seen.int_at("questions.size") {
+    for at in 0..3 {
+      if seen.text_at("questions.{place}.prompt") == prompt
+          and seen.text_at("questions.{place}.choices.{at}") == choice {
+        expect choose(client, sitting, section, place, at).status() == 204
+        return
+      }
+    }
+  }
+
+  panic("the paper doesn't have it")
+}

@@ -1,21 +1,5 @@
-import server/scenarios { Reply, TestClient, wait }
-import ./scenes { Hall, add_question, book, choose, hire, sign_up, with_hall }
-
-// Finds the question and the choice by their words, wherever they are on this paper.
-fn pick(client: TestClient, sitting: Str, section: Int, prompt: Str, choice: Str) {
-  seen = client.get("{sitting}/sections/{section}")
-  for place in 0..seen.int_at("questions.size") {
-    for at in 0..3 {
-      if seen.text_at("questions.{place}.prompt") == prompt
-          and seen.text_at("questions.{place}.choices.{at}") == choice {
-        expect choose(client, sitting, section, place, at).status() == 204
-        return
-      }
-    }
-  }
-
-  panic("the paper doesn't have it")
-}
+import server/scenarios { Reply, wait }
+import ./scenes { Hall, add_question, book, hire, pick, sign_up, with_hall }
 
 fn fraction(reply: Reply, path: Str) -> Text {
   "{reply.int_at("{path}.points")}/{reply.int_at("{path}.out_of")}"

@@ -1,0 +1,92 @@
+// These compare all that outsiders are sent by two whole servers that differ in one secret. They
+// find a new route by themselves, and cover booking and starting, which the proofs leave out.
+import server/scenarios { TestClient, wait }
+import server/two_worlds
+import ./scenes {
+  add_question, book, choose, exam_json, hire, log_in, question_json, sign_up, with_server,
+}
+
+// Making up requests for these takes over 250,000 calls, which is more than a test may make. So
+// `look_around` sends them, and privacy.stet proves them.
+const sent_by_hand = [
+  "PUT /sittings/:id/sections/:section/answers/:place",
+  "DELETE /sittings/:id/sections/:section/answers/:place",
+]
+
+data Booked { pat: TestClient, ann: TestClient, sitting: Text }
+
+// Books Ann for the usual exam. In the second world, its question on sails is `other_question`.
+fn with_either_question(other_question: Str, scene: concurrent fn(Booked)) {
+  two_worlds.run(with_server, except: sent_by_hand, worlds => {
+    (admin, pat, ann) = (log_in("admin"), hire("pat", "proctor"), sign_up("ann"))
+    knots = ["Knot A?", "Knot B?"].map(prompt => add_question(admin, "knots", prompt))
+    secret = worlds.secretly_either(
+      owner: admin,
+      outsiders: [ann, pat],
+      () => admin.post("/questions", question_json("sails", "easy", "Sail A?")),
+      () => admin.post("/questions", other_question),
+    )
+
+    for outsider in [ann, pat] {
+      _ = outsider.put("/questions/{secret.text_at("id")}/gives-away/{knots[0]}", "")
+    }
+
+    exam = admin.post("/exams", exam_json).text_at("id")
+    scene(Booked { pat, ann, sitting: "/sittings/{book(pat, exam, "ann").text_at("id")}" })
+  })
+}
+
+// Tries to read and answer both sections, whichever is open.
+fn look_around(clients: [TestClient], sitting: Str) {
+  for client in clients {
+    for section in 0..2 {
+      for choice in 0..4 {
+        _ = choose(client, sitting, section, 0, choice)
+        _ = client.get("{sitting}/sections/{section}")
+      }
+
+      _ = client.delete("{sitting}/sections/{section}/answers/0")
+    }
+
+    _ = client.get(sitting)
+  }
+}
+
+test "neither a candidate nor a proctor can tell which choice is right" with scenarios {
+  set_time_limit(10m)
+  other = question_json("sails", "easy", "Sail A?").replace(`"correct":1`, `"correct":2`)
+  with_either_question(other, Booked { pat, ann, sitting } => {
+    for step in ["start", "sections/0/finish", "sections/0/end-break"] {
+      expect ann.post("{sitting}/{step}", "").status() == 200
+    }
+
+    look_around([ann, pat], sitting)
+
+    // Her answer is right in one world, and wrong in the other.
+    scenes.pick(ann, sitting, 1, "Sail A?", "right")
+    _ = ann.get("{sitting}/sections/1")
+    _ = pat.post("{sitting}/pause", "")
+    _ = pat.post("{sitting}/sections/1/extra-time", `{"minutes":1}`)
+    _ = pat.post("{sitting}/resume", "")
+    expect ann.post("{sitting}/sections/1/finish", "").text_at("status") == "finished"
+  })
+}
+
+test "nor what's in a section that isn't open" with scenarios {
+  set_time_limit(10m)
+  other = question_json("sails", "easy", "Which sail is it?").replace(`"worse"`, `"jib","main"`)
+  with_either_question(other, Booked { pat, ann, sitting } => {
+    for step in ["start", "sections/0/finish", "sections/0/end-break"] {
+      look_around([ann, pat], sitting)
+      expect ann.post("{sitting}/{step}", "").status() == 200
+    }
+
+    // She's paused in that section before she has looked at it, and then misses it altogether.
+    expect pat.post("{sitting}/pause", "").int_at("section") == 1
+    look_around([ann, pat], sitting)
+    _ = pat.post("{sitting}/sections/1/extra-time", `{"minutes":1}`)
+    _ = pat.post("{sitting}/resume", "")
+    wait(21m)
+    look_around([ann, pat], sitting)
+  })
+}

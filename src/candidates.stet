@@ -2,12 +2,14 @@
 import json { Json }
 import server/http { Request, Response, SignedIn }
 import server/rules
+import server/saved_state { Tx }
 import server/verbs { Verbs }
 import ./access
 import ./answering { SectionView }
 import ./clocks
 import ./draw
 import ./paging { Page, Wanted }
+import ./paper { Paper }
 import ./sitting { Sitting, SittingView }
 import ./state { database, State }
 
@@ -33,8 +35,19 @@ pub fn own_sittings(
   wanted: Wanted,
   now: Moment,
 ) -> Page<SittingView> {
+  claim every view in result.items {
+    state.sittings.row(view.id) is some(own)
+      and own.candidate == caller.id
+      and view.shows_clocks_of(own, now)
+  }
+
   rows = state.sittings.all_with_key(it => it.candidate, caller.id)
-  Page(rows.page(wanted.from, wanted.limit, (id, row) => state.view_of(id, row, now)))
+  Page(rows.page(wanted.from, wanted.limit, (id, row) => listed_view(state, id, row, now)))
+}
+
+// The result is optional because a proof can then use it inside `page`, even though it may panic.
+fn listed_view(state: State, id: Str, sitting: Sitting, now: Moment) -> SittingView? {
+  state.view_of(id, sitting, now)
 }
 
 fn show(caller: SignedIn<Text>, id: Str) -> SittingView {
@@ -42,6 +55,12 @@ fn show(caller: SignedIn<Text>, id: Str) -> SittingView {
 }
 
 pub fn sitting_view(state: State, caller: SignedIn<Text>, id: Str, now: Moment) -> SittingView {
+  claim succeeds
+    == (state.sittings.row(id) is some(row) and (row.candidate == caller.id or caller.role >= 1))
+  claim if succeeds {
+    state.sittings.row(id) is some(row) and result.shows_clocks_of(row, now)
+  }
+
   state.view_of(id, access.visible_sitting(state, caller, id), now)
 }
 
@@ -61,22 +80,31 @@ fn start(caller: SignedIn<Text>, request: Request, id: Str) -> Response {
 
   // A stored reply would show a stale time left.
   database.write(request, rules.caller(caller).ignore_idempotency_key(), (state, tx) => {
-    var sitting = access.own_sitting_to_change(state, tx, id)
-    if sitting.timer.pace is :waiting {
-      // A question may have been marked or retired since the search.
-      exam = state.exam_of(sitting)
-      drawn = match proposed {
-        some(it) if it.is_sound(exam.plan, state.questions) => it
-        else => state.draw_paper(exam, seed)
-      }
+    start_sitting(edit state, tx, id, proposed, seed)
+  })
+}
 
-      state.papers.insert(id, drawn)
-      sitting.timer.start(tx.now)
-      state.sittings.put(id, sitting)
+fn start_sitting(edit state: State, tx: Tx, id: Str, proposed: Paper?, seed: u64) -> Response {
+  // Its candidate can always start a sitting again, and that changes nothing.
+  claim if (old state).sittings.row(id) is some(row) and row.timer.pace is not :waiting {
+    identical(state, old state) and succeeds == (row.candidate == tx.user_id and tx.role == 0)
+  }
+
+  var sitting = access.own_sitting_to_change(state, tx, id)
+  if sitting.timer.pace is :waiting {
+    // A question may have been marked or retired since the search.
+    exam = state.exam_of(sitting)
+    drawn = match proposed {
+      some(it) if it.is_sound(exam.plan, state.questions) => it
+      else => state.draw_paper(exam, seed)
     }
 
-    http.json_of(200, state.view_of(id, sitting, tx.now))
-  })
+    state.papers.insert(id, drawn)
+    sitting.timer.start(tx.now)
+    state.sittings.put(id, sitting)
+  }
+
+  http.json_of(200, state.view_of(id, sitting, tx.now))
 }
 
 fn show_section(caller: SignedIn<Text>, request: Request, id: Str, section: Size) -> SectionView {

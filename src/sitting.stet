@@ -65,6 +65,10 @@ pub data SittingView {
 pub SittingView is Json { writes_null = true }
 
 pub fn Sitting.view(self, id: Str, title: Str, sections: Plan, now: Moment) -> SittingView {
+  claim result.id == id
+    and result.sections.size == sections.size
+    and result.shows_clocks_of(self, now)
+
   clocks = @timer.at(now)
   SittingView {
     id,
@@ -79,5 +83,12 @@ pub fn Sitting.view(self, id: Str, title: Str, sections: Plan, now: Moment) -> S
       left_ms: clocks.left[timer.section_stage(at)],
       break_left_ms: clocks.left[timer.break_stage(at)],
     }),
+  }
+}
+
+pub spec fn SittingView.shows_clocks_of(self, sitting: Sitting, now: Moment) -> Bool {
+  @as_of_ms == now.ms() and every at, clock in @sections {
+    clock.left_ms == sitting.timer.left_at(2 * at, now)
+      and clock.break_left_ms == sitting.timer.left_at(2 * at + 1, now)
   }
 }

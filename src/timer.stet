@@ -242,6 +242,17 @@ pub proof fn a_late_stage_is_not_open(timer: Timer, stage: Size, ran_out: Moment
   claim not timer.is_open(stage, now)
 }
 
+// However long the sections and breaks before it were, a stage has all its time when it opens.
+pub proof fn a_stage_keeps_its_time_until_it_opens(
+  timer: Timer,
+  open: Size,
+  later: Size,
+  now: Moment,
+) {
+  require timer.runs(open, now), open < later < timer.left.size
+  claim timer.left_at(later, now) == timer.left[later]
+}
+
 // The stage that a candidate is told they're in is the one, and the only one, that's open.
 pub proof fn the_current_stage_is_the_open_one(timer: Timer, stage: Size, now: Moment) {
   require timer.pace is :running(_)

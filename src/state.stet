@@ -190,12 +190,10 @@ pub State is saved_state.Stored {
       tx.keeps_rule("extra time is up to 1,440 whole minutes, for one section", is_gain_a_grant)
     proved require kept_grants
 
-    is_loss_an_ending = all_timer_edits(
-      before,
-      after,
-      tx.now,
-      (_, due, saved) => saved.loses_only_the_open_stage(due),
-    )
+    is_loss_an_ending = all_timer_edits(before, after, tx.now, (_, due, saved) => {
+      saved.loses_only_the_open_stage(due)
+    })
+
     kept_endings =
       tx.keeps_rule("only the rest of the open section or break is given up", is_loss_an_ending)
     proved require kept_endings
@@ -209,15 +207,13 @@ pub State is saved_state.Stored {
     is_paper_sound = are_new_papers_sound(before, after)
     tx.guard_rule("a new paper matches its plan, and has no giveaway", is_paper_sound)
 
-    comes_with_start = papers.all_changes(
-      before.papers,
-      (id, _, _) => has_started(sittings.get(id)),
-    )
-      and sittings.all_changes(before.sittings, (id, was, now) => {
-        has_started(was) or not has_started(now) or papers.has(id)
-      })
+    is_paper_due = papers.all_changes(before.papers, (id, _, _) => has_started(sittings.get(id)))
+    is_paper_given = sittings.all_changes(before.sittings, (id, was, now) => {
+      has_started(was) or not has_started(now) or papers.has(id)
+    })
 
-    kept_handouts = tx.keeps_rule("a sitting gets its paper as it starts", comes_with_start)
+    kept_handouts =
+      tx.keeps_rule("a sitting gets its paper as it starts", is_paper_due and is_paper_given)
     proved require kept_handouts
 
     is_answer_in_time = answers.all_changes(before.answers, ((id, section, _), _, _) => {
@@ -244,6 +240,7 @@ pub State is saved_state.Stored {
     // ## What the rules add up to
 
     // Each rule looks only at the rows that changed. This says that they miss nothing between them.
+    // A change that fails either of these two checks isn't saved, which state.tests tests.
     if not tx.skips_proof and is_mark_in_time and is_paper_sound {
       prove questions.has_same_origin(before.questions)
       prove papers.has_same_origin(before.papers)

@@ -46,7 +46,6 @@ fn item_views(state: State, id: Str, section: Size) -> List<ItemView> {
   var views = List<ItemView>()
   for place, item in state.paper_of(id).sections[section] {
     invariant views.size == place
-    invariant every done, view in views { shows_item(view, state, id, section, done) }
 
     content = bank.known(state.questions, item.question).content
     views.push(ItemView {

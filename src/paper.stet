@@ -161,8 +161,6 @@ pub proof fn the_right_choice_is_offered(
   spec item = paper.sections[section][place]
   claim bank.row(item.question) is some(question)
     and item.times_offered(question.content.correct) == 1
-
-  prove item.offers_each_choice_once(bank)
 }
 
 spec fn are_unmarked(ids: [Text], bank: Bank) -> Bool {

@@ -72,12 +72,6 @@ proof fn sections_add_up(marked: [List<MarkedItem>]) {
   claim counted_in(marked.flat_map(items => items)) == marked.sum(items => counted_in(items))
 }
 
-proof fn a_section_adds_up(marked: [MarkedItem], state: State, id: Str, section: Int) {
-  require marks_section(marked, state, id, section)
-  claim points_in(marked) == points_earned(state, id, section)
-  claim counted_in(marked) == points_possible(state, id, section)
-}
-
 proof fn marks_add_up(marked: [List<MarkedItem>], state: State, id: Str) {
   require every section, items in marked { marks_section(items, state, id, section) }
   claim marked.sum(items => points_in(items))
@@ -88,7 +82,5 @@ proof fn marks_add_up(marked: [List<MarkedItem>], state: State, id: Str) {
   prove every section in 0..marked.size {
     points_in(marked[section]) == points_earned(state, id, section)
       and counted_in(marked[section]) == points_possible(state, id, section)
-  } by {
-    a_section_adds_up(marked[section], state, id, section)
   }
 }

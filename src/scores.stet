@@ -29,9 +29,6 @@ fn mark_paper(state: State, id: Str) -> List<List<MarkedItem>> {
 
   var marked = List<List<MarkedItem>>()
   for section, items in state.paper_of(id).sections {
-    invariant marked.size == section
-    invariant every done, questions in marked { marks_section(questions, state, id, done) }
-
     var in_section = List<MarkedItem>()
     for place, item in items {
       invariant in_section.size == place

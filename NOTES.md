@@ -6,13 +6,14 @@
 - **Do the clocks run while the server is down?** They do, since an outage is a disconnection like any other. A proctor can make up for it in any section that hasn't closed, but can't reopen one.
 
 ## Rules that must always hold
-1. My paper has exactly the questions of each topic and difficulty that the plan asks for, in each section.
+1. My paper has exactly the questions of each topic and difficulty that the plan asks for, in each section, and offers each of their choices once.
 2. My paper never has two questions that are marked as giving each other away.
 3. Reconnecting, or a restart of the server, changes neither my paper nor my time left.
 4. An answer that arrives after its section has closed never counts, and a closed section never reopens.
 5. A break or a pause costs me no time, and I get exactly the extra minutes that I was granted.
 6. My score counts each question that I got right and that hasn't been withdrawn, and nothing else.
-7. Nobody else can answer for me, and no candidate sees another's paper, the right answers, or a section that isn't open.
+7. Nobody else can answer for me, and no candidate sees another's paper, the right answers, or a section that isn't open. Nor can a candidate or a proctor work those out from a reply.
+8. My sitting waits, with its plan's times, until I start it. I have a paper from then on, and not before.
 
 ## Other rules that a user would notice
 - One server is one provider, with one bank. All of its staff serve every exam.

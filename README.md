@@ -69,22 +69,42 @@ error has a code in `error`, such as `closed`, `paused`, `not_open`, `too_few_qu
 
 ## What's proved, and what's tested
 
-These are proved of every route and job, trusting the server library, its sign-in and the machine's clock:
-- An answer is saved, changed or cleared only by its candidate, while its section is open and not paused.
+The proofs trust the server library, its store, its sign-in and the machine's clock. They say nothing
+of a request that panics, which saves nothing. Reading a request and writing a reply's JSON are only tested.
+
+**Proved of every route and job,** including any that's added later (src/state.stet):
+- A new sitting is waiting, with just its plan's times. Only its candidate starts it, and only once.
+- A sitting has a paper exactly when it has started.
 - A saved paper, an exam and a question's wording never change, and a withdrawal is never undone.
+- An answer is saved, changed or cleared only by its candidate, while its section is open and not paused. It's always a choice that's on their paper.
 - A section that has run out is never given time again.
-- Nobody but a proctor adds time, pauses or resumes, and not in their own sitting. Nobody but the candidate gives time up.
+- Nobody but a proctor adds time, pauses or resumes, and not in their own sitting. Time is added to one section at a time, in whole minutes, up to 1,440.
+- Starting, pausing and resuming change no clock.
+- Nobody but the candidate gives time up, and then it's just the rest of the section or break that they're in.
 
-These are proved of the functions that work them out. That the routes give them the right values,
-and send what they return, is only tested.
-- The time left is the plan's time less what has run, one section or break after another. Saving the clocks doesn't change it.
-- Pausing and resuming leave every clock as it was. Extra minutes go to the named section, exactly, and to no other.
-- A score counts the right answers to questions that aren't withdrawn, out of all that aren't withdrawn.
+**Checked as each change is saved,** which is refused if the check fails:
+- A new paper. The check is proved to pass just those papers that match the plan exactly in every section, use only active questions, repeat none, have no marked pair, and offer each of a question's choices once.
+- A new mark. The search for a saved paper that has both questions is proved to find one exactly when there is one.
+- That a mark is on both of its questions, and the size of the bank. These two checks are only tested.
 
-**Each paper is checked as it's saved,** and refused if it fails. The check is proved to pass just
-those papers that match the plan exactly in every section, use only active questions, repeat none, and
-have no marked pair. A new mark is checked against the saved papers too, and that check is only tested.
+It's proved that the first two are enough: after any change that passes them, no paper has a marked
+pair. That, and a sitting's having a paper, are proved from an empty store on. Nothing rereads older rows.
 
-Only tested: that the search finds a paper when there is one (against trying every subset, on small
-banks), the shuffling, who may read what, the other roles' limits, and surviving crashes, disk faults,
-races and a clock that's set back.
+**Proved of today's routes,** each of the function that does the route's work:
+- A grant adds exactly the minutes asked for, to the section named, and moves no other clock. Ending a section or a break early moves no other clock either. Each of these, a pause and a resume is accepted exactly when it's allowed (src/clocks.stet).
+- A section is shown exactly when it's open to the caller, with that paper's questions and choices in that paper's order. A valid answer that comes in time is accepted, and saved as it was given (src/answering.stet).
+- Starting again changes nothing. Only its candidate and staff are shown a sitting, and `GET /sittings` and `GET /sittings/:id` give its true time left (src/candidates.stet).
+- That time is what was saved less what has run, one section or break after another. A section has all its time until it opens, and saving the clocks doesn't change it (src/timer.stet).
+- A score takes each question of that sitting's paper once, with that sitting's answer. It counts the right answers to questions that aren't withdrawn, out of all that aren't withdrawn. A sitting has a score exactly when it has finished, and an exam's list has only its own sittings (src/scores.stet).
+- No reply or refusal to a candidate or a proctor depends on the bank, the papers or the answers, except for the words and answers in the candidate's own open section. So none depends on the right answers, or on a section that isn't open (src/privacy.stet). This leaves out booking, starting, the account routes, how long a reply takes, and any new route until it's listed there.
+
+The handlers that move clocks, take answers, show a section and give scores are proved to pass those
+functions the request's own ids and numbers, and the last two kinds to return their result unchanged.
+The rest of each handler, including the time that it passes, is only tested.
+
+**Only tested:**
+- That booking and starting tell nothing of the right answers, or of the wording of a section that isn't open. Two whole servers that differ in one of those are compared, on every route. A refusal to book or start does tell that the bank can't meet the plan, and by how much.
+- That the search finds a paper when there is one (against trying every subset, on small banks), so that a booking or a first start is accepted, and the shuffling.
+- That the pages of a list leave nothing out, and repeat nothing.
+- Which roles may book, and use the routes for the bank, exams, scores and members.
+- Surviving crashes, disk faults, races and a clock that's set back.

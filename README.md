@@ -93,18 +93,18 @@ pair. That, and a sitting's having a paper, are proved from an empty store on. N
 **Proved of today's routes,** each of the function that does the route's work:
 - A grant adds exactly the minutes asked for, to the section named, and moves no other clock. Ending a section or a break early moves no other clock either. Each of these, a pause and a resume is accepted exactly when it's allowed (src/clocks.stet).
 - A section is shown exactly when it's open to the caller, with that paper's questions and choices in that paper's order. A valid answer that comes in time is accepted, and saved as it was given (src/answering.stet).
-- Starting again changes nothing. Only its candidate and staff are shown a sitting, and `GET /sittings` and `GET /sittings/:id` give its true time left (src/candidates.stet).
+- Starting again changes nothing. `GET /sittings` and `GET /sittings/:id` show a candidate only their own sittings, with the true time left (src/candidates.stet).
 - That time is what was saved less what has run, one section or break after another. A section has all its time until it opens, and saving the clocks doesn't change it (src/timer.stet).
 - A score takes each question of that sitting's paper once, with that sitting's answer. It counts the right answers to questions that aren't withdrawn, out of all that aren't withdrawn. A sitting has a score exactly when it has finished, and an exam's list has only its own sittings (src/scores.stet).
-- No reply or refusal to a candidate or a proctor depends on the bank, the papers or the answers, except for the words and answers in the candidate's own open section. So none depends on the right answers, or on a section that isn't open (src/privacy.stet). This leaves out booking, starting, the account routes, how long a reply takes, and any new route until it's listed there.
+- No reply or refusal to a candidate or a proctor depends on the bank, the papers or the answers, except for the words and answers in the candidate's own open section. So none depends on the right answers, or on a section that isn't open (src/privacy.stet). This leaves out booking, starting, the account routes, the spare paper that's kept with an exam, how long a reply takes, and any new route until it's listed there.
 
-The handlers that move clocks, take answers, show a section and give scores are proved to pass those
-functions the request's own ids and numbers, and the last two kinds to return their result unchanged.
+The handlers for src/clocks.stet, src/answering.stet and scores are proved to pass on the request's
+own ids, minutes and choice, and those that show a section or scores to return the result unchanged.
 The rest of each handler, including the time that it passes, is only tested.
 
 **Only tested:**
 - That booking and starting tell nothing of the right answers, or of the wording of a section that isn't open. Two whole servers that differ in one of those are compared, on every route. A refusal to book or start does tell that the bank can't meet the plan, and by how much.
 - That the search finds a paper when there is one (against trying every subset, on small banks), so that a booking or a first start is accepted, and the shuffling.
 - That the pages of a list leave nothing out, and repeat nothing.
-- Which roles may book, and use the routes for the bank, exams, scores and members.
+- Which roles may book and list an exam's sittings, and use the routes for the bank, exams, scores and members.
 - Surviving crashes, disk faults, races and a clock that's set back.

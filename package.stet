@@ -8,3 +8,5 @@ limits src/main.stet
   may edit ($DATA or data) including $MORE_DATA
   // A change that skipped its proof could break what `State.rules` proves of the whole store.
   nobody may use saved_state.Tx.skip_proof
+  // The clock runs ahead of changes that are still being saved, so a route mustn't read it itself.
+  only src/closing, test/, deps/server may use Clock.now

@@ -26,6 +26,7 @@
 - If no paper is found, adding the exam, booking and starting are refused, and no clock starts. The search is limited, so it can miss a paper in a very tight bank. A candidate then gets the questions that were found when the exam was added, shuffled anew, if they're still allowed.
 - Each section and break starts by itself when the last one ends, whether or not the candidate is connected. Unused time isn't carried over.
 - An answer is timed when the server saves it, with no grace period. The last one to arrive counts.
+- A section or break isn't shown as over until any pause, grant or answer from its last moment has been saved. If the disk takes ten seconds over that, a read of that sitting gets 503.
 - In a pause or a break, no questions can be read or answered. A pause lasts until a proctor resumes it.
 - If the machine's clock is set back, a running section can gain that much time, and one that was saved as closed stays closed. If it's set forward, the time is lost.
 - Every question is worth one point, and a wrong answer costs nothing. Candidates don't see their scores, and aren't told of a withdrawal.

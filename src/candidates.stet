@@ -10,6 +10,7 @@ import ./clocks
 import ./draw
 import ./paging { Page, Wanted }
 import ./paper { Paper }
+import ./settling
 import ./sitting { Sitting, SittingView }
 import ./state { database, State }
 
@@ -25,7 +26,7 @@ pub fn add_routes(edit router: http.Router<Text>) {
 }
 
 fn list(caller: SignedIn<Text>, request: Request, wanted: Wanted) -> Page<SittingView> {
-  now = Clock.now()
+  now = settling.settled_now((_, row) => row.candidate == caller.id)
   database.read(request, state => own_sittings(state, caller, wanted, now))
 }
 
@@ -51,7 +52,8 @@ fn listed_view(state: State, id: Str, sitting: Sitting, now: Moment) -> SittingV
 }
 
 fn show(caller: SignedIn<Text>, id: Str) -> SittingView {
-  sitting_view(database.state(), caller, id, Clock.now())
+  now = settling.settled_now((shown, _) => shown == id)
+  sitting_view(database.state(), caller, id, now)
 }
 
 pub fn sitting_view(state: State, caller: SignedIn<Text>, id: Str, now: Moment) -> SittingView {
@@ -114,7 +116,7 @@ fn show_section(caller: SignedIn<Text>, request: Request, id: Str, section: Size
     }
   }
 
-  now = Clock.now()
+  now = settling.settled_now((shown, _) => shown == id)
   database.read(request, state => answering.show_section(state, caller, id, section, now))
 }
 

@@ -19,6 +19,7 @@ import ./privacy
 import ./proctoring
 import ./questions
 import ./scores
+import ./settling
 import ./state { database }
 
 fn add_routes(edit router: http.Router<Text>) {
@@ -29,6 +30,7 @@ fn add_routes(edit router: http.Router<Text>) {
   candidates.add_routes(edit router)
   scores.add_routes(edit router)
   closing.add_job(edit router)
+  settling.add_task(edit router)
   router.health("/healthz", () => true)
 }
 
@@ -48,7 +50,7 @@ fn main() {
 
   // Check the settings first, since opening the data may upgrade it, and that can't be undone.
   http_config.validate(host)
-  with saved_state.Store = database.open() {
+  with saved_state.Store = database.open(), settling.Readers = settling.Queue() {
     members.add_admin_from_env("ADMIN_NAME", "ADMIN_PASSWORD", database, role: Role.admin.level)
     cores.each(config.core_count(port), _ => {
       http.serve(

@@ -9,6 +9,7 @@ import ./clocks
 import ./draw
 import ./paging { Page, Wanted }
 import ./plan { Minutes }
+import ./settling
 import ./sitting { Sitting, SittingView }
 import ./state { database, State }
 import ./timer { Timer }
@@ -23,7 +24,7 @@ pub fn add_routes(edit router: http.Router<Text>) {
 }
 
 fn list(_: Proctor, request: Request, id: Str, wanted: Wanted) -> Page<SittingView> {
-  now = Clock.now()
+  now = settling.settled_now((_, row) => row.exam == id)
   database.read(request, state => sittings_of(state, id, wanted, now))
 }
 

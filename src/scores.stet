@@ -10,6 +10,7 @@ import ./bank
 import ./marking { Outcome, Score }
 import ./paging { Page, Wanted }
 import ./paper { Item }
+import ./settling
 import ./sitting { Sitting }
 import ./state { database, State }
 
@@ -135,7 +136,7 @@ fn list(_: Examiner, request: Request, id: Str, wanted: Wanted) -> Page<ScoreVie
     any final_scores(_, exam, _, _) returned page { exam == id and identical(page, result) }
   }
 
-  now = Clock.now()
+  now = settling.settled_now((_, row) => row.exam == id)
   database.read(request, state => final_scores(state, id, wanted, now))
 }
 
@@ -144,7 +145,7 @@ fn show(_: Examiner, request: Request, id: Str) -> MarkedPaper {
     any marked_paper(_, sitting, _) returned marked { sitting == id and identical(marked, result) }
   }
 
-  now = Clock.now()
+  now = settling.settled_now((shown, _) => shown == id)
   database.read(request, state => marked_paper(state, id, now))
 }
 

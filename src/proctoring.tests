@@ -103,3 +103,16 @@ test "a candidate who becomes a proctor can't run their own sitting" with scenar
     expect ann.post("{sitting}/sections/0/extra-time", `{"minutes":1}`).status() == 403
   })
 }
+
+test "a booking that's sent again is confirmed, even if the bank has since run short"
+    with scenarios {
+  with_hall(Hall { admin, pat, questions, exam, .. } => {
+    _ = sign_up("bo")
+    with_key = pat.with_header("idempotency-key", "book bo")
+    booked = scenes.book(with_key, exam, "bo")
+    expect admin.post("/questions/{questions[2]}/retire", "").status() == 204
+
+    again = scenes.book(with_key, exam, "bo")
+    expect again.status() == 201 and again.body == booked.body
+  })
+}

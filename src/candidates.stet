@@ -8,8 +8,8 @@ import ./access
 import ./answering { SectionView }
 import ./clocks
 import ./draw
+import ./drawing { Attempt }
 import ./paging { Page, Wanted }
-import ./paper { Paper }
 import ./settling
 import ./sitting { Sitting, SittingView }
 import ./state { database, State }
@@ -69,16 +69,12 @@ pub fn sitting_view(state: State, caller: SignedIn<Text>, id: Str, now: Moment) 
 // Draws the paper and starts the first section. A client that isn't sure whether it has started can
 // safely ask again.
 fn start(caller: SignedIn<Text>, request: Request, id: Str) -> Response {
-  // Every other write waits for a change, so the search is done first.
-  seed = draw.fresh_seed()
-  proposed = database.read(request, state => {
-    sitting = access.own_sitting(state, caller, id)
-    if sitting.timer.pace is :waiting {
-      some(state.draw_paper(state.exam_of(sitting), seed))
-    } else {
-      none
-    }
-  })
+  (sitting, seed) = (access.own_sitting(database.state(), caller, id), draw.fresh_seed())
+  proposed = if sitting.timer.pace is :waiting {
+    some(drawing.ahead_of_change(request, state => state.draw_paper(state.exam_of(sitting), seed)))
+  } else {
+    none
+  }
 
   // A stored reply would show a stale time left.
   database.write(request, rules.caller(caller).ignore_idempotency_key(), (state, tx) => {
@@ -86,7 +82,7 @@ fn start(caller: SignedIn<Text>, request: Request, id: Str) -> Response {
   })
 }
 
-fn start_sitting(edit state: State, tx: Tx, id: Str, proposed: Paper?, seed: u64) -> Response {
+fn start_sitting(edit state: State, tx: Tx, id: Str, proposed: Attempt?, seed: u64) -> Response {
   // Its candidate can always start a sitting again, and that changes nothing.
   claim if (old state).sittings.row(id) is some(row) and row.timer.pace is not :waiting {
     identical(state, old state) and succeeds == (row.candidate == tx.user_id and tx.role == 0)
@@ -96,7 +92,7 @@ fn start_sitting(edit state: State, tx: Tx, id: Str, proposed: Paper?, seed: u64
   if sitting.timer.pace is :waiting {
     // A question may have been marked or retired since the search.
     exam = state.exam_of(sitting)
-    drawn = match proposed {
+    drawn = match proposed?.paper() {
       some(it) if it.is_sound(exam.plan, state.questions) => it
       else => state.draw_paper(exam, seed)
     }

@@ -6,6 +6,7 @@ import server/verbs { Verbs }
 import ./access { Author, Proctor }
 import ./bank { Difficulty, Kind, Topic }
 import ./draw
+import ./drawing
 import ./paging { Page, Wanted }
 import ./plan { BreakMinutes, Count, Minutes, Need, Plan, Section, Title }
 import ./state { database, Exam, State }
@@ -78,10 +79,10 @@ fn NewExam.plan(self) -> Plan {
 // A plan that the bank can't meet is refused now, and not when a candidate starts.
 fn add(author: Author, request: Request, new: NewExam) -> Response {
   (sections, seed) = (new.plan(), draw.fresh_seed())
-  spare = database.read(request, state => draw.new_paper(sections, state.questions, seed))
-  exam = Exam { title: new.title, plan: sections, spare }
+  spare = drawing.ahead_of_change(request, state => draw.new_paper(sections, state.questions, seed))
 
   database.write(request, author.caller, (state, tx) => {
+    exam = Exam { title: new.title, plan: sections, spare: spare.paper() }
     id = tx.new_id()
     state.exams.insert(id, exam)
     Created(view(id, exam)).respond()

@@ -7,6 +7,7 @@ import server/verbs { Verbs }
 import ./access { Proctor }
 import ./clocks
 import ./draw
+import ./drawing
 import ./paging { Page, Wanted }
 import ./plan { Minutes }
 import ./settling
@@ -40,9 +41,12 @@ fn book(proctor: Proctor, request: Request, id: Str, booking: Booking) -> Respon
   // The bank may have changed since the exam was added. If it can no longer meet the plan, the
   // proctor should find out before the candidate does.
   seed = draw.fresh_seed()
-  _ = database.read(request, state => state.draw_paper(error.found(state.exams.get(id)), seed))
+  trial = drawing.ahead_of_change(request, state => {
+    state.draw_paper(error.found(state.exams.get(id)), seed)
+  })
 
   database.write(request, proctor.caller, (state, tx) => {
+    _ = trial.paper()
     exam = error.found(state.exams.get(id))
     member =
       tx.members.any_by_name(booking.candidate) else fail error.not_found("no member has that name")

@@ -1,30 +1,12 @@
 // Sits the largest paper on the built server, with real sockets and files, and kills the server
-// partway. It runs in an empty folder, with the program's path in PROGRAM, a free port in PORT, and
-// its address in URL.
+// partway.
 import exec
 import json { Json }
-import settings
 import tasks
 import web
+import ./built { Added, Exam, Need, Question, Section, signed_in, start }
 
 const paper_size = 500
-
-data Login is Json { name: Text, password: Text }
-data Joined is Json { token: Text }
-data Added is Json { id: Text }
-
-data Question is Json {
-  topic: Text,
-  difficulty: Text,
-  prompt: Text,
-  choices: List<Text>,
-  correct: Int,
-  gives_away: List<Text>,
-}
-
-data Need is Json { topic: Text, difficulty: Text, count: Int }
-data Section is Json { title: Text, minutes: Int, needs: List<Need> }
-data Exam is Json { title: Text, sections: List<Section> }
 
 data Item is Json { prompt: Text, choices: List<Text> }
 data Paper is Json { questions: List<Item> }
@@ -32,33 +14,6 @@ data SectionClock is Json { left_ms: Int }
 data Sitting is Json { as_of_ms: Int, sections: List<SectionClock> }
 data Score is Json { points: Int, out_of: Int }
 data Scores is Json { items: List<Score> }
-
-// Starts the server, and waits until it says that it's ready.
-fn start() -> exec.Child {
-  program = settings.program("PROGRAM") else panic("PROGRAM isn't set")
-  options = exec.Start {
-    output: :pipe,
-    error: :inherit,
-    overrides: exec.any_environment(),
-    settings: [
-      exec.EnvVar { name: "ADMIN_NAME", value: "admin" },
-      exec.EnvVar { name: "ADMIN_PASSWORD", value: "a long password" },
-    ],
-  }
-
-  :started(server) = exec.start(program, options) else panic("the server didn't start")
-  if Exec.stream(server, :output)?.next() is none { panic("the server didn't start") }
-  server
-}
-
-fn signed_in(name: Str, is_new: Bool) -> web.Client {
-  url = settings.url("URL") else panic("URL isn't set")
-  var api = web.Client { site: web.site(url) }
-  login = json.encode(Login { name, password: "a long password" })
-  token = api.post_json<Joined>(if is_new { "/join" } else { "/login" }, login).token
-  api.auth = web.bearer_from_secret(copy token, url)
-  api
-}
 
 // Every text is as long as it may be. A prompt begins with its family, and the right choice with 7.
 fn add_question(admin: web.Client, family: Int, gives_away: [Text]) -> Text {

@@ -1,0 +1,50 @@
+// What the scripts here share. Each runs in an empty folder, with the built server's path in
+// PROGRAM, a free port in PORT, and its address in URL.
+import exec
+import json { Json }
+import settings
+import web
+
+data Login is Json { name: Text, password: Text }
+data Joined is Json { token: Text }
+pub data Added is Json { id: Text }
+
+pub data Question is Json {
+  topic: Text,
+  difficulty: Text,
+  prompt: Text,
+  choices: List<Text>,
+  correct: Int,
+  gives_away: List<Text>,
+}
+
+pub data Need is Json { topic: Text, difficulty: Text, count: Int }
+pub data Section is Json { title: Text, minutes: Int, needs: List<Need> }
+pub data Exam is Json { title: Text, sections: List<Section> }
+
+// Starts the server, and waits until it says that it's ready.
+pub fn start() -> exec.Child {
+  program = settings.program("PROGRAM") else panic("PROGRAM isn't set")
+  options = exec.Start {
+    output: :pipe,
+    error: :inherit,
+    overrides: exec.any_environment(),
+    settings: [
+      exec.EnvVar { name: "ADMIN_NAME", value: "admin" },
+      exec.EnvVar { name: "ADMIN_PASSWORD", value: "a long password" },
+    ],
+  }
+
+  :started(server) = exec.start(program, options) else panic("the server didn't start")
+  if Exec.stream(server, :output)?.next() is none { panic("the server didn't start") }
+  server
+}
+
+pub fn signed_in(name: Str, is_new: Bool) -> web.Client {
+  url = settings.url("URL") else panic("URL isn't set")
+  var api = web.Client { site: web.site(url) }
+  login = json.encode(Login { name, password: "a long password" })
+  token = api.post_json<Joined>(if is_new { "/join" } else { "/login" }, login).token
+  api.auth = web.bearer_from_secret(copy token, url)
+  api
+}

@@ -1,4 +1,5 @@
-// A whole hall starts at the same moment, on the largest bank, and nobody may be turned away.
+// Sends each route that draws a paper a whole hall's requests at the same moment, on the largest
+// bank. None may be turned away.
 import exec
 import json
 import tasks
@@ -32,10 +33,10 @@ fn main() {
   needs: List<Need> = [Need { topic: "knots", difficulty: "hard", count: 100 }]
   plan =
     json.encode(Exam { title: "Knots", sections: [Section { title: "All", minutes: 60, needs }] })
-  exam = admin.post_json<Added>("/exams", plan).id
-  sittings = tasks.map_index(hall_size, max_tasks: 2, at => {
+  exams = tasks.map_index(hall_size, _ => admin.post_json<Added>("/exams", plan).id)
+  sittings = tasks.map_index(hall_size, at => {
     booking = json.object().put("candidate", "seat{at}").finish()
-    admin.post_json<Added>("/exams/{exam}/sittings", booking).id
+    admin.post_json<Added>("/exams/{exams[0]}/sittings", booking).id
   })
 
   _ = tasks.map_index(

@@ -109,4 +109,5 @@ The rest of each handler, including the time that it passes, is only tested.
 - Which roles may book and list an exam's sittings, and use the routes for the bank, exams, scores and members.
 - That a read doesn't show a section or break as over while a pause, a grant or an answer from its last moment is still being saved.
 - That a write that's sent again with its `idempotency-key` is accepted, and isn't done twice.
+- That a hall of 400 can be booked and can start at the same moment, on the largest bank.
 - Surviving crashes, disk faults, races and a clock that's set back.

@@ -17,7 +17,7 @@ import ./state { database, State }
 pub fn add_routes(edit router: http.Router<Text>) {
   router.read("GET /sittings", list)
   router.read("GET /sittings/:id", show)
-  router.write("POST /sittings/:id/start", start)
+  router.with(drawing.route_options, group => group.write("POST /sittings/:id/start", start))
   router.read("GET /sittings/:id/sections/:section", show_section)
   router.write("PUT /sittings/:id/sections/:section/answers/:place", answer)
   router.write("DELETE /sittings/:id/sections/:section/answers/:place", clear_answer)

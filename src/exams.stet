@@ -14,7 +14,7 @@ import ./state { database, Exam, State }
 pub fn add_routes(edit router: http.Router<Text>) {
   router.read("GET /exams", list)
   router.read("GET /exams/:id", show)
-  router.write("POST /exams", add)
+  router.with(drawing.route_options, group => group.write("POST /exams", add))
 }
 
 data NeedJson is Json { topic: Topic, difficulty: Difficulty, count: Count }

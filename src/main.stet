@@ -3,6 +3,7 @@
 // every change.
 
 import cores
+import semaphore
 import settings
 import system
 import server/auth
@@ -14,6 +15,7 @@ import ./access { Role }
 import ./accounts
 import ./candidates
 import ./closing
+import ./drawing
 import ./exams
 import ./privacy
 import ./proctoring
@@ -50,7 +52,9 @@ fn main() {
 
   // Check the settings first, since opening the data may upgrade it, and that can't be undone.
   http_config.validate(host)
-  with saved_state.Store = database.open(), settling.Readers = settling.Queue() {
+  with saved_state.Store = database.open(),
+      settling.Readers = settling.Queue(),
+      drawing.Turns = semaphore.Semaphore(drawing.at_once) {
     members.add_admin_from_env("ADMIN_NAME", "ADMIN_PASSWORD", database, role: Role.admin.level)
     cores.each(config.core_count(port), _ => {
       http.serve(

@@ -17,7 +17,7 @@ import ./timer { Timer }
 
 pub fn add_routes(edit router: http.Router<Text>) {
   router.read("GET /exams/:id/sittings", list)
-  router.write("POST /exams/:id/sittings", book)
+  router.with(drawing.route_options, group => group.write("POST /exams/:id/sittings", book))
   router.write("DELETE /sittings/:id", cancel)
   router.write("POST /sittings/:id/pause", pause)
   router.write("POST /sittings/:id/resume", resume)

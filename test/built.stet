@@ -42,7 +42,7 @@ pub fn start() -> exec.Child {
 
 pub fn signed_in(name: Str, is_new: Bool) -> web.Client {
   url = settings.url("URL") else panic("URL isn't set")
-  var api = web.Client { site: web.site(url) }
+  var api = web.Client { site: web.site(url), timeout: 2m }  // as long as a draw may wait its turn
   login = json.encode(Login { name, password: "a long password" })
   token = api.post_json<Joined>(if is_new { "/join" } else { "/login" }, login).token
   api.auth = web.bearer_from_secret(copy token, url)

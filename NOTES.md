@@ -1,9 +1,13 @@
 # Notes
 
 ## Open questions about the spec
-- **What if two questions are marked as giving each other away after a paper has both?** A paper can't change, and may never have such a pair, so the mark is refused. To keep the pair off later papers, an author retires one of them, and can add it again with the mark.
+- **What if two questions are marked as giving each other away after a paper has both?** A paper can't change, and may never have such a pair, so the mark is refused, and later papers can have the pair too. To stop that, an author retires one of them, and can add it again with the mark. The alternative is to accept the mark for new papers only.
 - **How does a withdrawn question count?** It's dropped from both the points and the total, for everyone who had it. It doesn't give everyone a free point.
-- **Do the clocks run while the server is down?** They do, since an outage is a disconnection like any other. A proctor can make up for it in any section that hasn't closed, but can't reopen one.
+- **Do the clocks run while the server is down?** They do, since an outage is a disconnection like any other. A proctor can make up for it in any section that hasn't closed, but can't reopen one. So a long outage finishes a sitting, which is scored as it stands and can't be voided. The alternative is to pause every sitting for the outage.
+- **Should anyone be able to join?** They can, and the rules go by account and not by person. So a proctor can join under a second name, book it, give it extra time, and read the bank's wording by retaking the exam. An examiner who's made a candidate again can sit an exam too. The alternative is accounts by invitation.
+- **Can the machine's clock be trusted?** It is. If it jumps an hour forward for a few seconds, the sections that it passes are closed for good. If it's set back an hour, a running section gains that hour. The alternative is to measure time that has passed while the server is up.
+- **May a candidate sit two exams at once?** They may, and a pause in one doesn't hide the other. If the two share topics, one paper can have a question that's on the other, or that gives one away. The alternative is one sitting under way for each candidate.
+- **Should an answer be timed when it arrives?** It's timed when its turn comes to be saved. On a busy server, one that arrives in the last second or so can be refused as late. The alternative is a short grace period, which would let some late answers count.
 
 ## Rules that must always hold
 1. My paper has exactly the questions of each topic and difficulty that the plan asks for, in each section, and offers each of their choices once.
@@ -26,10 +30,10 @@
 - If no paper is found, adding the exam, booking and starting are refused, and no clock starts. The search is limited, so it can miss a paper in a very tight bank. A candidate then gets the questions that were found when the exam was added, shuffled anew, if they're still allowed.
 - When many start at once, their papers are drawn in turn, and nobody's clock runs while they wait. A request that waits two minutes is refused, and can be sent again.
 - Each section and break starts by itself when the last one ends, whether or not the candidate is connected. Unused time isn't carried over.
-- An answer is timed when the server saves it, with no grace period. The last one to arrive counts.
+- The last answer to be saved for a question is the one that counts.
 - A section or break isn't shown as over until any pause, grant or answer from its last moment has been saved. If the disk takes ten seconds over that, a read of that sitting gets 503.
 - In a pause or a break, no questions can be read or answered. A pause lasts until a proctor resumes it.
-- If the machine's clock is set back, a running section can gain that much time, and one that was saved as closed stays closed. If it's set forward, the time is lost.
+- A section that was saved as closed stays closed, even if the machine's clock is set back.
 - Every question is worth one point, and a wrong answer costs nothing. Candidates don't see their scores, and aren't told of a withdrawal.
 - The bank holds 50,000 questions, each with 2 to 10 choices and up to 100 marks. A prompt has up to 10,000 bytes, a choice 1,000, and a topic or a title 200.
 - A paper has up to 50 sections and 500 questions. A section, a break or one grant is up to 1,440 minutes, and a section can have at most a week left.

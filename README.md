@@ -71,6 +71,7 @@ error has a code in `error`, such as `closed`, `paused`, `not_open`, `too_few_qu
 
 The proofs trust the server library, its store, its sign-in and the machine's clock. They say nothing
 of a request that panics, which saves nothing. Reading a request and writing a reply's JSON are only tested.
+They're about accounts, so they don't stop a member of staff who also joins as a candidate.
 
 **Proved of every route and job,** including any that's added later (src/state.stet):
 - A new sitting is waiting, with just its plan's times. Only its candidate starts it, and only once.
@@ -105,6 +106,8 @@ The rest of each handler, including the time that it passes, is only tested.
 **Only tested:**
 - That booking and starting tell nothing of the right answers, or of the wording of a section that isn't open. Two whole servers that differ in one of those are compared, on every route. A refusal to book or start does tell that the bank can't meet the plan, and by how much.
 - That the search finds a paper when there is one (against trying every subset, on small banks), so that a booking or a first start is accepted, and the shuffling.
+- That a question, a mark, a plan, a booking and a withdrawal are saved as they were asked for.
+- The `status` and `section` that are shown for a sitting that hasn't finished.
 - That the pages of a list leave nothing out, and repeat nothing.
 - Which roles may book and list an exam's sittings, and use the routes for the bank, exams, scores and members.
 - That a read doesn't show a section or break as over while a pause, a grant or an answer from its last moment is still being saved.

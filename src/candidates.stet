@@ -1,4 +1,5 @@
 // The routes by which a candidate sits an exam.
+import error
 import json { Json }
 import server/http { Request, Response, SignedIn }
 import server/rules
@@ -88,6 +89,14 @@ fn start_sitting(edit state: State, tx: Tx, id: Str, proposed: Attempt?, seed: u
     identical(state, old state) and succeeds == (row.candidate == tx.user_id and tx.role == 0)
   }
 
+  // A start that's refused costs no time, and leaves no paper.
+  claim if fails { identical(state, old state) }
+
+  // While another is under way, that's the refusal, whatever the bank has.
+  claim if is_waiting_for(old state, tx, id) and is_busy(old state, tx) {
+    fails error.Error { status: 409, code: "another_sitting", .. }
+  }
+
   var sitting = access.own_sitting_to_change(state, tx, id)
   if sitting.timer.pace is :waiting {
     // A question may have been marked or retired since the search.
@@ -103,6 +112,17 @@ fn start_sitting(edit state: State, tx: Tx, id: Str, proposed: Attempt?, seed: u
   }
 
   http.json_of(200, state.view_of(id, sitting, tx.now))
+}
+
+spec fn is_waiting_for(state: State, tx: Tx, id: Str) -> Bool {
+  state.sittings.row(id) is some(row)
+    and row.timer.pace is :waiting
+    and row.candidate == tx.user_id
+    and tx.role == 0
+}
+
+spec fn is_busy(state: State, tx: Tx) -> Bool {
+  any id: Text { state.is_sitting(tx.user_id, id, tx.now) }
 }
 
 fn show_section(caller: SignedIn<Text>, request: Request, id: Str, section: Size) -> SectionView {

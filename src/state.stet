@@ -52,6 +52,19 @@ pub spec fn State.answer_at(self, id: Str, section: Int, place: Int) -> Int? {
   Int(try @answers.row((id, try Size.of(section), try Size.of(place))))
 }
 
+// The ids of a candidate's sittings that are under way. Only older data can have more than one.
+pub fn State.sittings_under_way(self, candidate: Str, now: Moment) -> List<Text> {
+  claim every id: Text { result.has(id) == @is_sitting(candidate, id, now) }
+
+  theirs = @sittings.all_with_key(it => it.candidate, candidate).keys()
+  theirs.filter(id => @sittings.get(id) is some(sitting) and sitting.timer.is_under_way(now))
+}
+
+// This is one of the candidate's sittings, and they've started it and have yet to finish.
+pub spec fn State.is_sitting(self, candidate: Str, id: Str, now: Moment) -> Bool {
+  @sittings.row(id) is some(row) and row.candidate == candidate and row.timer.is_mid_exam(now)
+}
+
 pub fn State.view_of(self, id: Str, sitting: Sitting, now: Moment) -> SittingView {
   exam = @exam_of(sitting)
   sitting.view(id, exam.title, exam.plan, now)
@@ -155,6 +168,20 @@ pub State is saved_state.Stored {
       tx.keeps_rule("only its candidate starts a sitting, and only once", is_started_once)
     proved require kept_starts
 
+    // This looks only at a start, so two that are under way in older data can both carry on.
+    is_started_alone = sittings.all_changes(before.sittings, (id, was, now) => {
+      sitting = now else return true
+      has_started(was)
+        or not has_started(now)
+        or after.sittings_under_way(sitting.candidate, tx.now).all(it => it == id)
+    })
+
+    kept_alone = tx.keeps_rule(
+      "a sitting starts only if its candidate has no other under way",
+      is_started_alone,
+    )
+    proved require kept_alone
+
     stays_closed =
       all_timer_edits(before, after, tx.now, (_, due, saved) => saved.keeps_closed(due))
     kept_closed = tx.keeps_rule("a closed section never reopens", stays_closed)
@@ -247,6 +274,7 @@ pub State is saved_state.Stored {
       proof no_giveaway_gets_in(before, after)
       proved require if before.has_no_giveaway() { after.has_no_giveaway() }
       proved require if before.has_a_paper_for_each_start() { after.has_a_paper_for_each_start() }
+      proved require if before.has_no_overlap(tx.now) { after.has_no_overlap(tx.now) }
     }
   }
 }
@@ -259,8 +287,25 @@ spec fn State.has_a_paper_for_each_start(self) -> Bool {
   }
 }
 
-pub proof fn a_new_server_is_in_order() {
+// No candidate has two sittings under way.
+spec fn State.has_no_overlap(self, now: Moment) -> Bool {
+  every id: Text {
+    every other: Text {
+      if @sittings.row(id) is some(sitting) and sitting.timer.is_mid_exam(now) {
+        other == id or not @is_sitting(sitting.candidate, other, now)
+      }
+    }
+  }
+}
+
+pub proof fn waiting_makes_no_overlap(state: State, earlier: Moment, now: Moment) {
+  require earlier <= now, state.has_no_overlap(earlier)
+  claim state.has_no_overlap(now)
+}
+
+pub proof fn a_new_server_is_in_order(now: Moment) {
   claim State {}.has_no_giveaway() and State {}.has_a_paper_for_each_start()
+  claim State {}.has_no_overlap(now)
 }
 
 fn has_started(row: Sitting?) -> Bool {

@@ -28,8 +28,13 @@ fn sample() -> State {
 }
 
 // Returns the name or the message of the rule that this edit of the sample breaks, or "" if none.
-fn broken_rule(user_id: Str, now: Moment, make_edit: fn(edit State), role: Int = 0) -> Text {
-  before = sample()
+fn broken_rule(
+  user_id: Str,
+  now: Moment,
+  make_edit: fn(edit State),
+  role: Int = 0,
+  before: State = sample(),
+) -> Text {
   var after = copy before, tx = saved_state.fake_tx(user_id, now, role: role)
   make_edit(edit after)
   saved_state.run_rules(before, after, edit tx)
@@ -124,6 +129,41 @@ test "only its candidate starts a sitting, and only once" {
   expect broken_rule(user_id, start, role: role, state => start_bo(edit state, paper_of("k2 | s1")))
     == rule
   expect timer_rule(user_id, access.Role.all[role], [0, 3, 10, 5], :waiting) == rule
+}
+
+// The rule that's broken if Bo starts at `now`, and has another sitting with this timer.
+fn second_start_rule(other: Timer, now: Moment) -> Text {
+  var before = sample()
+  before.sittings.insert("other", Sitting {
+    exam: "exam",
+    candidate: "bo",
+    candidate_name: "bo",
+    timer: other,
+  })
+
+  broken_rule("bo", now, before: before, state => {
+    _ = state.sittings.update("bo", row => row.timer.start(now))
+    state.papers.put("bo", paper_of("k2 | s1"))
+  })
+}
+
+test "a sitting starts only if its candidate has no other under way" {
+  rule = "a sitting starts only if its candidate has no other under way"
+  running = timer_of([10, 5, 10, 0], :running(start))
+  for passed in [0m, 12m, 25m - 1ms] { expect second_start_rule(running, start + passed) == rule }
+  expect second_start_rule(running, start + 25m) == ""
+  expect second_start_rule(timer_of([0, 0, 1, 0], :paused), start + 48h) == rule
+  expect second_start_rule(timer_of([10, 5, 10, 0], :waiting), start) == ""
+}
+
+test "nor do two start in one change" {
+  var before = sample()
+  before.sittings.insert("other", before.sittings.get("bo") else panic("it's in the sample"))
+  expect broken_rule("bo", start, before: before, state => {
+    start_bo(edit state, paper_of("k2 | s1"))
+    _ = state.sittings.update("other", row => row.timer.start(start))
+    state.papers.put("other", paper_of("k2 | s1"))
+  }) == "a sitting starts only if its candidate has no other under way"
 }
 
 test "a paper is never changed or removed" {

@@ -60,6 +60,13 @@ pub fn Timer.current(self) -> Size? { @left.find_where(time => time > 0) }
 
 pub fn Timer.is_finished(self) -> Bool { @current() is none }
 
+// From its start until it has finished: in a section, on a break or paused.
+pub fn Timer.is_under_way(self, now: Moment) -> Bool {
+  claim result == @is_mid_exam(now)
+
+  @pace is not :waiting and not @at(now).is_finished()
+}
+
 // When the current stage will run out, or none if no stage is running down.
 pub fn Timer.stage_ends(self) -> Moment? {
   :running(since) = @pace else return none
@@ -228,6 +235,11 @@ pub spec fn Timer.runs(self, stage: Int, now: Moment) -> Bool {
   @pace is :running(_)
     and 0 <= stage < @left.size
     and @left[..stage].sum() <= @passed(now) < @left[..stage].sum() + @left[stage]
+}
+
+// The timer has been started, and some stage hasn't run out.
+pub spec fn Timer.is_mid_exam(self, now: Moment) -> Bool {
+  @pace is not :waiting and any stage in 0..@left.size { @left_at(stage, now) > 0 }
 }
 
 // However often a timer is brought up to date and saved, it reads as if it never had been.

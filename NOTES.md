@@ -6,7 +6,6 @@
 - **Do the clocks run while the server is down?** They do, since an outage is a disconnection like any other. A proctor can make up for it in any section that hasn't closed, but can't reopen one. So a long outage finishes a sitting, which is scored as it stands and can't be voided. The alternative is to pause every sitting for the outage.
 - **Should anyone be able to join?** They can, and the rules go by account and not by person. So a proctor can join under a second name, book it, give it extra time, and read the bank's wording by retaking the exam. An examiner who's made a candidate again can sit an exam too. The alternative is accounts by invitation.
 - **Can the machine's clock be trusted?** It is. If it jumps an hour forward for a few seconds, the sections that it passes are closed for good. If it's set back an hour, a running section gains that hour. The alternative is to measure time that has passed while the server is up.
-- **May a candidate sit two exams at once?** They may, and a pause in one doesn't hide the other. If the two share topics, one paper can have a question that's on the other, or that gives one away. The alternative is one sitting under way for each candidate.
 - **Should an answer be timed when it arrives?** It's timed when its turn comes to be saved. On a busy server, one that arrives in the last second or so can be refused as late. The alternative is a short grace period, which would let some late answers count.
 
 ## Rules that must always hold
@@ -18,12 +17,15 @@
 6. My score counts each question that I got right and that hasn't been withdrawn, and nothing else.
 7. Nobody else can answer for me, and no candidate sees another's paper, the right answers, or a section that isn't open. Nor can a candidate or a proctor work those out from a reply.
 8. My sitting waits, with its plan's times, until I start it. I have a paper from then on, and not before.
+9. I can never start a sitting while another of mine is under way, and a refused start costs me no time. A sitting is under way from its start until it has finished: in a section, on a break or paused.
 
 ## Other rules that a user would notice
 - One server is one provider, with one bank. All of its staff serve every exam.
 - Anyone can join under any free name, so the proctor who books a name has to know whose it is. Accounts can't be renamed or deleted.
 - Staff can't be booked or sit an exam. An admin comes only from the server's settings.
 - A candidate can retake an exam, but has only one unfinished sitting of it at a time.
+- A candidate can be booked on several exams. While one is under way, starting another gets 409 `another_sitting`, whatever their topics, and before any refusal about the bank. So a sitting that's left paused holds up their others until a proctor resumes it.
+- Older data may have two sittings under way for one candidate. Both carry on, and no other starts until both have finished.
 - Questions and exams can't be edited. To correct a question, retire or withdraw it and add another, with its marks.
 - Topics match exactly, including case. A mark holds both ways and across sections, but isn't passed along: A with B and B with C still allows A with C.
 - A paper is drawn when its candidate starts. Both the questions in a section and each question's choices are shuffled, so a choice mustn't say "all of the above".

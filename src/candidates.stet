@@ -99,6 +99,10 @@ fn start_sitting(edit state: State, tx: Tx, id: Str, proposed: Attempt?, seed: u
 
   var sitting = access.own_sitting_to_change(state, tx, id)
   if sitting.timer.pace is :waiting {
+    if not state.sittings_under_way(tx.user_id, tx.now).is_empty() {
+      fail error.conflict("you have another sitting under way", code: "another_sitting")
+    }
+
     // A question may have been marked or retired since the search.
     exam = state.exam_of(sitting)
     drawn = match proposed?.paper() {

@@ -49,6 +49,14 @@ pub const exam_json = """
       "needs": [\{"topic": "sails", "difficulty": "easy", "count": 1}]}]}
   """
 
+// One section of one minute, for that many easy questions on the topic.
+pub fn short_exam_json(topic: Str, count: Int) -> Text {
+  """
+    \{"title": "Short", "sections": [\{"title": "All", "minutes": 1,
+      "needs": [\{"topic": "{topic}", "difficulty": "easy", "count": {count}}]}]}
+    """
+}
+
 // Adds just enough questions for that exam, and returns their ids.
 pub fn fill_bank(author: TestClient) -> List<Text> {
   [
@@ -60,6 +68,12 @@ pub fn fill_bank(author: TestClient) -> List<Text> {
 
 pub fn book(proctor: TestClient, exam: Str, name: Str) -> Reply {
   proctor.post("/exams/{exam}/sittings", json.object().put("candidate", name).finish())
+}
+
+// Adds an exam, books the candidate for it, and returns their sitting's path.
+pub fn book_new_exam(author: TestClient, name: Str, plan: Str = exam_json) -> Text {
+  exam = author.post("/exams", plan).text_at("id")
+  "/sittings/{book(author, exam, name).text_at("id")}"
 }
 
 // That exam, with Ann booked for it by Pat. `sitting` is her sitting's path.

@@ -89,8 +89,10 @@ test "the pages of scores have each finished sitting once, and a retake is score
     expect book(pat, exam, "bo").status() == 201
     other_exam = admin.post("/exams", scenes.exam_json).text_at("id")
     later = [other_exam, exam].map(it => book(pat, it, "ann").text_at("id"))
-    for id in later { expect ann.post("/sittings/{id}/start", "").status() == 200 }
-    wait(35m)
+    for id in later {
+      expect ann.post("/sittings/{id}/start", "").status() == 200
+      wait(35m)
+    }
 
     first = admin.get("/exams/{exam}/scores?limit=1")
     expect "/sittings/{first.text_at("items.0.sitting")}" == sitting

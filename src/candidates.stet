@@ -83,7 +83,13 @@ fn start(caller: SignedIn<Text>, request: Request, id: Str) -> Response {
   })
 }
 
-fn start_sitting(edit state: State, tx: Tx, id: Str, proposed: Attempt?, seed: u64) -> Response {
+pub fn start_sitting(
+  edit state: State,
+  tx: Tx,
+  id: Str,
+  proposed: Attempt?,
+  seed: u64,
+) -> Response {
   // Its candidate can always start a sitting again, and that changes nothing.
   claim if (old state).sittings.row(id) is some(row) and row.timer.pace is not :waiting {
     identical(state, old state) and succeeds == (row.candidate == tx.user_id and tx.role == 0)
@@ -96,6 +102,13 @@ fn start_sitting(edit state: State, tx: Tx, id: Str, proposed: Attempt?, seed: u
   claim if is_waiting_for(old state, tx, id) and is_busy(old state, tx) {
     fails error.Error { status: 409, code: "another_sitting", .. }
   }
+
+  // Otherwise it's refused only for want of a paper, and never if the search found a sound one.
+  claim if may_start(old state, tx, id) {
+    succeeds or fails error.Error { status: 409, code: "no_paper", .. }
+  }
+
+  claim if may_start(old state, tx, id) and is_sound_for(old state, id, proposed) { succeeds }
 
   var sitting = access.own_sitting_to_change(state, tx, id)
   if sitting.timer.pace is :waiting {
@@ -127,6 +140,18 @@ spec fn is_waiting_for(state: State, tx: Tx, id: Str) -> Bool {
 
 spec fn is_busy(state: State, tx: Tx) -> Bool {
   any id: Text { state.is_sitting(tx.user_id, id, tx.now) }
+}
+
+// Nothing stands in the way of this start, so long as a paper can be drawn.
+pub spec fn may_start(state: State, tx: Tx, id: Str) -> Bool {
+  is_waiting_for(state, tx, id) and not is_busy(state, tx)
+}
+
+spec fn is_sound_for(state: State, id: Str, proposed: Attempt?) -> Bool {
+  proposed is some(:found(drawn))
+    and state.sittings.row(id) is some(row)
+    and state.exams.row(row.exam) is some(exam)
+    and drawn.is_sound(exam.plan, state.questions)
 }
 
 fn show_section(caller: SignedIn<Text>, request: Request, id: Str, section: Size) -> SectionView {

@@ -5,13 +5,15 @@
 // they give the same reply or the same refusal. Their other tables may differ in any way, so that
 // covers the right answers, withdrawals, other sections and other candidates' papers.
 //
-// Booking and starting draw from the bank, and aren't covered. privacy.tests tests them.
+// A start also tells whether a paper was drawn. Booking tells a proctor why none can be, and isn't
+// covered. privacy.tests tests it.
 import error
 import server/http { Response, SignedIn }
 import server/saved_state { Tx }
 import ./answering
 import ./candidates
 import ./clocks
+import ./drawing { Attempt }
 import ./exams
 import ./paging { Wanted }
 import ./paper { Item }
@@ -112,6 +114,33 @@ pub fn a_section_tells_no_secret(
   second = outcome(() => answering.show_section(other, caller, id, section, now))
   proof_only(
     not look_alike(one, other, caller.id, caller.role, id, now) or identical(first, second)
+  )
+}
+
+// Each server has its own search, which may have ended in any way.
+pub fn a_start_tells_no_secret(
+  edit one: State,
+  edit other: State,
+  tx: Tx,
+  id: Str,
+  searches: (Attempt?, Attempt?),
+  seeds: (u64, u64),
+) -> ProofOnly<Bool> fails nothing {
+  claim result
+
+  spec were_alike = share_a_timetable(one, other)
+  spec both_draw = candidates.may_start(one, tx, id) and candidates.may_start(other, tx, id)
+  first = outcome(() => candidates.start_sitting(edit one, tx, id, searches.0, seeds.0))
+  second = outcome(() => candidates.start_sitting(edit other, tx, id, searches.1, seeds.1))
+  proof_only(
+    match (first, second) {
+      (:replied(_), :replied(_)) =>
+        not were_alike or (identical(first, second) and share_a_timetable(one, other))
+
+      // For want of a paper, the refusal is the same even if the plans differ.
+      (:refused(_), :refused(_)) => not (were_alike or both_draw) or identical(first, second)
+      else => not were_alike or both_draw
+    }
   )
 }
 

@@ -18,6 +18,7 @@
 7. Nobody else can answer for me, and no candidate sees another's paper, the right answers, or a section that isn't open. Nor can a candidate or a proctor work those out from a reply.
 8. My sitting waits, with its plan's times, until I start it. I have a paper from then on, and not before.
 9. I can never start a sitting while another of mine is under way, and a refused start costs me no time. A sitting is under way from its start until it has finished: in a section, on a break or paused.
+10. When my start is refused for want of a paper, I learn nothing more about the bank or the plan.
 
 ## Other rules that a user would notice
 - One server is one provider, with one bank. All of its staff serve every exam.
@@ -29,7 +30,8 @@
 - Questions and exams can't be edited. To correct a question, retire or withdraw it and add another, with its marks.
 - Topics match exactly, including case. A mark holds both ways and across sections, but isn't passed along: A with B and B with C still allows A with C.
 - A paper is drawn when its candidate starts. Both the questions in a section and each question's choices are shuffled, so a choice mustn't say "all of the above".
-- If no paper is found, adding the exam, booking and starting are refused, and no clock starts. The search is limited, so it can miss a paper in a very tight bank. A candidate then gets the questions that were found when the exam was added, shuffled anew, if they're still allowed.
+- If no paper is found, adding the exam, booking and starting are refused, and no clock starts. Staff are told why. A candidate gets 409 `no_paper`, with one fixed message that says to ask a proctor, and no `field`.
+- The search is limited, so it can miss a paper in a very tight bank. A candidate then gets the questions that were found when the exam was added, shuffled anew, if they're still allowed.
 - When many start at once, their papers are drawn in turn, and nobody's clock runs while they wait. A request that waits two minutes is refused, and can be sent again.
 - Each section and break starts by itself when the last one ends, whether or not the candidate is connected. Unused time isn't carried over.
 - The last answer to be saved for a question is the one that counts.

@@ -11,9 +11,10 @@ import ./clocks
 import ./draw
 import ./drawing { Attempt }
 import ./paging { Page, Wanted }
+import ./paper { Paper }
 import ./settling
 import ./sitting { Sitting, SittingView }
-import ./state { database, State }
+import ./state { database, Exam, State }
 
 pub fn add_routes(edit router: http.Router<Text>) {
   router.read("GET /sittings", list)
@@ -116,11 +117,9 @@ pub fn start_sitting(
       fail error.conflict("you have another sitting under way", code: "another_sitting")
     }
 
-    // A question may have been marked or retired since the search.
-    exam = state.exam_of(sitting)
-    drawn = match proposed?.paper() {
-      some(it) if it.is_sound(exam.plan, state.questions) => it
-      else => state.draw_paper(exam, seed)
+    // Why there's no paper is for staff to know.
+    drawn = paper_for(state, state.exam_of(sitting), proposed, seed) catch _ {
+      fail error.conflict("no paper could be drawn, so please ask a proctor", code: "no_paper")
     }
 
     state.papers.insert(id, drawn)
@@ -129,6 +128,14 @@ pub fn start_sitting(
   }
 
   http.json_of(200, state.view_of(id, sitting, tx.now))
+}
+
+fn paper_for(state: State, exam: Exam, proposed: Attempt?, seed: u64) -> Paper {
+  // A question may have been marked or retired since the search.
+  match proposed?.paper() {
+    some(it) if it.is_sound(exam.plan, state.questions) => it
+    else => state.draw_paper(exam, seed)
+  }
 }
 
 spec fn is_waiting_for(state: State, tx: Tx, id: Str) -> Bool {

@@ -1,6 +1,6 @@
 // A start that's refused for want of a paper.
 import server/scenarios
-import ./scenes { Hall, with_hall }
+import ./scenes { Hall, add_question, book, short_exam_json, sign_up, with_hall }
 
 test "a refused start doesn't say how short the bank is" with scenarios {
   with_hall(Hall { admin, ann, questions, sitting, .. } => {
@@ -8,5 +8,44 @@ test "a refused start doesn't say how short the bank is" with scenarios {
     refused = ann.post("{sitting}/start", "")
     expect not refused.contains("the bank has") and not refused.contains("sections[1]")
     expect refused.status() == 409 and refused.text_at("error") == "no_paper"
+  })
+}
+
+const refusal = `{"error":"no_paper","message":"no paper could be drawn, so please ask a proctor"}`
+
+test "a candidate gets one refusal whatever the cause, and staff get the cause" with scenarios {
+  with_hall(Hall { admin, pat, exam, .. } => {
+    (bob, cy, _) = (sign_up("bob"), sign_up("cy"), sign_up("dee"))
+    tides = List.filled_by(3, i => add_question(admin, "tides", "Tide {i}?"))
+    flags = List.filled_by(2, i => add_question(admin, "flags", "Flag {i}?"))
+    short = admin.post("/exams", short_exam_json("tides", 3)).text_at("id")
+    marked = admin.post("/exams", short_exam_json("flags", 2)).text_at("id")
+    bobs = "/sittings/{book(pat, short, "bob").text_at("id")}"
+    cys = "/sittings/{book(pat, marked, "cy").text_at("id")}"
+    expect admin.post("/questions/{tides[0]}/retire", "").status() == 204
+    expect admin.put("/questions/{flags[0]}/gives-away/{flags[1]}", "").status() == 204
+
+    for (candidate, sitting) in [(bob, bobs), (cy, cys)] {
+      refused = candidate.post("{sitting}/start", "")
+      expect refused.status() == 409 and refused.body == refusal
+      seen = candidate.get(sitting)
+      expect seen.text_at("status") == "waiting" and seen.int_at("sections.0.left_ms") == 60_000
+    }
+
+    for told in [
+      book(pat, short, "dee"),
+      book(pat, short, "bob"),
+      admin.post("/exams", short_exam_json("tides", 3)),
+    ] {
+      expect told.status() == 409 and told.text_at("error") == "too_few_questions"
+      expect told.text_at("field") == "sections[0].needs[0]"
+      expect told.contains("needs 3 of this topic and difficulty, and the bank has 2")
+    }
+
+    expect book(pat, marked, "dee").contains("keeps the marked questions apart")
+
+    // A refused start holds up no other, and one that's under way comes before the bank.
+    expect bob.post("/sittings/{book(pat, exam, "bob").text_at("id")}/start", "").status() == 200
+    expect bob.post("{bobs}/start", "").text_at("error") == "another_sitting"
   })
 }

@@ -55,7 +55,7 @@ test "a withdrawal leaves a paper that's under way alone, and keeps the question
     expect ann.get("{sitting}/sections/0").json_at("questions") == paper
 
     // Bo gets no short paper, and loses no time while he waits for a replacement.
-    expect bo.post("{his}/start", "").text_at("error") == "too_few_questions"
+    expect bo.post("{his}/start", "").text_at("error") == "no_paper"
     wait(1m)
     _ = add_question(admin, "knots", "Knot C?")
     expect bo.post("{his}/start", "").int_at("sections.0.left_ms") == 600_000

@@ -35,7 +35,7 @@
 - When many start at once, their papers are drawn in turn, and nobody's clock runs while they wait. A request that waits two minutes is refused, and can be sent again.
 - Each section and break starts by itself when the last one ends, whether or not the candidate is connected. Unused time isn't carried over.
 - The last answer to be saved for a question is the one that counts.
-- A section or break isn't shown as over until any pause, grant or answer from its last moment has been saved. If the disk takes ten seconds over that, a read of that sitting gets 503.
+- A section or break isn't shown as over until any pause, grant or answer from its last moment has been saved. If the disk takes ten seconds over that, a read of that sitting gets 503, and so does a start of another of that candidate's.
 - In a pause or a break, no questions can be read or answered. A pause lasts until a proctor resumes it.
 - A section that was saved as closed stays closed, even if the machine's clock is set back.
 - Every question is worth one point, and a wrong answer costs nothing. Candidates don't see their scores, and aren't told of a withdrawal.

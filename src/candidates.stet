@@ -71,7 +71,10 @@ pub fn sitting_view(state: State, caller: SignedIn<Text>, id: Str, now: Moment) 
 // Draws the paper and starts the first section. A client that isn't sure whether it has started can
 // safely ask again.
 fn start(caller: SignedIn<Text>, request: Request, id: Str) -> Response {
-  (sitting, seed) = (access.own_sitting(database.state(), caller, id), draw.fresh_seed())
+  claim before drawing.ahead_of_change(_, _) { sitting_to_start returned _ }
+
+  now = settling.settled_now((other, row) => other != id and row.candidate == caller.id)
+  (sitting, seed) = (sitting_to_start(database.state(), caller, id, now), draw.fresh_seed())
   proposed = if sitting.timer.pace is :waiting {
     some(drawing.ahead_of_change(request, state => state.draw_paper(state.exam_of(sitting), seed)))
   } else {
@@ -82,6 +85,26 @@ fn start(caller: SignedIn<Text>, request: Request, id: Str) -> Response {
   database.write(request, rules.caller(caller).ignore_idempotency_key(), (state, tx) => {
     start_sitting(edit state, tx, id, proposed, seed)
   })
+}
+
+// Refuses ahead of the search, so that a candidate who keeps asking takes no turn from others. A
+// repeat isn't refused, since its sitting has started. The change checks again.
+pub fn sitting_to_start(state: State, caller: SignedIn<Text>, id: Str, now: Moment) -> Sitting {
+  claim succeeds
+    == (state.sittings.row(id) is some(row)
+      and row.candidate == caller.id
+      and caller.role == 0
+      and not (row.timer.pace is :waiting and is_busy(state, caller.id, now)))
+
+  sitting = access.own_sitting(state, caller, id)
+  if sitting.timer.pace is :waiting { check_none_under_way(state, caller.id, now) }
+  sitting
+}
+
+fn check_none_under_way(state: State, candidate: Str, now: Moment) {
+  if not state.sittings_under_way(candidate, now).is_empty() {
+    fail error.conflict("you have another sitting under way", code: "another_sitting")
+  }
 }
 
 pub fn start_sitting(
@@ -100,7 +123,7 @@ pub fn start_sitting(
   claim if fails { identical(state, old state) }
 
   // While another is under way, that's the refusal, whatever the bank has.
-  claim if is_waiting_for(old state, tx, id) and is_busy(old state, tx) {
+  claim if is_waiting_for(old state, tx, id) and is_busy(old state, tx.user_id, tx.now) {
     fails error.Error { status: 409, code: "another_sitting", .. }
   }
 
@@ -113,9 +136,7 @@ pub fn start_sitting(
 
   var sitting = access.own_sitting_to_change(state, tx, id)
   if sitting.timer.pace is :waiting {
-    if not state.sittings_under_way(tx.user_id, tx.now).is_empty() {
-      fail error.conflict("you have another sitting under way", code: "another_sitting")
-    }
+    check_none_under_way(state, tx.user_id, tx.now)
 
     // Why there's no paper is for staff to know.
     drawn = paper_for(state, state.exam_of(sitting), proposed, seed) catch _ {
@@ -145,13 +166,13 @@ spec fn is_waiting_for(state: State, tx: Tx, id: Str) -> Bool {
     and tx.role == 0
 }
 
-spec fn is_busy(state: State, tx: Tx) -> Bool {
-  any id: Text { state.is_sitting(tx.user_id, id, tx.now) }
+spec fn is_busy(state: State, candidate: Str, now: Moment) -> Bool {
+  any id: Text { state.is_sitting(candidate, id, now) }
 }
 
 // Nothing stands in the way of this start, so long as a paper can be drawn.
 pub spec fn may_start(state: State, tx: Tx, id: Str) -> Bool {
-  is_waiting_for(state, tx, id) and not is_busy(state, tx)
+  is_waiting_for(state, tx, id) and not is_busy(state, tx.user_id, tx.now)
 }
 
 spec fn is_sound_for(state: State, id: Str, proposed: Attempt?) -> Bool {

@@ -22,7 +22,13 @@ import ./proctoring
 import ./state { State }
 
 // The routes that a candidate or a proctor may call. Add a case for each new one.
-pub type Read = own_sittings(Wanted) | sitting | exams(Wanted) | exam | sittings_of_exam(Wanted)
+pub type Read =
+  | own_sittings(Wanted)
+  | sitting
+  | exams(Wanted)
+  | exam
+  | sittings_of_exam(Wanted)
+  | ahead_of_start
 
 pub type Write =
   | answer(section: Size, place: Size, choice: Size)
@@ -53,6 +59,10 @@ fn reply_to_read(
     :exams(wanted) => http.json_of(200, exams.exam_views(state, wanted))
     :exam => http.json_of(200, exams.exam_view(state, id))
     :sittings_of_exam(wanted) => http.json_of(200, proctoring.sittings_of(state, id, wanted, now))
+    :ahead_of_start => {
+      _ = candidates.sitting_to_start(state, caller, id, now)
+      http.empty(204)
+    }
   }
 }
 

@@ -85,3 +85,17 @@ test "while an end can't be saved, only reads of that sitting are put off" with 
     expect ann.get(sitting).text_at("status") == "on_break"
   })
 }
+
+test "and so is a start of that candidate's next one, which costs no time" with scenarios {
+  with_hall(Hall { admin, ann, sitting, .. } => {
+    next = scenes.book_new_exam(admin, "ann")
+    _ = ann.post("{sitting}/start", "")
+    wait(35m - 1s)
+    set_disk_fault(:slow(15s))
+    wait(2s)
+    expect ann.post("{next}/start", "").status() == 503
+
+    set_disk_fault(:ok)
+    expect ann.post("{next}/start", "").int_at("sections.0.left_ms") == 600_000
+  })
+}

@@ -1,12 +1,7 @@
 # Notes
 
 ## Open questions about the spec
-- **What if two questions are marked as giving each other away after a paper has both?** A paper can't change, and may never have such a pair, so the mark is refused, and later papers can have the pair too. To stop that, an author retires one of them, and can add it again with the mark. The alternative is to accept the mark for new papers only.
-- **How does a withdrawn question count?** It's dropped from both the points and the total, for everyone who had it. It doesn't give everyone a free point.
-- **Do the clocks run while the server is down?** They do, since an outage is a disconnection like any other. A proctor can make up for it in any section that hasn't closed, but can't reopen one. So a long outage finishes a sitting, which is scored as it stands and can't be voided. The alternative is to pause every sitting for the outage.
-- **Should anyone be able to join?** They can, and the rules go by account and not by person. So a proctor can join under a second name, book it, give it extra time, and read the bank's wording by retaking the exam. An examiner who's made a candidate again can sit an exam too. The alternative is accounts by invitation.
-- **Can the machine's clock be trusted?** It is. If it jumps an hour forward for a few seconds, the sections that it passes are closed for good. If it's set back an hour, a running section gains that hour. The alternative is to measure time that has passed while the server is up.
-- **Should an answer be timed when it arrives?** It's timed when its turn comes to be saved. On a busy server, one that arrives in the last second or so can be refused as late. The alternative is a short grace period, which would let some late answers count.
+None.
 
 ## Rules that must always hold
 1. My paper has exactly the questions of each topic and difficulty that the plan asks for, in each section, and offers each of their choices once.
@@ -22,22 +17,26 @@
 
 ## Other rules that a user would notice
 - One server is one provider, with one bank. All of its staff serve every exam.
-- Anyone can join under any free name, so the proctor who books a name has to know whose it is. Accounts can't be renamed or deleted.
-- Staff can't be booked or sit an exam. An admin comes only from the server's settings.
+- Anyone can join under any free name, even one that looks like another, so the proctor who books a name has to know whose it is. Accounts can't be renamed or deleted.
+- Staff can't be booked or sit an exam. The rules go by account, and staff are trusted not to sit under a second one. An admin comes only from the server's settings.
 - A candidate can retake an exam, but has only one unfinished sitting of it at a time.
 - A candidate can be booked on several exams. While one is under way, starting another gets 409 `another_sitting`, whatever their topics, and before any refusal about the bank. So a sitting that's left paused holds up their others until a proctor resumes it.
 - Older data may have two sittings under way for one candidate. Both carry on, and no other starts until both have finished.
 - Questions and exams can't be edited. To correct a question, retire or withdraw it and add another, with its marks.
 - Topics match exactly, including case. A mark holds both ways and across sections, but isn't passed along: A with B and B with C still allows A with C.
+- A mark is refused once a paper has both questions, so later papers can have the pair too. To stop that, the author retires one, and adds it again with the mark.
 - A paper is drawn when its candidate starts. Both the questions in a section and each question's choices are shuffled, so a choice mustn't say "all of the above".
 - If no paper is found, adding the exam, booking and starting are refused, and no clock starts. Staff are told why. A candidate gets 409 `no_paper`, with one fixed message that says to ask a proctor, and no `field`.
 - The search is limited, so it can miss a paper in a very tight bank. A candidate then gets the questions that were found when the exam was added, shuffled anew, if they're still allowed.
 - When many start at once, their papers are drawn in turn, and nobody's clock runs while they wait. A request that waits two minutes is refused, and can be sent again.
 - Each section and break starts by itself when the last one ends, whether or not the candidate is connected. Unused time isn't carried over.
-- The last answer to be saved for a question is the one that counts.
+- Clocks run while the server is down. A proctor can make up for an outage in any section that hasn't closed. A sitting that it finishes is scored as it stands.
+- The machine's clock is trusted. If it jumps forward, the sections that it passes are closed for good. If it's set back, a running section gains that time.
+- An answer is timed when it's saved, with no grace period. The last answer to be saved for a question is the one that counts.
 - A section or break isn't shown as over until any pause, grant or answer from its last moment has been saved. If the disk takes ten seconds over that, a read of that sitting gets 503, and so does a start of another of that candidate's.
 - In a pause or a break, no questions can be read or answered. A pause lasts until a proctor resumes it.
 - A section that was saved as closed stays closed, even if the machine's clock is set back.
 - Every question is worth one point, and a wrong answer costs nothing. Candidates don't see their scores, and aren't told of a withdrawal.
+- A withdrawn question leaves both the points and the total, for everyone who had it.
 - The bank holds 50,000 questions, each with 2 to 10 choices and up to 100 marks. A prompt has up to 10,000 bytes, a choice 1,000, and a topic or a title 200.
 - A paper has up to 50 sections and 500 questions. A section, a break or one grant is up to 1,440 minutes, and a section can have at most a week left.

@@ -2,7 +2,7 @@
 
 An HTTP service that draws each candidate's paper from a topic plan, and keeps the section clocks
 right through breaks, extra time and pauses. Questions are multiple choice. SPEC.md has the brief,
-and NOTES.md has the rules and the open questions.
+and NOTES.md has the rules.
 
 ## Running it
 
@@ -31,6 +31,14 @@ call $ann PUT /sittings/$sitting/sections/0/answers/0 '{"choice":1}'
 call $ann POST /sittings/$sitting/sections/0/finish
 call $admin GET /exams/$exam/scores
 ```
+
+### Before you run a real exam
+
+- **Mark giveaways before anyone starts.** A mark is refused once a paper has both questions, and later papers can still get the pair. The author then has to retire one, and add it again with the mark.
+- **Clocks run while the server is down.** Pause the sittings before you stop it. An outage can close a section or finish a sitting, which is scored as it stands and can't be reopened.
+- **Anyone who can reach the server can join,** even under a look-alike name, so check whose name you book. Staff are trusted not to sit under a second account, which they could book and give extra time.
+- **Keep the machine's clock right.** A jump forward closes sections for good, and a clock that's set back gives time.
+- **An answer is timed when it's saved, with no grace period.** On a busy server or a slow disk, one that's sent in the last second or so can be refused as late.
 
 ## Routes
 

@@ -51,7 +51,7 @@ do all that the earlier ones may. Sections, questions on a paper and choices are
 | | `GET /healthz` | Says whether the server is up |
 | Member | `POST /logout` | Ends the session |
 | Candidate | `GET /sittings`, `GET /sittings/:id` | Their sittings, with `status` and the time left in each section and break |
-| | `POST /sittings/:id/start` | Draws the paper and starts the clock. It's safe to repeat |
+| | `POST /sittings/:id/start` | Draws the paper and starts the clock, unless another of theirs is under way. It's safe to repeat |
 | | `GET /sittings/:id/sections/:n` | The open section's questions, with their answers so far |
 | | `PUT`, `DELETE /sittings/:id/sections/:n/answers/:place` | Sets or clears a `choice` |
 | | `POST /sittings/:id/sections/:n/finish`, `…/end-break` | Ends the section, or the break after it, early |
@@ -72,8 +72,12 @@ do all that the earlier ones may. Sections, questions on a paper and choices are
 | Admin | `PUT /members/:name/role` | Sets a `role` |
 
 A list has `items` and `next`, and takes `?limit=` (up to 200) and `?from=` with the last `next`. An
-error has a code in `error`, such as `closed`, `paused`, `not_open`, `too_few_questions` or
-`no_paper`. Send an `idempotency-key` header with a write that you may retry, such as extra time.
+error has a code in `error`, such as `closed`, `paused`, `not_open`, `another_sitting`,
+`too_few_questions` or `no_paper`. Send an `idempotency-key` header with a write that you may retry,
+such as extra time.
+
+A candidate whose start gets `no_paper` isn't told why. To find out, a proctor tries to book them on
+that exam again, which gives the detailed refusal.
 
 ## What's proved, and what's tested
 
@@ -83,6 +87,7 @@ They're about accounts, so they don't stop a member of staff who also joins as a
 
 **Proved of every route and job,** including any that's added later (src/state.stet):
 - A new sitting is waiting, with just its plan's times. Only its candidate starts it, and only once.
+- A sitting never starts while another of its candidate's is under way. So nobody has two under way, unless they already did in data from an earlier version, or the machine's clock is set back.
 - A sitting has a paper exactly when it has started.
 - A saved paper, an exam and a question's wording never change, and a withdrawal is never undone.
 - An answer is saved, changed or cleared only by its candidate, while its section is open and not paused. It's always a choice that's on their paper.
@@ -102,17 +107,20 @@ pair. That, and a sitting's having a paper, are proved from an empty store on. N
 **Proved of today's routes,** each of the function that does the route's work:
 - A grant adds exactly the minutes asked for, to the section named, and moves no other clock. Ending a section or a break early moves no other clock either. Each of these, a pause and a resume is accepted exactly when it's allowed (src/clocks.stet).
 - A section is shown exactly when it's open to the caller, with that paper's questions and choices in that paper's order. A valid answer that comes in time is accepted, and saved as it was given (src/answering.stet).
-- Starting again changes nothing. `GET /sittings` and `GET /sittings/:id` show a candidate only their own sittings, with the true time left (src/candidates.stet).
+- A refused start changes nothing, and nor does starting again. A first start gets 409 `another_sitting` exactly when another is under way. Otherwise it's accepted or gets 409 `no_paper`, and it's accepted if the search found a paper that's still allowed. Its clock then runs from that moment (src/candidates.stet).
+- `GET /sittings` and `GET /sittings/:id` show a candidate only their own sittings, with the true time left (src/candidates.stet).
 - That time is what was saved less what has run, one section or break after another. A section has all its time until it opens, and saving the clocks doesn't change it (src/timer.stet).
 - A score takes each question of that sitting's paper once, with that sitting's answer. It counts the right answers to questions that aren't withdrawn, out of all that aren't withdrawn. A sitting has a score exactly when it has finished, and an exam's list has only its own sittings (src/scores.stet).
-- No reply or refusal to a candidate or a proctor depends on the bank, the papers or the answers, except for the words and answers in the candidate's own open section. So none depends on the right answers, or on a section that isn't open (src/privacy.stet). This leaves out booking, starting, the account routes, the spare paper that's kept with an exam, how long a reply takes, and any new route until it's listed there.
+- No reply or refusal to a candidate or a proctor depends on the bank, the papers or the answers, except for the words and answers in the candidate's own open section. So none depends on the right answers, or on a section that isn't open (src/privacy.stet). A start also tells whether a paper was drawn, and no more: its `no_paper` is the same for every bank and plan. This leaves out booking, the account routes, the spare paper that's kept with an exam, how long a reply takes, and any new route until it's listed there.
 
 The handlers for src/clocks.stet, src/answering.stet and scores are proved to pass on the request's
 own ids, minutes and choice, and those that show a section or scores to return the result unchanged.
 The rest of each handler, including the time that it passes, is only tested.
 
 **Only tested:**
-- That booking and starting tell nothing of the right answers, or of the wording of a section that isn't open. Two whole servers that differ in one of those are compared, on every route. A refusal to book or start does tell that the bank can't meet the plan, and by how much.
+- That booking tells nothing of the right answers, or of the wording of a section that isn't open. Two whole servers that differ in one of those are compared, on every route. A refusal to book does tell the proctor that the bank can't meet the plan, and by how much.
+- The wording of `no_paper`, and that it has no `field`.
+- That data from an earlier version opens with two sittings under way for one candidate, and that both carry on.
 - That the search finds a paper when there is one (against trying every subset, on small banks), so that a booking or a first start is accepted, and the shuffling.
 - That a question, a mark, a plan, a booking and a withdrawal are saved as they were asked for.
 - The `status` and `section` that are shown for a sitting that hasn't finished.

@@ -95,6 +95,9 @@ pub fn sitting_to_start(state: State, caller: SignedIn<Text>, id: Str, now: Mome
       and row.candidate == caller.id
       and caller.role == 0
       and not (row.timer.pace is :waiting and is_busy(state, caller.id, now)))
+  claim if state.sittings.row(id)?.candidate == caller.id and caller.role == 0 {
+    succeeds or fails error.Error { status: 409, code: "another_sitting", .. }
+  }
 
   sitting = access.own_sitting(state, caller, id)
   if sitting.timer.pace is :waiting { check_none_under_way(state, caller.id, now) }
@@ -133,6 +136,9 @@ pub fn start_sitting(
   }
 
   claim if may_start(old state, tx, id) and is_sound_for(old state, id, proposed) { succeeds }
+  claim if may_start(old state, tx, id) and succeeds {
+    state.sittings.row(id)?.timer.pace == :running(tx.now)
+  }
 
   var sitting = access.own_sitting_to_change(state, tx, id)
   if sitting.timer.pace is :waiting {

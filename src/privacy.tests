@@ -1,5 +1,5 @@
 // These compare all that outsiders are sent by two whole servers that differ in one secret. They
-// find a new route by themselves, and cover booking and starting, which the proofs leave out.
+// find a new route by themselves, and cover booking, which the proofs leave out.
 import server/scenarios { TestClient, wait }
 import server/two_worlds
 import ./scenes {

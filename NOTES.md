@@ -1,7 +1,7 @@
 # Notes
 
 ## Open questions about the spec
-None.
+- Should someone who sat an exam, and was then made an examiner, be kept from their own score? Examiners get every score today, and that's unchanged, so they see their own before its release, and whether it's held. They can also set that exam's mark and release it, but can't lift their own hold. Rule 12 is taken to be about candidates and proctors.
 
 ## Rules that must always hold
 1. My paper has exactly the questions of each topic and difficulty that the plan asks for, in each section, and offers each of their choices once.
@@ -10,10 +10,15 @@ None.
 4. An answer that arrives after its section has closed never counts, and a closed section never reopens.
 5. A break or a pause costs me no time, and I get exactly the extra minutes that I was granted.
 6. My score counts each question that I got right and that hasn't been withdrawn, and nothing else.
-7. Nobody else can answer for me, and no candidate sees another's paper, the right answers, or a section that isn't open. Nor can a candidate or a proctor work those out from a reply.
+7. Nobody else can answer for me, and no candidate sees another's paper, the right answers, or a section that isn't open. Nor can a candidate or a proctor work those out from a reply. The one exception is what the totals in my own released result give away.
 8. My sitting waits, with its plan's times, until I start it. I have a paper from then on, and not before.
 9. I can never start a sitting while another of mine is under way, and a refused start costs me no time. A sitting is under way from its start until it has finished: in a section, on a break or paused.
 10. When my start is refused for want of a paper, I learn nothing more about the bank or the plan.
+11. Once my released result is a pass, it's a pass for good, whether or not anyone looked.
+12. Until my result is released, no reply tells me anything of my score, or that it's held. Afterward I learn only my own totals.
+13. My result's numbers are always those of my examiner's score.
+14. A release is for good, and so is each entry in my result's history, and the pass mark that it was judged by.
+15. My result isn't released while it's held, before I've finished, or without a pass mark. Nobody holds their own sitting, or lifts its hold.
 
 ## Other rules that a user would notice
 - One server is one provider, with one bank. All of its staff serve every exam.
@@ -36,7 +41,13 @@ None.
 - A section or break isn't shown as over until any pause, grant or answer from its last moment has been saved. If the disk takes ten seconds over that, a read of that sitting gets 503, and so does a start of another of that candidate's.
 - In a pause or a break, no questions can be read or answered. A pause lasts until a proctor resumes it.
 - A section that was saved as closed stays closed, even if the machine's clock is set back.
-- Every question is worth one point, and a wrong answer costs nothing. Candidates don't see their scores, and aren't told of a withdrawal.
+- Every question is worth one point, and a wrong answer costs nothing. A candidate learns of a withdrawal only from the history of a result that was released before it.
 - A withdrawn question leaves both the points and the total, for everyone who had it.
+- A pass mark's `sections` has one minimum for each of the exam's sections, and can't be null. Leaving it out is the same mark as all 0, and is shown that way. A mark can't be removed.
+- A release that releases nobody doesn't fix the pass mark. Its `unfinished` includes a held sitting that hasn't finished.
+- A sitting that has run out of time is released as finished, and stays finished if the machine's clock is set back.
+- A hold stays until it's lifted, even if it was placed during the sitting. It doesn't stop a retake. Lifting one where there's none gets 204, even before the start or after the release.
+- A candidate who has joined the staff can still read their own result.
+- A history is in the order in which things happened, even if the machine's clock was set back between them.
 - The bank holds 50,000 questions, each with 2 to 10 choices and up to 100 marks. A prompt has up to 10,000 bytes, a choice 1,000, and a topic or a title 200.
 - A paper has up to 50 sections and 500 questions. A section, a break or one grant is up to 1,440 minutes, and a section can have at most a week left.

@@ -65,6 +65,17 @@ pub fn proctored_sitting(state: State, tx: Tx, id: Str) -> Sitting {
   sitting
 }
 
+// The route's caller says this too, but the rules go by `tx`.
+pub fn check_is_examiner(tx: Tx) {
+  if not is_examiner(tx.role) { fail error.forbidden("only an examiner can do that") }
+}
+
+pub fn is_examiner(level: Int) -> Bool {
+  claim result == (level > Role.proctor.level)
+
+  level >= Role.examiner.level
+}
+
 pub fn is_proctor_of(tx: Tx, sitting: Sitting) -> Bool {
   // The rules and the routes both call this, so only this claim would notice a mistake in it.
   claim if result {

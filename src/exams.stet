@@ -1,13 +1,15 @@
-// The routes for exams. An exam is a title and a plan.
+// The routes for exams. An exam is a title and a plan, and may be given a pass mark.
 import error
 import json { Json }
 import server/http { Created, Reply, Request, Response }
+import server/saved_state { Tx }
 import server/verbs { Verbs }
-import ./access { Author, Proctor }
+import ./access { Author, Examiner, Proctor }
 import ./bank { Difficulty, Kind, Topic }
 import ./draw
 import ./drawing
 import ./paging { Page, Wanted }
+import ./pass_mark { Minimum, PassMark, PassPercent }
 import ./plan { BreakMinutes, Count, Minutes, Need, Plan, Section, Title }
 import ./state { database, Exam, State }
 
@@ -15,6 +17,7 @@ pub fn add_routes(edit router: http.Router<Text>) {
   router.read("GET /exams", list)
   router.read("GET /exams/:id", show)
   router.with(drawing.route_options, group => group.write("POST /exams", add))
+  router.write("PUT /exams/:id/pass-mark", set_pass_mark)
 }
 
 data NeedJson is Json { topic: Topic, difficulty: Difficulty, count: Count }
@@ -29,9 +32,10 @@ data SectionJson is Json {
 
 type PlanJson = List<SectionJson> where 1 <= it.size <= plan.max_sections
 
-pub data ExamView is Json { id: Text, title: Text, sections: List<SectionJson> }
+pub data ExamView { id: Text, title: Text, sections: List<SectionJson>, pass_mark: PassMark? }
+pub ExamView is Json { writes_null = true }
 
-fn view(id: Str, exam: Exam) -> ExamView {
+fn view(state: State, id: Str, exam: Exam) -> ExamView {
   sections = exam.plan.map(Section { title, minutes, break_minutes, needs } => SectionJson {
     title,
     minutes,
@@ -43,7 +47,7 @@ fn view(id: Str, exam: Exam) -> ExamView {
     }),
   })
 
-  ExamView { id, title: exam.title, sections }
+  ExamView { id, title: exam.title, sections, pass_mark: state.pass_marks.get(id) }
 }
 
 fn list(_: Proctor, request: Request, wanted: Wanted) -> Page<ExamView> {
@@ -51,12 +55,14 @@ fn list(_: Proctor, request: Request, wanted: Wanted) -> Page<ExamView> {
 }
 
 pub fn exam_views(state: State, wanted: Wanted) -> Page<ExamView> {
-  Page(state.exams.all().page(wanted.from, wanted.limit, (id, exam) => view(id, exam)))
+  Page(state.exams.all().page(wanted.from, wanted.limit, (id, exam) => view(state, id, exam)))
 }
 
 fn show(_: Proctor, id: Str) -> ExamView { exam_view(database.state(), id) }
 
-pub fn exam_view(state: State, id: Str) -> ExamView { view(id, error.found(state.exams.get(id))) }
+pub fn exam_view(state: State, id: Str) -> ExamView {
+  view(state, id, error.found(state.exams.get(id)))
+}
 
 data NewExam is Json { title: Title, sections: PlanJson }
 
@@ -85,6 +91,26 @@ fn add(author: Author, request: Request, new: NewExam) -> Response {
     exam = Exam { title: new.title, plan: sections, spare: spare.paper() }
     id = tx.new_id()
     state.exams.insert(id, exam)
-    Created(view(id, exam)).respond()
+    Created(view(state, id, exam)).respond()
   })
+}
+
+data NewPassMark { percent: PassPercent, sections: List<Minimum>? }
+NewPassMark is Json { null_is_none = false }
+
+fn set_pass_mark(examiner: Examiner, request: Request, id: Str, new: NewPassMark) -> Response {
+  database.write(request, examiner.caller, (state, tx) => {
+    http.json_of(200, save_pass_mark(edit state, tx, id, new))
+  })
+}
+
+fn save_pass_mark(edit state: State, tx: Tx, id: Str, new: NewPassMark) -> PassMark {
+  access.check_is_examiner(tx)
+  count = error.found(state.exams.get(id)).plan.size
+  sections = new.sections else List.filled(count, Minimum(0))
+  error.check(sections.size == count, "`sections` must have one minimum for each section")
+
+  mark = PassMark { percent: new.percent, sections }
+  state.pass_marks.put(id, mark)
+  mark
 }

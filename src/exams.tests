@@ -1,5 +1,5 @@
 import server/scenarios
-import ./scenes { exam_json, fill_bank, hire, log_in, sign_up, with_server }
+import ./scenes { Hall, exam_json, fill_bank, hire, log_in, sign_up, with_hall, with_server }
 
 test "an author adds an exam, which staff can read" with scenarios {
   with_server(() => {
@@ -47,5 +47,48 @@ test "a malformed plan is refused" with scenarios {
     ] {
       expect admin.post("/exams", bad).status() == 400
     }
+  })
+}
+
+test "an examiner sets a pass mark, which the exam shows" with scenarios {
+  with_hall(Hall { pat, ann, exam, .. } => {
+    (eve, path) = (hire("eve", "examiner"), "/exams/{exam}/pass-mark")
+    for client in [pat, ann] { expect client.put(path, `{"percent":50}`).status() == 403 }
+    expect eve.put("/exams/other/pass-mark", `{"percent":50}`).status() == 404
+    expect pat.get("/exams/{exam}").json_at("pass_mark") == "null"
+
+    for (sent, shown) in [
+      (`{"percent":1}`, `{"percent":1,"sections":[0,0]}`),
+      (`{"percent":100,"sections":[100,0]}`, `{"percent":100,"sections":[100,0]}`),
+    ] {
+      reply = eve.put(path, sent)
+      expect reply.status() == 200 and reply.body == shown
+      expect pat.get("/exams/{exam}").json_at("pass_mark") == shown
+      expect pat.get("/exams").json_at("items.0.pass_mark") == shown
+    }
+  })
+}
+
+test "a malformed pass mark is refused" with scenarios {
+  with_hall(Hall { admin, exam, .. } => {
+    for bad in [
+      `{}`,
+      `{"percent":0}`,
+      `{"percent":101}`,
+      `{"percent":59.5}`,
+      `{"percent":"60"}`,
+      `{"percent":60,"sections":null}`,
+      `{"percent":60,"sections":[]}`,
+      `{"percent":60,"sections":[40]}`,
+      `{"percent":60,"sections":[0,0,0]}`,
+      `{"percent":60,"sections":[0,-1]}`,
+      `{"percent":60,"sections":[0,101]}`,
+      `{"percent":60,"sections":[0,39.5]}`,
+      `{"percent":60,"section":[0,40]}`,
+    ] {
+      expect (bad, admin.put("/exams/{exam}/pass-mark", bad).status()) == (bad, 400)
+    }
+
+    expect admin.get("/exams/{exam}").json_at("pass_mark") == "null"
   })
 }

@@ -31,6 +31,8 @@ fn set_up_customer(name: Str) -> Customer {
   for stage in ["finished", "under way", "waiting"] {
     exam = author.post("/exams", their_exam).text_at("id")
     sitting = "/sittings/{book(proctor, exam, name).text_at("id")}"
+    mark = `{"percent":50,"sections":[0,40]}`
+    expect examiner.put("/exams/{exam}/pass-mark", mark).status() == 200
     if stage == "waiting" { continue }
 
     _ = candidate.post("{sitting}/start", "")
@@ -65,6 +67,7 @@ fn set_up_customer(name: Str) -> Customer {
     refused: [
       (proctor, "/members/*"),
       (proctor, "/questions/*"),
+      (proctor, "/exams/:id/pass-mark"),
       (proctor, "/exams/:id/scores"),
       (proctor, "/sittings/:id/score"),
       (examiner, "POST /exams"),

@@ -16,6 +16,7 @@ fn every_write(hall: Hall) -> List<Write> {
     Write { by: admin, route: "POST /questions/:id/retire" },
     Write { by: admin, route: "POST /questions/:id/withdraw" },
     Write { by: admin, route: "POST /exams", body: exam_json },
+    Write { by: admin, route: "PUT /exams/:id/pass-mark", body: `{"percent":50}` },
     Write { by: pat, route: "POST /exams/:id/sittings", body: `{"candidate":"bo"}` },
     Write { by: admin, route: "PUT /members/:name/role", body: `{"role":"proctor"}` },
     Write { by: ann, route: "POST /sittings/:id/start" },

@@ -8,6 +8,7 @@ import ./access
 import ./bank { Bank, Question }
 import ./draw
 import ./paper { Item, Paper, Papers }
+import ./pass_mark { PassMarks }
 import ./plan { Plan, Title }
 import ./sitting { Sitting, Sittings, SittingView }
 import ./timer { Timer }
@@ -25,6 +26,7 @@ pub data State {
   sittings: Sittings = store.Table(),
   papers: Papers = store.Table(),
   answers: Answers = store.Table(),
+  pass_marks: PassMarks = store.Table(),
 }
 
 pub State is store.Tables
@@ -86,7 +88,7 @@ pub State is saved_state.Stored {
   // saved.
   fn rules(before: State, after: State, edit tx: Tx) {
     // A new table won't compile until it's listed here.
-    State { questions, exams, sittings, papers, answers } = after
+    State { questions, exams, sittings, papers, answers, pass_marks } = after
 
     // ## The bank
 
@@ -263,6 +265,20 @@ pub State is saved_state.Stored {
 
     kept_choices = tx.keeps_rule("an answer is a choice that's on the paper", is_a_choice)
     proved require kept_choices
+
+    // ## Pass marks and results
+
+    is_pass_mark_valid = pass_marks.all_changes(before.pass_marks, (id, _, now) => {
+      access.is_examiner(tx.role)
+        and now is some(mark)
+        and exams.get(id)?.plan.size == mark.sections.size
+    })
+
+    kept_pass_marks = tx.keeps_rule(
+      "a pass mark is set by an examiner, fits its exam and is never removed",
+      is_pass_mark_valid,
+    )
+    proved require kept_pass_marks
 
     // ## What the rules add up to
 

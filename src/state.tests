@@ -1,5 +1,6 @@
 // These tests break each rule in `State.rules` on purpose. The routes never do, so nothing else
 // would notice if a rule were weakened or removed.
+import ./pass_mark { PassMark }
 import ./samples { bank_of, paper_of, question, section }
 import ./timer { Timer }
 
@@ -286,4 +287,22 @@ test "only the rest of the open section or break is given up" {
 test "a withdrawn question stays withdrawn" {
   rule = "a withdrawn question stays withdrawn"
   expect broken_rule("eve", start, state => state.questions.put("k3", question("k3"))) == rule
+}
+
+const half = PassMark { percent: 50, sections: [0, 0] }
+
+test "a pass mark is set by an examiner, fits its exam and is never removed" {
+  rule = "a pass mark is set by an examiner, fits its exam and is never removed"
+  expect broken_rule("eve", start, role: 2, state => state.pass_marks.put("exam", half)) == ""
+  expect broken_rule("pat", start, role: 1, state => state.pass_marks.put("exam", half)) == rule
+  expect broken_rule("eve", start, role: 2, state => state.pass_marks.put("other", half)) == rule
+  expect broken_rule("eve", start, role: 2, state => {
+    state.pass_marks.put("exam", PassMark { percent: 50, sections: [0] })
+  }) == rule
+
+  var before = sample()
+  before.pass_marks.put("exam", half)
+  expect broken_rule("eve", start, role: 2, before: before, state => {
+    state.pass_marks.remove("exam")
+  }) == rule
 }

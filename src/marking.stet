@@ -25,6 +25,25 @@ pub fn outcome(item: Item, answer: Size?, questions: Bank) -> Outcome {
 
 pub data Score { points: Size, out_of: Size } where points <= out_of
 
+// Rounded down, or none if no question counts.
+pub fn Score.percent(self) -> Int? {
+  claim is_percent(result, @points, @out_of)
+
+  if @out_of == 0 { return none }
+  100 * @points / @out_of
+}
+
+pub spec fn is_percent(percent: Int?, points: Int, out_of: Int) -> Bool {
+  if percent is some(it) { it * out_of <= 100 * points < (it + 1) * out_of } else { out_of == 0 }
+}
+
+pub fn total(sections: [Score]) -> Score {
+  claim result.points == sections.sum(it => it.points)
+  claim result.out_of == sections.sum(it => it.out_of)
+
+  Score { points: sections.sum(it => it.points), out_of: sections.sum(it => it.out_of) }
+}
+
 pub fn score(outcomes: [Outcome]) -> Score {
   claim result.points == outcomes.count(it => it is :right)
   claim result.out_of == outcomes.size - outcomes.count(it => it is :withdrawn)

@@ -67,11 +67,6 @@ spec fn counted_in(marked: [MarkedItem]) -> Int { marked.count(it => it.outcome 
 
 // ## Why adding up a marked paper gives that score
 
-proof fn sections_add_up(marked: [List<MarkedItem>]) {
-  claim points_in(marked.flat_map(items => items)) == marked.sum(items => points_in(items))
-  claim counted_in(marked.flat_map(items => items)) == marked.sum(items => counted_in(items))
-}
-
 proof fn marks_add_up(marked: [List<MarkedItem>], state: State, id: Str) {
   require every section, items in marked { marks_section(items, state, id, section) }
   claim marked.sum(items => points_in(items))

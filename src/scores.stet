@@ -57,26 +57,46 @@ fn score_of(items: [MarkedItem]) -> Score {
   marking.score(items.map(item => item.outcome))
 }
 
-data SectionScore is Json { points: Int, out_of: Int, questions: List<MarkedItem> }
-data ScoreView is Json { sitting: Text, candidate: Text, points: Int, out_of: Int }
+data SectionScore { points: Int, out_of: Int, percent: Int?, questions: List<MarkedItem> }
+SectionScore is Json { writes_null = true }
+
+// `passed` is none if the exam has no pass mark.
+data ScoreView {
+  sitting: Text,
+  candidate: Text,
+  points: Int,
+  out_of: Int,
+  percent: Int?,
+  passed: Bool?,
+}
+
+ScoreView is Json { writes_null = true }
+
 data MarkedPaper is Json { score: ScoreView, sections: List<SectionScore> }
 
 fn section_score(questions: [MarkedItem]) -> SectionScore {
   claim result.questions == questions
   claim result.points == points_in(questions) and result.out_of == counted_in(questions)
 
-  Score { points, out_of } = score_of(questions)
-  SectionScore { points, out_of, questions }
+  score = score_of(questions)
+  SectionScore { points: score.points, out_of: score.out_of, percent: score.percent(), questions }
 }
 
-fn total(id: Str, sitting: Sitting, marked: [List<MarkedItem>]) -> ScoreView {
+fn total(state: State, id: Str, sitting: Sitting, marked: [List<MarkedItem>]) -> ScoreView {
   claim result.sitting == id and result.candidate == sitting.candidate_name
   claim result.points == marked.sum(items => points_in(items))
   claim result.out_of == marked.sum(items => counted_in(items))
 
-  proof sections_add_up(marked)
-  Score { points, out_of } = score_of(marked.flat_map(items => items))
-  ScoreView { sitting: id, candidate: sitting.candidate_name, points, out_of }
+  sections = marked.map(items => score_of(items))
+  score = marking.total(sections)
+  ScoreView {
+    sitting: id,
+    candidate: sitting.candidate_name,
+    points: score.points,
+    out_of: score.out_of,
+    percent: score.percent(),
+    passed: state.pass_marks.get(sitting.exam).map(mark => mark.is_met_by(sections)),
+  }
 }
 
 // Only finished sittings are scored, or a score would tell which answers are right while they can
@@ -88,7 +108,7 @@ fn final_score(state: State, id: Str, sitting: Sitting, now: Moment) -> ScoreVie
   if sitting.status(now) is not :finished { return none }
   marked = mark_paper(state, id)
   proof marks_add_up(marked, state, id)
-  total(id, sitting, marked)
+  total(state, id, sitting, marked)
 }
 
 fn final_scores(state: State, exam: Str, wanted: Wanted, now: Moment) -> Page<ScoreView> {
@@ -128,7 +148,10 @@ fn marked_paper(state: State, id: Str, now: Moment) -> MarkedPaper {
 
   marked = mark_paper(state, id)
   proof marks_add_up(marked, state, id)
-  MarkedPaper { score: total(id, sitting, marked), sections: marked.map(it => section_score(it)) }
+  MarkedPaper {
+    score: total(state, id, sitting, marked),
+    sections: marked.map(it => section_score(it)),
+  }
 }
 
 fn list(_: Examiner, request: Request, id: Str, wanted: Wanted) -> Page<ScoreView> {

@@ -1,4 +1,5 @@
 import server/scenarios { Reply, wait }
+import ./class { fields, usual_mark, with_class }
 import ./scenes { Hall, add_question, book, hire, pick, sign_up, with_hall }
 
 fn fraction(reply: Reply, path: Str) -> Text {
@@ -100,5 +101,23 @@ test "the pages of scores have each finished sitting once, and a retake is score
     second = admin.get("/exams/{exam}/scores?limit=1&from={first.text_at("next")}")
     expect second.text_at("items.0.sitting") == later[1] and fraction(second, "items.0") == "0/3"
     expect second.json_at("next") == "null"
+  })
+}
+
+test "a score has its percent, and says whether the paper meets the mark now" with scenarios {
+  with_class(class => {
+    four = [class.ann, class.bob, class.cy, class.dee]
+    expect class.score(class.ann, "percent passed") == "60 null"
+    expect class.set_mark(`{"percent":50}`).status() == 200
+    expect four.all(it => class.score(it, "passed") == "true")
+
+    expect class.set_mark(usual_mark).status() == 200
+    expect four.map(it => class.score(it, "percent passed"))
+      == ["60 true", "60 false", "50 false", "60 true"]
+    bobs = class.examiner.get("{class.bob.sitting}/score")
+    expect fields(bobs, "sections.", "0.percent 1.percent") == "100 20"
+
+    class.withdraw("K1")
+    expect class.score(class.ann, "percent passed") == "55 false"
   })
 }

@@ -1,0 +1,92 @@
+// The class that the tests of pass marks and results follow.
+import server/scenarios { Reply, TestClient }
+import ./scenes { add_question, book, hire, log_in, pick, sign_up, with_server }
+
+// `sitting` is the path of their sitting.
+pub data Student { client: TestClient, sitting: Text }
+
+// Eve is in her first section, and answers nothing. The others have finished. `exam` is its path,
+// and `questions` has the id of each by its prompt.
+pub data Class {
+  admin: TestClient,
+  examiner: TestClient,
+  proctor: TestClient,
+  exam: Text,
+  questions: Map<Text, Text>,
+  ann: Student,
+  bob: Student,
+  cy: Student,
+  dee: Student,
+  eve: Student,
+}
+
+const class_exam = """
+  \{"title": "Seamanship", "sections": [
+    \{"title": "Knots", "minutes": 60,
+      "needs": [\{"topic": "K", "difficulty": "easy", "count": 5}]},
+    \{"title": "Tides", "minutes": 60,
+      "needs": [\{"topic": "T", "difficulty": "easy", "count": 5}]}]}
+  """
+
+pub fn with_class(scene: fn(Class)) {
+  with_server(() => {
+    (admin, examiner, proctor) = (log_in("admin"), hire("xi", "examiner"), hire("pat", "proctor"))
+    var questions = Map<Text, Text>()
+    for prompt in "K1 K2 K3 K4 K5 T1 T2 T3 T4 T5".words() {
+      questions[prompt] = add_question(admin, prompt.first_bytes(1), prompt)
+    }
+
+    id = admin.post("/exams", class_exam).text_at("id")
+    [ann, bob, cy, dee, eve] = ["ann", "bob", "cy", "dee", "eve"].map(
+      name => seat(proctor, id, name, sign_up(name))
+    ) else panic("there are five")
+
+    ann.sit("K1 K2 K3 K4 T1 T2")
+    bob.sit("K1 K2 K3 K4 K5 T1")
+    cy.sit("K1 K2 K3 T1 T2")
+    dee.sit("K1 K2 K3 K4 T1 T2")
+    exam = "/exams/{id}"
+    scene(Class { admin, examiner, proctor, exam, questions, ann, bob, cy, dee, eve })
+  })
+}
+
+// Books the candidate, who starts.
+pub fn seat(proctor: TestClient, exam: Str, name: Str, client: TestClient) -> Student {
+  sitting = "/sittings/{book(proctor, exam, name).text_at("id")}"
+  expect client.post("{sitting}/start", "").status() == 200
+  Student { client, sitting }
+}
+
+// Gets just these questions right, and finishes.
+pub fn Student.sit(self, right: Str) {
+  for section, topic in ["K", "T"] {
+    for prompt in right.words() {
+      if prompt.starts_with(topic) { pick(@client, @sitting, section, prompt, "right") }
+    }
+
+    expect @client.post("{@sitting}/sections/{section}/finish", "").status() == 200
+  }
+}
+
+pub const usual_mark = `{"percent":60,"sections":[0,40]}`
+
+pub fn Class.set_mark(self, mark: Str) -> Reply { @examiner.put("{@exam}/pass-mark", mark) }
+
+pub fn Class.withdraw(self, prompts: Str) {
+  for prompt in prompts.words() {
+    id = @questions.get(prompt) else panic("there's no such question")
+    expect @examiner.post("/questions/{id}/withdraw", "").status() == 204
+  }
+}
+
+// Those fields of the object at `prefix`, as JSON, with spaces between them.
+pub fn fields(reply: Reply, prefix: Str, names: Str) -> Text {
+  names.words().map(name => reply.json_at("{prefix}{name}")).join(" ")
+}
+
+// Those fields of the examiner's score, which the exam's list has to agree with.
+pub fn Class.score(self, student: Student, names: Str) -> Text {
+  (marked, scores) = (@examiner.get("{student.sitting}/score"), @examiner.get("{@exam}/scores"))
+  expect scores.body.contains(marked.json_at("score"))
+  fields(marked, "score.", names)
+}

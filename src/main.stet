@@ -20,6 +20,7 @@ import ./exams
 import ./privacy
 import ./proctoring
 import ./questions
+import ./releasing
 import ./scores
 import ./settling
 import ./state { database }
@@ -31,6 +32,7 @@ fn add_routes(edit router: http.Router<Text>) {
   proctoring.add_routes(edit router)
   candidates.add_routes(edit router)
   scores.add_routes(edit router)
+  releasing.add_routes(edit router)
   closing.add_job(edit router)
   settling.add_task(edit router)
   router.health("/healthz", () => true)

@@ -42,12 +42,14 @@ fn set_up_customer(name: Str) -> Customer {
     _ = candidate.get("{sitting}/sections/0")
     _ = candidate.delete("{sitting}/sections/0/answers/0")
     expect choose(candidate, sitting, 0, 0, 1).status() == 204
+    expect proctor.put("{sitting}/hold", "").status() == 204
     if stage == "under way" { continue }
 
     for step in ["0/finish", "0/end-break", "1/finish"] {
       expect candidate.post("{sitting}/sections/{step}", "").status() == 200
     }
 
+    expect examiner.delete("{sitting}/hold").status() == 204
     expect examiner.get("{sitting}/score").status() == 200
   }
 
@@ -63,6 +65,7 @@ fn set_up_customer(name: Str) -> Customer {
       "/sittings/:id/resume",
       "/sittings/:id/sections/:section/extra-time",
       "/sittings/:id/score",
+      "/sittings/:id/hold",
     ],
     refused: [
       (proctor, "/members/*"),
@@ -70,6 +73,7 @@ fn set_up_customer(name: Str) -> Customer {
       (proctor, "/exams/:id/pass-mark"),
       (proctor, "/exams/:id/scores"),
       (proctor, "/sittings/:id/score"),
+      (proctor, "DELETE /sittings/:id/hold"),
       (examiner, "POST /exams"),
       (examiner, "POST /questions"),
       (examiner, "/questions/:id/retire"),

@@ -3,7 +3,8 @@
 //
 // Each proof makes one request of two servers that have the same exams, pass marks and sittings,
 // and shows that they give the same reply or the same refusal. Their other tables may differ in any
-// way, so that covers the right answers, withdrawals, other sections and other candidates' papers.
+// way, so that covers the right answers, withdrawals, holds, other sections and other candidates'
+// papers.
 //
 // A start also tells whether a paper was drawn. Booking tells a proctor why none can be, and isn't
 // covered. privacy.tests tests it.
@@ -19,6 +20,7 @@ import ./paging { Wanted }
 import ./paper { Item }
 import ./plan { Minutes }
 import ./proctoring
+import ./releasing
 import ./state { State }
 
 // The routes that a candidate or a proctor may call. Add a case for each new one.
@@ -39,6 +41,7 @@ pub type Write =
   | pause
   | resume
   | grant(Size, Minutes)
+  | hold
 
 type Outcome<T> = replied(T) | refused(error.Error)
 
@@ -76,6 +79,7 @@ fn reply_to_write(edit state: State, tx: Tx, id: Str, request: Write) -> Respons
     :pause => clocks.pause(edit state, tx, id)
     :resume => clocks.resume(edit state, tx, id)
     :grant(section, minutes) => clocks.grant(edit state, tx, id, section, minutes)
+    :hold => releasing.hold_sitting(edit state, tx, id)
   }
 }
 

@@ -35,6 +35,8 @@ fn every_write(hall: Hall) -> List<Write> {
     Write { by: ann, route: "DELETE /sittings/:id/sections/:section/answers/:place" },
     Write { by: ann, route: "POST /sittings/:id/sections/:section/finish" },
     Write { by: ann, route: "POST /sittings/:id/sections/:section/end-break" },
+    Write { by: pat, route: "PUT /sittings/:id/hold" },
+    Write { by: admin, route: "DELETE /sittings/:id/hold" },
     Write { by: pat, route: "DELETE /sittings/:id" },
   ]
 }

@@ -10,6 +10,7 @@ import ./bank
 import ./marking { Outcome, Score }
 import ./paging { Page, Wanted }
 import ./paper { Item }
+import ./release { ReleaseStatus }
 import ./settling
 import ./sitting { Sitting }
 import ./state { database, State }
@@ -68,6 +69,7 @@ data ScoreView {
   out_of: Int,
   percent: Int?,
   passed: Bool?,
+  release: ReleaseStatus,
 }
 
 ScoreView is Json { writes_null = true }
@@ -96,6 +98,7 @@ fn total(state: State, id: Str, sitting: Sitting, marked: [List<MarkedItem>]) ->
     out_of: score.out_of,
     percent: score.percent(),
     passed: state.pass_marks.get(sitting.exam).map(mark => mark.is_met_by(sections)),
+    release: state.release_status(id),
   }
 }
 

@@ -10,6 +10,7 @@ import ./draw
 import ./paper { Item, Paper, Papers }
 import ./pass_mark { PassMarks }
 import ./plan { Plan, Title }
+import ./release { Holds, ReleaseStatus }
 import ./sitting { Sitting, Sittings, SittingView }
 import ./timer { Timer }
 
@@ -27,6 +28,7 @@ pub data State {
   papers: Papers = store.Table(),
   answers: Answers = store.Table(),
   pass_marks: PassMarks = store.Table(),
+  holds: Holds = store.Table(),
 }
 
 pub State is store.Tables
@@ -67,6 +69,10 @@ pub spec fn State.is_sitting(self, candidate: Str, id: Str, now: Moment) -> Bool
   @sittings.row(id) is some(row) and row.candidate == candidate and row.timer.is_mid_exam(now)
 }
 
+pub fn State.release_status(self, id: Str) -> ReleaseStatus {
+  if @holds.has(id) { :held } else { :pending }
+}
+
 pub fn State.view_of(self, id: Str, sitting: Sitting, now: Moment) -> SittingView {
   exam = @exam_of(sitting)
   sitting.view(id, exam.title, exam.plan, now)
@@ -88,7 +94,7 @@ pub State is saved_state.Stored {
   // saved.
   fn rules(before: State, after: State, edit tx: Tx) {
     // A new table won't compile until it's listed here.
-    State { questions, exams, sittings, papers, answers, pass_marks } = after
+    State { questions, exams, sittings, papers, answers, pass_marks, holds } = after
 
     // ## The bank
 
@@ -279,6 +285,18 @@ pub State is saved_state.Stored {
       is_pass_mark_valid,
     )
     proved require kept_pass_marks
+
+    is_hold_by_staff = holds.all_changes(before.holds, (id, _, now) => {
+      sittings.get(id) is some(sitting)
+        and access.is_proctor_of(tx, sitting)
+        and if now is none { access.is_examiner(tx.role) } else { has_started(sitting) }
+    })
+
+    kept_holds = tx.keeps_rule(
+      "a proctor holds another's sitting once it has started, and an examiner lifts the hold",
+      is_hold_by_staff,
+    )
+    proved require kept_holds
 
     // ## What the rules add up to
 

@@ -306,3 +306,24 @@ test "a pass mark is set by an examiner, fits its exam and is never removed" {
     state.pass_marks.remove("exam")
   }) == rule
 }
+
+test "a proctor holds another's sitting once it has started, and an examiner lifts the hold" {
+  rule = "a proctor holds another's sitting once it has started, and an examiner lifts the hold"
+  for (user_id, role, sitting, expected) in [
+    ("pat", 1, "ann", ""),
+    ("pat", 1, "bo", rule),
+    ("pat", 1, "other", rule),
+    ("bo", 0, "ann", rule),
+    ("ann", 2, "ann", rule),
+  ] {
+    expect broken_rule(user_id, start, role: role, state => state.holds.put(sitting, ()))
+      == expected
+  }
+
+  var held = sample()
+  held.holds.put("ann", ())
+  for (user_id, role, expected) in [("eve", 2, ""), ("pat", 1, rule), ("ann", 2, rule)] {
+    expect broken_rule(user_id, start, role: role, before: held, state => state.holds.remove("ann"))
+      == expected
+  }
+}

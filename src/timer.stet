@@ -137,7 +137,7 @@ pub fn Timer.check_open(self, stage: Int, now: Moment) {
   }
 }
 
-fn not_started() -> error.Error {
+pub fn not_started() -> error.Error {
   error.conflict("the sitting hasn't started", code: "not_started")
 }
 

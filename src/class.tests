@@ -72,11 +72,20 @@ pub const usual_mark = `{"percent":60,"sections":[0,40]}`
 
 pub fn Class.set_mark(self, mark: Str) -> Reply { @examiner.put("{@exam}/pass-mark", mark) }
 
+// Returns how many were released, held and unfinished.
+pub fn Class.release(self) -> Text {
+  fields(@examiner.post("{@exam}/release", ""), "", "released held unfinished")
+}
+
 pub fn Class.withdraw(self, prompts: Str) {
   for prompt in prompts.words() {
     id = @questions.get(prompt) else panic("there's no such question")
     expect @examiner.post("/questions/{id}/withdraw", "").status() == 204
   }
+}
+
+pub fn is_conflict(reply: Reply, code: Str) -> Bool {
+  reply.status() == 409 and reply.text_at("error") == code
 }
 
 // Those fields of the object at `prefix`, as JSON, with spaces between them.

@@ -111,6 +111,10 @@ fn save_pass_mark(edit state: State, tx: Tx, id: Str, new: NewPassMark) -> PassM
   error.check(sections.size == count, "`sections` must have one minimum for each section")
 
   mark = PassMark { percent: new.percent, sections }
+  if state.releases.count_under(id) > 0 and state.pass_marks.get(id) != mark {
+    fail error.conflict("results have been released under another pass mark", code: "released")
+  }
+
   state.pass_marks.put(id, mark)
   mark
 }

@@ -50,6 +50,7 @@ fn set_up_customer(name: Str) -> Customer {
     }
 
     expect examiner.delete("{sitting}/hold").status() == 204
+    expect examiner.post("/exams/{exam}/release", "").int_at("released") == 1
     expect examiner.get("{sitting}/score").status() == 200
   }
 
@@ -71,6 +72,7 @@ fn set_up_customer(name: Str) -> Customer {
       (proctor, "/members/*"),
       (proctor, "/questions/*"),
       (proctor, "/exams/:id/pass-mark"),
+      (proctor, "/exams/:id/release"),
       (proctor, "/exams/:id/scores"),
       (proctor, "/sittings/:id/score"),
       (proctor, "DELETE /sittings/:id/hold"),
@@ -103,6 +105,11 @@ fn set_up_search(name: Str) -> Customer {
   _ = candidate.post("{sitting}/sections/0/end-break", "")
   _ = choose(candidate, sitting, 1, 0, 1)
   _ = candidate.delete("{sitting}/sections/1/answers/0")
+  _ = admin.put("{sitting}/hold", "")
+  _ = admin.delete("{sitting}/hold")
+  _ = candidate.post("{sitting}/sections/1/finish", "")
+  _ = admin.put("/exams/{exam}/pass-mark", `{"percent":50}`)
+  _ = admin.post("/exams/{exam}/release", "")
   _ = admin.put("/questions/{ids[0]}/gives-away/{add_question(admin, "knots", "Which?")}", "")
   Customer { people: [admin, candidate] }
 }

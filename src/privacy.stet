@@ -1,10 +1,10 @@
 // Proves that candidates and proctors learn nothing of the bank, the papers or the answers, except
 // for the words and the answers in a candidate's own open section. Nothing calls this code.
 //
-// Each proof makes one request of two servers that have the same exams, pass marks and sittings,
-// and shows that they give the same reply or the same refusal. Their other tables may differ in any
-// way, so that covers the right answers, withdrawals, holds, other sections and other candidates'
-// papers.
+// Each proof makes one request of two servers that have the same exams, pass marks, sittings and
+// releases, and shows that they give the same reply or the same refusal. Their other tables may
+// differ in any way, so that covers the right answers, withdrawals, holds, other sections and other
+// candidates' papers.
 //
 // A start also tells whether a paper was drawn. Booking tells a proctor why none can be, and isn't
 // covered. privacy.tests tests it.
@@ -164,6 +164,7 @@ spec fn share_a_timetable(one: State, other: State) -> Bool {
   identical(one.exams, other.exams)
     and identical(one.pass_marks, other.pass_marks)
     and identical(one.sittings, other.sittings)
+    and identical(one.releases, other.releases)
 }
 
 // They share a timetable, and if the member is in a section of this sitting, that reads the same.

@@ -1,14 +1,60 @@
-// The routes by which staff hold results back.
+// The routes by which staff release results, or hold them back.
+import error
+import json { Json }
 import server/http { Request, Response }
 import server/saved_state { Tx }
 import server/verbs { Verbs }
 import ./access { Examiner, Proctor }
+import ./release { Stamp }
+import ./sitting { Sitting }
 import ./state { database, State }
 import ./timer
 
 pub fn add_routes(edit router: http.Router<Text>) {
+  router.write("POST /exams/:id/release", release_exam)
   router.write("PUT /sittings/:id/hold", hold)
   router.write("DELETE /sittings/:id/hold", lift)
+}
+
+// `released` is how many this call released, and `held` counts only those that have finished.
+data Counts is Json { released: Int = 0, held: Int = 0, unfinished: Int = 0 }
+
+fn release_exam(examiner: Examiner, request: Request, id: Str) -> Response {
+  database.write(request, examiner.caller, (state, tx) => {
+    http.json_of(200, release_finished(edit state, tx, id))
+  })
+}
+
+// Every other write waits for this, so it marks no paper.
+fn release_finished(edit state: State, tx: Tx, exam: Str) -> Counts {
+  access.check_is_examiner(tx)
+  _ = error.found(state.exams.get(exam))
+  if not state.pass_marks.has(exam) {
+    fail error.conflict("the exam has no pass mark", code: "no_pass_mark")
+  }
+
+  var counts = Counts {}
+  for id in state.sittings.all_with_key(it => it.exam, exam).keys() {
+    if state.releases.has((exam, id)) { continue }
+
+    sitting = state.sittings.get(id) else panic("its id was just listed")
+    clocks = sitting.timer.at(tx.now)
+    if not clocks.is_finished() {
+      counts.unfinished += 1
+    } else if state.holds.has(id) {
+      counts.held += 1
+    } else {
+      // If it has only just run out, a clock that's set back could still reopen it.
+      if not sitting.timer.is_finished() {
+        state.sittings.put(id, Sitting { ..sitting, timer: clocks })
+      }
+
+      state.releases.insert((exam, id), Stamp { at: tx.now })
+      counts.released += 1
+    }
+  }
+
+  counts
 }
 
 fn hold(proctor: Proctor, request: Request, id: Str) -> Response {
@@ -18,6 +64,10 @@ fn hold(proctor: Proctor, request: Request, id: Str) -> Response {
 pub fn hold_sitting(edit state: State, tx: Tx, id: Str) -> Response {
   sitting = access.proctored_sitting(state, tx, id)
   if sitting.timer.pace is :waiting { fail timer.not_started() }
+  if state.releases.has((sitting.exam, id)) {
+    fail error.conflict("the result has been released", code: "released")
+  }
+
   state.holds.put(id, ())
   http.empty(204)
 }

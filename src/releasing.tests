@@ -1,6 +1,7 @@
-import server/scenarios
-import ./class { with_class }
-import ./scenes { Hall, closing_time, with_hall }
+import tasks
+import server/scenarios { kill, move_clock, start, wait }
+import ./class { is_conflict, usual_mark, with_class }
+import ./scenes { Hall, book, closing_time, with_hall }
 
 test "a proctor holds a sitting, and only an examiner lifts the hold" with scenarios {
   with_class(class => {
@@ -42,5 +43,101 @@ test "a candidate who joins the staff can't hold her own sitting, or lift its ho
     expect dee.delete("{class.dee.sitting}/hold").status() == 403
     expect dee.put("{class.ann.sitting}/hold", "").status() == 204
     expect class.score(class.dee, "release") == `"held"`
+  })
+}
+
+test "a release needs an examiner and a pass mark" with scenarios {
+  with_class(class => {
+    expect is_conflict(class.examiner.post("{class.exam}/release", ""), "no_pass_mark")
+    expect class.examiner.post("/exams/other/release", "").status() == 404
+    expect class.set_mark(usual_mark).status() == 200
+    expect class.proctor.post("{class.exam}/release", "").status() == 403
+    expect class.score(class.ann, "release") == `"pending"`
+  })
+}
+
+test "a release leaves out the held and the unfinished, and is final" with scenarios {
+  with_class(class => {
+    _ = class.set_mark(usual_mark)
+    expect class.proctor.put("{class.dee.sitting}/hold", "").status() == 204
+    expect class.release() == "3 1 1"
+    expect class.release() == "0 1 1"
+
+    expect is_conflict(class.proctor.put("{class.ann.sitting}/hold", ""), "released")
+    expect class.examiner.delete("{class.ann.sitting}/hold").status() == 204
+    expect class.score(class.ann, "release") == `"released"`
+    expect is_conflict(class.set_mark(`{"percent":50}`), "released")
+    expect is_conflict(class.set_mark(`{"percent":60}`), "released")
+    expect class.set_mark(usual_mark).body == usual_mark
+
+    // Lifting a hold releases nothing, and nor does finishing.
+    expect class.examiner.delete("{class.dee.sitting}/hold").status() == 204
+    expect class.score(class.dee, "release") == `"pending"`
+    expect class.release() == "1 0 1"
+    class.eve.sit("")
+    expect class.score(class.eve, "release") == `"pending"`
+    expect class.release() == "1 0 0"
+  })
+}
+
+test "a release of nobody leaves the mark free, and another exam's is its own" with scenarios {
+  with_hall(Hall { admin, pat, ann, exam, sitting, .. } => {
+    other = admin.post("/exams", scenes.exam_json).text_at("id")
+    for id in [exam, other] { _ = admin.put("/exams/{id}/pass-mark", `{"percent":50}`) }
+    _ = ann.post("/sittings/{book(pat, other, "ann").text_at("id")}/start", "")
+    wait(35m)
+
+    // Her sitting is unfinished while it waits, and while it's held and paused.
+    nobody = `{"released":0,"held":0,"unfinished":1}`
+    expect admin.post("/exams/{exam}/release", "").body == nobody
+    _ = ann.post("{sitting}/start", "")
+    _ = (pat.put("{sitting}/hold", ""), pat.post("{sitting}/pause", ""))
+    wait(1h)
+    expect admin.post("/exams/{exam}/release", "").body == nobody
+
+    expect admin.post("/exams/{other}/release", "").int_at("released") == 1
+    expect admin.put("/exams/{exam}/pass-mark", `{"percent":60}`).status() == 200
+    expect admin.put("/exams/{other}/pass-mark", `{"percent":50,"sections":[0,0]}`).status() == 200
+  })
+}
+
+test "a sitting that runs out as it's released stays finished if the clock is set back"
+    with scenarios {
+  with_hall(Hall { admin, ann, exam, sitting, .. } => {
+    _ = admin.put("/exams/{exam}/pass-mark", `{"percent":50}`)
+    _ = ann.post("{sitting}/start", "")
+    wait(34m)
+
+    // The job that saves an ending is still asleep.
+    move_clock(2m)
+    expect admin.post("/exams/{exam}/release", "").int_at("released") == 1
+    move_clock(-2m)
+    expect is_conflict(scenes.choose(ann, sitting, 1, 0, 0), "closed")
+  })
+}
+
+test "a release is all or none, whatever fails" with scenarios {
+  set_time_limit(120s)
+  with_class(class => {
+    _ = class.set_mark(usual_mark)
+    reply = simulate(() => class.examiner.post("{class.exam}/release", ""))
+    scenarios.power_loss()
+    start([])
+    again = class.release()
+    expect again == "0 0 1" or (again == "4 0 1" and reply.end is not :status(200))
+  })
+}
+
+test "a new mark that races a release is either in time for it, or refused" with scenarios {
+  set_time_limit(120s)
+  with_class(class => {
+    _ = class.set_mark(usual_mark)
+    (lowered, counts) = simulate(
+      only: [],
+      () => tasks.all(() => class.set_mark(`{"percent":50}`), () => class.release()),
+    )
+    expect counts == "4 0 1"
+    expect lowered.status() == 200 or is_conflict(lowered, "released")
+    expect class.score(class.cy, "passed") == "{lowered.status() == 200}"
   })
 }

@@ -37,6 +37,7 @@ fn every_write(hall: Hall) -> List<Write> {
     Write { by: ann, route: "POST /sittings/:id/sections/:section/end-break" },
     Write { by: pat, route: "PUT /sittings/:id/hold" },
     Write { by: admin, route: "DELETE /sittings/:id/hold" },
+    Write { by: admin, route: "POST /exams/:id/release" },
     Write { by: pat, route: "DELETE /sittings/:id" },
   ]
 }

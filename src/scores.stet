@@ -98,7 +98,7 @@ fn total(state: State, id: Str, sitting: Sitting, marked: [List<MarkedItem>]) ->
     out_of: score.out_of,
     percent: score.percent(),
     passed: state.pass_marks.get(sitting.exam).map(mark => mark.is_met_by(sections)),
-    release: state.release_status(id),
+    release: state.release_status(sitting.exam, id),
   }
 }
 

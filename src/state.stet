@@ -10,7 +10,7 @@ import ./draw
 import ./paper { Item, Paper, Papers }
 import ./pass_mark { PassMarks }
 import ./plan { Plan, Title }
-import ./release { Holds, ReleaseStatus }
+import ./release { Holds, Releases, ReleaseStatus, Stamp }
 import ./sitting { Sitting, Sittings, SittingView }
 import ./timer { Timer }
 
@@ -29,6 +29,7 @@ pub data State {
   answers: Answers = store.Table(),
   pass_marks: PassMarks = store.Table(),
   holds: Holds = store.Table(),
+  releases: Releases = store.Table(),
 }
 
 pub State is store.Tables
@@ -69,7 +70,8 @@ pub spec fn State.is_sitting(self, candidate: Str, id: Str, now: Moment) -> Bool
   @sittings.row(id) is some(row) and row.candidate == candidate and row.timer.is_mid_exam(now)
 }
 
-pub fn State.release_status(self, id: Str) -> ReleaseStatus {
+pub fn State.release_status(self, exam: Str, id: Str) -> ReleaseStatus {
+  if @releases.has((exam, id)) { return :released }
   if @holds.has(id) { :held } else { :pending }
 }
 
@@ -94,7 +96,7 @@ pub State is saved_state.Stored {
   // saved.
   fn rules(before: State, after: State, edit tx: Tx) {
     // A new table won't compile until it's listed here.
-    State { questions, exams, sittings, papers, answers, pass_marks, holds } = after
+    State { questions, exams, sittings, papers, answers, pass_marks, holds, releases } = after
 
     // ## The bank
 
@@ -286,6 +288,14 @@ pub State is saved_state.Stored {
     )
     proved require kept_pass_marks
 
+    is_pass_mark_final = pass_marks.all_changes(before.pass_marks, (id, was, now) => {
+      was == now or before.releases.count_under(id) == 0
+    })
+
+    kept_final_marks =
+      tx.keeps_rule("a pass mark is fixed once a result is released", is_pass_mark_final)
+    proved require kept_final_marks
+
     is_hold_by_staff = holds.all_changes(before.holds, (id, _, now) => {
       sittings.get(id) is some(sitting)
         and access.is_proctor_of(tx, sitting)
@@ -297,6 +307,35 @@ pub State is saved_state.Stored {
       is_hold_by_staff,
     )
     proved require kept_holds
+
+    is_hold_in_time = holds.all_changes(before.holds, (id, _, now) => {
+      now is none or (sittings.get(id) is some(sitting) and not releases.has((sitting.exam, id)))
+    })
+
+    kept_hold_times = tx.keeps_rule("a released result is never held", is_hold_in_time)
+    proved require kept_hold_times
+
+    is_release_fixed = releases.all_old_rows(before.releases, _ => false)
+    kept_releases = tx.keeps_rule("a release is never changed or removed", is_release_fixed)
+    proved require kept_releases
+
+    // The sitting has to be saved as finished, so that no answer can follow, whatever the clock
+    // does.
+    is_release_due = releases.all_changes(before.releases, ((exam, id), _, now) => {
+      access.is_examiner(tx.role)
+        and now == Stamp { at: tx.now }
+        and pass_marks.has(exam)
+        and not holds.has(id)
+        and sittings.get(id) is some(sitting)
+        and sitting.exam == exam
+        and sitting.timer.is_finished()
+    })
+
+    kept_due_releases = tx.keeps_rule(
+      "an examiner releases only a finished sitting that has a pass mark and no hold",
+      is_release_due,
+    )
+    proved require kept_due_releases
 
     // ## What the rules add up to
 

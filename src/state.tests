@@ -327,3 +327,65 @@ test "a proctor holds another's sitting once it has started, and an examiner lif
       == expected
   }
 }
+
+// The sample with a pass mark, and with Ann's sitting saved as finished.
+fn finished_sample() -> State {
+  var state = sample()
+  state.pass_marks.put("exam", half)
+  _ = state.sittings.update("ann", row => { row.timer = row.timer.at(start + 1h) })
+  state
+}
+
+fn released_sample() -> State {
+  var state = finished_sample()
+  state.releases.put(("exam", "ann"), Stamp { at: start + 1h })
+  state
+}
+
+// The rule that an examiner breaks by this edit, two hours in.
+fn examiner_rule(before: State, make_edit: fn(edit State)) -> Text {
+  broken_rule("eve", start + 2h, role: 2, before: before, make_edit)
+}
+
+fn release_ann(edit state: State) {
+  state.releases.put(("exam", "ann"), Stamp { at: start + 2h })
+}
+
+test "a pass mark is fixed once a result is released" {
+  lower = PassMark { ..half, percent: 40 }
+  expect examiner_rule(finished_sample(), state => state.pass_marks.put("exam", lower)) == ""
+  expect examiner_rule(released_sample(), state => state.pass_marks.put("exam", half)) == ""
+  expect examiner_rule(released_sample(), state => state.pass_marks.put("exam", lower))
+    == "a pass mark is fixed once a result is released"
+}
+
+test "a released result is never held" {
+  expect examiner_rule(released_sample(), state => state.holds.put("ann", ()))
+    == "a released result is never held"
+}
+
+test "a release is never changed or removed" {
+  rule = "a release is never changed or removed"
+  expect examiner_rule(released_sample(), release_ann) == rule
+  expect examiner_rule(released_sample(), state => state.releases.remove(("exam", "ann"))) == rule
+}
+
+test "an examiner releases only a finished sitting that has a pass mark and no hold" {
+  rule = "an examiner releases only a finished sitting that has a pass mark and no hold"
+  expect examiner_rule(finished_sample(), release_ann) == ""
+  expect broken_rule("pat", start + 2h, role: 1, before: finished_sample(), release_ann) == rule
+
+  var held = finished_sample(), unmarked = finished_sample(), unsaved = sample()
+  held.holds.put("ann", ())
+  unmarked.pass_marks.remove("exam")
+  unsaved.pass_marks.put("exam", half)
+  for before in [held, unmarked, unsaved] { expect examiner_rule(before, release_ann) == rule }
+
+  var two_marks = finished_sample()
+  two_marks.pass_marks.put("other", half)
+  for (exam, id, at) in [("exam", "bo", 2h), ("other", "ann", 2h), ("exam", "ann", 1h)] {
+    expect examiner_rule(two_marks, state => state.releases.put((exam, id), Stamp {
+      at: start + at,
+    })) == rule
+  }
+}

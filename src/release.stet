@@ -2,8 +2,12 @@
 import json { Json }
 import server/store
 
-// When a result was released.
-pub data Stamp { at: Moment }
+// When a release or a withdrawal was made. The machine's clock can be set back, so they're put in
+// order by how many withdrawals there had been. A withdrawal counts itself.
+pub data Stamp { at: Moment, withdrawals: Size }
+
+// By the question's id. Older data has withdrawn questions that aren't here.
+pub type Withdrawals = store.Table<Text, Stamp>
 
 // By the exam's id and the sitting's.
 pub type Releases = store.Table<(Text, Text), Stamp>

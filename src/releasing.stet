@@ -33,6 +33,7 @@ fn release_finished(edit state: State, tx: Tx, exam: Str) -> Counts {
     fail error.conflict("the exam has no pass mark", code: "no_pass_mark")
   }
 
+  stamp = Stamp { at: tx.now, withdrawals: state.withdrawals.size() }
   var counts = Counts {}
   for id in state.sittings.all_with_key(it => it.exam, exam).keys() {
     if state.releases.has((exam, id)) { continue }
@@ -49,7 +50,7 @@ fn release_finished(edit state: State, tx: Tx, exam: Str) -> Counts {
         state.sittings.put(id, Sitting { ..sitting, timer: clocks })
       }
 
-      state.releases.insert((exam, id), Stamp { at: tx.now })
+      state.releases.insert((exam, id), stamp)
       counts.released += 1
     }
   }

@@ -7,10 +7,11 @@ import server/http { Request, Response }
 import server/verbs { Verbs }
 import ./access { Examiner }
 import ./bank
+import ./history
 import ./marking { Outcome, Score }
 import ./paging { Page, Wanted }
 import ./paper { Item }
-import ./release { ReleaseStatus }
+import ./release { ReleaseStatus, Stamp }
 import ./settling
 import ./sitting { Sitting }
 import ./state { database, State }
@@ -61,7 +62,8 @@ fn score_of(items: [MarkedItem]) -> Score {
 data SectionScore { points: Int, out_of: Int, percent: Int?, questions: List<MarkedItem> }
 SectionScore is Json { writes_null = true }
 
-// `passed` is none if the exam has no pass mark.
+// `passed` is none if the exam has no pass mark. `pass_kept` is true while a released result that
+// has been a pass doesn't meet the mark.
 data ScoreView {
   sitting: Text,
   candidate: Text,
@@ -69,6 +71,7 @@ data ScoreView {
   out_of: Int,
   percent: Int?,
   passed: Bool?,
+  pass_kept: Bool,
   release: ReleaseStatus,
 }
 
@@ -91,13 +94,16 @@ fn total(state: State, id: Str, sitting: Sitting, marked: [List<MarkedItem>]) ->
 
   sections = marked.map(items => score_of(items))
   score = marking.total(sections)
+  meets_mark = state.pass_marks.get(sitting.exam).map(mark => mark.is_met_by(sections))
+  pass_kept = meets_mark == false and history.entries(state, sitting.exam, id).any(it => it.passed)
   ScoreView {
     sitting: id,
     candidate: sitting.candidate_name,
     points: score.points,
     out_of: score.out_of,
     percent: score.percent(),
-    passed: state.pass_marks.get(sitting.exam).map(mark => mark.is_met_by(sections)),
+    passed: if pass_kept { true } else { meets_mark },
+    pass_kept,
     release: state.release_status(sitting.exam, id),
   }
 }
@@ -176,8 +182,14 @@ fn show(_: Examiner, request: Request, id: Str) -> MarkedPaper {
 }
 
 fn withdraw(examiner: Examiner, request: Request, id: Str) -> Response {
-  database.write(request, examiner.caller, (state, _) => {
-    bank.withdraw(edit state.questions, id)
+  database.write(request, examiner.caller, (state, tx) => {
+    withdraw_question(edit state, id, tx.now)
     http.empty(204)
   })
+}
+
+fn withdraw_question(edit state: State, id: Str, now: Moment) {
+  if state.questions.get(id)?.status == :withdrawn { return }
+  bank.withdraw(edit state.questions, id)
+  state.withdrawals.insert(id, Stamp { at: now, withdrawals: state.withdrawals.size() + 1 })
 }

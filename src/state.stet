@@ -10,7 +10,7 @@ import ./draw
 import ./paper { Item, Paper, Papers }
 import ./pass_mark { PassMarks }
 import ./plan { Plan, Title }
-import ./release { Holds, Releases, ReleaseStatus, Stamp }
+import ./release { Holds, Releases, ReleaseStatus, Stamp, Withdrawals }
 import ./sitting { Sitting, Sittings, SittingView }
 import ./timer { Timer }
 
@@ -30,6 +30,7 @@ pub data State {
   pass_marks: PassMarks = store.Table(),
   holds: Holds = store.Table(),
   releases: Releases = store.Table(),
+  withdrawals: Withdrawals = store.Table(),
 }
 
 pub State is store.Tables
@@ -96,7 +97,17 @@ pub State is saved_state.Stored {
   // saved.
   fn rules(before: State, after: State, edit tx: Tx) {
     // A new table won't compile until it's listed here.
-    State { questions, exams, sittings, papers, answers, pass_marks, holds, releases } = after
+    State {
+      questions,
+      exams,
+      sittings,
+      papers,
+      answers,
+      pass_marks,
+      holds,
+      releases,
+      withdrawals,
+    } = after
 
     // ## The bank
 
@@ -114,6 +125,29 @@ pub State is saved_state.Stored {
 
     kept_withdrawals = tx.keeps_rule("a withdrawn question stays withdrawn", stays_withdrawn)
     proved require kept_withdrawals
+
+    // A result's history is worked out from the stamps, so these two rules keep its past as it was.
+    is_stamp_fixed = withdrawals.all_old_rows(before.withdrawals, _ => false)
+      and withdrawals.size() >= before.withdrawals.size()
+    kept_stamps = tx.keeps_rule("a withdrawal's stamp is never changed or removed", is_stamp_fixed)
+    proved require kept_stamps
+
+    is_stamp_given = questions.all_changes(before.questions, (id, was, now) => {
+      was?.status == :withdrawn or now?.status != :withdrawn or withdrawals.has(id)
+    })
+
+    is_stamp_due = withdrawals.all_changes(before.withdrawals, (id, _, now) => {
+      before.questions.get(id)?.status != :withdrawn
+        and questions.get(id)?.status == :withdrawn
+        and now == Stamp { at: tx.now, withdrawals: withdrawals.size() }
+        and withdrawals.size() > before.withdrawals.size()
+    })
+
+    kept_order = tx.keeps_rule(
+      "a question gets the next stamp as it's withdrawn",
+      is_stamp_given and is_stamp_due,
+    )
+    proved require kept_order
 
     // The search for a paper relies on this.
     are_marks_mutual = questions.all_changes(before.questions, (id, was, now) => {
@@ -323,7 +357,7 @@ pub State is saved_state.Stored {
     // does.
     is_release_due = releases.all_changes(before.releases, ((exam, id), _, now) => {
       access.is_examiner(tx.role)
-        and now == Stamp { at: tx.now }
+        and now == Stamp { at: tx.now, withdrawals: withdrawals.size() }
         and pass_marks.has(exam)
         and not holds.has(id)
         and sittings.get(id) is some(sitting)

@@ -338,7 +338,7 @@ fn finished_sample() -> State {
 
 fn released_sample() -> State {
   var state = finished_sample()
-  state.releases.put(("exam", "ann"), Stamp { at: start + 1h })
+  state.releases.put(("exam", "ann"), Stamp { at: start + 1h, withdrawals: 0 })
   state
 }
 
@@ -348,7 +348,7 @@ fn examiner_rule(before: State, make_edit: fn(edit State)) -> Text {
 }
 
 fn release_ann(edit state: State) {
-  state.releases.put(("exam", "ann"), Stamp { at: start + 2h })
+  state.releases.put(("exam", "ann"), Stamp { at: start + 2h, withdrawals: 0 })
 }
 
 test "a pass mark is fixed once a result is released" {
@@ -386,6 +386,45 @@ test "an examiner releases only a finished sitting that has a pass mark and no h
   for (exam, id, at) in [("exam", "bo", 2h), ("other", "ann", 2h), ("exam", "ann", 1h)] {
     expect examiner_rule(two_marks, state => state.releases.put((exam, id), Stamp {
       at: start + at,
+      withdrawals: 0,
     })) == rule
   }
+}
+
+// Withdraws a question, with a stamp that has this number.
+fn withdraw(edit state: State, id: Str, withdrawals: Size, at: Moment = start + 2h) {
+  state.questions.put(id, Question { ..question(id), status: :withdrawn })
+  state.withdrawals.put(id, Stamp { at, withdrawals })
+}
+
+test "a withdrawal's stamp is never changed or removed" {
+  rule = "a withdrawal's stamp is never changed or removed"
+  var before = sample()
+  withdraw(edit before, "k1", 1)
+  expect examiner_rule(before, state => withdraw(edit state, "k1", 2)) == rule
+  expect examiner_rule(before, state => state.withdrawals.remove("k1")) == rule
+}
+
+test "a question gets the next stamp as it's withdrawn" {
+  rule = "a question gets the next stamp as it's withdrawn"
+  expect examiner_rule(sample(), state => withdraw(edit state, "k1", 1)) == ""
+  for number in [0, 2] {
+    expect examiner_rule(sample(), state => withdraw(edit state, "k1", number)) == rule
+  }
+
+  expect examiner_rule(sample(), state => withdraw(edit state, "k1", 1, at: start)) == rule
+  expect examiner_rule(sample(), state => withdraw(edit state, "k3", 1)) == rule
+  expect examiner_rule(sample(), state => {
+    state.questions.put("k1", Question { ..question("k1"), status: :withdrawn })
+  }) == rule
+
+  expect examiner_rule(sample(), state => {
+    state.withdrawals.put("k1", Stamp { at: start + 2h, withdrawals: 1 })
+  }) == rule
+}
+
+test "nor can a release be dated before a withdrawal that has been made" {
+  var before = finished_sample()
+  withdraw(edit before, "k1", 1)
+  expect examiner_rule(before, release_ann).starts_with("an examiner releases only")
 }

@@ -38,6 +38,13 @@ pub fn visible_sitting(state: State, caller: http.SignedIn<Text>, id: Str) -> Si
   sitting
 }
 
+// A sitting whose result the caller may see, once it's released. Anyone else gets 404.
+pub fn sitting_for_result(state: State, caller: http.SignedIn<Text>, id: Str) -> Sitting {
+  sitting = error.found(state.sittings.get(id))
+  if sitting.candidate != caller.id and not is_examiner(caller.role) { fail error.not_found() }
+  sitting
+}
+
 // A sitting that the caller may sit.
 pub fn own_sitting(state: State, caller: http.SignedIn<Text>, id: Str) -> Sitting {
   sitting_to_sit(state, caller.id, caller.role, id)

@@ -77,10 +77,13 @@ pub fn Class.release(self) -> Text {
   fields(@examiner.post("{@exam}/release", ""), "", "released held unfinished")
 }
 
+pub fn Class.question(self, prompt: Str) -> Text {
+  @questions.get(prompt) else panic("there's no such question")
+}
+
 pub fn Class.withdraw(self, prompts: Str) {
   for prompt in prompts.words() {
-    id = @questions.get(prompt) else panic("there's no such question")
-    expect @examiner.post("/questions/{id}/withdraw", "").status() == 204
+    expect @examiner.post("/questions/{@question(prompt)}/withdraw", "").status() == 204
   }
 }
 

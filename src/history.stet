@@ -15,7 +15,7 @@ pub Entry is Json { writes_null = true }
 // Oldest first. There are none until the result is released.
 pub fn entries(state: State, exam: Str, id: Str) -> List<Entry> {
   release = state.releases.get((exam, id)) else return []
-  mark = state.pass_marks.get(exam) else panic("a released result has a pass mark")
+  mark = state.released_mark(exam)
   places = places_of(state, id)
 
   var history = List<Entry>(), passed = false

@@ -21,6 +21,7 @@ import ./privacy
 import ./proctoring
 import ./questions
 import ./releasing
+import ./results
 import ./scores
 import ./settling
 import ./state { database }
@@ -33,6 +34,7 @@ fn add_routes(edit router: http.Router<Text>) {
   candidates.add_routes(edit router)
   scores.add_routes(edit router)
   releasing.add_routes(edit router)
+  results.add_routes(edit router)
   closing.add_job(edit router)
   settling.add_task(edit router)
   router.health("/healthz", () => true)

@@ -52,6 +52,7 @@ fn set_up_customer(name: Str) -> Customer {
     expect examiner.delete("{sitting}/hold").status() == 204
     expect examiner.post("/exams/{exam}/release", "").int_at("released") == 1
     expect examiner.get("{sitting}/score").status() == 200
+    expect candidate.get("{sitting}/result").status() == 200
   }
 
   Customer {
@@ -76,6 +77,7 @@ fn set_up_customer(name: Str) -> Customer {
       (proctor, "/exams/:id/scores"),
       (proctor, "/sittings/:id/score"),
       (proctor, "DELETE /sittings/:id/hold"),
+      (proctor, "/sittings/:id/result"),
       (examiner, "POST /exams"),
       (examiner, "POST /questions"),
       (examiner, "/questions/:id/retire"),

@@ -23,7 +23,7 @@ pub fn add_routes(edit router: http.Router<Text>) {
 }
 
 // `answer` is the chosen choice's index in the bank, and not its place on this paper.
-data MarkedItem { question: Text, answer: Int?, outcome: Outcome }
+pub data MarkedItem { question: Text, answer: Int?, outcome: Outcome }
 MarkedItem is Json { writes_null = true }
 
 fn mark_paper(state: State, id: Str) -> List<List<MarkedItem>> {
@@ -59,12 +59,12 @@ fn score_of(items: [MarkedItem]) -> Score {
   marking.score(items.map(item => item.outcome))
 }
 
-data SectionScore { points: Int, out_of: Int, percent: Int?, questions: List<MarkedItem> }
+pub data SectionScore { points: Int, out_of: Int, percent: Int?, questions: List<MarkedItem> }
 SectionScore is Json { writes_null = true }
 
 // `passed` is none if the exam has no pass mark. `pass_kept` is true while a released result that
 // has been a pass doesn't meet the mark.
-data ScoreView {
+pub data ScoreView {
   sitting: Text,
   candidate: Text,
   points: Int,
@@ -77,7 +77,7 @@ data ScoreView {
 
 ScoreView is Json { writes_null = true }
 
-data MarkedPaper is Json { score: ScoreView, sections: List<SectionScore> }
+pub data MarkedPaper is Json { score: ScoreView, sections: List<SectionScore> }
 
 fn section_score(questions: [MarkedItem]) -> SectionScore {
   claim result.questions == questions
@@ -155,6 +155,11 @@ fn marked_paper(state: State, id: Str, now: Moment) -> MarkedPaper {
     fail error.conflict("the sitting hasn't finished", code: "not_finished")
   }
 
+  score_paper(state, id, sitting)
+}
+
+// The caller has to know that the sitting has finished.
+pub fn score_paper(state: State, id: Str, sitting: Sitting) -> MarkedPaper {
   marked = mark_paper(state, id)
   proof marks_add_up(marked, state, id)
   MarkedPaper {

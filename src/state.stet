@@ -8,7 +8,7 @@ import ./access
 import ./bank { Bank, Question }
 import ./draw
 import ./paper { Item, Paper, Papers }
-import ./pass_mark { PassMarks }
+import ./pass_mark { PassMark, PassMarks }
 import ./plan { Plan, Title }
 import ./release { Holds, Releases, ReleaseStatus, Stamp, Withdrawals }
 import ./sitting { Sitting, Sittings, SittingView }
@@ -74,6 +74,11 @@ pub spec fn State.is_sitting(self, candidate: Str, id: Str, now: Moment) -> Bool
 pub fn State.release_status(self, exam: Str, id: Str) -> ReleaseStatus {
   if @releases.has((exam, id)) { return :released }
   if @holds.has(id) { :held } else { :pending }
+}
+
+// For an exam that has a released result.
+pub fn State.released_mark(self, exam: Str) -> PassMark {
+  @pass_marks.get(exam) else panic("a released result has a pass mark")
 }
 
 pub fn State.view_of(self, id: Str, sitting: Sitting, now: Moment) -> SittingView {

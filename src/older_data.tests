@@ -1,10 +1,12 @@
-// Data from before a candidate was limited to one sitting at a time.
+// Data from before a candidate was limited to one sitting at a time, and before pass marks.
+import tasks
 import server/members
 import server/rules
 import server/saved_state { Tx }
-import server/scenarios { wait }
+import server/scenarios { TestClient, wait }
 import server/store
-import ./bank { Bank }
+import ./bank { Bank, Question }
+import ./class { fields, is_conflict }
 import ./main
 import ./paper { Papers }
 import ./samples { paper_of, question, section }
@@ -13,7 +15,7 @@ import ./sitting { Sitting, Sittings }
 import ./state { Answers, Exam }
 import ./timer { Timer }
 
-// The same tables with no rules, since today's won't save a second start.
+// The tables as they then were, with no rules, since today's won't save a second start.
 data Unruled {
   questions: Bank = store.Table(),
   exams: store.Table<Text, Exam> = store.Table(),
@@ -31,7 +33,8 @@ Unruled is saved_state.Stored {
 
 const unruled = saved_state.Database<Unruled>.new()
 
-// Saves Ann with sitting "a" paused, "b" in its section and "c" waiting.
+// Saves Ann with sitting "a" paused, "b" in its section and "c" waiting. She has finished "d", in
+// which she got k1 and k2 right and missed k3, and k2 has been withdrawn.
 fn save_older_data() {
   with saved_state.Store = unruled.open() {
     // This only adds staff, so the test makes her a candidate.
@@ -52,6 +55,19 @@ fn save_older_data() {
 
         if pace is not :waiting { tables.papers.insert(id, exam.spare) }
       }
+
+      longer = Exam { title: "Sea", plan: [section([("k", 3)])], spare: paper_of("k1 k2 k3") }
+      tables.questions.insert("k2", Question { ..question("k2"), status: :withdrawn })
+      tables.questions.insert("k3", question("k3"))
+      tables.exams.insert("d", longer)
+      tables.papers.insert("d", longer.spare)
+      for place in 0..2 { tables.answers.insert(("d", 0, place), 0) }
+      tables.sittings.insert("d", Sitting {
+        exam: "d",
+        candidate: ann.id,
+        candidate_name: "ann",
+        timer: Timer { left: [0, 0], pace: :running(tx.now) },
+      })
     })
   }
 }
@@ -62,13 +78,19 @@ fn older_program_or_server() -> u8 {
   0
 }
 
-test "two sittings that were saved as under way both carry on, and hold up a third" with scenarios {
-  order = each(["/sittings/a", "/sittings/b"], ["/sittings/b", "/sittings/a"])
+// The scene is given a proctor and Ann.
+fn with_older_data(scene: fn(TestClient, TestClient)) {
   scenarios.run(older_program_or_server, autostart: false, settings: scenes.admin_settings, () => {
     expect scenarios.run_command("CANDIDATE=ann CANDIDATE_PASSWORD='ann password'").exit_code == 0
     scenarios.start([])
     expect log_in("admin").put("/members/ann/role", `{"role":"candidate"}`).status() == 204
-    (pat, ann) = (hire("pat", "proctor"), log_in("ann"))
+    scene(hire("pat", "proctor"), log_in("ann"))
+  })
+}
+
+test "two sittings that were saved as under way both carry on, and hold up a third" with scenarios {
+  order = each(["/sittings/a", "/sittings/b"], ["/sittings/b", "/sittings/a"])
+  with_older_data((pat, ann) => {
     expect ann.get("/sittings/a").text_at("status") == "paused"
     expect choose(ann, "/sittings/b", 0, 0, 1).status() == 204
     expect pat.post("/sittings/a/resume", "").text_at("status") == "in_section"
@@ -87,5 +109,40 @@ test "two sittings that were saved as under way both carry on, and hold up a thi
     }
 
     expect ann.post("/sittings/c/start", "").status() == 200
+  })
+}
+
+test "an older sitting isn't released, and a hold that races its release wins or is refused"
+    with scenarios {
+  set_time_limit(120s)
+  with_older_data((pat, ann) => {
+    admin = log_in("admin")
+    expect pat.get("/exams/d").json_at("pass_mark") == "null"
+    expect is_conflict(ann.get("/sittings/d/result"), "not_released")
+    expect admin.put("/exams/d/pass-mark", `{"percent":50}`).status() == 200
+
+    (hold, release) = simulate(only: [], () => {
+      tasks.all(() => pat.put("/sittings/d/hold", ""), () => admin.post("/exams/d/release", ""))
+    })
+
+    is_held = hold.status() == 204
+    expect is_held or is_conflict(hold, "released")
+    expect release.int_at("released") == if is_held { 0 } else { 1 }
+    expect ann.get("/sittings/d/result").status() == if is_held { 409 } else { 200 }
+  })
+}
+
+test "an older withdrawal is in no history, even if it's sent again" with scenarios {
+  with_older_data((_, ann) => {
+    admin = log_in("admin")
+    _ = (admin.put("/exams/d/pass-mark", `{"percent":60}`), admin.post("/exams/d/release", ""))
+    for id in ["k2", "k3"] {
+      expect admin.post("/questions/{id}/withdraw", "").status() == 204
+    }
+
+    hers = ann.get("/sittings/d/result")
+    expect hers.int_at("history.size") == 2
+    expect fields(hers, "history.0.", "points out_of passed") == "1 2 false"
+    expect fields(hers, "history.1.", "points out_of passed") == "1 1 true"
   })
 }

@@ -1,0 +1,159 @@
+// Compares results with a plain model, which rescores every released paper at each withdrawal and
+// keeps what it found. No result is read until the last step.
+import server/scenarios { kill, start }
+import ./class { Class, Student, fields, is_conflict, seat, with_class }
+
+const prompts: List<Text> = ["K1", "K2", "K3", "K4", "K5", "T1", "T2", "T3", "T4", "T5"]
+
+type Prompt = Int where 0 <= it < 10
+type Tenths = Int where 0 <= it <= 7
+data Mark { percent: Tenths, knots: Tenths, tides: Tenths }
+
+// A sitting is picked by its number, modulo how many there are.
+type Step =
+  | withdraw(Prompt)
+  | release
+  | set_mark(Mark)
+  | hold(u8)
+  | lift(u8)
+  | retake([Bool; 10])
+  | restart
+
+data Attempt {
+  student: Student,
+  right: Text,
+  is_held: Bool = false,
+  has_passed: Bool = false,
+  history: List<Text> = [],
+}
+
+data Model { attempts: List<Attempt>, mark: Mark, counted: List<Text> = prompts }
+
+fn Mark.overall(self) -> Int { 10 * (@percent + 1) }
+
+fn Mark.json(self) -> Text {
+  "\{\"percent\":{@overall()},\"sections\":[{10 * @knots},{10 * @tides}]}"
+}
+
+// The points and the total, in the questions whose prompts start with `topic`.
+fn Model.score(self, attempt: Attempt, topic: Str) -> (Int, Int) {
+  counted = @counted.filter(prompt => prompt.starts_with(topic))
+  (counted.count(prompt => attempt.right.contains(prompt)), counted.size)
+}
+
+fn Model.reaches(self, attempt: Attempt, topic: Str, percent: Int) -> Bool {
+  (points, out_of) = @score(attempt, topic)
+  100 * points >= percent * out_of
+}
+
+fn Model.meets_mark(self, attempt: Attempt) -> Bool {
+  not @counted.is_empty()
+    and @reaches(attempt, "", @mark.overall())
+    and @reaches(attempt, "K", 10 * @mark.knots)
+    and @reaches(attempt, "T", 10 * @mark.tides)
+}
+
+fn Model.standing(self, attempt: Attempt) -> Text {
+  (points, out_of) = @score(attempt, "")
+  percent = if out_of == 0 { "null" } else { "{100 * points / out_of}" }
+  "{points} {out_of} {percent} {attempt.has_passed or @meets_mark(attempt)}"
+}
+
+fn Model.add_entry(edit self, at: Size) {
+  @attempts[at].history.push(@standing(@attempts[at]))
+  if @meets_mark(@attempts[at]) { @attempts[at].has_passed = true }
+}
+
+fn Attempt.is_released(self) -> Bool { not @history.is_empty() }
+
+fn Model.take_step(edit self, class: Class, step: Step) {
+  match step {
+    :withdraw(prompt) => {
+      class.withdraw(prompts[prompt])
+      if not @counted.has(prompts[prompt]) { return }
+      @counted.retain(it => it != prompts[prompt])
+      for at in 0..@attempts.size {
+        if @attempts[at].is_released() { @add_entry(at) }
+      }
+    }
+    :release => {
+      due = @attempts.count(it => not it.is_released() and not it.is_held)
+      expect class.release() == "{due} {@attempts.count(it => it.is_held)} 1"
+      for at in 0..@attempts.size {
+        if not @attempts[at].is_released() and not @attempts[at].is_held { @add_entry(at) }
+      }
+    }
+    :set_mark(mark) => {
+      if not @attempts.any(it => it.is_released()) { @mark = mark }
+      expect class.set_mark(mark.json()).status() == if mark == @mark { 200 } else { 409 }
+    }
+    :hold(number) => {
+      edit attempt = @attempts[number % @attempts.size]
+      attempt.is_held = not attempt.is_released()
+      reply = class.proctor.put("{attempt.student.sitting}/hold", "")
+      expect reply.status() == if attempt.is_held { 204 } else { 409 }
+    }
+    :lift(number) => {
+      edit attempt = @attempts[number % @attempts.size]
+      attempt.is_held = false
+      expect class.examiner.delete("{attempt.student.sitting}/hold").status() == 204
+    }
+    :retake(is_right) => {
+      // The bank has no spare questions.
+      if @counted.size < prompts.size { return }
+      right = prompts.filter(it => prompts.find(it) is some(at) and is_right[at]).join(" ")
+      student = seat(class.proctor, class.exam.trim_prefix("/exams/"), "ann", class.ann.client)
+      student.sit(right)
+      @attempts.push(Attempt { student, right })
+    }
+    :restart => {
+      kill()
+      start([])
+    }
+  }
+}
+
+fn Model.check(self, class: Class, attempt: Attempt) {
+  names = "points out_of percent passed"
+  expected = "{@standing(attempt)} {attempt.has_passed and not @meets_mark(attempt)}"
+  expect class.score(attempt.student, "{names} pass_kept") == expected
+
+  reply = attempt.student.client.get("{attempt.student.sitting}/result")
+  if not attempt.is_released() {
+    expect is_conflict(reply, "not_released")
+    return
+  }
+
+  expect fields(reply, "", "{names} pass_kept") == expected
+  history =
+    List.filled_by(reply.int_at("history.size"), at => fields(reply, "history.{at}.", names))
+  expect history == attempt.history
+}
+
+// Every run releases, and then withdraws, whatever its other steps are.
+test "results agree with a plain model" (
+  mark: Mark,
+  early: List<Step>,
+  faulty: [Prompt; 4],
+  late: List<Step>,
+) with scenarios {
+  set_time_limit(120s)
+  with_class(class => {
+    var model = Model {
+      mark,
+      attempts: [
+        Attempt { student: class.ann, right: "K1 K2 K3 K4 T1 T2" },
+        Attempt { student: class.bob, right: "K1 K2 K3 K4 K5 T1" },
+        Attempt { student: class.cy, right: "K1 K2 K3 T1 T2" },
+        Attempt { student: class.dee, right: "K1 K2 K3 K4 T1 T2" },
+      ],
+    }
+
+    first: List<Step> = [:set_mark(mark)]
+    for step in first + early + [Step.release] + faulty.map(it => Step.withdraw(it)) + late {
+      model.take_step(class, step)
+    }
+
+    for attempt in model.attempts { model.check(class, attempt) }
+  })
+}

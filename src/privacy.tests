@@ -1,9 +1,10 @@
 // These compare all that outsiders are sent by two whole servers that differ in one secret. They
 // find a new route by themselves, and cover booking, which the proofs leave out.
-import server/scenarios { TestClient, wait }
+import server/scenarios { Reply, TestClient, wait }
 import server/two_worlds
 import ./scenes {
-  add_question, book, choose, exam_json, hire, log_in, question_json, sign_up, with_server,
+  add_question, book, choose, exam_json, hire, log_in, question_json, short_exam_json, sign_up,
+  with_server,
 }
 
 // Making up requests for these takes over 250,000 calls, which is more than a test may make. So
@@ -32,6 +33,7 @@ fn with_either_question(other_question: Str, scene: concurrent fn(Booked)) {
     }
 
     exam = admin.post("/exams", exam_json).text_at("id")
+    _ = admin.put("/exams/{exam}/pass-mark", `{"percent":30}`)
     scene(Booked { pat, ann, sitting: "/sittings/{book(pat, exam, "ann").text_at("id")}" })
   })
 }
@@ -62,7 +64,7 @@ test "neither a candidate nor a proctor can tell which choice is right" with sce
 
     look_around([ann, pat], sitting)
 
-    // Her answer is right in one world, and wrong in the other.
+    // Her answer is right in one world, and wrong in the other, so she passes in just one.
     scenes.pick(ann, sitting, 1, "Sail A?", "right")
     _ = ann.get("{sitting}/sections/1")
     _ = pat.post("{sitting}/pause", "")
@@ -89,4 +91,46 @@ test "nor what's in a section that isn't open" with scenarios {
     wait(21m)
     look_around([ann, pat], sitting)
   })
+}
+
+test "a candidate can't tell that she's held, or which answers her released points came from"
+    with scenarios {
+  set_time_limit(10m)
+  two_worlds.run(with_server, except: sent_by_hand, worlds => {
+    (admin, ann) = (log_in("admin"), sign_up("ann"))
+
+    // She gets just A right in one world, and just B in the other.
+    _ = worlds.secretly_either(
+      owner: admin,
+      outsiders: [ann],
+      () => add_two_knots(admin, right_in_a: 1, right_in_b: 2),
+      () => add_two_knots(admin, right_in_a: 2, right_in_b: 1),
+    )
+
+    exam = admin.post("/exams", short_exam_json("knots", 2)).text_at("id")
+    _ = admin.put("/exams/{exam}/pass-mark", `{"percent":50}`)
+    for attempt in ["released", "held"] {
+      sitting = "/sittings/{book(admin, exam, "ann").text_at("id")}"
+      _ = ann.post("{sitting}/start", "")
+      if attempt == "held" {
+        _ = worlds.secretly(owner: admin, outsiders: [ann], () => admin.put("{sitting}/hold", ""))
+      }
+
+      for prompt in ["Knot A?", "Knot B?"] { scenes.pick(ann, sitting, 0, prompt, "right") }
+      _ = ann.post("{sitting}/sections/0/finish", "")
+      if attempt == "released" {
+        _ = admin.post("/exams/{exam}/release", "")
+        expect ann.get("{sitting}/result").int_at("points") == 1
+      }
+    }
+  })
+}
+
+fn add_two_knots(admin: TestClient, right_in_a: Int, right_in_b: Int) -> Reply {
+  _ = admin.post("/questions", knot_json("Knot A?", right_in_a))
+  admin.post("/questions", knot_json("Knot B?", right_in_b))
+}
+
+fn knot_json(prompt: Str, correct: Int) -> Text {
+  question_json("knots", "easy", prompt).replace(`"correct":1`, "\"correct\":{correct}")
 }

@@ -1,5 +1,5 @@
 // Sits the largest paper on the built server, with real sockets and files, and kills the server
-// partway.
+// partway. Then it releases the result, and gives it the longest history.
 import exec
 import json { Json }
 import tasks
@@ -14,6 +14,7 @@ data SectionClock is Json { left_ms: Int }
 data Sitting is Json { as_of_ms: Int, sections: List<SectionClock> }
 data Score is Json { points: Int, out_of: Int }
 data Scores is Json { items: List<Score> }
+data Result is Json { pass_kept: Bool, history: List<Score> }
 
 // Every text is as long as it may be. A prompt begins with its family, and the right choice with 7.
 fn add_question(admin: web.Client, family: Int, gives_away: [Text]) -> Text {
@@ -73,6 +74,15 @@ fn main() {
   for faulty in [ids[0], twins[0]] { _ = admin.post("/questions/{faulty}/withdraw", :empty) }
   scores = admin.get_json<Scores>("/exams/{exam}/scores").items
   if scores != [Score { points: paper_size - 1, out_of: paper_size - 1 }] { panic("a wrong score") }
+
+  mark = web.Request { method: "PUT", body: :json(`{"percent":100}`) }
+  _ = admin.request("/exams/{exam}/pass-mark", mark)
+  _ = admin.post("/exams/{exam}/release", :empty)
+  for faulty in ids + twins { _ = admin.post("/questions/{faulty}/withdraw", :empty) }
+  history = List.filled_by(paper_size, left => Score { points: left, out_of: left }).reversed()
+  if ann.get_json<Result>("/sittings/{id}/result") != Result { pass_kept: true, history } {
+    panic("a wrong result")
+  }
 
   if exec.stop(server, :term, 10s) is not :exited(0) { panic("the server didn't stop cleanly") }
 }

@@ -1,0 +1,106 @@
+// Releases 2,000 papers of 60 questions, and then withdraws one that they share, while a candidate
+// keeps answering. No answer may take over a second.
+import exec
+import json { Json }
+import tasks
+import web
+import ./built { Added, Exam, Need, Question, Section, signed_in, start }
+
+const paper_size = 60
+
+// Joining is slow, so a few candidates take the exam many times.
+const seats = 40
+const retakes = 50
+
+data Counts is Json { released: Int, held: Int, unfinished: Int }
+data Entry is Json { out_of: Int }
+data Result is Json { out_of: Int, history: List<Entry> }
+
+fn add_question(admin: web.Client) -> Text {
+  question = Question {
+    topic: "knots",
+    difficulty: "hard",
+    prompt: "Which knot?",
+    choices: ["Bowline", "Reef knot"],
+    correct: 0,
+    gives_away: [],
+  }
+
+  admin.post_json<Added>("/questions", json.encode(question)).id
+}
+
+fn put(client: web.Client, path: Url, body: Text) {
+  _ = client.request(path, web.Request { method: "PUT", body: :json(body) })
+}
+
+// Returns the sitting's id.
+fn book_and_start(admin: web.Client, exam: Str, name: Str, candidate: web.Client) -> Text {
+  booking = json.object().put("candidate", name).finish()
+  id = admin.post_json<Added>("/exams/{exam}/sittings", booking).id
+  _ = candidate.post("/sittings/{id}/start", :empty)
+  id
+}
+
+// Answers for two seconds, and returns the longest that an answer took.
+fn keep_answering(candidate: web.Client, id: Str) -> Duration {
+  began = Clock.monotonic()
+  var slowest = 0s, choice = 0
+  while Clock.monotonic() - began < 2s {
+    sent = Clock.monotonic()
+    choice = 1 - choice
+    put(candidate, "/sittings/{id}/sections/0/answers/0", "\{\"choice\":{choice}}")
+    slowest = max(slowest, Clock.monotonic() - sent)
+  }
+
+  slowest
+}
+
+fn main() {
+  server = start()
+  admin = signed_in("admin", is_new: false)
+  questions = List.filled_by(paper_size, _ => add_question(admin))
+  needs: List<Need> = [Need { topic: "knots", difficulty: "hard", count: paper_size }]
+  plan = Exam { title: "Knots", sections: [Section { title: "All", minutes: 60, needs }] }
+  exam = admin.post_json<Added>("/exams", json.encode(plan)).id
+  put(admin, "/exams/{exam}/pass-mark", `{"percent":50}`)
+
+  candidates = tasks.map_index(seats, max_tasks: 2, at => signed_in("seat{at}", is_new: true))
+  sittings = tasks.map_index(seats, at => List.filled_by(retakes, _ => {
+    id = book_and_start(admin, exam, "seat{at}", candidates[at])
+    for place in 0..paper_size {
+      put(candidates[at], "/sittings/{id}/sections/0/answers/{place}", `{"choice":0}`)
+    }
+
+    _ = candidates[at].post("/sittings/{id}/sections/0/finish", :empty)
+    id
+  }))
+
+  live = book_and_start(admin, exam, "seat0", candidates[0])
+  (in_release, counts) = tasks.all(
+    () => keep_answering(candidates[0], live),
+    () => admin.post_json<Counts>("/exams/{exam}/release", "\{}"),
+  )
+
+  (in_withdrawal, _) = tasks.all(
+    () => keep_answering(candidates[0], live),
+    () => admin.post("/questions/{questions[0]}/withdraw", :empty),
+  )
+
+  Console.print("slowest answer: {in_release} in the release, {in_withdrawal} in the withdrawal")
+  if max(in_release, in_withdrawal) > 1s { panic("an answer was held up") }
+  if counts != Counts { released: seats * retakes, held: 0, unfinished: 1 } { panic("bad counts") }
+
+  expected = Result {
+    out_of: paper_size - 1,
+    history: [Entry { out_of: paper_size }, Entry { out_of: paper_size - 1 }],
+  }
+
+  for at, ids in sittings {
+    for id in ids {
+      shown = candidates[at].get_json<Result>("/sittings/{id}/result")
+      if shown != expected { panic("a wrong result") }
+    }
+  }
+
+  if exec.stop(server, :term, 10s) is not :exited(0) { panic("the server didn't stop cleanly") }
+}

@@ -6,8 +6,8 @@ import server/saved_state { Tx }
 import server/verbs { Verbs }
 import ./access { Examiner, Proctor }
 import ./release { Stamp }
-import ./sitting { Sitting }
-import ./state { database, State }
+import ./sitting { Sittings }
+import ./state { database, has_started, State }
 import ./timer
 
 pub fn add_routes(edit router: http.Router<Text>) {
@@ -33,29 +33,39 @@ fn release_finished(edit state: State, tx: Tx, exam: Str) -> Counts {
     fail error.conflict("the exam has no pass mark", code: "no_pass_mark")
   }
 
+  save_endings(edit state.sittings, exam, tx.now)
   stamp = Stamp { at: tx.now, withdrawals: state.withdrawals.size() }
   var counts = Counts {}
   for id in state.sittings.all_with_key(it => it.exam, exam).keys() {
     if state.releases.has((exam, id)) { continue }
 
     sitting = state.sittings.get(id) else panic("its id was just listed")
-    clocks = sitting.timer.at(tx.now)
-    if not clocks.is_finished() {
+    if not sitting.timer.is_finished() {
       counts.unfinished += 1
     } else if state.holds.has(id) {
       counts.held += 1
     } else {
-      // If it has only just run out, a clock that's set back could still reopen it.
-      if not sitting.timer.is_finished() {
-        state.sittings.put(id, Sitting { ..sitting, timer: clocks })
-      }
-
       state.releases.insert((exam, id), stamp)
       counts.released += 1
     }
   }
 
   counts
+}
+
+// Until a sitting that has just run out is saved as finished, a clock that's set back reopens it.
+fn save_endings(edit sittings: Sittings, exam: Str, now: Moment) {
+  for id in sittings.all_with_key(it => it.exam, exam).keys() {
+    invariant every other: Text {
+      has_started(sittings.row(other)) == has_started((old sittings).row(other))
+    }
+
+    var sitting = sittings.get(id) else panic("its id was just listed")
+    if sitting.timer.pace is :running(_) and not sitting.timer.is_finished() {
+      sitting.timer = sitting.timer.at(now)
+      if sitting.timer.is_finished() { sittings.put(id, sitting) }
+    }
+  }
 }
 
 fn hold(proctor: Proctor, request: Request, id: Str) -> Response {

@@ -420,7 +420,7 @@ pub proof fn a_new_server_is_in_order(now: Moment) {
   claim State {}.has_no_overlap(now)
 }
 
-fn has_started(row: Sitting?) -> Bool {
+pub fn has_started(row: Sitting?) -> Bool {
   row is some(sitting) and sitting.timer.pace is not :waiting
 }
 

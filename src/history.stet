@@ -5,6 +5,10 @@ import json { Json }
 import ./marking { Score }
 import ./paper { Item }
 import ./release { Stamp }
+import ./result_terms {
+  counted, has_passed, is_in_history, met_then, scored, tallies_of, tallies_then, tally_then,
+}
+import ./scores { chosen, section_count }
 import ./state { State }
 import ./bank
 
@@ -14,13 +18,24 @@ pub Entry is Json { writes_null = true }
 
 // Oldest first. There are none until the result is released.
 pub fn entries(state: State, exam: Str, id: Str) -> List<Entry> {
+  claim is_history_of(result, state, exam, id)
+  claim result.any(it => it.passed) == has_passed(state, exam, id)
+
   release = state.releases.get((exam, id)) else return []
   mark = state.released_mark(exam)
   places = places_of(state, id)
 
+  stamps = stamps_of(state, id, release)
   var history = List<Entry>(), passed = false
-  for stamp in stamps_of(state, id, release) {
+  for done, stamp in stamps {
+    invariant history.size == done
+    invariant passed == stamps[..done].any(it => met_then(state, exam, id, it.withdrawals))
+    invariant passed == history.any(it => it.passed)
+    invariant every at, entry in history { is_entry_of(entry, state, exam, id, stamps, at) }
+
     sections = places.map(section => score_as_of(section, stamp.withdrawals))
+    proof places_add_up(places, state, id, stamp.withdrawals)
+    prove tallies_of(sections) == tallies_then(state, id, stamp.withdrawals)
     total = marking.total(sections)
     passed = passed or mark.is_met_by(sections)
     history.push(Entry {
@@ -37,16 +52,35 @@ pub fn entries(state: State, exam: Str, id: Str) -> List<Entry> {
 
 // The release, and each later withdrawal of a question on the paper.
 fn stamps_of(state: State, id: Str, release: Stamp) -> List<Stamp> {
-  on_paper =
-    state.paper_of(id).question_ids().filter_map(question => state.withdrawals.get(question))
+  claim every exam: Text {
+    if state.releases.row((exam, id)) == release { lists_history(result, state, exam, id) }
+  }
+
+  questions = state.paper_of(id).question_ids()
+  on_paper = questions.filter_map(question => state.withdrawals.get(question))
   later = on_paper.filter(stamp => stamp.withdrawals > release.withdrawals)
-  [release] + later.sorted_by(stamp => stamp.withdrawals)
+  in_order = later.sorted_by(stamp => stamp.withdrawals)
+  prove every question: Text {
+    state.papers.row(id)?.asks(question) == questions.has(question)
+  }
+
+  prove every question in questions {
+    if state.withdrawals.row(question) is some(stamp) { on_paper.has(stamp) }
+  }
+
+  prove every stamp: Stamp {
+    in_order.has(stamp) == (on_paper.has(stamp) and stamp.withdrawals > release.withdrawals)
+  }
+
+  [release] + in_order
 }
 
 // One question on a paper. `withdrawal` is its number among all the withdrawals, if it has had one.
 data Place { is_right: Bool, withdrawal: Size? }
 
 fn places_of(state: State, id: Str) -> List<List<Place>> {
+  claim are_places_of(result, state, id)
+
   sections = state.paper_of(id).sections
   List.filled_by(sections.size, section => List.filled_by(sections[section].size, place => {
     place_of(state, sections[section][place], state.answers.get((id, section, place)))
@@ -74,4 +108,62 @@ fn score_as_of(section: [Place], withdrawals: Size) -> Score {
 
 fn Place.counts_as_of(self, withdrawals: Size) -> Bool {
   not (@withdrawal is some(number) and number <= withdrawals)
+}
+
+// ## What the claims measure by
+
+pub spec fn is_history_of(history: [Entry], state: State, exam: Str, id: Str) -> Bool {
+  if state.releases.row((exam, id)) is none { return history.size == 0 }
+  any stamps: List<Stamp> {
+    lists_history(stamps, state, exam, id)
+      and history.size == stamps.size
+      and every at, entry in history { is_entry_of(entry, state, exam, id, stamps, at) }
+  }
+}
+
+spec fn lists_history(stamps: [Stamp], state: State, exam: Str, id: Str) -> Bool {
+  every stamp: Stamp { stamps.has(stamp) == is_in_history(state, exam, id, stamp) }
+    and every at in 1..stamps.size { stamps[at - 1].withdrawals <= stamps[at].withdrawals }
+}
+
+spec fn is_entry_of(
+  entry: Entry,
+  state: State,
+  exam: Str,
+  id: Str,
+  stamps: [Stamp],
+  at: Int,
+) -> Bool {
+  stamps.get(at) is some(stamp)
+    and entry.at_ms == stamp.at.ms()
+    and entry.points == tallies_then(state, id, stamp.withdrawals).sum(it => it.points)
+    and entry.out_of == tallies_then(state, id, stamp.withdrawals).sum(it => it.out_of)
+    and marking.is_percent(entry.percent, entry.points, entry.out_of)
+    and entry.passed == stamps[..at + 1].any(it => met_then(state, exam, id, it.withdrawals))
+}
+
+spec fn are_places_of(places: [List<Place>], state: State, id: Str) -> Bool {
+  places.size == section_count(state, id) and every section, in_section in places {
+    in_section.size == state.items_of(id, section).size
+      and every at, place in in_section { is_place_of(place, state, id, section, at) }
+  }
+}
+
+spec fn is_place_of(place: Place, state: State, id: Str, section: Int, at: Int) -> Bool {
+  state.items_of(id, section).get(at) is some(item)
+    and state.questions.row(item.question) is some(question)
+    and place.is_right == (chosen(state, id, section, at) == question.content.correct)
+    and (place.withdrawal is not none) == (question.status is :withdrawn)
+    and if place.withdrawal is some(number) {
+      number == (state.withdrawals.row(item.question)?.withdrawals else 0)
+    }
+}
+
+proof fn places_add_up(places: [List<Place>], state: State, id: Str, withdrawals: Size) {
+  require are_places_of(places, state, id)
+  claim every section, in_section in places {
+    tally = tally_then(state, id, section, withdrawals)
+    tally.points == in_section.count(it => it.counts_as_of(withdrawals) and it.is_right)
+      and tally.out_of == in_section.count(it => it.counts_as_of(withdrawals))
+  }
 }

@@ -2,6 +2,7 @@
 import json { Json }
 import server/store
 import ./marking { Score }
+import ./result_terms { meets, tallies_of }
 
 pub type PassPercent = Int where 1 <= it <= 100
 pub type Minimum = Int where 0 <= it <= 100
@@ -15,6 +16,7 @@ pub type PassMarks = store.Table<Text, PassMark>
 // A section in which no question counts is excused, but a paper like that doesn't meet the mark.
 pub fn PassMark.is_met_by(self, sections: [Score]) -> Bool {
   require sections.size == @sections.size
+  claim result == meets(tallies_of(sections), self)
 
   reached = marking.total(sections).percent() else return false
   reached >= @percent and every at, section in sections {

@@ -6,6 +6,8 @@
 // differ in any way, so that covers the right answers, withdrawals, holds, other sections and other
 // candidates' papers.
 //
+// A released result tells its candidate their totals, and results.stet says just which.
+//
 // A start also tells whether a paper was drawn. Booking tells a proctor why none can be, and isn't
 // covered. privacy.tests tests it.
 import error
@@ -21,6 +23,7 @@ import ./paper { Item }
 import ./plan { Minutes }
 import ./proctoring
 import ./releasing
+import ./results
 import ./state { State }
 
 // The routes that a candidate or a proctor may call. Add a case for each new one.
@@ -154,6 +157,25 @@ pub fn a_start_tells_no_secret(
       // For want of a paper, the refusal is the same even if the plans differ.
       (:refused(_), :refused(_)) => not (were_alike or both_draw) or identical(first, second)
       else => not were_alike or both_draw
+    }
+  )
+}
+
+// A result that's refused is refused in the same way, whatever the score and whoever is held.
+pub fn a_refused_result_tells_no_secret(
+  one: State,
+  other: State,
+  caller: SignedIn<Text>,
+  id: Str,
+) -> ProofOnly<Bool> fails nothing {
+  claim result
+
+  first = outcome(() => results.released_result(one, caller, id))
+  second = outcome(() => results.released_result(other, caller, id))
+  proof_only(
+    match (first, second) {
+      (:replied(_), :replied(_)) => true
+      else => not share_a_timetable(one, other) or identical(first, second)
     }
   )
 }

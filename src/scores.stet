@@ -12,6 +12,7 @@ import ./marking { Outcome, Score }
 import ./paging { Page, Wanted }
 import ./paper { Item }
 import ./release { ReleaseStatus, Stamp }
+import ./result_terms { is_a_pass, meets_now, tallies_now, tallies_of }
 import ./settling
 import ./sitting { Sitting }
 import ./state { database, State }
@@ -82,6 +83,7 @@ pub data MarkedPaper is Json { score: ScoreView, sections: List<SectionScore> }
 fn section_score(questions: [MarkedItem]) -> SectionScore {
   claim result.questions == questions
   claim result.points == points_in(questions) and result.out_of == counted_in(questions)
+  claim marking.is_percent(result.percent, result.points, result.out_of)
 
   score = score_of(questions)
   SectionScore { points: score.points, out_of: score.out_of, percent: score.percent(), questions }
@@ -91,8 +93,13 @@ fn total(state: State, id: Str, sitting: Sitting, marked: [List<MarkedItem>]) ->
   claim result.sitting == id and result.candidate == sitting.candidate_name
   claim result.points == marked.sum(items => points_in(items))
   claim result.out_of == marked.sum(items => counted_in(items))
+  claim if marks_paper(marked, state, id) { is_judged(result, state, id, sitting.exam) }
 
   sections = marked.map(items => score_of(items))
+  prove if marks_paper(marked, state, id) { tallies_of(sections) == tallies_now(state, id) } by {
+    marks_add_up(marked, state, id)
+  }
+
   score = marking.total(sections)
   meets_mark = state.pass_marks.get(sitting.exam).map(mark => mark.is_met_by(sections))
   pass_kept = meets_mark == false and history.entries(state, sitting.exam, id).any(it => it.passed)
@@ -147,6 +154,7 @@ fn marked_paper(state: State, id: Str, now: Moment) -> MarkedPaper {
       marks_section(score.questions, state, id, section)
         and score.points == points_in(score.questions)
         and score.out_of == counted_in(score.questions)
+        and marking.is_percent(score.percent, score.points, score.out_of)
     }
   }
 
@@ -160,6 +168,17 @@ fn marked_paper(state: State, id: Str, now: Moment) -> MarkedPaper {
 
 // The caller has to know that the sitting has finished.
 pub fn score_paper(state: State, id: Str, sitting: Sitting) -> MarkedPaper {
+  claim is_score_of(result.score, state, id, sitting)
+  claim result.sections.size == section_count(state, id)
+  claim every section, score in result.sections {
+    marks_section(score.questions, state, id, section)
+      and score.points == points_in(score.questions)
+      and score.out_of == counted_in(score.questions)
+      and score.points == points_earned(state, id, section)
+      and score.out_of == points_possible(state, id, section)
+      and marking.is_percent(score.percent, score.points, score.out_of)
+  }
+
   marked = mark_paper(state, id)
   proof marks_add_up(marked, state, id)
   MarkedPaper {

@@ -1,0 +1,92 @@
+// What the claims about passes and results measure by. It's defined from the saved rows alone,
+// without the code that marks a paper or judges it.
+import ./marking { Score }
+import ./paper { Item }
+import ./pass_mark { PassMark }
+import ./release { Stamp }
+import ./scores { chosen, points_earned, points_possible, section_count }
+import ./state { State }
+
+// One section's score.
+pub spec data Tally { points: Int, out_of: Int }
+
+pub spec fn tallies_of(sections: [Score]) -> [Tally] {
+  sections.map(it => Tally { points: it.points, out_of: it.out_of })
+}
+
+pub spec fn meets(tallies: [Tally], mark: PassMark) -> Bool {
+  out_of = tallies.sum(it => it.out_of)
+  out_of > 0
+    and 100 * tallies.sum(it => it.points) >= mark.percent * out_of
+    and every at, tally in tallies {
+      mark.sections.get(at) is some(minimum) and 100 * tally.points >= minimum * tally.out_of
+    }
+}
+
+// ## The paper as it stands
+
+pub spec fn tallies_now(state: State, id: Str) -> [Tally] {
+  range_list(0, section_count(state, id)).map(section => Tally {
+    points: points_earned(state, id, section),
+    out_of: points_possible(state, id, section),
+  })
+}
+
+pub spec fn meets_now(state: State, exam: Str, id: Str) -> Bool {
+  state.pass_marks.row(exam) is some(mark) and meets(tallies_now(state, id), mark)
+}
+
+// ## The paper as it stood when there had been so many withdrawals
+
+pub spec fn counted(state: State, item: Item, withdrawals: Int) -> Bool {
+  state.questions.row(item.question)?.status != :withdrawn
+    or (state.withdrawals.row(item.question) is some(stamp) and stamp.withdrawals > withdrawals)
+}
+
+pub spec fn scored(state: State, id: Str, section: Int, place: Int, withdrawals: Int) -> Bool {
+  state.items_of(id, section).get(place) is some(item)
+    and state.questions.row(item.question) is some(question)
+    and counted(state, item, withdrawals)
+    and chosen(state, id, section, place) == question.content.correct
+}
+
+pub spec fn tally_then(state: State, id: Str, section: Int, withdrawals: Int) -> Tally {
+  items = state.items_of(id, section)
+  Tally {
+    points: range_list(0, items.size).count(at => scored(state, id, section, at, withdrawals)),
+    out_of: items.count(item => counted(state, item, withdrawals)),
+  }
+}
+
+pub spec fn tallies_then(state: State, id: Str, withdrawals: Int) -> [Tally] {
+  range_list(0, section_count(state, id))
+    .map(section => tally_then(state, id, section, withdrawals))
+}
+
+pub spec fn met_then(state: State, exam: Str, id: Str, withdrawals: Int) -> Bool {
+  state.pass_marks.row(exam) is some(mark) and meets(tallies_then(state, id, withdrawals), mark)
+}
+
+// ## A released result
+
+// The stamp is the release's, or that of a later withdrawal of a question on the paper.
+pub spec fn is_in_history(state: State, exam: Str, id: Str, stamp: Stamp) -> Bool {
+  state.releases.row((exam, id)) is some(release)
+    and (stamp == release
+      or (stamp.withdrawals > release.withdrawals and any question: Text {
+        state.papers.row(id) is some(paper)
+          and paper.asks(question)
+          and state.withdrawals.row(question) == stamp
+      }))
+}
+
+pub spec fn has_passed(state: State, exam: Str, id: Str) -> Bool {
+  any stamp: Stamp {
+    is_in_history(state, exam, id, stamp) and met_then(state, exam, id, stamp.withdrawals)
+  }
+}
+
+// What a score or a result has as `passed`.
+pub spec fn is_a_pass(state: State, exam: Str, id: Str) -> Bool {
+  meets_now(state, exam, id) or has_passed(state, exam, id)
+}

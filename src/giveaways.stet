@@ -21,6 +21,14 @@ fn are_new_papers_sound(before: State, after: State) -> Bool {
     adds_no_paper_with_a_mark(before, after)
   }
 
+  claim if result and after.papers.has_same_origin(before.papers) {
+    every id: Text {
+      if after.papers.row(id) is some(saved) {
+        before.papers.row(id) == saved or saved.is_drawn_from(after.questions)
+      }
+    }
+  }
+
   for id in changed_keys(before.papers, after.papers) {
     drawn = after.papers.get(id) else return false
     sitting = after.sittings.get(id) else return false

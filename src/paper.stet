@@ -129,6 +129,12 @@ spec fn Paper.all_ids(self) -> [Text] { @sections.flat_map(items => items.map(it
 
 pub spec fn Paper.asks(self, id: Str) -> Bool { @all_ids().has(id) }
 
+pub spec fn Paper.is_drawn_from(self, bank: Bank) -> Bool {
+  every items in @sections {
+    every item in items { bank.row(item.question) is not none }
+  }
+}
+
 spec fn Paper.offers_every_choice(self, bank: Bank) -> Bool {
   every items in @sections {
     every item in items { item.offers_each_choice_once(bank) }

@@ -40,7 +40,7 @@ fn release_finished(edit state: State, tx: Tx, exam: Str) -> Counts {
     if state.releases.has((exam, id)) { continue }
 
     sitting = state.sittings.get(id) else panic("its id was just listed")
-    if not sitting.timer.is_finished() {
+    if not has_started(sitting) or not sitting.timer.is_finished() {
       counts.unfinished += 1
     } else if state.holds.has(id) {
       counts.held += 1

@@ -16,6 +16,8 @@ spec fn is_judged(score: ScoreView, state: State, id: Str, exam: Str) -> Bool {
   opaque
   is_released = state.releases.row((exam, id)) is not none
   marking.is_percent(score.percent, score.points, score.out_of)
+    and (score.release is :released) == is_released
+    and (score.release is :held) == (state.holds.row(id) is not none and not is_released)
     and (score.passed is none) == (state.pass_marks.row(exam) is none)
     and if score.passed is some(passed) {
       passed == is_a_pass(state, exam, id)
@@ -23,8 +25,6 @@ spec fn is_judged(score: ScoreView, state: State, id: Str, exam: Str) -> Bool {
     } else {
       not score.pass_kept
     }
-    and (score.release is :released) == is_released
-    and (score.release is :held) == (state.holds.row(id) is not none and not is_released)
 }
 
 pub spec fn points_earned(state: State, id: Str, section: Int) -> Int {

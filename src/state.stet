@@ -8,6 +8,7 @@ import ./access
 import ./bank { Bank, Question }
 import ./draw
 import ./paper { Item, Paper, Papers }
+import ./pass_for_good { are_results_in_order }
 import ./pass_mark { PassMark, PassMarks }
 import ./plan { Plan, Title }
 import ./release { Holds, Releases, ReleaseStatus, Stamp, Withdrawals }
@@ -367,6 +368,7 @@ pub State is saved_state.Stored {
         and not holds.has(id)
         and sittings.get(id) is some(sitting)
         and sitting.exam == exam
+        and has_started(sitting)
         and sitting.timer.is_finished()
     })
 
@@ -387,12 +389,24 @@ pub State is saved_state.Stored {
       proved require if before.has_no_giveaway() { after.has_no_giveaway() }
       proved require if before.has_a_paper_for_each_start() { after.has_a_paper_for_each_start() }
       proved require if before.has_no_overlap(tx.now) { after.has_no_overlap(tx.now) }
+
+      proved require if are_results_in_order(before) {
+        pass_for_good.only_withdraws(before, after)
+          and pass_for_good.keeps_released_papers(before, after)
+      }
+
+      proof pass_for_good.results_stand(before, after)
+      proved require if are_results_in_order(before) {
+        pass_for_good.takes_nothing_back(before, after)
+      }
+
+      proved require if are_results_in_order(before) { are_results_in_order(after) }
     }
   }
 }
 
 // A sitting has a paper exactly when it has started, and there are no other papers.
-spec fn State.has_a_paper_for_each_start(self) -> Bool {
+pub spec fn State.has_a_paper_for_each_start(self) -> Bool {
   every id: Text {
     (@papers.row(id) is not none)
       == (@sittings.row(id) is some(sitting) and sitting.timer.pace is not :waiting)
@@ -417,7 +431,7 @@ pub proof fn waiting_makes_no_overlap(state: State, earlier: Moment, now: Moment
 
 pub proof fn a_new_server_is_in_order(now: Moment) {
   claim State {}.has_no_giveaway() and State {}.has_a_paper_for_each_start()
-  claim State {}.has_no_overlap(now)
+  claim State {}.has_no_overlap(now) and are_results_in_order(State {})
 }
 
 pub fn has_started(row: Sitting?) -> Bool {

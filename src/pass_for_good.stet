@@ -1,0 +1,217 @@
+// Proves that no change takes back a released pass, or alters how a released result once stood.
+// `State.rules` shows that every change meets these lemmas' conditions. Nothing here runs.
+import ./release { Stamp }
+import ./result_terms {
+  has_passed, is_a_pass, is_in_history, meets_now, met_then, tallies_now, tallies_then, tally_then,
+}
+import ./scores { points_earned, points_possible, section_count }
+import ./state { State }
+
+// A new server starts with this, and every change keeps it true.
+pub spec fn are_results_in_order(state: State) -> Bool {
+  state.has_a_paper_for_each_start()
+    and has_no_future_stamp(state)
+    and has_no_open_release(state)
+    and knows_its_questions(state)
+}
+
+pub spec fn has_no_future_stamp(state: State) -> Bool {
+  every question: Text {
+    if state.withdrawals.row(question) is some(stamp) {
+      stamp.withdrawals <= state.withdrawals.size()
+        and state.questions.row(question)?.status == :withdrawn
+    }
+  }
+}
+
+pub spec fn has_no_open_release(state: State) -> Bool {
+  every exam: Text {
+    every id: Text {
+      if state.releases.row((exam, id)) is some(stamp) {
+        stamp.withdrawals <= state.withdrawals.size()
+          and state.sittings.row(id) is some(sitting)
+          and sitting.timer.is_finished()
+          and sitting.timer.pace is not :waiting
+      }
+    }
+  }
+}
+
+pub spec fn knows_its_questions(state: State) -> Bool {
+  every id: Text {
+    if state.papers.row(id) is some(paper) { paper.is_drawn_from(state.questions) }
+  }
+}
+
+// ## What the rules let a change do
+
+// It may add questions, and withdraw them under stamps that come after all the earlier ones.
+pub spec fn only_withdraws(before: State, after: State) -> Bool {
+  before.withdrawals.size() <= after.withdrawals.size() and every id: Text {
+    if before.questions.row(id) is some(was) {
+      after.questions.row(id) is some(now)
+        and now.content == was.content
+        and if was.status is :withdrawn {
+          now.status is :withdrawn and after.withdrawals.row(id) == before.withdrawals.row(id)
+        } else {
+          now.status is not :withdrawn
+            or (after.withdrawals.row(id) is some(stamp)
+              and stamp.withdrawals > before.withdrawals.size())
+        }
+    }
+  }
+}
+
+pub spec fn keeps_released_papers(before: State, after: State) -> Bool {
+  every exam: Text {
+    every id: Text {
+      if before.releases.row((exam, id)) is not none { keeps_paper(before, after, exam, id) }
+    }
+  }
+}
+
+spec fn keeps_paper(before: State, after: State, exam: Str, id: Str) -> Bool {
+  after.releases.row((exam, id)) == before.releases.row((exam, id))
+    and after.pass_marks.row(exam) == before.pass_marks.row(exam)
+    and after.papers.row(id) == before.papers.row(id)
+    and every section: Size {
+      every place: Size {
+        after.answers.row((id, section, place)) == before.answers.row((id, section, place))
+      }
+    }
+}
+
+// ## What follows
+
+pub spec fn takes_nothing_back(before: State, after: State) -> Bool {
+  every exam: Text {
+    every id: Text {
+      if before.releases.row((exam, id)) is not none { stands(before, after, exam, id) }
+    }
+  }
+}
+
+// It's still released, a pass is still a pass, and each entry of its history has the same scores.
+spec fn stands(before: State, after: State, exam: Str, id: Str) -> Bool {
+  after.releases.row((exam, id)) is not none
+    and (is_a_pass(after, exam, id) or not is_a_pass(before, exam, id))
+    and every stamp: Stamp {
+      if is_in_history(before, exam, id, stamp) {
+        is_in_history(after, exam, id, stamp)
+          and tallies_then(after, id, stamp.withdrawals)
+            == tallies_then(before, id, stamp.withdrawals)
+      }
+    }
+}
+
+pub proof fn results_stand(before: State, after: State) {
+  claim if are_results_in_order(before)
+      and only_withdraws(before, after)
+      and keeps_released_papers(before, after) {
+    takes_nothing_back(before, after)
+  }
+
+  if not (are_results_in_order(before)
+      and only_withdraws(before, after)
+      and keeps_released_papers(before, after)) {
+    return
+  }
+
+  prove every exam: Text {
+    every id: Text {
+      if before.releases.row((exam, id)) is not none { stands(before, after, exam, id) }
+    }
+  } by {
+    one_result_stands(before, after, exam, id)
+  }
+}
+
+proof fn one_result_stands(before: State, after: State, exam: Str, id: Str) {
+  require are_results_in_order(before), before.releases.row((exam, id)) is not none
+  require only_withdraws(before, after), keeps_paper(before, after, exam, id)
+  claim stands(before, after, exam, id)
+
+  prove every stamp: Stamp {
+    if is_in_history(before, exam, id, stamp) {
+      is_in_history(after, exam, id, stamp)
+        and tallies_then(after, id, stamp.withdrawals)
+          == tallies_then(before, id, stamp.withdrawals)
+    }
+  } by {
+    the_past_is_fixed(before, after, exam, id, stamp.withdrawals)
+  }
+
+  if meets_now(before, exam, id) {
+    the_present_is_the_latest(before, id)
+    a_pass_is_in_the_history(before, exam, id, before.withdrawals.size())
+  }
+
+  prove if has_passed(before, exam, id) { has_passed(after, exam, id) }
+}
+
+proof fn the_past_is_fixed(before: State, after: State, exam: Str, id: Str, withdrawals: Int) {
+  require knows_its_questions(before), withdrawals <= before.withdrawals.size()
+  require only_withdraws(before, after), keeps_paper(before, after, exam, id)
+  claim tallies_then(after, id, withdrawals) == tallies_then(before, id, withdrawals)
+
+  prove every section in 0..section_count(before, id) {
+    tally_then(after, id, section, withdrawals) == tally_then(before, id, section, withdrawals)
+  }
+}
+
+proof fn the_present_is_the_latest(state: State, id: Str) {
+  require has_no_future_stamp(state)
+  claim tallies_now(state, id) == tallies_then(state, id, state.withdrawals.size())
+
+  prove every section in 0..section_count(state, id) {
+    tally = tally_then(state, id, section, state.withdrawals.size())
+    tally.points == points_earned(state, id, section)
+      and tally.out_of == points_possible(state, id, section)
+  }
+}
+
+// A score changes only at a withdrawal from its paper, so no pass falls between two entries.
+proof fn a_pass_is_in_the_history(state: State, exam: Str, id: Str, withdrawals: Int) {
+  require state.releases.row((exam, id)) is some(it) and it.withdrawals <= withdrawals
+  require met_then(state, exam, id, withdrawals)
+  claim has_passed(state, exam, id)
+  decreases withdrawals
+
+  release = state.releases.row((exam, id)) else return
+  if withdrawals == release.withdrawals {
+    prove is_in_history(state, exam, id, release)
+  } else if not has_entry(state, exam, id, withdrawals) {
+    no_entry_no_change(state, exam, id, withdrawals)
+    a_pass_is_in_the_history(state, exam, id, withdrawals - 1)
+  }
+}
+
+spec fn has_entry(state: State, exam: Str, id: Str, withdrawals: Int) -> Bool {
+  any stamp: Stamp {
+    is_in_history(state, exam, id, stamp) and stamp.withdrawals == withdrawals
+  }
+}
+
+proof fn no_entry_no_change(state: State, exam: Str, id: Str, withdrawals: Int) {
+  require state.releases.row((exam, id)) is some(it) and it.withdrawals < withdrawals
+  require not has_entry(state, exam, id, withdrawals)
+  claim tallies_then(state, id, withdrawals) == tallies_then(state, id, withdrawals - 1)
+
+  prove every section in 0..section_count(state, id) {
+    every item in state.items_of(id, section) {
+      state.papers.row(id) is some(paper) and paper.asks(item.question)
+    }
+  }
+
+  prove every section in 0..section_count(state, id) {
+    every item in state.items_of(id, section) {
+      if state.withdrawals.row(item.question) is some(stamp) {
+        stamp.withdrawals != withdrawals or is_in_history(state, exam, id, stamp)
+      }
+    }
+  }
+
+  prove every section in 0..section_count(state, id) {
+    tally_then(state, id, section, withdrawals) == tally_then(state, id, section, withdrawals - 1)
+  }
+}

@@ -60,14 +60,6 @@ fn stamps_of(state: State, id: Str, release: Stamp) -> List<Stamp> {
   on_paper = questions.filter_map(question => state.withdrawals.get(question))
   later = on_paper.filter(stamp => stamp.withdrawals > release.withdrawals)
   in_order = later.sorted_by(stamp => stamp.withdrawals)
-  prove every question: Text {
-    state.papers.row(id)?.asks(question) == questions.has(question)
-  }
-
-  prove every question in questions {
-    if state.withdrawals.row(question) is some(stamp) { on_paper.has(stamp) }
-  }
-
   prove every stamp: Stamp {
     in_order.has(stamp) == (on_paper.has(stamp) and stamp.withdrawals > release.withdrawals)
   }

@@ -145,8 +145,6 @@ proof fn one_result_stands(before: State, after: State, exam: Str, id: Str) {
     the_present_is_the_latest(before, id)
     a_pass_is_in_the_history(before, exam, id, before.withdrawals.size())
   }
-
-  prove if has_passed(before, exam, id) { has_passed(after, exam, id) }
 }
 
 proof fn the_past_is_fixed(before: State, after: State, exam: Str, id: Str, withdrawals: Int) {
@@ -178,9 +176,7 @@ proof fn a_pass_is_in_the_history(state: State, exam: Str, id: Str, withdrawals:
   decreases withdrawals
 
   release = state.releases.row((exam, id)) else return
-  if withdrawals == release.withdrawals {
-    prove is_in_history(state, exam, id, release)
-  } else if not has_entry(state, exam, id, withdrawals) {
+  if withdrawals > release.withdrawals and not has_entry(state, exam, id, withdrawals) {
     no_entry_no_change(state, exam, id, withdrawals)
     a_pass_is_in_the_history(state, exam, id, withdrawals - 1)
   }

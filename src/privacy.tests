@@ -100,13 +100,14 @@ test "a candidate can't tell that she's held, or which answers her released poin
     (admin, ann) = (log_in("admin"), sign_up("ann"))
 
     // She gets just A right in one world, and just B in the other.
-    _ = worlds.secretly_either(
+    secret = worlds.secretly_either(
       owner: admin,
       outsiders: [ann],
       () => add_two_knots(admin, right_in_a: 1, right_in_b: 2),
       () => add_two_knots(admin, right_in_a: 2, right_in_b: 1),
     )
 
+    knot = secret.text_at("id")
     exam = admin.post("/exams", short_exam_json("knots", 2)).text_at("id")
     _ = admin.put("/exams/{exam}/pass-mark", `{"percent":50}`)
     for attempt in ["released", "held"] {
@@ -117,7 +118,12 @@ test "a candidate can't tell that she's held, or which answers her released poin
       }
 
       for prompt in ["Knot A?", "Knot B?"] { scenes.pick(ann, sitting, 0, prompt, "right") }
-      _ = ann.post("{sitting}/sections/0/finish", "")
+      _ = ann.post("{sitting}/sections/0/extra-time", `{"minutes":1}`)
+      _ = (ann.delete(sitting), ann.put("/questions/{knot}/gives-away/{knot}", ""))
+      for step in ["pause", "sections/0/end-break", "sections/0/finish"] {
+        _ = ann.post("{sitting}/{step}", "")
+      }
+
       if attempt == "released" {
         _ = admin.post("/exams/{exam}/release", "")
         expect ann.get("{sitting}/result").int_at("points") == 1

@@ -1,8 +1,8 @@
 # Timed exams in sections
 
 An HTTP service that draws each candidate's paper from a topic plan, and keeps the section clocks
-right through breaks, extra time and pauses. Questions are multiple choice. SPEC.md has the brief,
-and NOTES.md has the rules.
+right through breaks, extra time and pauses. Questions are multiple choice. Examiners set a pass mark,
+and release each candidate's result. SPEC.md has the brief, and NOTES.md has the rules.
 
 ## Running it
 
@@ -30,6 +30,10 @@ call $ann GET /sittings/$sitting/sections/0
 call $ann PUT /sittings/$sitting/sections/0/answers/0 '{"choice":1}'
 call $ann POST /sittings/$sitting/sections/0/finish
 call $admin GET /exams/$exam/scores
+
+call $admin PUT /exams/$exam/pass-mark '{"percent":60}'
+call $admin POST /exams/$exam/release
+call $ann GET /sittings/$sitting/result
 ```
 
 ### Before you run a real exam
@@ -39,6 +43,9 @@ call $admin GET /exams/$exam/scores
 - **Anyone who can reach the server can join,** even under a look-alike name, so check whose name you book. Staff are trusted not to sit under a second account, which they could book and give extra time.
 - **Keep the machine's clock right.** A jump forward closes sections for good, and a clock that's set back gives time.
 - **An answer is timed when it's saved, with no grace period.** On a busy server or a slow disk, one that's sent in the last second or so can be refused as late.
+- **A result's totals can give an answer away.** A very short section, or a lone answer in a section, can tell a candidate whether that answer was right, and they can pass it on or use it in a retake.
+- **A release can't be undone.** Check the pass mark and place any holds first. The mark is then fixed, and a pass is never taken back.
+- **An examiner sees every score,** including their own if they sat the exam before they were promoted.
 
 ## Routes
 
@@ -55,16 +62,21 @@ do all that the earlier ones may. Sections, questions on a paper and choices are
 | | `GET /sittings/:id/sections/:n` | The open section's questions, with their answers so far |
 | | `PUT`, `DELETE /sittings/:id/sections/:n/answers/:place` | Sets or clears a `choice` |
 | | `POST /sittings/:id/sections/:n/finish`, `…/end-break` | Ends the section, or the break after it, early |
-| Proctor | `GET /exams`, `GET /exams/:id` | The plans |
+| | `GET /sittings/:id/result` | Their result, once it's released. Examiners get it too, and anyone else gets 404 |
+| Proctor | `GET /exams`, `GET /exams/:id` | The plans, each with its `pass_mark` or null |
 | | `GET /exams/:id/sittings`, `GET /sittings/:id` | Anyone's clocks |
 | | `POST /exams/:id/sittings` | Books a `candidate`, by name |
 | | `DELETE /sittings/:id` | Cancels a sitting that hasn't started |
 | | `POST /sittings/:id/pause`, `…/resume` | Stops and restarts its clocks |
 | | `POST /sittings/:id/sections/:n/extra-time` | Adds `minutes` to a section that hasn't closed |
+| | `PUT /sittings/:id/hold` | Keeps a sitting that has started out of any release |
 | Examiner | `GET /questions`, `GET /questions/:id` | The bank |
-| | `GET /exams/:id/scores` | `points` and `out_of` for each finished sitting |
+| | `GET /exams/:id/scores` | `points`, `out_of`, `percent`, `passed`, `pass_kept` and `release` for each finished sitting |
 | | `GET /sittings/:id/score` | The same by section, and each question's outcome |
 | | `POST /questions/:id/withdraw` | Takes a question out of every score and off new papers, for good |
+| | `PUT /exams/:id/pass-mark` | Sets `percent`, 1 to 100, and optionally `sections`, a minimum of 0 to 100 for each |
+| | `POST /exams/:id/release` | Releases every finished sitting that isn't held, and counts the `released`, `held` and `unfinished` |
+| | `DELETE /sittings/:id/hold` | Lifts a hold, which releases nothing |
 | Author | `POST /questions` | Adds one. `difficulty` is easy, medium or hard, and `gives_away` may list ids |
 | | `PUT`, `DELETE /questions/:id/gives-away/:other` | Marks or unmarks a pair |
 | | `POST /questions/:id/retire` | Keeps a question off new papers, and leaves scores alone |
@@ -78,6 +90,21 @@ such as extra time.
 
 A candidate whose start gets `no_paper` isn't told why. To find out, a proctor tries to book them on
 that exam again, which gives the detailed refusal.
+
+### Results
+
+A `percent` is rounded down, and is null if no question counts. A paper meets the mark if it reaches
+the mark's `percent`, and each section reaches its minimum. A section whose `percent` is null is
+excused, but a paper like that doesn't meet the mark. A score's `passed` is null without a pass mark,
+and its `release` is `pending`, `held` or `released`.
+
+Until its release, a result gets 409 `not_released`. Then it has `points`, `out_of`, `percent`,
+`passed`, `pass_kept`, `pass_mark`, the totals of its `sections`, and a `history` with an entry for
+the release and for each later withdrawal from that paper. The numbers follow every withdrawal, so a
+fail can become a pass. A released pass stays one, and `pass_kept` is true while it doesn't meet the mark.
+
+Earlier data opens with no pass marks and nothing released. An earlier version won't open data that
+has a pass mark, a hold or a withdrawal from this one.
 
 ## What's proved, and what's tested
 
@@ -95,6 +122,10 @@ They're about accounts, so they don't stop a member of staff who also joins as a
 - Nobody but a proctor adds time, pauses or resumes, and not in their own sitting. Time is added to one section at a time, in whole minutes, up to 1,440.
 - Starting, pausing and resuming change no clock.
 - Nobody but the candidate gives time up, and then it's just the rest of the section or break that they're in.
+- Only an examiner sets a pass mark, and it never changes once one of that exam's results is released.
+- Only staff hold a sitting, after its start and before its release, and only an examiner lifts a hold. Nobody does either to their own.
+- Only an examiner releases a result, and only of a finished sitting that has a pass mark and isn't held. A release is never undone.
+- A released result that's a pass stays a pass. Each release or withdrawal in its history stays there, with the same time and scores (src/pass_for_good.stet).
 
 **Checked as each change is saved,** which is refused if the check fails:
 - A new paper. The check is proved to pass just those papers that match the plan exactly in every section, use only active questions, repeat none, have no marked pair, and offer each of a question's choices once.
@@ -102,7 +133,8 @@ They're about accounts, so they don't stop a member of staff who also joins as a
 - That a mark is on both of its questions, and the size of the bank. These two checks are only tested.
 
 It's proved that the first two are enough: after any change that passes them, no paper has a marked
-pair. That, and a sitting's having a paper, are proved from an empty store on. Nothing rereads older rows.
+pair. That, a sitting's having a paper, and a result's keeping its pass and its history are proved
+from an empty store on. Nothing rereads older rows.
 
 **Proved of today's routes,** each of the function that does the route's work:
 - A grant adds exactly the minutes asked for, to the section named, and moves no other clock. Ending a section or a break early moves no other clock either. Each of these, a pause and a resume is accepted exactly when it's allowed (src/clocks.stet).
@@ -111,18 +143,24 @@ pair. That, and a sitting's having a paper, are proved from an empty store on. N
 - `GET /sittings` and `GET /sittings/:id` show a candidate only their own sittings, with the true time left (src/candidates.stet).
 - That time is what was saved less what has run, one section or break after another. A section has all its time until it opens, and saving the clocks doesn't change it (src/timer.stet).
 - A score takes each question of that sitting's paper once, with that sitting's answer. It counts the right answers to questions that aren't withdrawn, out of all that aren't withdrawn. A sitting has a score exactly when it has finished, and an exam's list has only its own sittings (src/scores.stet).
-- No reply or refusal to a candidate or a proctor depends on the bank, the papers or the answers, except for the words and answers in the candidate's own open section. So none depends on the right answers, or on a section that isn't open (src/privacy.stet). A start also tells whether a paper was drawn, and no more: its `no_paper` is the same for every bank and plan. This leaves out booking, the account routes, the spare paper that's kept with an exam, how long a reply takes, and any new route until it's listed there.
+- Each `percent` is rounded down from those numbers. A score has `passed` true exactly when the paper meets the mark now, or met it at its release or at a later withdrawal. `pass_kept` is true exactly when it has passed and doesn't meet the mark now, and `release` is as it was saved (src/scores.stet).
+- A result is shown exactly when it's released and the caller is its candidate or an examiner. Its totals and its pass are those of the examiner's score (src/results.stet). Its history has the release and every later withdrawal from that paper, in order, and no others, each with the totals and the pass as they then stood (src/history.stet).
+- No reply or refusal to a candidate or a proctor depends on the bank, the papers, the answers or the holds, except for the words and answers in the candidate's own open section, and their own released result. So no other depends on a score, on the right answers, or on a section that isn't open (src/privacy.stet). A start also tells whether a paper was drawn, and no more: its `no_paper` is the same for every bank and plan. This leaves out booking, the account routes, the spare paper that's kept with an exam, how long a reply takes, and any new route until it's listed there.
 
-The handlers for src/clocks.stet, src/answering.stet and scores are proved to pass on the request's
-own ids, minutes and choice, and those that show a section or scores to return the result unchanged.
-The rest of each handler, including the time that it passes, is only tested.
+The handlers for src/clocks.stet, src/answering.stet, scores and results are proved to pass on the
+request's own ids, minutes and choice, and those that show a section, scores or a result to return
+it unchanged. The rest of each handler, including the time that it passes, is only tested.
 
 **Only tested:**
 - That booking tells nothing of the right answers, or of the wording of a section that isn't open. Two whole servers that differ in one of those are compared, on every route. A refusal to book does tell the proctor that the bank can't meet the plan, and by how much.
 - The wording of `no_paper`, and that it has no `field`.
 - That data from an earlier version opens with two sittings under way for one candidate, and that both carry on.
 - That the search finds a paper when there is one (against trying every subset, on small banks), so that a booking or a first start is accepted, and the shuffling.
-- That a question, a mark, a plan, a booking and a withdrawal are saved as they were asked for.
+- That a question, a mark, a plan, a booking, a withdrawal, a pass mark and a hold are saved as they were asked for, or get the right refusal.
+- That a release takes every sitting that's due, and counts them rightly, and that a history has no entry twice. Results are compared with a plain model, over generated steps.
+- That a released result doesn't tell which questions its points came from, beyond what its totals give away. Two whole servers are compared.
+- That data from before pass marks opens, and that its withdrawals come before every release.
+- That releasing 2,000 papers of 60 questions, and then withdrawing one that they share, delays no live answer by over a second.
 - The `status` and `section` that are shown for a sitting that hasn't finished.
 - That the pages of a list leave nothing out, and repeat nothing.
 - Which roles may book and list an exam's sittings, and use the routes for the bank, exams, scores and members.

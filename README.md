@@ -144,8 +144,8 @@ from an empty store on. Nothing rereads older rows.
 - That time is what was saved less what has run, one section or break after another. A section has all its time until it opens, and saving the clocks doesn't change it (src/timer.stet).
 - A score takes each question of that sitting's paper once, with that sitting's answer. It counts the right answers to questions that aren't withdrawn, out of all that aren't withdrawn. A sitting has a score exactly when it has finished, and an exam's list has only its own sittings (src/scores.stet).
 - Each `percent` is rounded down from those numbers. A score has `passed` true exactly when the paper meets the mark now, or met it at its release or at a later withdrawal. `pass_kept` is true exactly when it has passed and doesn't meet the mark now, and `release` is as it was saved (src/scores.stet).
-- A result is shown exactly when it's released and the caller is its candidate or an examiner. Its totals and its pass are those of the examiner's score (src/results.stet). Its history has the release and every later withdrawal from that paper, in order, and no others, each with the totals and the pass as they then stood (src/history.stet).
-- No reply or refusal to a candidate or a proctor depends on the bank, the papers, the answers or the holds, except for the words and answers in the candidate's own open section, and their own released result. So no other depends on a score, on the right answers, or on a section that isn't open (src/privacy.stet). A start also tells whether a paper was drawn, and no more: its `no_paper` is the same for every bank and plan. This leaves out booking, the account routes, the spare paper that's kept with an exam, how long a reply takes, and any new route until it's listed there.
+- A result is shown exactly when it's released and the caller is its candidate or an examiner. Until then, they get one refusal, whatever the reason. Its totals and its pass are those of the examiner's score (src/results.stet). Its history has the release and every later withdrawal from that paper, in order, and no others, each with the totals and the pass as they then stood (src/history.stet).
+- No reply or refusal to a candidate or a proctor depends on the bank, the papers, the answers or the holds, except for the words and answers in the candidate's own open section, and their own released result. So no other depends on a score, on the right answers, or on a section that isn't open (src/privacy.stet). Nor does any tell whose results are released, except that a proctor's hold of another's is refused. A start also tells whether a paper was drawn, and no more: its `no_paper` is the same for every bank and plan. This leaves out booking, the account routes, the spare paper that's kept with an exam, how long a reply takes, and any new route until it's listed there.
 
 The handlers for src/clocks.stet, src/answering.stet, scores and results are proved to pass on the
 request's own ids, minutes and choice, and those that show a section, scores or a result to return

@@ -1,9 +1,9 @@
 // Proves that candidates and proctors learn nothing of the bank, the papers or the answers, except
 // for the words and the answers in a candidate's own open section. Nothing calls this code.
 //
-// Each proof makes one request of two servers that have the same exams, pass marks, sittings and
-// releases, and shows that they give the same reply or the same refusal. Their other tables may
-// differ in any way, so that covers the right answers, withdrawals, holds, other sections and other
+// Each proof makes one request of two servers that have the same exams, pass marks and sittings,
+// and shows that they give the same reply or the same refusal. Their other tables may differ in any
+// way, so that covers the right answers, withdrawals, holds, releases, other sections and other
 // candidates' papers.
 //
 // A released result tells its candidate their totals, and results.stet says just which.
@@ -44,7 +44,6 @@ pub type Write =
   | pause
   | resume
   | grant(Size, Minutes)
-  | hold
 
 type Outcome<T> = replied(T) | refused(error.Error)
 
@@ -82,7 +81,6 @@ fn reply_to_write(edit state: State, tx: Tx, id: Str, request: Write) -> Respons
     :pause => clocks.pause(edit state, tx, id)
     :resume => clocks.resume(edit state, tx, id)
     :grant(section, minutes) => clocks.grant(edit state, tx, id, section, minutes)
-    :hold => releasing.hold_sitting(edit state, tx, id)
   }
 }
 
@@ -161,7 +159,25 @@ pub fn a_start_tells_no_secret(
   )
 }
 
-// A result that's refused is refused in the same way, whatever the score and whoever is held.
+// A proctor learns whether another's result is released, and nothing of their own.
+pub fn a_hold_tells_no_secret(
+  edit one: State,
+  edit other: State,
+  tx: Tx,
+  id: Str,
+) -> ProofOnly<Bool> fails nothing {
+  claim result
+
+  spec is_own = one.sittings.row(id)?.candidate == tx.user_id
+  spec were_alike =
+    share_a_timetable(one, other) and (is_own or is_released(one, id) == is_released(other, id))
+  first = outcome(() => releasing.hold_sitting(edit one, tx, id))
+  second = outcome(() => releasing.hold_sitting(edit other, tx, id))
+  proof_only(not were_alike or (identical(first, second) and share_a_timetable(one, other)))
+}
+
+// A result has one refusal for those who may ask for it, and one for the rest. These servers
+// needn't have anything in common, so it's the same whatever the reason.
 pub fn a_refused_result_tells_no_secret(
   one: State,
   other: State,
@@ -174,10 +190,19 @@ pub fn a_refused_result_tells_no_secret(
   second = outcome(() => results.released_result(other, caller, id))
   proof_only(
     match (first, second) {
-      (:replied(_), :replied(_)) => true
-      else => not share_a_timetable(one, other) or identical(first, second)
+      (:refused(_), :refused(_)) =>
+        may_ask(one, caller, id) != may_ask(other, caller, id) or identical(first, second)
+      else => true
     }
   )
+}
+
+spec fn is_released(state: State, id: Str) -> Bool {
+  state.sittings.row(id) is some(row) and state.releases.row((row.exam, id)) is not none
+}
+
+spec fn may_ask(state: State, caller: SignedIn<Text>, id: Str) -> Bool {
+  state.sittings.row(id) is some(row) and (row.candidate == caller.id or caller.role >= 2)
 }
 
 // ## What the two servers have in common
@@ -186,7 +211,6 @@ spec fn share_a_timetable(one: State, other: State) -> Bool {
   identical(one.exams, other.exams)
     and identical(one.pass_marks, other.pass_marks)
     and identical(one.sittings, other.sittings)
-    and identical(one.releases, other.releases)
 }
 
 // They share a timetable, and if the member is in a section of this sitting, that reads the same.

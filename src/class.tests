@@ -98,7 +98,12 @@ pub fn fields(reply: Reply, prefix: Str, names: Str) -> Text {
 
 // Those fields of the examiner's score, which the exam's list has to agree with.
 pub fn Class.score(self, student: Student, names: Str) -> Text {
-  (marked, scores) = (@examiner.get("{student.sitting}/score"), @examiner.get("{@exam}/scores"))
-  expect scores.body.contains(marked.json_at("score"))
+  marked = @examiner.get("{student.sitting}/score")
+  var page = @examiner.get("{@exam}/scores")
+  while not page.body.contains(marked.json_at("score")) {
+    expect page.json_at("next") != "null"
+    page = @examiner.get("{@exam}/scores?from={page.text_at("next")}")
+  }
+
   fields(marked, "score.", names)
 }

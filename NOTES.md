@@ -1,7 +1,8 @@
 # Notes
 
 ## Open questions about the spec
-- Should someone who sat an exam, and was then made an examiner, be kept from their own score? Examiners get every score today, and that's unchanged, so they see their own before its release, and whether it's held. They can also set that exam's mark and release it, but can't lift their own hold. Rule 12 is taken to be about candidates and proctors.
+- What should correcting a key do to a result that's already released? The ticket doesn't say, so rules 11, 13 and 14 decide. Its numbers follow the new key, its earlier entries stay, and a pass is kept. That includes a pass that came from a mistaken correction, even one that's undone at once.
+- Should a correction be in a result's history? It gets an entry when it changes that paper's points, so that the history ends at today's numbers and shows where a pass came from. Any other paper gets none, since its candidate would learn more than their totals (rule 12).
 
 ## Rules that must always hold
 1. My paper has exactly the questions of each topic and difficulty that the plan asks for, in each section, and offers each of their choices once.
@@ -9,16 +10,17 @@
 3. Reconnecting, or a restart of the server, changes neither my paper nor my time left.
 4. An answer that arrives after its section has closed never counts, and a closed section never reopens.
 5. A break or a pause costs me no time, and I get exactly the extra minutes that I was granted.
-6. My score counts each question that I got right and that hasn't been withdrawn, and nothing else.
+6. My answer earns its point just when it's the choice that the key now names, wherever that choice stood on my paper, unless the question is withdrawn. My score counts nothing else.
 7. Nobody else can answer for me, and no candidate sees another's paper, the right answers, or a section that isn't open. Nor can a candidate or a proctor work those out from a reply. The one exception is what the totals in my own released result give away.
 8. My sitting waits, with its plan's times, until I start it. I have a paper from then on, and not before.
 9. I can never start a sitting while another of mine is under way, and a refused start costs me no time. A sitting is under way from its start until it has finished: in a section, on a break or paused.
 10. When my start is refused for want of a paper, I learn nothing more about the bank or the plan.
 11. Once my released result is a pass, it's a pass for good, whether or not anyone looked.
-12. Until my result is released, no reply tells me anything of my score, or that it's held. Afterward I learn only my own totals.
+12. Until my result is released, no reply tells me anything of my score, or that it's held. Afterward I learn only my own totals. This doesn't bind an examiner, who is trusted with every score.
 13. My result's numbers are always those of my examiner's score.
 14. A release is for good, and so is each entry in my result's history, and the pass mark that it was judged by.
 15. My result isn't released while it's held, before I've finished, or without a pass mark. Nobody holds their own sitting, or lifts its hold.
+16. Correcting a key changes nobody's paper, saved answers or time left.
 
 ## Other rules that a user would notice
 - One server is one provider, with one bank. All of its staff serve every exam.
@@ -27,7 +29,8 @@
 - A candidate can retake an exam, but has only one unfinished sitting of it at a time.
 - A candidate can be booked on several exams. While one is under way, starting another gets 409 `another_sitting`, whatever their topics, and before any refusal about the bank. So a sitting that's left paused holds up their others until a proctor resumes it.
 - Older data may have two sittings under way for one candidate. Both carry on, and no other starts until both have finished.
-- Questions and exams can't be edited. To correct a question, retire or withdraw it and add another, with its marks.
+- Exams can't be edited, and nor can a question, except for its key. To reword a question, retire or withdraw it and add another, with its marks.
+- A key that isn't one of the question's choices gets 400, even if the question is withdrawn. So does a body with any field but `correct`.
 - Topics match exactly, including case. A mark holds both ways and across sections, but isn't passed along: A with B and B with C still allows A with C.
 - A mark is refused once a paper has both questions, so later papers can have the pair too. To stop that, the author retires one, and adds it again with the mark.
 - A paper is drawn when its candidate starts. Both the questions in a section and each question's choices are shuffled, so a choice mustn't say "all of the above".
@@ -41,13 +44,13 @@
 - A section or break isn't shown as over until any pause, grant or answer from its last moment has been saved. If the disk takes ten seconds over that, a read of that sitting gets 503, and so does a start of another of that candidate's.
 - In a pause or a break, no questions can be read or answered. A pause lasts until a proctor resumes it.
 - A section that was saved as closed stays closed, even if the machine's clock is set back.
-- Every question is worth one point, and a wrong answer costs nothing. A candidate learns of a withdrawal only from the history of a result that was released before it.
+- Every question is worth one point, and a wrong answer costs nothing. A candidate learns of a withdrawal or a corrected key only from a result that was released before it.
 - A withdrawn question leaves both the points and the total, for everyone who had it.
 - A pass mark's `sections` has one minimum for each of the exam's sections, and can't be null. Leaving it out is the same mark as all 0, and is shown that way. A mark can't be removed.
 - A release that releases nobody doesn't fix the pass mark. Its `unfinished` includes a held sitting that hasn't finished.
 - A sitting that has run out of time is released as finished, and stays finished if the machine's clock is set back.
 - A hold stays until it's lifted, even if it was placed during the sitting. It doesn't stop a retake. Lifting one where there's none gets 204, even before the start or after the release.
-- A candidate who has joined the staff can still read their own result.
+- A candidate who has joined the staff can still read their own result. As an examiner, they also see their own score before its release, and whether it's held. They can set that exam's mark, correct its keys and release it.
 - A history is in the order in which things happened, even if the machine's clock was set back between them.
 - The bank holds 50,000 questions, each with 2 to 10 choices and up to 100 marks. A prompt has up to 10,000 bytes, a choice 1,000, and a topic or a title 200.
 - A paper has up to 50 sections and 500 questions. A section, a break or one grant is up to 1,440 minutes, and a section can have at most a week left.

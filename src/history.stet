@@ -1,6 +1,6 @@
 // How a released result has stood, from its release on. Nothing here is stored. A finished paper's
-// answers never change, so each entry follows from the order of the withdrawals, and neither a
-// release nor a withdrawal has to mark a paper.
+// answers never change, so each entry follows from the order of the revisions, and neither a
+// release nor a revision has to mark a paper.
 import json { Json }
 import ./marking { Score }
 import ./paper { Item }
@@ -29,13 +29,13 @@ pub fn entries(state: State, exam: Str, id: Str) -> List<Entry> {
   var history = List<Entry>(), passed = false
   for done, stamp in stamps {
     invariant history.size == done
-    invariant passed == stamps[..done].any(it => met_then(state, exam, id, it.withdrawals))
+    invariant passed == stamps[..done].any(it => met_then(state, exam, id, it.revisions))
     invariant passed == history.any(it => it.passed)
     invariant every at, entry in history { is_entry_of(entry, state, exam, id, stamps, at) }
 
-    sections = places.map(section => score_as_of(section, stamp.withdrawals))
-    proof places_add_up(places, state, id, stamp.withdrawals)
-    prove tallies_of(sections) == tallies_then(state, id, stamp.withdrawals)
+    sections = places.map(section => score_as_of(section, stamp.revisions))
+    proof places_add_up(places, state, id, stamp.revisions)
+    prove tallies_of(sections) == tallies_then(state, id, stamp.revisions)
     total = marking.total(sections)
     passed = passed or mark.is_met_by(sections)
     history.push(Entry {
@@ -58,16 +58,16 @@ fn stamps_of(state: State, id: Str, release: Stamp) -> List<Stamp> {
 
   questions = state.paper_of(id).question_ids()
   on_paper = questions.filter_map(question => state.withdrawals.get(question))
-  later = on_paper.filter(stamp => stamp.withdrawals > release.withdrawals)
-  in_order = later.sorted_by(stamp => stamp.withdrawals)
+  later = on_paper.filter(stamp => stamp.revisions > release.revisions)
+  in_order = later.sorted_by(stamp => stamp.revisions)
   prove every stamp: Stamp {
-    in_order.has(stamp) == (on_paper.has(stamp) and stamp.withdrawals > release.withdrawals)
+    in_order.has(stamp) == (on_paper.has(stamp) and stamp.revisions > release.revisions)
   }
 
   [release] + in_order
 }
 
-// One question on a paper. `withdrawal` is its number among all the withdrawals, if it has had one.
+// One question on a paper. `withdrawal` is its number among all the revisions, if it has had one.
 data Place { is_right: Bool, withdrawal: Size? }
 
 fn places_of(state: State, id: Str) -> List<List<Place>> {
@@ -83,23 +83,23 @@ fn place_of(state: State, item: Item, answer: Size?) -> Place {
   question = bank.known(state.questions, item.question)
 
   // In older data a withdrawal has no stamp, and came before every release.
-  number = state.withdrawals.get(item.question)?.withdrawals else 0
+  number = state.withdrawals.get(item.question)?.revisions else 0
   Place {
     is_right: answer is some(choice) and item.order[choice] == question.content.correct,
     withdrawal: if question.status is :withdrawn { number } else { none },
   }
 }
 
-// The section's score when there had been that many withdrawals.
-fn score_as_of(section: [Place], withdrawals: Size) -> Score {
+// The section's score when there had been that many revisions.
+fn score_as_of(section: [Place], revisions: Size) -> Score {
   Score {
-    points: section.count(it => it.counts_as_of(withdrawals) and it.is_right),
-    out_of: section.count(it => it.counts_as_of(withdrawals)),
+    points: section.count(it => it.counts_as_of(revisions) and it.is_right),
+    out_of: section.count(it => it.counts_as_of(revisions)),
   }
 }
 
-fn Place.counts_as_of(self, withdrawals: Size) -> Bool {
-  not (@withdrawal is some(number) and number <= withdrawals)
+fn Place.counts_as_of(self, revisions: Size) -> Bool {
+  not (@withdrawal is some(number) and number <= revisions)
 }
 
 // ## What the claims measure by
@@ -115,7 +115,7 @@ pub spec fn is_history_of(history: [Entry], state: State, exam: Str, id: Str) ->
 
 spec fn lists_history(stamps: [Stamp], state: State, exam: Str, id: Str) -> Bool {
   every stamp: Stamp { stamps.has(stamp) == is_in_history(state, exam, id, stamp) }
-    and every at in 1..stamps.size { stamps[at - 1].withdrawals <= stamps[at].withdrawals }
+    and every at in 1..stamps.size { stamps[at - 1].revisions <= stamps[at].revisions }
 }
 
 spec fn is_entry_of(
@@ -128,10 +128,10 @@ spec fn is_entry_of(
 ) -> Bool {
   stamps.get(at) is some(stamp)
     and entry.at_ms == stamp.at.ms()
-    and entry.points == tallies_then(state, id, stamp.withdrawals).sum(it => it.points)
-    and entry.out_of == tallies_then(state, id, stamp.withdrawals).sum(it => it.out_of)
+    and entry.points == tallies_then(state, id, stamp.revisions).sum(it => it.points)
+    and entry.out_of == tallies_then(state, id, stamp.revisions).sum(it => it.out_of)
     and marking.is_percent(entry.percent, entry.points, entry.out_of)
-    and entry.passed == stamps[..at + 1].any(it => met_then(state, exam, id, it.withdrawals))
+    and entry.passed == stamps[..at + 1].any(it => met_then(state, exam, id, it.revisions))
 }
 
 spec fn are_places_of(places: [List<Place>], state: State, id: Str) -> Bool {
@@ -147,15 +147,15 @@ spec fn is_place_of(place: Place, state: State, id: Str, section: Int, at: Int) 
     and place.is_right == (chosen(state, id, section, at) == question.content.correct)
     and (place.withdrawal is not none) == (question.status is :withdrawn)
     and if place.withdrawal is some(number) {
-      number == (state.withdrawals.row(item.question)?.withdrawals else 0)
+      number == (state.withdrawals.row(item.question)?.revisions else 0)
     }
 }
 
-proof fn places_add_up(places: [List<Place>], state: State, id: Str, withdrawals: Size) {
+proof fn places_add_up(places: [List<Place>], state: State, id: Str, revisions: Size) {
   require are_places_of(places, state, id)
   claim every section, in_section in places {
-    tally = tally_then(state, id, section, withdrawals)
-    tally.points == in_section.count(it => it.counts_as_of(withdrawals) and it.is_right)
-      and tally.out_of == in_section.count(it => it.counts_as_of(withdrawals))
+    tally = tally_then(state, id, section, revisions)
+    tally.points == in_section.count(it => it.counts_as_of(revisions) and it.is_right)
+      and tally.out_of == in_section.count(it => it.counts_as_of(revisions))
   }
 }

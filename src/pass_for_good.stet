@@ -18,8 +18,7 @@ pub spec fn are_results_in_order(state: State) -> Bool {
 pub spec fn has_no_future_stamp(state: State) -> Bool {
   every question: Text {
     if state.withdrawals.row(question) is some(stamp) {
-      stamp.withdrawals <= state.withdrawals.size()
-        and state.questions.row(question)?.status == :withdrawn
+      stamp.revisions <= state.revisions() and state.questions.row(question)?.status == :withdrawn
     }
   }
 }
@@ -28,7 +27,7 @@ pub spec fn has_no_open_release(state: State) -> Bool {
   every exam: Text {
     every id: Text {
       if state.releases.row((exam, id)) is some(stamp) {
-        stamp.withdrawals <= state.withdrawals.size()
+        stamp.revisions <= state.revisions()
           and state.sittings.row(id) is some(sitting)
           and sitting.timer.is_finished()
           and sitting.timer.pace is not :waiting
@@ -47,7 +46,7 @@ pub spec fn knows_its_questions(state: State) -> Bool {
 
 // It may add questions, and withdraw them under stamps that come after all the earlier ones.
 pub spec fn only_withdraws(before: State, after: State) -> Bool {
-  before.withdrawals.size() <= after.withdrawals.size() and every id: Text {
+  before.revisions() <= after.revisions() and every id: Text {
     if before.questions.row(id) is some(was) {
       after.questions.row(id) is some(now)
         and now.content == was.content
@@ -55,8 +54,7 @@ pub spec fn only_withdraws(before: State, after: State) -> Bool {
           now.status is :withdrawn and after.withdrawals.row(id) == before.withdrawals.row(id)
         } else {
           now.status is not :withdrawn
-            or (after.withdrawals.row(id) is some(stamp)
-              and stamp.withdrawals > before.withdrawals.size())
+            or (after.withdrawals.row(id) is some(stamp) and stamp.revisions > before.revisions())
         }
     }
   }
@@ -98,8 +96,7 @@ spec fn stands(before: State, after: State, exam: Str, id: Str) -> Bool {
     and every stamp: Stamp {
       if is_in_history(before, exam, id, stamp) {
         is_in_history(after, exam, id, stamp)
-          and tallies_then(after, id, stamp.withdrawals)
-            == tallies_then(before, id, stamp.withdrawals)
+          and tallies_then(after, id, stamp.revisions) == tallies_then(before, id, stamp.revisions)
       }
     }
 }
@@ -134,64 +131,63 @@ proof fn one_result_stands(before: State, after: State, exam: Str, id: Str) {
   prove every stamp: Stamp {
     if is_in_history(before, exam, id, stamp) {
       is_in_history(after, exam, id, stamp)
-        and tallies_then(after, id, stamp.withdrawals)
-          == tallies_then(before, id, stamp.withdrawals)
+        and tallies_then(after, id, stamp.revisions) == tallies_then(before, id, stamp.revisions)
     }
   } by {
-    the_past_is_fixed(before, after, exam, id, stamp.withdrawals)
+    the_past_is_fixed(before, after, exam, id, stamp.revisions)
   }
 
   if meets_now(before, exam, id) {
     the_present_is_the_latest(before, id)
-    a_pass_is_in_the_history(before, exam, id, before.withdrawals.size())
+    a_pass_is_in_the_history(before, exam, id, before.revisions())
   }
 }
 
-proof fn the_past_is_fixed(before: State, after: State, exam: Str, id: Str, withdrawals: Int) {
-  require knows_its_questions(before), withdrawals <= before.withdrawals.size()
+proof fn the_past_is_fixed(before: State, after: State, exam: Str, id: Str, revisions: Int) {
+  require knows_its_questions(before), revisions <= before.revisions()
   require only_withdraws(before, after), keeps_paper(before, after, exam, id)
-  claim tallies_then(after, id, withdrawals) == tallies_then(before, id, withdrawals)
+  claim tallies_then(after, id, revisions) == tallies_then(before, id, revisions)
 
   prove every section in 0..section_count(before, id) {
-    tally_then(after, id, section, withdrawals) == tally_then(before, id, section, withdrawals)
+    tally_then(after, id, section, revisions) == tally_then(before, id, section, revisions)
   }
 }
 
 proof fn the_present_is_the_latest(state: State, id: Str) {
   require has_no_future_stamp(state)
-  claim tallies_now(state, id) == tallies_then(state, id, state.withdrawals.size())
+  claim tallies_now(state, id) == tallies_then(state, id, state.revisions())
 
   prove every section in 0..section_count(state, id) {
-    tally = tally_then(state, id, section, state.withdrawals.size())
+    tally = tally_then(state, id, section, state.revisions())
     tally.points == points_earned(state, id, section)
       and tally.out_of == points_possible(state, id, section)
   }
 }
 
 // A score changes only at a withdrawal from its paper, so no pass falls between two entries.
-proof fn a_pass_is_in_the_history(state: State, exam: Str, id: Str, withdrawals: Int) {
-  require state.releases.row((exam, id)) is some(it) and it.withdrawals <= withdrawals
-  require met_then(state, exam, id, withdrawals)
+proof fn a_pass_is_in_the_history(state: State, exam: Str, id: Str, revisions: Int) {
+  require state.releases.row((exam, id)) is some(it) and it.revisions <= revisions
+  require met_then(state, exam, id, revisions)
   claim has_passed(state, exam, id)
-  decreases withdrawals
+  decreases revisions
 
   release = state.releases.row((exam, id)) else return
-  if withdrawals > release.withdrawals and not has_entry(state, exam, id, withdrawals) {
-    no_entry_no_change(state, exam, id, withdrawals)
-    a_pass_is_in_the_history(state, exam, id, withdrawals - 1)
+  if revisions > release.revisions and not has_entry(state, exam, id, revisions) {
+    no_entry_no_change(state, exam, id, revisions)
+    a_pass_is_in_the_history(state, exam, id, revisions - 1)
   }
 }
 
-spec fn has_entry(state: State, exam: Str, id: Str, withdrawals: Int) -> Bool {
+spec fn has_entry(state: State, exam: Str, id: Str, revisions: Int) -> Bool {
   any stamp: Stamp {
-    is_in_history(state, exam, id, stamp) and stamp.withdrawals == withdrawals
+    is_in_history(state, exam, id, stamp) and stamp.revisions == revisions
   }
 }
 
-proof fn no_entry_no_change(state: State, exam: Str, id: Str, withdrawals: Int) {
-  require state.releases.row((exam, id)) is some(it) and it.withdrawals < withdrawals
-  require not has_entry(state, exam, id, withdrawals)
-  claim tallies_then(state, id, withdrawals) == tallies_then(state, id, withdrawals - 1)
+proof fn no_entry_no_change(state: State, exam: Str, id: Str, revisions: Int) {
+  require state.releases.row((exam, id)) is some(it) and it.revisions < revisions
+  require not has_entry(state, exam, id, revisions)
+  claim tallies_then(state, id, revisions) == tallies_then(state, id, revisions - 1)
 
   prove every section in 0..section_count(state, id) {
     every item in state.items_of(id, section) {
@@ -202,12 +198,12 @@ proof fn no_entry_no_change(state: State, exam: Str, id: Str, withdrawals: Int) 
   prove every section in 0..section_count(state, id) {
     every item in state.items_of(id, section) {
       if state.withdrawals.row(item.question) is some(stamp) {
-        stamp.withdrawals != withdrawals or is_in_history(state, exam, id, stamp)
+        stamp.revisions != revisions or is_in_history(state, exam, id, stamp)
       }
     }
   }
 
   prove every section in 0..section_count(state, id) {
-    tally_then(state, id, section, withdrawals) == tally_then(state, id, section, withdrawals - 1)
+    tally_then(state, id, section, revisions) == tally_then(state, id, section, revisions - 1)
   }
 }

@@ -2,9 +2,11 @@
 import json { Json }
 import server/store
 
-// When a release or a withdrawal was made. The machine's clock can be set back, so they're put in
-// order by how many withdrawals there had been. A withdrawal counts itself.
-pub data Stamp { at: Moment, withdrawals: Size }
+// When a release or a revision was made. A revision is a change to how a question is marked, such
+// as its withdrawal. The machine's clock can be set back, so they're put in order by how many
+// revisions there had been. A revision counts itself.
+pub data Stamp { at: Moment, revisions: Size }
+pub Stamp is store.Row { revisions as "withdrawals" }
 
 // By the question's id. Older data has withdrawn questions that aren't here.
 pub type Withdrawals = store.Table<Text, Stamp>

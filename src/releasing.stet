@@ -34,7 +34,7 @@ fn release_finished(edit state: State, tx: Tx, exam: Str) -> Counts {
   }
 
   save_endings(edit state.sittings, exam, tx.now)
-  stamp = Stamp { at: tx.now, withdrawals: state.withdrawals.size() }
+  stamp = Stamp { at: tx.now, revisions: state.revisions() }
   var counts = Counts {}
   for id in state.sittings.all_with_key(it => it.exam, exam).keys() {
     if state.releases.has((exam, id)) { continue }

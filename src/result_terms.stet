@@ -36,35 +36,34 @@ pub spec fn meets_now(state: State, exam: Str, id: Str) -> Bool {
   state.pass_marks.row(exam) is some(mark) and meets(tallies_now(state, id), mark)
 }
 
-// ## The paper as it stood when there had been so many withdrawals
+// ## The paper as it stood when there had been so many revisions
 
-pub spec fn counted(state: State, item: Item, withdrawals: Int) -> Bool {
+pub spec fn counted(state: State, item: Item, revisions: Int) -> Bool {
   state.questions.row(item.question)?.status != :withdrawn
-    or (state.withdrawals.row(item.question) is some(stamp) and stamp.withdrawals > withdrawals)
+    or (state.withdrawals.row(item.question) is some(stamp) and stamp.revisions > revisions)
 }
 
-pub spec fn scored(state: State, id: Str, section: Int, place: Int, withdrawals: Int) -> Bool {
+pub spec fn scored(state: State, id: Str, section: Int, place: Int, revisions: Int) -> Bool {
   state.items_of(id, section).get(place) is some(item)
     and state.questions.row(item.question) is some(question)
-    and counted(state, item, withdrawals)
+    and counted(state, item, revisions)
     and chosen(state, id, section, place) == question.content.correct
 }
 
-pub spec fn tally_then(state: State, id: Str, section: Int, withdrawals: Int) -> Tally {
+pub spec fn tally_then(state: State, id: Str, section: Int, revisions: Int) -> Tally {
   items = state.items_of(id, section)
   Tally {
-    points: range_list(0, items.size).count(at => scored(state, id, section, at, withdrawals)),
-    out_of: items.count(item => counted(state, item, withdrawals)),
+    points: range_list(0, items.size).count(at => scored(state, id, section, at, revisions)),
+    out_of: items.count(item => counted(state, item, revisions)),
   }
 }
 
-pub spec fn tallies_then(state: State, id: Str, withdrawals: Int) -> [Tally] {
-  range_list(0, section_count(state, id))
-    .map(section => tally_then(state, id, section, withdrawals))
+pub spec fn tallies_then(state: State, id: Str, revisions: Int) -> [Tally] {
+  range_list(0, section_count(state, id)).map(section => tally_then(state, id, section, revisions))
 }
 
-pub spec fn met_then(state: State, exam: Str, id: Str, withdrawals: Int) -> Bool {
-  state.pass_marks.row(exam) is some(mark) and meets(tallies_then(state, id, withdrawals), mark)
+pub spec fn met_then(state: State, exam: Str, id: Str, revisions: Int) -> Bool {
+  state.pass_marks.row(exam) is some(mark) and meets(tallies_then(state, id, revisions), mark)
 }
 
 // ## A released result
@@ -73,7 +72,7 @@ pub spec fn met_then(state: State, exam: Str, id: Str, withdrawals: Int) -> Bool
 pub spec fn is_in_history(state: State, exam: Str, id: Str, stamp: Stamp) -> Bool {
   state.releases.row((exam, id)) is some(release)
     and (stamp == release
-      or (stamp.withdrawals > release.withdrawals and any question: Text {
+      or (stamp.revisions > release.revisions and any question: Text {
         state.papers.row(id) is some(paper)
           and paper.asks(question)
           and state.withdrawals.row(question) == stamp
@@ -82,7 +81,7 @@ pub spec fn is_in_history(state: State, exam: Str, id: Str, stamp: Stamp) -> Boo
 
 pub spec fn has_passed(state: State, exam: Str, id: Str) -> Bool {
   any stamp: Stamp {
-    is_in_history(state, exam, id, stamp) and met_then(state, exam, id, stamp.withdrawals)
+    is_in_history(state, exam, id, stamp) and met_then(state, exam, id, stamp.revisions)
   }
 }
 

@@ -215,5 +215,5 @@ fn withdraw(examiner: Examiner, request: Request, id: Str) -> Response {
 fn withdraw_question(edit state: State, id: Str, now: Moment) {
   if state.questions.get(id)?.status == :withdrawn { return }
   bank.withdraw(edit state.questions, id)
-  state.withdrawals.insert(id, Stamp { at: now, withdrawals: state.withdrawals.size() + 1 })
+  state.withdrawals.insert(id, Stamp { at: now, revisions: state.revisions() + 1 })
 }

@@ -77,6 +77,9 @@ pub fn State.release_status(self, exam: Str, id: Str) -> ReleaseStatus {
   if @holds.has(id) { :held } else { :pending }
 }
 
+// How many revisions have been stamped.
+pub fn State.revisions(self) -> Int { @withdrawals.size() }
+
 // For an exam that has a released result.
 pub fn State.released_mark(self, exam: Str) -> PassMark {
   @pass_marks.get(exam) else panic("a released result has a pass mark")
@@ -145,8 +148,8 @@ pub State is saved_state.Stored {
     is_stamp_due = withdrawals.all_changes(before.withdrawals, (id, _, now) => {
       before.questions.get(id)?.status != :withdrawn
         and questions.get(id)?.status == :withdrawn
-        and now == Stamp { at: tx.now, withdrawals: withdrawals.size() }
-        and withdrawals.size() > before.withdrawals.size()
+        and now == Stamp { at: tx.now, revisions: after.revisions() }
+        and after.revisions() > before.revisions()
     })
 
     kept_order = tx.keeps_rule(
@@ -363,7 +366,7 @@ pub State is saved_state.Stored {
     // does.
     is_release_due = releases.all_changes(before.releases, ((exam, id), _, now) => {
       access.is_examiner(tx.role)
-        and now == Stamp { at: tx.now, withdrawals: withdrawals.size() }
+        and now == Stamp { at: tx.now, revisions: after.revisions() }
         and pass_marks.has(exam)
         and not holds.has(id)
         and sittings.get(id) is some(sitting)

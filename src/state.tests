@@ -338,7 +338,7 @@ fn finished_sample() -> State {
 
 fn released_sample() -> State {
   var state = finished_sample()
-  state.releases.put(("exam", "ann"), Stamp { at: start + 1h, withdrawals: 0 })
+  state.releases.put(("exam", "ann"), Stamp { at: start + 1h, revisions: 0 })
   state
 }
 
@@ -348,7 +348,7 @@ fn examiner_rule(before: State, make_edit: fn(edit State)) -> Text {
 }
 
 fn release_ann(edit state: State) {
-  state.releases.put(("exam", "ann"), Stamp { at: start + 2h, withdrawals: 0 })
+  state.releases.put(("exam", "ann"), Stamp { at: start + 2h, revisions: 0 })
 }
 
 test "a pass mark is fixed once a result is released" {
@@ -386,15 +386,15 @@ test "an examiner releases only a finished sitting that has a pass mark and no h
   for (exam, id, at) in [("exam", "bo", 2h), ("other", "ann", 2h), ("exam", "ann", 1h)] {
     expect examiner_rule(two_marks, state => state.releases.put((exam, id), Stamp {
       at: start + at,
-      withdrawals: 0,
+      revisions: 0,
     })) == rule
   }
 }
 
 // Withdraws a question, with a stamp that has this number.
-fn withdraw(edit state: State, id: Str, withdrawals: Size, at: Moment = start + 2h) {
+fn withdraw(edit state: State, id: Str, revisions: Size, at: Moment = start + 2h) {
   state.questions.put(id, Question { ..question(id), status: :withdrawn })
-  state.withdrawals.put(id, Stamp { at, withdrawals })
+  state.withdrawals.put(id, Stamp { at, revisions })
 }
 
 test "a withdrawal's stamp is never changed or removed" {
@@ -419,7 +419,7 @@ test "a question gets the next stamp as it's withdrawn" {
   }) == rule
 
   expect examiner_rule(sample(), state => {
-    state.withdrawals.put("k1", Stamp { at: start + 2h, withdrawals: 1 })
+    state.withdrawals.put("k1", Stamp { at: start + 2h, revisions: 1 })
   }) == rule
 }
 

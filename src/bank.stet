@@ -19,6 +19,12 @@ pub type Choices = List<Choice> where 2 <= it.size <= 10
 pub data Content { kind: Kind, prompt: Prompt, choices: Choices, correct: Size }
   where correct < choices.size
 
+// They're the same, except perhaps for the key.
+pub fn Content.is_worded_like(self, other: Content) -> Bool {
+  Content { kind, prompt, choices, correct: _ } = self
+  kind == other.kind and prompt == other.prompt and choices == other.choices
+}
+
 // A retired question goes on no new paper, but still counts on those that have it. A withdrawn
 // one counts on none.
 pub type Status = active | retired | withdrawn

@@ -2,14 +2,20 @@
 import json { Json }
 import server/store
 
-// When a release or a revision was made. A revision is a change to how a question is marked, such
-// as its withdrawal. The machine's clock can be set back, so they're put in order by how many
-// revisions there had been. A revision counts itself.
+// When a release or a revision was made. A revision is a question's withdrawal, or a correction of
+// its key. The machine's clock can be set back, so they're put in order by how many revisions there
+// had been. A revision counts itself.
 pub data Stamp { at: Moment, revisions: Size }
 pub Stamp is store.Row { revisions as "withdrawals" }
 
 // By the question's id. Older data has withdrawn questions that aren't here.
 pub type Withdrawals = store.Table<Text, Stamp>
+
+// A change of a question's key, from one of its choices to another.
+pub data Correction { stamp: Stamp, from: Size, to: Size }
+
+// By the question's id, oldest first.
+pub type Corrections = store.Table<Text, List<Correction>>
 
 // By the exam's id and the sitting's.
 pub type Releases = store.Table<(Text, Text), Stamp>

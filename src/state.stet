@@ -11,7 +11,7 @@ import ./paper { Item, Paper, Papers }
 import ./pass_for_good { are_results_in_order }
 import ./pass_mark { PassMark, PassMarks }
 import ./plan { Plan, Title }
-import ./release { Holds, Releases, ReleaseStatus, Stamp, Withdrawals }
+import ./release { Correction, Corrections, Holds, Releases, ReleaseStatus, Stamp, Withdrawals }
 import ./sitting { Sitting, Sittings, SittingView }
 import ./timer { Timer }
 
@@ -32,6 +32,8 @@ pub data State {
   holds: Holds = store.Table(),
   releases: Releases = store.Table(),
   withdrawals: Withdrawals = store.Table(),
+  corrections: Corrections = store.Table(),
+  correction_count: Size = 0,
 }
 
 pub State is store.Tables
@@ -78,7 +80,11 @@ pub fn State.release_status(self, exam: Str, id: Str) -> ReleaseStatus {
 }
 
 // How many revisions have been stamped.
-pub fn State.revisions(self) -> Int { @withdrawals.size() }
+pub fn State.revisions(self) -> Int { @withdrawals.size() + @correction_count }
+
+pub fn State.corrections_of(self, question: Str) -> List<Correction> {
+  @corrections.get(question) else []
+}
 
 // For an exam that has a released result.
 pub fn State.released_mark(self, exam: Str) -> PassMark {
@@ -116,13 +122,16 @@ pub State is saved_state.Stored {
       holds,
       releases,
       withdrawals,
+      corrections,
+      correction_count,
     } = after
 
     // ## The bank
 
     // Papers refer to questions by id, so an edit would change every paper that has the question.
     is_question_fixed = questions.all_changes(before.questions, (_, was, now) => {
-      was is none or now?.content == was?.content
+      earlier = was else return true
+      now is some(later) and later.content.is_worded_like(earlier.content)
     })
 
     kept_questions = tx.keeps_rule("a question is never reworded or removed", is_question_fixed)
@@ -135,7 +144,8 @@ pub State is saved_state.Stored {
     kept_withdrawals = tx.keeps_rule("a withdrawn question stays withdrawn", stays_withdrawn)
     proved require kept_withdrawals
 
-    // A result's history is worked out from the stamps, so these two rules keep its past as it was.
+    // A result's history is worked out from the stamps, so these three rules keep its past as it
+    // was.
     is_stamp_fixed = withdrawals.all_old_rows(before.withdrawals, _ => false)
       and withdrawals.size() >= before.withdrawals.size()
     kept_stamps = tx.keeps_rule("a withdrawal's stamp is never changed or removed", is_stamp_fixed)
@@ -157,6 +167,30 @@ pub State is saved_state.Stored {
       is_stamp_given and is_stamp_due,
     )
     proved require kept_order
+
+    is_correction_given = questions.all_changes(before.questions, (id, was, now) => {
+      not is_key_changed(was, now) or records_correction(before, after, id, tx.now)
+    })
+
+    is_correction_due = corrections.all_changes(before.corrections, (id, _, _) => {
+      records_correction(before, after, id, tx.now)
+    })
+
+    kept_corrections = tx.keeps_rule(
+      "each change of a key is recorded for good, with the next stamp",
+      is_correction_given and is_correction_due and correction_count >= before.correction_count,
+    )
+    proved require kept_corrections
+
+    is_correction_allowed = questions.all_changes(before.questions, (_, was, now) => {
+      not is_key_changed(was, now) or (access.is_examiner(tx.role) and now?.status != :withdrawn)
+    })
+
+    kept_keys = tx.keeps_rule(
+      "only an examiner corrects a key, and not a withdrawn question's",
+      is_correction_allowed,
+    )
+    proved require kept_keys
 
     // The search for a paper relies on this.
     are_marks_mutual = questions.all_changes(before.questions, (id, was, now) => {
@@ -439,6 +473,20 @@ pub proof fn a_new_server_is_in_order(now: Moment) {
 
 pub fn has_started(row: Sitting?) -> Bool {
   row is some(sitting) and sitting.timer.pace is not :waiting
+}
+
+fn is_key_changed(was: Question?, now: Question?) -> Bool {
+  was is some(earlier) and now is some(later) and later.content.correct != earlier.content.correct
+}
+
+// The change gives the question another key, and adds just that to its corrections.
+fn records_correction(before: State, after: State, id: Str, now: Moment) -> Bool {
+  from = before.questions.get(id)?.content.correct else return false
+  to = after.questions.get(id)?.content.correct else return false
+  stamp = Stamp { at: now, revisions: after.revisions() }
+  from != to
+    and after.revisions() > before.revisions()
+    and after.corrections_of(id) == before.corrections_of(id) + [Correction { stamp, from, to }]
 }
 
 // Tests each timer that a change edits. `rule` is given its sitting, the timer as it would stand at

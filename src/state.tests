@@ -55,6 +55,17 @@ test "a question is never reworded or removed" {
   expect broken_rule("author", start, state => state.questions.put("k4", question("k4"))) == ""
   expect broken_rule("author", start, state => state.questions.put("k1", question("k4"))) == rule
   expect broken_rule("author", start, state => state.questions.remove("k1")) == rule
+
+  Question { content, .. } = question("k1")
+  for edited in [
+    bank.Content { ..content, kind: samples.kind_of("k1!") },
+    bank.Content { ..content, prompt: "Which?" },
+    bank.Content { ..content, choices: ["b", "a", "c"] },
+  ] {
+    expect broken_rule("author", start, state => {
+      state.questions.put("k1", Question { content: edited })
+    }) == rule
+  }
 }
 
 test "the bank has at most 50,000 questions" {
@@ -427,4 +438,69 @@ test "nor can a release be dated before a withdrawal that has been made" {
   var before = finished_sample()
   withdraw(edit before, "k1", 1)
   expect examiner_rule(before, release_ann).starts_with("an examiner releases only")
+}
+
+fn set_key(edit state: State, id: Str, correct: Size) {
+  _ = state.questions.update(id, row => { row.content = bank.Content { ..row.content, correct } })
+}
+
+fn correction(from: Size, to: Size, revisions: Size, at: Moment = start + 2h) -> Correction {
+  Correction { stamp: Stamp { at, revisions }, from, to }
+}
+
+// Sets a question's key, saves these as its corrections, and counts one more.
+fn correct(edit state: State, id: Str, key: Size, corrections: [Correction]) {
+  set_key(edit state, id, key)
+  state.corrections.put(id, copy corrections)
+  state.correction_count += 1
+}
+
+// The sample after k1's key has gone from 0 to 1.
+fn corrected_sample() -> State {
+  var state = finished_sample()
+  correct(edit state, "k1", 1, [correction(0, 1, 1)])
+  state
+}
+
+test "each change of a key is recorded for good, with the next stamp" {
+  rule = "each change of a key is recorded for good, with the next stamp"
+  (before, first, second) = (corrected_sample(), correction(0, 1, 1), correction(1, 2, 2))
+  expect examiner_rule(before, state => correct(edit state, "k1", 2, [first, second])) == ""
+  expect examiner_rule(before, state => correct(edit state, "k1", 2, [second])) == rule
+  for bad in [
+    correction(0, 2, 2),
+    correction(1, 0, 2),
+    correction(1, 2, 1),
+    correction(1, 2, 3),
+    correction(1, 2, 2, at: start),
+  ] {
+    expect examiner_rule(before, state => correct(edit state, "k1", 2, [first, bad])) == rule
+  }
+
+  expect examiner_rule(before, state => correct(edit state, "k1", 1, [first, correction(1, 1, 2)]))
+    == rule
+  expect examiner_rule(before, state => set_key(edit state, "k1", 2)) == rule
+  expect examiner_rule(before, state => state.corrections.remove("k1")) == rule
+  expect examiner_rule(before, state => { state.correction_count = 0 }) == rule
+  expect examiner_rule(before, state => {
+    correct(edit state, "k1", 2, [first, correction(1, 2, 1)])
+    state.correction_count = 1
+  }) == rule
+}
+
+test "only an examiner corrects a key, and not a withdrawn question's" {
+  rule = "only an examiner corrects a key, and not a withdrawn question's"
+  for (role, id, expected) in [(2, "k1", ""), (1, "k1", rule), (2, "k3", rule)] {
+    expect broken_rule("eve", start + 2h, role: role, state => {
+      correct(edit state, id, 1, [correction(0, 1, 1)])
+    }) == expected
+  }
+}
+
+test "neither a release nor a withdrawal can be dated before a correction that has been made" {
+  before = corrected_sample()
+  expect examiner_rule(before, release_ann).starts_with("an examiner releases only")
+  expect examiner_rule(before, state => withdraw(edit state, "s1", 2)) == ""
+  expect examiner_rule(before, state => withdraw(edit state, "s1", 1))
+    == "a question gets the next stamp as it's withdrawn"
 }

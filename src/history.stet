@@ -4,9 +4,10 @@
 import json { Json }
 import ./marking { Score }
 import ./paper { Item }
-import ./release { Stamp }
+import ./release { Correction, Stamp }
 import ./result_terms {
-  counted, has_passed, is_in_history, met_then, scored, tallies_of, tallies_then, tally_then,
+  corrections_at, counted, has_passed, is_in_history, met_then, scored, tallies_of, tallies_then,
+  tally_then,
 }
 import ./scores { chosen, section_count }
 import ./state { State }
@@ -25,7 +26,7 @@ pub fn entries(state: State, exam: Str, id: Str) -> List<Entry> {
   mark = state.released_mark(exam)
   places = places_of(state, id)
 
-  stamps = stamps_of(state, id, release)
+  stamps = stamps_of(state, id, places, release)
   var history = List<Entry>(), passed = false
   for done, stamp in stamps {
     invariant history.size == done
@@ -50,14 +51,18 @@ pub fn entries(state: State, exam: Str, id: Str) -> List<Entry> {
   history
 }
 
-// The release, and each later withdrawal of a question on the paper.
-fn stamps_of(state: State, id: Str, release: Stamp) -> List<Stamp> {
+// The release, and each later revision that changed the paper's score. An entry for any other
+// correction would tell the candidate more than their totals.
+fn stamps_of(state: State, id: Str, places: [List<Place>], release: Stamp) -> List<Stamp> {
   claim every exam: Text {
-    if state.releases.row((exam, id)) == release { lists_history(result, state, exam, id) }
+    if are_places_of(places, state, id) and state.releases.row((exam, id)) == release {
+      lists_history(result, state, exam, id)
+    }
   }
 
   questions = state.paper_of(id).question_ids()
-  on_paper = questions.filter_map(question => state.withdrawals.get(question))
+  withdrawals = questions.filter_map(question => state.withdrawals.get(question))
+  on_paper = withdrawals + correction_stamps(places)
   later = on_paper.filter(stamp => stamp.revisions > release.revisions)
   in_order = later.sorted_by(stamp => stamp.revisions)
   prove every stamp: Stamp {
@@ -67,8 +72,13 @@ fn stamps_of(state: State, id: Str, release: Stamp) -> List<Stamp> {
   [release] + in_order
 }
 
-// One question on a paper. `withdrawal` is its number among all the revisions, if it has had one.
-data Place { is_right: Bool, withdrawal: Size? }
+fn correction_stamps(places: [List<Place>]) -> List<Stamp> {
+  places.flat_map(section => section.flat_map(place => place.corrections.map(it => it.stamp)))
+}
+
+// One question on a paper. `choice` is the answer's index in the bank. `withdrawal` is its number
+// among all the revisions, if it has had one, and `corrections` are those that affect this answer.
+data Place { choice: Int?, is_right: Bool, withdrawal: Size?, corrections: List<Correction> }
 
 fn places_of(state: State, id: Str) -> List<List<Place>> {
   claim are_places_of(result, state, id)
@@ -84,22 +94,30 @@ fn place_of(state: State, item: Item, answer: Size?) -> Place {
 
   // In older data a withdrawal has no stamp, and came before every release.
   number = state.withdrawals.get(item.question)?.revisions else 0
+  choice = answer.map(at => Int(item.order[at]))
   Place {
-    is_right: answer is some(choice) and item.order[choice] == question.content.correct,
+    choice,
+    is_right: choice == question.content.correct,
     withdrawal: if question.status is :withdrawn { number } else { none },
+    corrections: state.corrections_of(item.question).filter(it => it.affects(choice)),
   }
 }
 
 // The section's score when there had been that many revisions.
 fn score_as_of(section: [Place], revisions: Size) -> Score {
   Score {
-    points: section.count(it => it.counts_as_of(revisions) and it.is_right),
+    points: section.count(it => it.counts_as_of(revisions) and it.is_right_as_of(revisions)),
     out_of: section.count(it => it.counts_as_of(revisions)),
   }
 }
 
 fn Place.counts_as_of(self, revisions: Size) -> Bool {
   not (@withdrawal is some(number) and number <= revisions)
+}
+
+fn Place.is_right_as_of(self, revisions: Size) -> Bool {
+  next = @corrections.first_where(it => it.stamp.revisions > revisions) else return @is_right
+  @choice == next.from
 }
 
 // ## What the claims measure by
@@ -144,7 +162,9 @@ spec fn are_places_of(places: [List<Place>], state: State, id: Str) -> Bool {
 spec fn is_place_of(place: Place, state: State, id: Str, section: Int, at: Int) -> Bool {
   state.items_of(id, section).get(at) is some(item)
     and state.questions.row(item.question) is some(question)
-    and place.is_right == (chosen(state, id, section, at) == question.content.correct)
+    and place.choice == chosen(state, id, section, at)
+    and place.is_right == (place.choice == question.content.correct)
+    and place.corrections == corrections_at(state, id, section, at)
     and (place.withdrawal is not none) == (question.status is :withdrawn)
     and if place.withdrawal is some(number) {
       number == (state.withdrawals.row(item.question)?.revisions else 0)
@@ -155,7 +175,8 @@ proof fn places_add_up(places: [List<Place>], state: State, id: Str, revisions: 
   require are_places_of(places, state, id)
   claim every section, in_section in places {
     tally = tally_then(state, id, section, revisions)
-    tally.points == in_section.count(it => it.counts_as_of(revisions) and it.is_right)
+    tally.points
+        == in_section.count(it => it.counts_as_of(revisions) and it.is_right_as_of(revisions))
       and tally.out_of == in_section.count(it => it.counts_as_of(revisions))
   }
 }

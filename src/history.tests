@@ -1,5 +1,7 @@
 import server/scenarios { kill, move_clock, start }
 import ./class { usual_mark, with_class }
+import ./pass_mark { PassMark }
+import ./samples { bank_of, paper_of }
 
 test "a released pass is kept, even one that came and went while nobody looked" with scenarios {
   with_class(class => {
@@ -35,4 +37,35 @@ test "withdrawals count in the order they were made, whatever the clock says" wi
 
     expect class.score(class.cy, "points out_of passed") == "4 7 {passed}"
   })
+}
+
+// Saves the stamps of a paper of one question, whose key is now 0. It went from 1 to 2 before the
+// release, and then to 1, to 2 again, and to 0.
+fn corrected_paper(answer: Size?) -> State {
+  stamp = List.filled_by(5, revisions => Stamp { at: Moment.from_ms(revisions), revisions })
+  var state = State { questions: bank_of("k1"), correction_count: 4 }
+  state.corrections.put("k1", [
+    Correction { stamp: stamp[1], from: 1, to: 2 },
+    Correction { stamp: stamp[2], from: 2, to: 1 },
+    Correction { stamp: stamp[3], from: 1, to: 2 },
+    Correction { stamp: stamp[4], from: 2, to: 0 },
+  ])
+
+  state.papers.put("ann", paper_of("k1"))
+  if answer is some(choice) { state.answers.put(("ann", 0, 0), choice) }
+  state.pass_marks.put("exam", PassMark { percent: 100, sections: [0] })
+  state.releases.put(("exam", "ann"), stamp[1])
+  state
+}
+
+// Each entry's time, points and pass.
+fn history_for(answer: Size?) -> List<(Int, Int, Bool)> {
+  entries(corrected_paper(answer), "exam", "ann").map(it => (it.at_ms, it.points, it.passed))
+}
+
+test "a history has the later corrections that changed its points, and marks by the key of the day" {
+  expect history_for(0) == [(1, 0, false), (4, 1, true)]
+  expect history_for(1) == [(1, 0, false), (2, 1, true), (3, 0, true)]
+  expect history_for(2) == [(1, 1, true), (2, 0, true), (3, 1, true), (4, 0, true)]
+  expect history_for(none) == [(1, 0, false)]
 }

@@ -14,6 +14,9 @@ pub type Withdrawals = store.Table<Text, Stamp>
 // A change of a question's key, from one of its choices to another.
 pub data Correction { stamp: Stamp, from: Size, to: Size }
 
+// It gives or takes the point of someone who picked that choice.
+pub fn Correction.affects(self, choice: Int?) -> Bool { choice == @from or choice == @to }
+
 // By the question's id, oldest first.
 pub type Corrections = store.Table<Text, List<Correction>>
 

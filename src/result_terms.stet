@@ -3,7 +3,7 @@
 import ./marking { Score }
 import ./paper { Item }
 import ./pass_mark { PassMark }
-import ./release { Stamp }
+import ./release { Correction, Stamp }
 import ./scores { chosen, points_earned, points_possible, section_count }
 import ./state { State }
 
@@ -47,7 +47,26 @@ pub spec fn scored(state: State, id: Str, section: Int, place: Int, revisions: I
   state.items_of(id, section).get(place) is some(item)
     and state.questions.row(item.question) is some(question)
     and counted(state, item, revisions)
-    and chosen(state, id, section, place) == question.content.correct
+    and was_right(
+      chosen(state, id, section, place),
+      question.content.correct,
+      corrections_at(state, id, section, place),
+      revisions,
+    )
+}
+
+// The corrections that gave or took this place's point, oldest first.
+pub spec fn corrections_at(state: State, id: Str, section: Int, place: Int) -> [Correction] {
+  item = state.items_of(id, section).get(place) else return []
+  corrections = state.corrections.row(item.question) else return []
+  choice = chosen(state, id, section, place)
+  corrections.filter(it => choice == it.from or choice == it.to)
+}
+
+// An answer stood as the next of those found it, or as it does now if there has been none since.
+pub spec fn was_right(choice: Int?, key: Int, corrections: [Correction], revisions: Int) -> Bool {
+  next = corrections.first_where(it => it.stamp.revisions > revisions) else return choice == key
+  choice == next.from
 }
 
 pub spec fn tally_then(state: State, id: Str, section: Int, revisions: Int) -> Tally {
@@ -68,15 +87,28 @@ pub spec fn met_then(state: State, exam: Str, id: Str, revisions: Int) -> Bool {
 
 // ## A released result
 
-// The stamp is the release's, or that of a later withdrawal of a question on the paper.
+// The stamp is the release's, or that of a later revision that changed the paper's score.
 pub spec fn is_in_history(state: State, exam: Str, id: Str, stamp: Stamp) -> Bool {
   state.releases.row((exam, id)) is some(release)
     and (stamp == release
-      or (stamp.revisions > release.revisions and any question: Text {
-        state.papers.row(id) is some(paper)
-          and paper.asks(question)
-          and state.withdrawals.row(question) == stamp
-      }))
+      or (stamp.revisions > release.revisions
+        and (withdrew_from(state, id, stamp) or corrected_in(state, id, stamp))))
+}
+
+pub spec fn withdrew_from(state: State, id: Str, stamp: Stamp) -> Bool {
+  any question: Text {
+    state.papers.row(id) is some(paper)
+      and paper.asks(question)
+      and state.withdrawals.row(question) == stamp
+  }
+}
+
+pub spec fn corrected_in(state: State, id: Str, stamp: Stamp) -> Bool {
+  any section in 0..section_count(state, id) {
+    any place in 0..state.items_of(id, section).size {
+      corrections_at(state, id, section, place).any(it => it.stamp == stamp)
+    }
+  }
 }
 
 pub spec fn has_passed(state: State, exam: Str, id: Str) -> Bool {

@@ -3,7 +3,7 @@ import server/access_test { Customer }
 import server/request_search
 import server/scenarios
 import ./scenes {
-  add_question, book, choose, exam_json, fill_bank, hire, log_in, question_json, sign_up,
+  add_question, book, choose, exam_json, fill_bank, hire, log_in, question_json, set_key, sign_up,
   with_server,
 }
 
@@ -18,6 +18,7 @@ fn set_up_customer(name: Str) -> Customer {
     topic => add_question(author, "{name} {topic}", "Which, {name}?")
   )
   expect author.put("/questions/{ids[0]}/gives-away/{ids[3]}", "").status() == 204
+  expect set_key(examiner, ids[0], 2).status() == 200
 
   their_exam = exam_json.replace("knots", "{name} knots").replace("sails", "{name} sails")
   for difficulty in ["medium", "hard"] {
@@ -112,6 +113,7 @@ fn set_up_search(name: Str) -> Customer {
   _ = candidate.post("{sitting}/sections/1/finish", "")
   _ = admin.put("/exams/{exam}/pass-mark", `{"percent":50}`)
   _ = admin.post("/exams/{exam}/release", "")
+  _ = set_key(admin, ids[2], 2)
   _ = admin.put("/questions/{ids[0]}/gives-away/{add_question(admin, "knots", "Which?")}", "")
   Customer { people: [admin, candidate] }
 }

@@ -8,9 +8,9 @@ import server/store
 import ./bank { Bank, Question }
 import ./class { fields, is_conflict }
 import ./main
-import ./paper { Papers }
+import ./paper { Item, Paper, Papers }
 import ./samples { paper_of, question, section }
-import ./scenes { choose, hire, log_in }
+import ./scenes { choose, hire, log_in, set_key }
 import ./sitting { Sitting, Sittings }
 import ./state { Answers, Exam }
 import ./timer { Timer }
@@ -34,7 +34,8 @@ Unruled is saved_state.Stored {
 const unruled = saved_state.Database<Unruled>.new()
 
 // Saves Ann with sitting "a" paused, "b" in its section and "c" waiting. She has finished "d", in
-// which she got k1 and k2 right and missed k3, and k2 has been withdrawn.
+// which she got k1 and k2 right and missed k3, and k2 has been withdrawn. She has also finished
+// "e" and "f", and chose the bank's choice 1 for their lone question, k4.
 fn save_older_data() {
   with saved_state.Store = unruled.open() {
     // This only adds staff, so the test makes her a candidate.
@@ -68,6 +69,22 @@ fn save_older_data() {
         candidate_name: "ann",
         timer: Timer { left: [0, 0], pace: :running(tx.now) },
       })
+
+      tables.questions.insert("k4", question("k4"))
+      for (id, order, answer) in [("e", [u8(1), 2, 0], 0), ("f", [0, 2, 1], 2)] {
+        tables.exams.insert(id, exam)
+        tables.papers.insert(id, Paper {
+          sections: [[Item { question: "k4", order: copy order[..] }]],
+        })
+
+        tables.answers.insert((id, 0, 0), answer)
+        tables.sittings.insert(id, Sitting {
+          exam: id,
+          candidate: ann.id,
+          candidate_name: "ann",
+          timer: Timer { left: [0, 0], pace: :running(tx.now) },
+        })
+      }
     })
   }
 }
@@ -144,5 +161,21 @@ test "an older withdrawal is in no history, even if it's sent again" with scenar
     expect hers.int_at("history.size") == 2
     expect fields(hers, "history.0.", "points out_of passed") == "1 2 false"
     expect fields(hers, "history.1.", "points out_of passed") == "1 1 true"
+  })
+}
+
+test "an older question's key can be corrected, in every exam that drew it" with scenarios {
+  with_older_data((_, _) => {
+    admin = log_in("admin")
+    for id in ["e", "f"] {
+      expect fields(admin.get("/sittings/{id}/score"), "score.", "points out_of") == "0 1"
+    }
+
+    expect set_key(admin, "k4", 1).status() == 200
+    for id in ["e", "f"] {
+      expect fields(admin.get("/sittings/{id}/score"), "score.", "points out_of") == "1 1"
+    }
+
+    expect is_conflict(set_key(admin, "k2", 1), "withdrawn")
   })
 }

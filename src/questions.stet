@@ -2,16 +2,19 @@
 import error
 import json { Json }
 import server/http { Created, Reply, Request, Response }
+import server/saved_state { Tx }
 import server/verbs { Verbs }
 import ./access { Author, Examiner }
 import ./bank { Choices, Content, Difficulty, Kind, Prompt, Question, Status, Topic }
 import ./paging { Page, Wanted }
-import ./state { database }
+import ./release { Correction, Stamp }
+import ./state { database, State }
 
 pub fn add_routes(edit router: http.Router<Text>) {
   router.read("GET /questions", list)
   router.read("GET /questions/:id", show)
   router.write("POST /questions", add)
+  router.write("PUT /questions/:id/key", set_key)
   router.write("POST /questions/:id/retire", retire)
   router.write("PUT /questions/:id/gives-away/:other", mark)
   router.write("DELETE /questions/:id/gives-away/:other", unmark)
@@ -56,7 +59,7 @@ data NewQuestion is Json {
 
 fn add(author: Author, request: Request, new: NewQuestion) -> Response {
   NewQuestion { topic, difficulty, prompt, choices, correct, gives_away } = new
-  error.check(correct < choices.size, "`correct` must be the index of one of the choices")
+  check_key(correct, choices)
   error.check(Set.of(choices).size == choices.size, "two of the choices are the same")
   content = Content { kind: Kind { topic, difficulty }, prompt, choices, correct }
 
@@ -66,6 +69,39 @@ fn add(author: Author, request: Request, new: NewQuestion) -> Response {
     for other in gives_away { bank.mark(edit state.questions, id, other) }
     Created(view(id, bank.known(state.questions, id))).respond()
   })
+}
+
+fn check_key(correct: Size, choices: Choices) {
+  error.check(correct < choices.size, "`correct` must be the index of one of the choices")
+}
+
+data NewKey is Json { correct: Size }
+
+fn set_key(examiner: Examiner, request: Request, id: Str, new: NewKey) -> Response {
+  database.write(request, examiner.caller, (state, tx) => {
+    correct_key(edit state, tx, id, new.correct)
+    http.json_of(200, view(id, bank.known(state.questions, id)))
+  })
+}
+
+// Every other write waits for this, so it marks no paper. Scores follow as they're read, and the
+// record of the old key is what keeps a released result's past as it was.
+fn correct_key(edit state: State, tx: Tx, id: Str, correct: Size) {
+  access.check_is_examiner(tx)
+  var question = error.found(state.questions.get(id))
+  check_key(correct, question.content.choices)
+  if question.status is :withdrawn {
+    fail error.conflict("the question has been withdrawn", code: "withdrawn")
+  }
+
+  from = question.content.correct
+  if correct == from { return }
+  question.content = Content { ..question.content, correct }
+  state.questions.put(id, question)
+
+  state.correction_count += 1
+  stamp = Stamp { at: tx.now, revisions: state.revisions() }
+  state.corrections.put(id, state.corrections_of(id) + [Correction { stamp, from, to: correct }])
 }
 
 fn retire(author: Author, request: Request, id: Str) -> Response {

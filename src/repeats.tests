@@ -13,6 +13,7 @@ fn every_write(hall: Hall) -> List<Write> {
     Write { by: admin, route: "POST /questions", body: question_json("knots", "easy", "Knot C?") },
     Write { by: admin, route: "PUT /questions/:id/gives-away/:other" },
     Write { by: admin, route: "DELETE /questions/:id/gives-away/:other" },
+    Write { by: admin, route: "PUT /questions/:id/key", body: `{"correct":2}` },
     Write { by: admin, route: "POST /questions/:id/retire" },
     Write { by: admin, route: "POST /questions/:id/withdraw" },
     Write { by: admin, route: "POST /exams", body: exam_json },

@@ -40,6 +40,10 @@ pub fn add_question(author: TestClient, topic: Str, prompt: Str) -> Text {
   author.post("/questions", question_json(topic, "easy", prompt)).text_at("id")
 }
 
+pub fn set_key(examiner: TestClient, question: Str, correct: Int) -> Reply {
+  examiner.put("/questions/{question}/key", json.object().put("correct", correct).finish())
+}
+
 // Ten minutes for two questions on knots, a break of five, and twenty for one on sails.
 pub const exam_json = """
   \{"title": "Seamanship", "sections": [

@@ -1,6 +1,6 @@
 // The class that the tests of pass marks and results follow.
 import server/scenarios { Reply, TestClient }
-import ./scenes { add_question, book, hire, log_in, pick, sign_up, with_server }
+import ./scenes { add_question, book, hire, log_in, pick, set_key, sign_up, with_server }
 
 // `sitting` is the path of their sitting.
 pub data Student { client: TestClient, sitting: Text }
@@ -58,10 +58,17 @@ pub fn seat(proctor: TestClient, exam: Str, name: Str, client: TestClient) -> St
 }
 
 // Gets just these questions right, and finishes.
-pub fn Student.sit(self, right: Str) {
+pub fn Student.sit(self, right: Str) { @sit_with(picks_of(right)) }
+
+pub fn picks_of(right: Str) -> Map<Text, Text> {
+  Map.of(right.words().list(), prompt => (copy prompt, "right"))
+}
+
+// Picks these choices, by their questions' prompts, and finishes.
+pub fn Student.sit_with(self, picks: Map<Text, Text>) {
   for section, topic in ["K", "T"] {
-    for prompt in right.words() {
-      if prompt.starts_with(topic) { pick(@client, @sitting, section, prompt, "right") }
+    for prompt, choice in picks {
+      if prompt.starts_with(topic) { pick(@client, @sitting, section, prompt, choice) }
     }
 
     expect @client.post("{@sitting}/sections/{section}/finish", "").status() == 200
@@ -85,6 +92,11 @@ pub fn Class.withdraw(self, prompts: Str) {
   for prompt in prompts.words() {
     expect @examiner.post("/questions/{@question(prompt)}/withdraw", "").status() == 204
   }
+}
+
+// Each question is added with 1 as its key.
+pub fn Class.set_key(self, prompt: Str, correct: Int) -> Int {
+  set_key(@examiner, @question(prompt), correct).status()
 }
 
 pub fn is_conflict(reply: Reply, code: Str) -> Bool {

@@ -39,8 +39,22 @@ test "withdrawals count in the order they were made, whatever the clock says" wi
   })
 }
 
-// Saves the stamps of a paper of one question, whose key is now 0. It went from 1 to 2 before the
-// release, and then to 1, to 2 again, and to 0.
+test "so do corrections among them" with scenarios {
+  (is_corrected_first, passed) = each((false, "true"), (true, "false"))
+  with_class(class => {
+    _ = class.set_mark(usual_mark)
+    _ = class.release()
+    for is_correction in [is_corrected_first, not is_corrected_first] {
+      move_clock(-1m)
+      if is_correction { expect class.set_key("K1", 0) == 200 } else { class.withdraw("K5 K4") }
+    }
+
+    expect class.score(class.cy, "points out_of passed") == "4 8 {passed}"
+  })
+}
+
+// A released paper of one question, whose key went from 1 to 2 before the release, and then to 1,
+// to 2 again, and to 0.
 fn corrected_paper(answer: Size?) -> State {
   stamp = List.filled_by(5, revisions => Stamp { at: Moment.from_ms(revisions), revisions })
   var state = State { questions: bank_of("k1"), correction_count: 4 }

@@ -1,10 +1,12 @@
-// Compares results with a plain model, which rescores every released paper at each withdrawal and
-// keeps what it found. No result is read until the last step.
+// Compares results with a plain model, which rescores every released paper at each withdrawal or
+// correction, and keeps what it found. No result is read until the last step.
 import server/scenarios { kill, start }
-import ./class { Class, Student, fields, is_conflict, seat, with_class }
+import ./class { Class, Student, fields, is_conflict, picks_of, seat, with_class }
 
 const prompts: List<Text> = ["K1", "K2", "K3", "K4", "K5", "T1", "T2", "T3", "T4", "T5"]
+const choices: List<Text> = ["wrong", "right", "worse"]
 
+type Choice = Int where 0 <= it < 3
 type Prompt = Int where 0 <= it < 10
 type Tenths = Int where 0 <= it <= 7
 data Mark { percent: Tenths, knots: Tenths, tides: Tenths }
@@ -12,22 +14,29 @@ data Mark { percent: Tenths, knots: Tenths, tides: Tenths }
 // A sitting is picked by its number, modulo how many there are.
 type Step =
   | withdraw(Prompt)
+  | set_key(Prompt, Choice)
   | release
   | set_mark(Mark)
   | hold(u8)
   | lift(u8)
-  | retake([Bool; 10])
+  | retake([Choice?; 10])
   | restart
 
 data Attempt {
   student: Student,
-  right: Text,
+  picks: Map<Text, Text>,
   is_held: Bool = false,
   has_passed: Bool = false,
   history: List<Text> = [],
 }
 
-data Model { attempts: List<Attempt>, mark: Mark, counted: List<Text> = prompts }
+// `keys` has the right choice's words, by the prompt.
+data Model {
+  attempts: List<Attempt>,
+  mark: Mark,
+  keys: Map<Text, Text>,
+  counted: List<Text> = prompts,
+}
 
 fn Mark.overall(self) -> Int { 10 * (@percent + 1) }
 
@@ -38,7 +47,7 @@ fn Mark.json(self) -> Text {
 // The points and the total, in the questions whose prompts start with `topic`.
 fn Model.score(self, attempt: Attempt, topic: Str) -> (Int, Int) {
   counted = @counted.filter(prompt => prompt.starts_with(topic))
-  (counted.count(prompt => attempt.right.contains(prompt)), counted.size)
+  (counted.count(prompt => attempt.picks.get(prompt) == @keys.get(prompt)), counted.size)
 }
 
 fn Model.reaches(self, attempt: Attempt, topic: Str, percent: Int) -> Bool {
@@ -76,6 +85,18 @@ fn Model.take_step(edit self, class: Class, step: Step) {
         if @attempts[at].is_released() { @add_entry(at) }
       }
     }
+    :set_key(prompt, choice) => {
+      is_withdrawn = not @counted.has(prompts[prompt])
+      expect class.set_key(prompts[prompt], choice) == if is_withdrawn { 409 } else { 200 }
+      if is_withdrawn { return }
+      earlier = @attempts.map(it => @score(it, ""))
+      @keys[prompts[prompt]] = choices[choice]
+      for at in 0..@attempts.size {
+        if @attempts[at].is_released() and @score(@attempts[at], "") != earlier[at] {
+          @add_entry(at)
+        }
+      }
+    }
     :release => {
       due = @attempts.count(it => not it.is_released() and not it.is_held)
       expect class.release() == "{due} {@attempts.count(it => it.is_held)} 1"
@@ -98,13 +119,17 @@ fn Model.take_step(edit self, class: Class, step: Step) {
       attempt.is_held = false
       expect class.examiner.delete("{attempt.student.sitting}/hold").status() == 204
     }
-    :retake(is_right) => {
+    :retake(chosen) => {
       // The bank has no spare questions.
       if @counted.size < prompts.size { return }
-      right = prompts.filter(it => prompts.find(it) is some(at) and is_right[at]).join(" ")
+      var picks = Map<Text, Text>()
+      for at, prompt in prompts {
+        if chosen[at] is some(choice) { picks[prompt] = choices[choice] }
+      }
+
       student = seat(class.proctor, class.exam.trim_prefix("/exams/"), "ann", class.ann.client)
-      student.sit(right)
-      @attempts.push(Attempt { student, right })
+      student.sit_with(picks)
+      @attempts.push(Attempt { student, picks })
     }
     :restart => {
       kill()
@@ -130,10 +155,11 @@ fn Model.check(self, class: Class, attempt: Attempt) {
   expect history == attempt.history
 }
 
-// Every run releases, and then withdraws, whatever its other steps are.
+// Every run releases, and then corrects keys and withdraws, whatever its other steps are.
 test "results agree with a plain model" (
   mark: Mark,
   early: List<Step>,
+  mistyped: [(Prompt, Choice); 6],
   faulty: [Prompt; 4],
   late: List<Step>,
 ) with scenarios {
@@ -141,18 +167,19 @@ test "results agree with a plain model" (
   with_class(class => {
     var model = Model {
       mark,
+      keys: picks_of(prompts.join(" ")),
       attempts: [
-        Attempt { student: class.ann, right: "K1 K2 K3 K4 T1 T2" },
-        Attempt { student: class.bob, right: "K1 K2 K3 K4 K5 T1" },
-        Attempt { student: class.cy, right: "K1 K2 K3 T1 T2" },
-        Attempt { student: class.dee, right: "K1 K2 K3 K4 T1 T2" },
+        Attempt { student: class.ann, picks: picks_of("K1 K2 K3 K4 T1 T2") },
+        Attempt { student: class.bob, picks: picks_of("K1 K2 K3 K4 K5 T1") },
+        Attempt { student: class.cy, picks: picks_of("K1 K2 K3 T1 T2") },
+        Attempt { student: class.dee, picks: picks_of("K1 K2 K3 K4 T1 T2") },
       ],
     }
 
     first: List<Step> = [:set_mark(mark)]
-    for step in first + early + [Step.release] + faulty.map(it => Step.withdraw(it)) + late {
-      model.take_step(class, step)
-    }
+    revisions = mistyped.map(((prompt, choice)) => Step.set_key(prompt, choice))
+      + faulty.map(it => Step.withdraw(it))
+    for step in first + early + [Step.release] + revisions + late { model.take_step(class, step) }
 
     for attempt in model.attempts { model.check(class, attempt) }
   })

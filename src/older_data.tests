@@ -179,3 +179,28 @@ test "an older question's key can be corrected, in every exam that drew it" with
     expect is_conflict(set_key(admin, "k2", 1), "withdrawn")
   })
 }
+
+test "two corrections that race a release leave a history that one order explains" with scenarios {
+  set_time_limit(120s)
+  with_older_data((_, ann) => {
+    admin = log_in("admin")
+    expect admin.put("/exams/e/pass-mark", `{"percent":100}`).status() == 200
+    (to_hers, to_other, release) = simulate(
+      only: [],
+      () => tasks.all(
+        () => set_key(admin, "k4", 1),
+        () => set_key(admin, "k4", 2),
+        () => admin.post("/exams/e/release", ""),
+      ),
+    )
+
+    expect to_hers.int_at("correct") == 1 and to_other.int_at("correct") == 2
+    expect release.int_at("released") == 1
+    hers = ann.get("/sittings/e/result")
+    points = List.filled_by(hers.int_at("history.size"), at => hers.int_at("history.{at}.points"))
+    is_right = admin.get("/questions/k4").int_at("correct") == 1
+    possible: List<List<Int>> = if is_right { [[1], [0, 1]] } else { [[0], [1, 0], [0, 1, 0]] }
+    expect possible.has(points) and points.last() == hers.int_at("points")
+    expect hers.json_at("passed") == "{points.has(1)}"
+  })
+}

@@ -120,6 +120,36 @@ test "each entry has the time of its release or withdrawal, and a repeat moves n
   })
 }
 
+test "a result follows each corrected key, and keeps its history and its pass" with scenarios {
+  with_results(class => {
+    Class { examiner, ann, bob, cy, dee, .. } = class
+    (at_release, cys) = (result_of(ann).json_at("history.0"), result_of(cy).body)
+
+    // Cy left K4 unanswered, so he's told nothing.
+    expect class.set_key("K4", 0) == 200
+    expect standing(class, ann) == "5 10 50 true true" and result_of(cy).body == cys
+    expect result_of(ann).json_at("history.0") == at_release
+
+    // Dee met the mark only before her release.
+    _ = examiner.delete("{dee.sitting}/hold")
+    expect class.release() == "1 0 1"
+    expect standing(class, dee) == "5 10 50 false false"
+
+    // Her pass then comes and goes while nobody looks. A repeat adds nothing, and nor does a change
+    // from one choice that she didn't pick to another.
+    for correct in [0, 1, 1, 2, 0] { expect class.set_key("K4", correct) == 200 }
+    kill()
+    start([])
+    expect standing(class, dee) == "5 10 50 true true"
+    expect history_of(dee) == ["5 10 50 false", "6 10 60 true", "5 10 50 true"]
+    expect standing(class, bob) == "5 10 50 false false"
+
+    class.withdraw("K4")
+    expect history_of(ann)
+      == ["6 10 60 true", "5 10 50 true", "6 10 60 true", "5 10 50 true", "5 9 55 true"]
+  })
+}
+
 test "a retake has its own result" with scenarios {
   with_results(class => {
     first = result_of(class.cy).body

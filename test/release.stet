@@ -1,5 +1,5 @@
-// Releases 2,000 papers of 60 questions, and then withdraws one that they share, while a candidate
-// keeps answering. No answer may take over a second.
+// Releases 2,000 papers of 60 questions, and then corrects one that they share and withdraws it,
+// while a candidate keeps answering. No answer may take over a second.
 import exec
 import json { Json }
 import tasks
@@ -81,18 +81,31 @@ fn main() {
     () => admin.post_json<Counts>("/exams/{exam}/release", "\{}"),
   )
 
+  // Whichever choice a paper has, this gives it the point or takes it.
+  (in_correction, _) = tasks.all(
+    () => keep_answering(candidates[0], live),
+    () => put(admin, "/questions/{questions[0]}/key", `{"correct":1}`),
+  )
+
   (in_withdrawal, _) = tasks.all(
     () => keep_answering(candidates[0], live),
     () => admin.post("/questions/{questions[0]}/withdraw", :empty),
   )
 
-  Console.print("slowest answer: {in_release} in the release, {in_withdrawal} in the withdrawal")
-  if max(in_release, in_withdrawal) > 1s { panic("an answer was held up") }
+  for (step, slowest) in [
+    ("release", in_release),
+    ("correction", in_correction),
+    ("withdrawal", in_withdrawal),
+  ] {
+    Console.print("slowest answer in the {step}: {slowest}")
+    if slowest > 1s { panic("an answer was held up") }
+  }
+
   if counts != Counts { released: seats * retakes, held: 0, unfinished: 1 } { panic("bad counts") }
 
   expected = Result {
     out_of: paper_size - 1,
-    history: [Entry { out_of: paper_size }, Entry { out_of: paper_size - 1 }],
+    history: [paper_size, paper_size, paper_size - 1].map(out_of => Entry { out_of }),
   }
 
   for at, ids in sittings {

@@ -1,5 +1,6 @@
 // Sits the largest paper on the built server, with real sockets and files, and kills the server
-// partway. Then it releases the result, and gives it the longest history.
+// partway. Then it releases the result, and gives it a long history: each key is changed and put
+// back, and then each question is withdrawn.
 import exec
 import json { Json }
 import tasks
@@ -78,8 +79,20 @@ fn main() {
   mark = web.Request { method: "PUT", body: :json(`{"percent":100}`) }
   _ = admin.request("/exams/{exam}/pass-mark", mark)
   _ = admin.post("/exams/{exam}/release", :empty)
+  for correct in [0, 7] {
+    key = web.Request { method: "PUT", body: :json(json.object().put("correct", correct).finish()) }
+    for family in 1..paper_size {
+      for question in [ids[family], twins[family]] {
+        _ = admin.request("/questions/{question}/key", key)
+      }
+    }
+  }
+
   for faulty in ids + twins { _ = admin.post("/questions/{faulty}/withdraw", :empty) }
-  history = List.filled_by(paper_size, left => Score { points: left, out_of: left }).reversed()
+  out_of = paper_size - 1
+  history = List.filled_by(out_of, lost => Score { points: out_of - lost, out_of })
+    + List.filled_by(out_of, points => Score { points, out_of })
+    + List.filled_by(paper_size, left => Score { points: left, out_of: left }).reversed()
   if ann.get_json<Result>("/sittings/{id}/result") != Result { pass_kept: true, history } {
     panic("a wrong result")
   }

@@ -6,8 +6,8 @@ import ./marking { Score }
 import ./paper { Item }
 import ./release { Correction, Stamp }
 import ./result_terms {
-  corrections_at, counted, has_passed, is_in_history, met_then, scored, tallies_of, tallies_then,
-  tally_then,
+  corrected_in, corrections_at, counted, has_passed, is_in_history, met_then, scored, tallies_of,
+  tallies_then, tally_then,
 }
 import ./scores { chosen, section_count }
 import ./state { State }
@@ -63,6 +63,14 @@ fn stamps_of(state: State, id: Str, places: [List<Place>], release: Stamp) -> Li
   questions = state.paper_of(id).question_ids()
   withdrawals = questions.filter_map(question => state.withdrawals.get(question))
   on_paper = withdrawals + correction_stamps(places)
+  prove every stamp: Stamp {
+    if are_places_of(places, state, id) {
+      has_correction(places, stamp) == corrected_in(state, id, stamp)
+    }
+  } by {
+    places_have_the_corrections(places, state, id, stamp)
+  }
+
   later = on_paper.filter(stamp => stamp.revisions > release.revisions)
   in_order = later.sorted_by(stamp => stamp.revisions)
   prove every stamp: Stamp {
@@ -73,6 +81,8 @@ fn stamps_of(state: State, id: Str, places: [List<Place>], release: Stamp) -> Li
 }
 
 fn correction_stamps(places: [List<Place>]) -> List<Stamp> {
+  claim every stamp: Stamp { result.has(stamp) == has_correction(places, stamp) }
+
   places.flat_map(section => section.flat_map(place => place.corrections.map(it => it.stamp)))
 }
 
@@ -169,6 +179,19 @@ spec fn is_place_of(place: Place, state: State, id: Str, section: Int, at: Int) 
     and if place.withdrawal is some(number) {
       number == (state.withdrawals.row(item.question)?.revisions else 0)
     }
+}
+
+spec fn has_correction(places: [List<Place>], stamp: Stamp) -> Bool {
+  any section in 0..places.size {
+    any at in 0..places[section].size {
+      places[section][at].corrections.any(it => it.stamp == stamp)
+    }
+  }
+}
+
+proof fn places_have_the_corrections(places: [List<Place>], state: State, id: Str, stamp: Stamp) {
+  require are_places_of(places, state, id)
+  claim has_correction(places, stamp) == corrected_in(state, id, stamp)
 }
 
 proof fn places_add_up(places: [List<Place>], state: State, id: Str, revisions: Size) {

@@ -1,16 +1,18 @@
 // Proves that no change takes back a released pass, or alters how a released result once stood.
 // `State.rules` shows that every change meets these lemmas' conditions. Nothing here runs.
-import ./release { Stamp }
+import ./release { Correction, Stamp }
 import ./result_terms {
-  has_passed, is_a_pass, is_in_history, meets_now, met_then, tallies_now, tallies_then, tally_then,
+  affecting, corrections_at, corrections_to, scored, was_right, has_passed, is_a_pass,
+  is_in_history, meets_now, met_then, tallies_now, tallies_then, tally_then,
 }
-import ./scores { points_earned, points_possible, section_count }
+import ./scores { chosen, points_earned, points_possible, section_count }
 import ./state { State }
 
 // A new server starts with this, and every change keeps it true.
 pub spec fn are_results_in_order(state: State) -> Bool {
   state.has_a_paper_for_each_start()
     and has_no_future_stamp(state)
+    and has_no_future_correction(state)
     and has_no_open_release(state)
     and knows_its_questions(state)
 }
@@ -19,6 +21,14 @@ pub spec fn has_no_future_stamp(state: State) -> Bool {
   every question: Text {
     if state.withdrawals.row(question) is some(stamp) {
       stamp.revisions <= state.revisions() and state.questions.row(question)?.status == :withdrawn
+    }
+  }
+}
+
+pub spec fn has_no_future_correction(state: State) -> Bool {
+  every question: Text {
+    every correction in corrections_to(state, question) {
+      correction.stamp.revisions <= state.revisions()
     }
   }
 }
@@ -44,12 +54,13 @@ pub spec fn knows_its_questions(state: State) -> Bool {
 
 // ## What the rules let a change do
 
-// It may add questions, and withdraw them under stamps that come after all the earlier ones.
-pub spec fn only_withdraws(before: State, after: State) -> Bool {
+// It may add questions, and withdraw them or correct their keys under stamps that come after all
+// the earlier ones.
+pub spec fn only_revises(before: State, after: State) -> Bool {
   before.revisions() <= after.revisions() and every id: Text {
     if before.questions.row(id) is some(was) {
       after.questions.row(id) is some(now)
-        and now.content == was.content
+        and records_its_key(before, after, id, was.content.correct, now.content.correct)
         and if was.status is :withdrawn {
           now.status is :withdrawn and after.withdrawals.row(id) == before.withdrawals.row(id)
         } else {
@@ -58,6 +69,16 @@ pub spec fn only_withdraws(before: State, after: State) -> Bool {
         }
     }
   }
+}
+
+spec fn records_its_key(before: State, after: State, id: Str, from: Size, to: Size) -> Bool {
+  (earlier, later) = (corrections_to(before, id), corrections_to(after, id))
+  if from == to { return later == earlier }
+  later.last() is some(last)
+    and later == earlier + [last]
+    and last.from == from
+    and last.to == to
+    and last.stamp.revisions > before.revisions()
 }
 
 pub spec fn keeps_released_papers(before: State, after: State) -> Bool {
@@ -103,13 +124,13 @@ spec fn stands(before: State, after: State, exam: Str, id: Str) -> Bool {
 
 pub proof fn results_stand(before: State, after: State) {
   claim if are_results_in_order(before)
-      and only_withdraws(before, after)
+      and only_revises(before, after)
       and keeps_released_papers(before, after) {
     takes_nothing_back(before, after)
   }
 
   if not (are_results_in_order(before)
-      and only_withdraws(before, after)
+      and only_revises(before, after)
       and keeps_released_papers(before, after)) {
     return
   }
@@ -125,7 +146,7 @@ pub proof fn results_stand(before: State, after: State) {
 
 proof fn one_result_stands(before: State, after: State, exam: Str, id: Str) {
   require are_results_in_order(before), before.releases.row((exam, id)) is not none
-  require only_withdraws(before, after), keeps_paper(before, after, exam, id)
+  require only_revises(before, after), keeps_paper(before, after, exam, id)
   claim stands(before, after, exam, id)
 
   prove every stamp: Stamp {
@@ -145,16 +166,65 @@ proof fn one_result_stands(before: State, after: State, exam: Str, id: Str) {
 
 proof fn the_past_is_fixed(before: State, after: State, exam: Str, id: Str, revisions: Int) {
   require knows_its_questions(before), revisions <= before.revisions()
-  require only_withdraws(before, after), keeps_paper(before, after, exam, id)
+  require only_revises(before, after), keeps_paper(before, after, exam, id)
   claim tallies_then(after, id, revisions) == tallies_then(before, id, revisions)
+
+  prove every section in 0..section_count(before, id) {
+    every place in 0..before.items_of(id, section).size {
+      scored(after, id, section, place, revisions) == scored(before, id, section, place, revisions)
+    }
+  } by {
+    a_place_keeps_its_past(before, after, exam, id, section, place, revisions)
+  }
 
   prove every section in 0..section_count(before, id) {
     tally_then(after, id, section, revisions) == tally_then(before, id, section, revisions)
   }
 }
 
+proof fn a_place_keeps_its_past(
+  before: State,
+  after: State,
+  exam: Str,
+  id: Str,
+  section: Int,
+  place: Int,
+  revisions: Int,
+) {
+  require knows_its_questions(before), revisions <= before.revisions()
+  require only_revises(before, after), keeps_paper(before, after, exam, id)
+  claim scored(after, id, section, place, revisions)
+    == scored(before, id, section, place, revisions)
+  claim every correction in corrections_at(before, id, section, place) {
+    corrections_at(after, id, section, place).has(correction)
+  }
+
+  item = before.items_of(id, section).get(place) else return
+  choice = chosen(before, id, section, place)
+  prove chosen(after, id, section, place) == choice
+  was = before.questions.row(item.question) else return
+  now = after.questions.row(item.question) else return
+  if was.content.correct == now.content.correct { return }
+  last = corrections_to(after, item.question).last() else return
+  a_correction_keeps_the_past(corrections_to(before, item.question), last, choice, revisions)
+}
+
+proof fn a_correction_keeps_the_past(
+  earlier: [Correction],
+  last: Correction,
+  choice: Int?,
+  revisions: Int,
+) {
+  require last.stamp.revisions > revisions
+  claim was_right(choice, last.to, affecting(earlier + [last], choice), revisions)
+    == was_right(choice, last.from, affecting(earlier, choice), revisions)
+  claim every correction in affecting(earlier, choice) {
+    affecting(earlier + [last], choice).has(correction)
+  }
+}
+
 proof fn the_present_is_the_latest(state: State, id: Str) {
-  require has_no_future_stamp(state)
+  require has_no_future_stamp(state), has_no_future_correction(state)
   claim tallies_now(state, id) == tallies_then(state, id, state.revisions())
 
   prove every section in 0..section_count(state, id) {
@@ -164,7 +234,7 @@ proof fn the_present_is_the_latest(state: State, id: Str) {
   }
 }
 
-// A score changes only at a withdrawal from its paper, so no pass falls between two entries.
+// A score changes only at a revision that's in its history, so no pass falls between two entries.
 proof fn a_pass_is_in_the_history(state: State, exam: Str, id: Str, revisions: Int) {
   require state.releases.row((exam, id)) is some(it) and it.revisions <= revisions
   require met_then(state, exam, id, revisions)
@@ -200,6 +270,21 @@ proof fn no_entry_no_change(state: State, exam: Str, id: Str, revisions: Int) {
       if state.withdrawals.row(item.question) is some(stamp) {
         stamp.revisions != revisions or is_in_history(state, exam, id, stamp)
       }
+    }
+  }
+
+  prove every section in 0..section_count(state, id) {
+    every place in 0..state.items_of(id, section).size {
+      scored(state, id, section, place, revisions)
+        == scored(state, id, section, place, revisions - 1)
+    }
+  } by {
+    prove every correction in corrections_at(state, id, section, place) {
+      is_in_history(state, exam, id, correction.stamp) or correction.stamp.revisions != revisions
+    }
+
+    prove every correction in corrections_at(state, id, section, place) {
+      correction.stamp.revisions != revisions
     }
   }
 

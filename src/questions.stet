@@ -87,6 +87,33 @@ fn set_key(examiner: Examiner, request: Request, id: Str, new: NewKey) -> Respon
 // Every other write waits for this, so it marks no paper. Scores follow as they're read, and the
 // record of the old key is what keeps a released result's past as it was.
 fn correct_key(edit state: State, tx: Tx, id: Str, correct: Size) {
+  claim succeeds
+    == (tx.role >= 2
+      and (old state).questions.row(id) is some(was)
+      and was.status is not :withdrawn
+      and correct < was.content.choices.size)
+  claim if succeeds {
+    (old state).questions.row(id) is some(was)
+      and state.questions.row(id) is some(now)
+      and now.content.correct == correct
+      and now.content.is_worded_like(was.content)
+      and now.status == was.status
+      and now.gives_away == was.gives_away
+  }
+
+  claim if fails or (old state).questions.row(id)?.content.correct == correct {
+    identical(state, old state)
+  }
+
+  // No other question changes, and nobody's paper, answers or clocks.
+  claim state.questions.differs_only_at((old state).questions, id)
+  claim identical(state, State {
+    ..old state,
+    questions: state.questions,
+    corrections: state.corrections,
+    correction_count: state.correction_count,
+  })
+
   access.check_is_examiner(tx)
   var question = error.found(state.questions.get(id))
   check_key(correct, question.content.choices)

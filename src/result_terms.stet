@@ -58,8 +58,14 @@ pub spec fn scored(state: State, id: Str, section: Int, place: Int, revisions: I
 // The corrections that gave or took this place's point, oldest first.
 pub spec fn corrections_at(state: State, id: Str, section: Int, place: Int) -> [Correction] {
   item = state.items_of(id, section).get(place) else return []
-  corrections = state.corrections.row(item.question) else return []
-  choice = chosen(state, id, section, place)
+  affecting(corrections_to(state, item.question), chosen(state, id, section, place))
+}
+
+pub spec fn corrections_to(state: State, question: Str) -> [Correction] {
+  if state.corrections.row(question) is some(corrections) { corrections } else { [] }
+}
+
+pub spec fn affecting(corrections: [Correction], choice: Int?) -> [Correction] {
   corrections.filter(it => choice == it.from or choice == it.to)
 }
 

@@ -428,7 +428,7 @@ pub State is saved_state.Stored {
       proved require if before.has_no_overlap(tx.now) { after.has_no_overlap(tx.now) }
 
       proved require if are_results_in_order(before) {
-        pass_for_good.only_withdraws(before, after)
+        pass_for_good.only_revises(before, after)
           and pass_for_good.keeps_released_papers(before, after)
       }
 

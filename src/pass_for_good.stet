@@ -261,12 +261,6 @@ proof fn no_entry_no_change(state: State, exam: Str, id: Str, revisions: Int) {
 
   prove every section in 0..section_count(state, id) {
     every item in state.items_of(id, section) {
-      state.papers.row(id) is some(paper) and paper.asks(item.question)
-    }
-  }
-
-  prove every section in 0..section_count(state, id) {
-    every item in state.items_of(id, section) {
       if state.withdrawals.row(item.question) is some(stamp) {
         stamp.revisions != revisions or is_in_history(state, exam, id, stamp)
       }
@@ -281,10 +275,6 @@ proof fn no_entry_no_change(state: State, exam: Str, id: Str, revisions: Int) {
   } by {
     prove every correction in corrections_at(state, id, section, place) {
       is_in_history(state, exam, id, correction.stamp) or correction.stamp.revisions != revisions
-    }
-
-    prove every correction in corrections_at(state, id, section, place) {
-      correction.stamp.revisions != revisions
     }
   }
 

@@ -45,6 +45,7 @@ call $ann GET /sittings/$sitting/result
 - **An answer is timed when it's saved, with no grace period.** On a busy server or a slow disk, one that's sent in the last second or so can be refused as late.
 - **A result's totals can give an answer away.** A very short section, or a lone answer in a section, can tell a candidate whether that answer was right, and they can pass it on or use it in a retake.
 - **A release can't be undone.** Check the pass mark and place any holds first. The mark is then fixed, and a pass is never taken back.
+- **Check a corrected key before you send it.** A released result that it turns into a pass stays one, even if the key is put back at once.
 - **An examiner sees every score,** including their own if they sat the exam before they were promoted.
 
 ## Routes
@@ -73,6 +74,7 @@ do all that the earlier ones may. Sections, questions on a paper and choices are
 | Examiner | `GET /questions`, `GET /questions/:id` | The bank |
 | | `GET /exams/:id/scores` | `points`, `out_of`, `percent`, `passed`, `pass_kept` and `release` for each finished sitting |
 | | `GET /sittings/:id/score` | The same by section, and each question's outcome |
+| | `PUT /questions/:id/key` | Sets `correct`, by the bank's order, and so marks every paper anew. A withdrawn question gets 409 `withdrawn` |
 | | `POST /questions/:id/withdraw` | Takes a question out of every score and off new papers, for good |
 | | `PUT /exams/:id/pass-mark` | Sets `percent`, 1 to 100, and optionally `sections`, a minimum of 0 to 100 for each |
 | | `POST /exams/:id/release` | Releases every finished sitting that isn't held, and counts the `released`, `held` and `unfinished` |
@@ -100,11 +102,13 @@ and its `release` is `pending`, `held` or `released`.
 
 Until its release, a result gets 409 `not_released`. Then it has `points`, `out_of`, `percent`,
 `passed`, `pass_kept`, `pass_mark`, the totals of its `sections`, and a `history` with an entry for
-the release and for each later withdrawal from that paper. The numbers follow every withdrawal, so a
-fail can become a pass. A released pass stays one, and `pass_kept` is true while it doesn't meet the mark.
+the release, for each later withdrawal from that paper, and for each later correction of a key that
+changed its points. The numbers follow every withdrawal and correction, so a fail can become a pass.
+A released pass stays one, and `pass_kept` is true while it doesn't meet the mark.
 
-Earlier data opens with no pass marks and nothing released. An earlier version won't open data that
-has a pass mark, a hold or a withdrawal from this one.
+Earlier data opens, and its keys can be corrected. If it's from before pass marks, it has none, and
+nothing is released. An earlier version won't open data that this one has written to, even if no key
+was corrected, so take a backup before you upgrade.
 
 ## What's proved, and what's tested
 
@@ -117,6 +121,7 @@ They're about accounts, so they don't stop a member of staff who also joins as a
 - A sitting never starts while another of its candidate's is under way. So nobody has two under way, unless they already did in data from an earlier version, or the machine's clock is set back.
 - A sitting has a paper exactly when it has started.
 - A saved paper, an exam and a question's wording never change, and a withdrawal is never undone.
+- Only an examiner changes a question's key, and never once it's withdrawn. Each change is recorded for good, with the old key and the new.
 - An answer is saved, changed or cleared only by its candidate, while its section is open and not paused. It's always a choice that's on their paper.
 - A section that has run out is never given time again.
 - Nobody but a proctor adds time, pauses or resumes, and not in their own sitting. Time is added to one section at a time, in whole minutes, up to 1,440.
@@ -125,7 +130,7 @@ They're about accounts, so they don't stop a member of staff who also joins as a
 - Only an examiner sets a pass mark, and it never changes once one of that exam's results is released.
 - Only staff hold a sitting, after its start and before its release, and only an examiner lifts a hold. Nobody does either to their own.
 - Only an examiner releases a result, and only of a finished sitting that has a pass mark and isn't held. A release is never undone.
-- A released result that's a pass stays a pass. Each release or withdrawal in its history stays there, with the same time and scores (src/pass_for_good.stet).
+- A released result that's a pass stays a pass. Each release, withdrawal or correction in its history stays there, with the same time and scores (src/pass_for_good.stet).
 
 **Checked as each change is saved,** which is refused if the check fails:
 - A new paper. The check is proved to pass just those papers that match the plan exactly in every section, use only active questions, repeat none, have no marked pair, and offer each of a question's choices once.
@@ -142,9 +147,10 @@ from an empty store on. Nothing rereads older rows.
 - A refused start changes nothing, and nor does starting again. A first start gets 409 `another_sitting` exactly when another is under way. Otherwise it's accepted or gets 409 `no_paper`, and it's accepted if the search found a paper that's still allowed. Its clock then runs from that moment (src/candidates.stet).
 - `GET /sittings` and `GET /sittings/:id` show a candidate only their own sittings, with the true time left (src/candidates.stet).
 - That time is what was saved less what has run, one section or break after another. A section has all its time until it opens, and saving the clocks doesn't change it (src/timer.stet).
-- A score takes each question of that sitting's paper once, with that sitting's answer. It counts the right answers to questions that aren't withdrawn, out of all that aren't withdrawn. A sitting has a score exactly when it has finished, and an exam's list has only its own sittings (src/scores.stet).
-- Each `percent` is rounded down from those numbers. A score has `passed` true exactly when the paper meets the mark now, or met it at its release or at a later withdrawal. `pass_kept` is true exactly when it has passed and doesn't meet the mark now, and `release` is as it was saved (src/scores.stet).
-- A result is shown exactly when it's released and the caller is its candidate or an examiner. Until then, they get one refusal, whatever the reason. Its totals and its pass are those of the examiner's score (src/results.stet). Its history has the release and every later withdrawal from that paper, in order, and no others, each with the totals and the pass as they then stood (src/history.stet).
+- A key is accepted exactly when an examiner sends one of the choices of a question that isn't withdrawn. The question then has that key, and is otherwise the same. No other question changes, and nobody's paper, answers or clocks. A refused key, or the one that it already has, changes nothing (src/questions.stet).
+- A score takes each question of that sitting's paper once, with that sitting's answer. It counts the answers that are the choice that the key now names, wherever that stood on the paper, to questions that aren't withdrawn, out of all that aren't withdrawn. A sitting has a score exactly when it has finished, and an exam's list has only its own sittings (src/scores.stet).
+- Each `percent` is rounded down from those numbers. A score has `passed` true exactly when the paper meets the mark now, or met it at its release or at a later withdrawal or correction. `pass_kept` is true exactly when it has passed and doesn't meet the mark now, and `release` is as it was saved (src/scores.stet).
+- A result is shown exactly when it's released and the caller is its candidate or an examiner. Until then, they get one refusal, whatever the reason. Its totals and its pass are those of the examiner's score (src/results.stet). Its history has the release, every later withdrawal from that paper and every later correction to or from a choice that was picked on it, in order, and no others, each with the totals and the pass as they then stood (src/history.stet).
 - No reply or refusal to a candidate or a proctor depends on the bank, the papers, the answers or the holds, except for the words and answers in the candidate's own open section, and their own released result. So no other depends on a score, on the right answers, or on a section that isn't open (src/privacy.stet). Nor does any tell whose results are released, except that a proctor's hold of another's is refused. A start also tells whether a paper was drawn, and no more: its `no_paper` is the same for every bank and plan. This leaves out booking, the account routes, the spare paper that's kept with an exam, how long a reply takes, and any new route until it's listed there.
 
 The handlers for src/clocks.stet, src/answering.stet, scores and results are proved to pass on the
@@ -157,10 +163,11 @@ it unchanged. The rest of each handler, including the time that it passes, is on
 - That data from an earlier version opens with two sittings under way for one candidate, and that both carry on.
 - That the search finds a paper when there is one (against trying every subset, on small banks), so that a booking or a first start is accepted, and the shuffling.
 - That a question, a mark, a plan, a booking, a withdrawal, a pass mark and a hold are saved as they were asked for, or get the right refusal.
+- Which refusal a key gets, and that the reply to one that's accepted shows the question.
 - That a release takes every sitting that's due, and counts them rightly, and that a history has no entry twice. Results are compared with a plain model, over generated steps.
 - That a released result doesn't tell which questions its points came from, beyond what its totals give away. Two whole servers are compared.
-- That data from before pass marks opens, and that its withdrawals come before every release.
-- That releasing 2,000 papers of 60 questions, and then withdrawing one that they share, delays no live answer by over a second.
+- That data from before pass marks opens, that its withdrawals come before every release, and that its keys can be corrected.
+- That releasing 2,000 papers of 60 questions, and then correcting or withdrawing one that they share, delays no live answer by over a second.
 - The `status` and `section` that are shown for a sitting that hasn't finished.
 - That the pages of a list leave nothing out, and repeat nothing.
 - Which roles may book and list an exam's sittings, and use the routes for the bank, exams, scores and members.

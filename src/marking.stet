@@ -1,5 +1,5 @@
 // Works out scores. None is stored: each comes from the answers and the bank as they are when it's
-// asked for, so a withdrawal reaches every score at once.
+// asked for, so a withdrawal or a corrected key reaches every score at once.
 import json { Json }
 import ./bank { Bank }
 import ./paper { Item }

@@ -2,8 +2,8 @@
 // `State.rules` shows that every change meets these lemmas' conditions. Nothing here runs.
 import ./release { Correction, Stamp }
 import ./result_terms {
-  affecting, corrections_at, corrections_to, scored, was_right, has_passed, is_a_pass,
-  is_in_history, meets_now, met_then, tallies_now, tallies_then, tally_then,
+  affecting, corrections_at, corrections_to, has_passed, is_a_pass, is_in_history, meets_now,
+  met_then, scored, tallies_now, tallies_then, tally_then, was_right,
 }
 import ./scores { chosen, points_earned, points_possible, section_count }
 import ./state { State }

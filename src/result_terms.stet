@@ -69,7 +69,8 @@ pub spec fn affecting(corrections: [Correction], choice: Int?) -> [Correction] {
   corrections.filter(it => choice == it.from or choice == it.to)
 }
 
-// An answer stood as the next of those found it, or as it does now if there has been none since.
+// An answer was right if it's the key that the next correction to affect it replaced. If there has
+// been none since, it stood as it does now.
 pub spec fn was_right(choice: Int?, key: Int, corrections: [Correction], revisions: Int) -> Bool {
   next = corrections.first_where(it => it.stamp.revisions > revisions) else return choice == key
   choice == next.from

@@ -96,9 +96,10 @@ that exam again, which gives the detailed refusal.
 ### Results
 
 A `percent` is rounded down, and is null if no question counts. A paper meets the mark if it reaches
-the mark's `percent`, and each section reaches its minimum. A section whose `percent` is null is
-excused, but a paper like that doesn't meet the mark. A score's `passed` is null without a pass mark,
-and its `release` is `pending`, `held` or `released`.
+the mark's `percent`, and each section reaches its minimum. A section in which no question
+counts is excused from its minimum. If no question on the whole paper counts, it doesn't meet the
+mark. A score's `passed` is null without a pass mark, and its `release` is `pending`, `held` or
+`released`.
 
 Until its release, a result gets 409 `not_released`. Then it has `points`, `out_of`, `percent`,
 `passed`, `pass_kept`, `pass_mark`, the totals of its `sections`, and a `history` with an entry for
@@ -112,16 +113,19 @@ was corrected, so take a backup before you upgrade.
 
 ## What's proved, and what's tested
 
-The proofs trust the server library, its store, its sign-in and the machine's clock. They say nothing
-of a request that panics, which saves nothing. Reading a request and writing a reply's JSON are only tested.
-They're about accounts, so they don't stop a member of staff who also joins as a candidate.
+What a role may do, the roles above it may do too. These limits apply to all of the proofs:
+- They trust the server library, its store, its sign-in and the machine's clock.
+- They're about accounts, so they don't stop a member of staff who also joins as a candidate.
+- A change is timed when its turn comes to be saved, and not when it's sent or arrives.
+- A request that they call accepted can still fail, as when the disk is full or the server is too busy. They say nothing of a request that panics, which saves nothing.
+- They take it that data from an earlier version kept the same rules. It isn't checked when it's opened.
 
 **Proved of every route and job,** including any that's added later (src/state.stet):
 - A new sitting is waiting, with just its plan's times. Only its candidate starts it, and only once.
 - A sitting never starts while another of its candidate's is under way. So nobody has two under way, unless they already did in data from an earlier version, or the machine's clock is set back.
 - A sitting has a paper exactly when it has started.
 - A saved paper, an exam and a question's wording never change, and a withdrawal is never undone.
-- Only an examiner changes a question's key, and never once it's withdrawn. Each change is recorded for good, with the old key and the new.
+- Only an examiner changes a question's key, and never once it's withdrawn. Each change is recorded for good, with the old key and the new, though no route shows that record.
 - An answer is saved, changed or cleared only by its candidate, while its section is open and not paused. It's always a choice that's on their paper.
 - A section that has run out is never given time again.
 - Nobody but a proctor adds time, pauses or resumes, and not in their own sitting. Time is added to one section at a time, in whole minutes, up to 1,440.
@@ -133,35 +137,45 @@ They're about accounts, so they don't stop a member of staff who also joins as a
 - A released result that's a pass stays a pass. Each release, withdrawal or correction in its history stays there, with the same time and scores (src/pass_for_good.stet).
 
 **Checked as each change is saved,** which is refused if the check fails:
-- A new paper. The check is proved to pass just those papers that match the plan exactly in every section, use only active questions, repeat none, have no marked pair, and offer each of a question's choices once.
-- A new mark. The search for a saved paper that has both questions is proved to find one exactly when there is one.
-- That a mark is on both of its questions, and the size of the bank. These two checks are only tested.
+- A new paper matches the plan exactly in every section, uses only active questions, repeats none, has no two that are marked as giving each other away, and offers each of a question's choices once. The check is proved to pass just those papers. That a paper is found at all isn't proved.
+- No saved paper has both questions of a new giveaway mark. This check is proved too, and so is what follows from the two: no paper ever has a marked pair. A pair whose mark was refused can still share a paper.
+- A giveaway mark is on both of its questions, and the bank is within its size limit. These two checks are only tested.
 
-It's proved that the first two are enough: after any change that passes them, no paper has a marked
-pair. That, a sitting's having a paper, and a result's keeping its pass and its history are proved
-from an empty store on. Nothing rereads older rows.
+**Proved of today's routes.** Each proof is of the function that does the route's work. Reading the
+request, telling that function the caller and the time, and writing the reply's JSON are only tested.
+For clock changes, sections, answers, scores and results, it's also proved that the function gets the
+request's own ids, minutes and choice, and that a section, score or result is sent as it was worked out.
 
-**Proved of today's routes,** each of the function that does the route's work:
-- A grant adds exactly the minutes asked for, to the section named, and moves no other clock. Ending a section or a break early moves no other clock either. Each of these, a pause and a resume is accepted exactly when it's allowed (src/clocks.stet).
-- A section is shown exactly when it's open to the caller, with that paper's questions and choices in that paper's order. A valid answer that comes in time is accepted, and saved as it was given (src/answering.stet).
-- A refused start changes nothing, and nor does starting again. A first start gets 409 `another_sitting` exactly when another is under way. Otherwise it's accepted or gets 409 `no_paper`, and it's accepted if the search found a paper that's still allowed. Its clock then runs from that moment (src/candidates.stet).
-- `GET /sittings` and `GET /sittings/:id` show a candidate only their own sittings, with the true time left (src/candidates.stet).
-- That time is what was saved less what has run, one section or break after another. A section has all its time until it opens, and saving the clocks doesn't change it (src/timer.stet).
-- A key is accepted exactly when an examiner sends one of the choices of a question that isn't withdrawn. The question then has that key, and is otherwise the same. No other question changes, and nobody's paper, answers or clocks. A refused key, or the one that it already has, changes nothing (src/questions.stet).
-- A score takes each question of that sitting's paper once, with that sitting's answer. It counts the answers that are the choice that the key now names, wherever that stood on the paper, to questions that aren't withdrawn, out of all that aren't withdrawn. A sitting has a score exactly when it has finished, and an exam's list has only its own sittings (src/scores.stet).
-- Each `percent` is rounded down from those numbers. A score has `passed` true exactly when the paper meets the mark now, or met it at its release or at a later withdrawal or correction. `pass_kept` is true exactly when it has passed and doesn't meet the mark now, and `release` is as it was saved (src/scores.stet).
-- A result is shown exactly when it's released and the caller is its candidate or an examiner. Until then, they get one refusal, whatever the reason. Its totals and its pass are those of the examiner's score (src/results.stet). Its history has the release, every later withdrawal from that paper and every later correction to or from a choice that was picked on it, in order, and no others, each with the totals and the pass as they then stood (src/history.stet).
-- No reply or refusal to a candidate or a proctor depends on the bank, the papers, the answers or the holds, except for the words and answers in the candidate's own open section, and their own released result. So no other depends on a score, on the right answers, or on a section that isn't open (src/privacy.stet). Nor does any tell whose results are released, except that a proctor's hold of another's is refused. A start also tells whether a paper was drawn, and no more: its `no_paper` is the same for every bank and plan. This leaves out booking, the account routes, the spare paper that's kept with an exam, how long a reply takes, and any new route until it's listed there.
+Sitting an exam (src/candidates.stet, src/answering.stet, src/clocks.stet, src/timer.stet):
+- A first start gets 409 `another_sitting` exactly when another of the candidate's is under way. Otherwise it's accepted or gets 409 `no_paper`. It's accepted if the search found a paper that's still allowed, and its clock runs from that moment.
+- A refused start changes nothing, and nor does starting again.
+- `GET /sittings` and `GET /sittings/:id` show a candidate only their own sittings, with the true time left.
+- Sections and breaks run down one after another, and each has all its time until it opens. Saving the clocks doesn't change the time left.
+- A section is shown exactly when it's open to the caller, with their paper's questions and choices in their paper's order.
+- An answer that's one of the question's choices is accepted while its section is open, and saved as it was given.
+- A grant adds exactly the minutes asked for, to the section named. Neither a grant nor ending a section or a break early moves any other clock.
+- A grant, an early end, a pause and a resume are each accepted exactly when they're allowed.
 
-The handlers for src/clocks.stet, src/answering.stet, scores and results are proved to pass on the
-request's own ids, minutes and choice, and those that show a section, scores or a result to return
-it unchanged. The rest of each handler, including the time that it passes, is only tested.
+Keys, scores and results (src/questions.stet, src/scores.stet, src/results.stet, src/history.stet):
+- A key is accepted exactly when an examiner sends one of the choices of a question that isn't withdrawn. The question then has that key, and is otherwise the same. No other question changes, and nobody's paper, answers or clocks. A refused key, or the one that it already has, changes nothing.
+- A sitting has a score exactly when it has finished. An exam's list of scores has only its own sittings.
+- An answer earns a point just when it's the choice that the key now names, wherever that stood on the paper. A withdrawn question is left out of both `points` and `out_of`, and every other counts once. Each `percent` is rounded down.
+- `passed` is true exactly when the paper meets the pass mark now, or has met it at any time since its release. `pass_kept` is true exactly when it has passed and doesn't meet the mark now. `release` is as it was saved.
+- A result is shown exactly when it's released and the caller is its candidate or an examiner. Until its release, they get the same refusal whatever the reason. Its totals and its pass are those of the examiner's score.
+- Its history has the release, and each later withdrawal from that paper or correction to or from a choice that was picked on it. It has no others. They're in order, each with the totals and the pass as they then stood.
+
+What a reply gives away (src/privacy.stet):
+- A candidate is told the questions and their own answers in their open section, and their own released result. Beyond that, no reply or refusal to a candidate or a proctor tells anything of the bank, the right answers, a paper, an answer, a score, a hold or a release.
+- There are two exceptions. A start tells whether a paper was drawn, though its `no_paper` is the same for every bank and plan. A proctor who tries to hold another's sitting learns whether its result is released.
+- This is proved only of the routes that are meant for candidates and proctors, and not of booking or the account routes. That they can't use the routes for the bank and for scores is only tested. A new route isn't covered until it's listed in src/privacy.stet.
+- It doesn't cover how long a reply takes, or the spare paper that's kept with an exam for when the search fails. Nor does it rule out a reply that tells the order in which the author typed an open question's choices, which matters if the right one is usually first. No reply has that order or the spare paper today.
 
 **Only tested:**
 - That booking tells nothing of the right answers, or of the wording of a section that isn't open. Two whole servers that differ in one of those are compared, on every route. A refusal to book does tell the proctor that the bank can't meet the plan, and by how much.
 - The wording of `no_paper`, and that it has no `field`.
 - That data from an earlier version opens with two sittings under way for one candidate, and that both carry on.
-- That the search finds a paper when there is one (against trying every subset, on small banks), so that a booking or a first start is accepted, and the shuffling.
+- That the search finds a paper when there is one, on banks of up to 12 questions and a few larger examples. It can miss one even in a bank of a few dozen with questions to spare (REVIEWS.md). Adding the exam, a booking or a start can then be refused, or many candidates get the same questions.
+- That questions and choices are shuffled.
 - That a question, a mark, a plan, a booking, a withdrawal, a pass mark and a hold are saved as they were asked for, or get the right refusal.
 - Which refusal a key gets, and that the reply to one that's accepted shows the question.
 - That a release takes every sitting that's due, and counts them rightly, and that a history has no entry twice. Results are compared with a plain model, over generated steps.

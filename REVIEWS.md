@@ -68,3 +68,84 @@ All of it was over HTTP, on the built server, and none of it showed a fault.
   paper at once in 4 s. Releasing 50,000 results took under 0.2 s.
 
 I didn't move the machine's clock, or fill its disk.
+
+## 2027-01-07, second review, of 8f8838b
+
+The code is the same as in the review above, so I looked where that didn't. Two bugs, both in drawing
+papers, and both need a large bank to do real harm. I saw no wrong score, leak, panic or lost data.
+
+### Bug 1: one candidate's repeated start holds up everyone's start and every booking
+
+1. Add 50,000 questions of one topic and difficulty, in pairs that give each other away, as
+   test/hall.stet does. Add an exam that needs 60, and book Ann and Bob.
+2. Ann, who hasn't started, opens 2,000 connections, and then sends her start on all of them at once.
+3. A second later, Bob starts, and a proctor books Cy.
+
+**Right answer:** Bob and the proctor are answered within a second or so. Ann's sitting began within
+0.1 s, README.md calls a start safe to repeat, and only three requests here have a paper to find.
+
+**What it did:** Bob and the proctor each waited 22 s. On the bank of bug 2, with about 47,000 questions
+active, a start that takes 0.3 s alone took **119 s**, and 13 s behind just 200 repeats. Any booked
+candidate can do this. Bob's clock didn't run while he waited, and answers weren't delayed.
+
+The review above says that such a flood held up nobody. I saw that too if Ann had already started, or if
+the bank had 5,000 questions or fewer and could meet her plan. If it can't, even a tiny bank is affected.
+Book her for 2 of 3 questions, and then mark all three pairs. Her 8,000 starts all got `no_paper`, and
+Bob's start of another exam waited 10 s. She can send them again as often as she likes.
+
+### Bug 2: the largest bank is refused the largest paper, with 50 times the questions that it needs
+
+Every question here has the same topic and difficulty.
+
+1. Add 25,000 questions with no marks, numbered from 0. Pick 100 different offsets below 25,000 at
+   random. Add 25,000 more, where the i-th gives away number (i + offset) mod 25,000 for each offset.
+2. Add an exam with one section that needs 500. Send it again if it's refused.
+3. Book 60 candidates, who start and finish.
+4. Book them again, withdraw a question from the commonest paper, and have each of them start.
+
+**Right answer:** every request succeeds. It's all within the limits, and any 500 of the first 25,000
+make a sound paper. NOTES.md allows a miss only "in a very tight bank".
+
+**What it did:** adding the exam got 409 `no_paper` 11 times in 40. In step 3, 10 candidates had the very
+same 500 questions. In step 4, 13 of the 60 starts got 409 `no_paper`. A plan for 450 was accepted 40
+times in 40, so this is only at the edge of the limits. It looks like the first review's bug, but here
+a question gives away at most 0.2% of the bank, so check a cure against both.
+
+### For the owner to decide
+
+I tried each of these, and none is in the list above.
+
+- **The order of two withdrawals decides who passes.** With five questions and a mark of 50, Ann had K1
+  and K2 right, and Bob K2 and K5. Both were released as fails. Withdrawing K1 and then K5 left Bob with
+  a pass for good, and Ann with a fail, though both have 1 of 3. The other order passed Ann and failed
+  Bob. That follows from rule 11, but README.md doesn't warn of it. Should several go in one step?
+- **A leaked admin password works for good.** After a restart with a new `ADMIN_PASSWORD`, the old one
+  still logged in and the new one got 401. A second admin got 403 on demoting the first, whose token
+  still read the bank. No member can change or reset a password. Neither README.md nor NOTES.md says so.
+- **A full disk or full memory refuses answers while the clocks run,** and `/healthz` stays 200. Answers
+  got 507. With memory full a proctor could pause, but not hold. With every disk write failing, not even
+  an admin could pause, and the section closed. Should health fail, or the clocks stop?
+- **A clock that's wrong for ten seconds can finish a sitting.** One minute into a sitting of 35, the
+  clock was set back an hour, a proctor granted 5 minutes, and the clock was put right. The sitting was
+  then finished. And while the clock is behind a section's start, its time left stands still.
+- **A release ignores its body.** `{"sittings":[…]}` with one id got 200, and released both finished
+  sittings for good. A key's route refuses a field that it doesn't know. Should this one?
+- **A retake can give away an earlier paper, and the other way round.** Marks hold only within a paper,
+  so one candidate got both questions of a marked pair in successive sittings of one exam.
+
+### What else I tried
+
+None of it showed a fault. The clock was moved only in simulated scenes. Disk faults were simulated there
+too, and injected into the built server's writes, so the store's reserve of disk space wasn't tried.
+
+- **Faults:** a full disk, failing syncs and full memory, each followed by recovery and a restart, or by
+  a restart alone for memory. The clock was set back and forward, and no closed section reopened.
+- **Upgrade:** data from just before corrections, with releases, a hold and a withdrawal. Results were the
+  same afterward, and later revisions came in order. The old build then refused the data, and left it whole.
+- **Input:** 34 odd names through joining, booking, roles and logging in; topics with NULs or that are
+  prefixes of each other; odd JSON for a key; huge section numbers; and README.md's example.
+- **A busy hall:** 399 started at once on the bank of bug 2 while 3,000 questions were retired. All got
+  200, within 45 s, and the slowest live answer took 1.3 s. 400 logged in at once in 1.2 s. 199 who hung up
+  while their starts were waiting were all started, and later draws still worked.
+- **The largest results:** 400 papers of 500 longest questions, after 1,500 corrections and 250
+  withdrawals. A page of 200 scores took 0.8 s, and all 400 read their results at once in 0.9 s.

@@ -1,10 +1,9 @@
 // Releases 2,000 papers of 60 questions, and then corrects one that they share and withdraws it,
 // while a candidate keeps answering. No answer may take over a second.
-import exec
 import json { Json }
 import tasks
 import web
-import ./built { Added, Exam, Need, Question, Section, signed_in, start }
+import ./built { add_exam, add_question, book, signed_in, start, stop }
 
 const paper_size = 60
 
@@ -16,27 +15,13 @@ data Counts is Json { released: Int, held: Int, unfinished: Int }
 data Entry is Json { out_of: Int }
 data Result is Json { out_of: Int, history: List<Entry> }
 
-fn add_question(admin: web.Client) -> Text {
-  question = Question {
-    topic: "knots",
-    difficulty: "hard",
-    prompt: "Which knot?",
-    choices: ["Bowline", "Reef knot"],
-    correct: 0,
-    gives_away: [],
-  }
-
-  admin.post_json<Added>("/questions", json.encode(question)).id
-}
-
 fn put(client: web.Client, path: Url, body: Text) {
   _ = client.request(path, web.Request { method: "PUT", body: :json(body) })
 }
 
 // Returns the sitting's id.
 fn book_and_start(admin: web.Client, exam: Str, name: Str, candidate: web.Client) -> Text {
-  booking = json.object().put("candidate", name).finish()
-  id = admin.post_json<Added>("/exams/{exam}/sittings", booking).id
+  id = book(admin, exam, name)
   _ = candidate.post("/sittings/{id}/start", :empty)
   id
 }
@@ -58,10 +43,8 @@ fn keep_answering(candidate: web.Client, id: Str) -> Duration {
 fn main() {
   server = start()
   admin = signed_in("admin", is_new: false)
-  questions = List.filled_by(paper_size, _ => add_question(admin))
-  needs: List<Need> = [Need { topic: "knots", difficulty: "hard", count: paper_size }]
-  plan = Exam { title: "Knots", sections: [Section { title: "All", minutes: 60, needs }] }
-  exam = admin.post_json<Added>("/exams", json.encode(plan)).id
+  questions = List.filled_by(paper_size, _ => add_question(admin, "knots"))
+  exam = add_exam(admin, [("knots", paper_size)])
   put(admin, "/exams/{exam}/pass-mark", `{"percent":50}`)
 
   candidates = tasks.map_index(seats, max_tasks: 2, at => signed_in("seat{at}", is_new: true))
@@ -115,5 +98,5 @@ fn main() {
     }
   }
 
-  if exec.stop(server, :term, 10s) is not :exited(0) { panic("the server didn't stop cleanly") }
+  stop(server)
 }

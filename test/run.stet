@@ -5,7 +5,7 @@ import exec
 import json { Json }
 import tasks
 import web
-import ./built { Added, Exam, Need, Question, Section, signed_in, start }
+import ./built { Added, Exam, Need, Question, Section, signed_in, start, stop }
 
 const paper_size = 500
 
@@ -97,5 +97,5 @@ fn main() {
     panic("a wrong result")
   }
 
-  if exec.stop(server, :term, 10s) is not :exited(0) { panic("the server didn't stop cleanly") }
+  stop(server)
 }

@@ -1,4 +1,5 @@
-// One candidate sends thousands of starts at once. Nobody else may wait over two seconds.
+// One candidate floods the server with starts. Whichever sittings they're for, and however they
+// end, nobody else may wait over two seconds.
 import json { Json }
 import tasks
 import web
@@ -14,26 +15,54 @@ fn send_start(candidate: web.Client, sitting: Str) -> Text {
   "409 {json.try_decode<Refusal>(reply.body.utf8_lossy())?.error else panic("it has no code")}"
 }
 
-// Ann sends `count` starts at once, shared among her sittings. Each has to get 429 or one of the
-// `answers`, and at least one has to get the first of those. A second later Bob starts the exam,
-// and Cy is booked for it.
-fn flood(hall: Hall, sittings: [Text], count: Int, answers: [Text], exam: Str) {
+// Ann opens that many connections at once, shared among her sittings, and keeps sending her start
+// on each for `lasting`. Each start has to get 429 or one of the `answers`, and at least one has to
+// get the first of those.
+data Flood {
+  name: Text,
+  sittings: List<Text>,
+  answers: List<Text>,
+  connections: Int = 500,
+  lasting: Duration = 2s,
+}
+
+fn Flood.send(self, ann: web.Client) {
+  began = Clock.monotonic()
+  replies = tasks
+    .map_index(@connections, at => {
+      var seen = Set<Text>()
+      while seen.is_empty() or Clock.monotonic() - began < @lasting {
+        seen.add(send_start(ann, @sittings[at % @sittings.size]))
+      }
+
+      seen.keys()
+    })
+    .flat_map(it => it)
+
+  if not replies.has(@answers[0]) or not replies.all(it => it == "429" or @answers.has(it)) {
+    panic("in {@name}, Ann got {Set.of(replies).keys()}")
+  }
+}
+
+// A second into the flood, Bob starts the exam and Cy is booked for it. Returns the longer wait.
+fn wait_behind(flood: Flood, hall: Hall, exam: Str) -> Duration {
   Hall { admin, ann, bob } = hall
   his = book(admin, exam, "bob")
-  (replies, (to_start, _), (to_book, cys)) = tasks.all(
-    () => tasks.map_index(count, at => send_start(ann, sittings[at % sittings.size])),
+  (_, (to_start, _), (to_book, cys)) = tasks.all(
+    () => flood.send(ann),
     () => a_second_later(() => send_start(bob, his)),
     () => a_second_later(() => book(admin, exam, "cy")),
   )
 
-  Console.print("behind {count} of {answers}, a start took {to_start} and a booking {to_book}")
-  if max(to_start, to_book) > 2s { panic("Ann held up the others") }
-  if not replies.has(answers[0]) or not replies.all(it => it == "429" or answers.has(it)) {
-    panic("Ann got {Set.of(replies).keys()}")
-  }
-
-  _ = bob.post("/sittings/{his}/sections/0/finish", :empty)  // This fails unless he has started.
+  Console.print("behind {flood.name}, a start took {to_start} and a booking {to_book}")
+  finish(bob, his)
   _ = admin.request("/sittings/{cys}", web.Request { method: "DELETE" })
+  max(to_start, to_book)
+}
+
+// This fails unless the sitting has started.
+fn finish(candidate: web.Client, sitting: Str) {
+  _ = candidate.post("/sittings/{sitting}/sections/0/finish", :empty)
 }
 
 // Returns how long the request took, and its result.
@@ -59,7 +88,7 @@ fn change_mark(admin: web.Client, method: Str, first: Str, second: Str) {
   _ = admin.request("/questions/{first}/gives-away/{second}", web.Request { method })
 }
 
-fn flood_a_tiny_bank() {
+fn flood_a_tiny_bank() -> Duration {
   server = start(data: "tiny")
   hall = open_hall()
   Hall { admin, ann, .. } = hall
@@ -68,32 +97,66 @@ fn flood_a_tiny_bank() {
   hers = book(admin, add_exam(admin, [("flags", 2)]), "ann")
   for at in 0..3 { change_mark(admin, "PUT", flags[at], flags[(at + 1) % 3]) }
 
-  flood(hall, [hers], 8_000, ["409 no_paper"], add_exam(admin, [("tides", 1)]))
+  burst = Flood {
+    name: "8,000 starts that find no paper",
+    sittings: [hers],
+    answers: ["409 no_paper"],
+    connections: 8_000,
+    lasting: 0s,
+  }
+
+  waited = wait_behind(burst, hall, add_exam(admin, [("tides", 1)]))
   change_mark(admin, "DELETE", flags[0], flags[1])
   if send_start(ann, hers) != "200" { panic("Ann was shut out") }
   stop(server)
+  waited
 }
 
-fn flood_the_largest_bank() {
+// After a burst, this tries each way that a start can end, and keeps up the flood.
+fn flood_the_largest_bank() -> List<Duration> {
   server = start(data: "largest")
   hall = open_hall()
   Hall { admin, ann, .. } = hall
-  _ = tasks.map_index(25_000, max_tasks: 64, _ => {
+  flags = List.filled_by(2, _ => add_question(admin, "flags"))
+  _ = tasks.map_index(24_999, max_tasks: 64, _ => {
     add_question(admin, "knots", [add_question(admin, "knots")])
   })
 
-  exam = add_exam(admin, [("knots", 60)])
+  unmeetable = book_exams(admin, [("knots", 60), ("flags", 2)])
+  change_mark(admin, "PUT", flags[0], flags[1])
+  (exam, others) = (add_exam(admin, [("knots", 60)]), book_exams(admin, [("knots", 60)]))
   hers = book(admin, exam, "ann")
-  flood(hall, [hers], 2_000, ["200"], exam)
-  _ = ann.post("/sittings/{hers}/sections/0/finish", :empty)
-
   (dee, dees) = (signed_in("dee", is_new: true), book(admin, exam, "dee"))
+
+  burst = Flood {
+    name: "2,000 first starts",
+    sittings: [hers],
+    answers: ["200"],
+    connections: 2_000,
+    lasting: 0s,
+  }
+
+  behind_burst = wait_behind(burst, hall, exam)
+  finish(ann, hers)
+  waits = [
+    Flood { name: "repeats of a start", sittings: [hers], answers: ["200"] },
+    Flood { name: "starts of another's sitting", sittings: [dees], answers: ["404"] },
+    Flood { name: "starts that find no paper", sittings: unmeetable, answers: ["409 no_paper"] },
+    Flood { name: "rival starts", sittings: others, answers: ["200", "409 another_sitting"] },
+  ].map(flood => wait_behind(flood, hall, exam))
+
   replies = tasks.map_index(10, _ => send_start(dee, dees))
   if replies.any(it => it != "200") { panic("Dee got {replies}") }
   stop(server)
+  waits + [behind_burst]
+}
+
+// Books Ann for 50 exams that have this plan.
+fn book_exams(admin: web.Client, counts: [(Str, Int)]) -> List<Text> {
+  tasks.map_index(50, _ => book(admin, add_exam(admin, counts), "ann"))
 }
 
 fn main() {
-  flood_a_tiny_bank()
-  flood_the_largest_bank()
+  waits = flood_the_largest_bank() + [flood_a_tiny_bank()]
+  if waits.any(it => it > 2s) { panic("Ann held up the others") }
 }

@@ -21,6 +21,7 @@
 14. A release is for good, and so is each entry in my result's history, and the pass mark that it was judged by.
 15. My result isn't released while it's held, before I've finished, or without a pass mark. Nobody holds their own sitting, or lifts its hold.
 16. Correcting a key changes nobody's paper, saved answers or time left.
+17. Another candidate's repeated starts never keep me from starting.
 
 ## Other rules that a user would notice
 - One server is one provider, with one bank. All of its staff serve every exam.
@@ -37,6 +38,7 @@
 - If no paper is found, adding the exam, booking and starting are refused, and no clock starts. Staff are told why. A candidate gets 409 `no_paper`, with one fixed message that says to ask a proctor, and no `field`.
 - The search is limited, so it can miss a paper in a very tight bank. A candidate then gets the questions that were found when the exam was added, shuffled anew, if they're still allowed.
 - When many start at once, their papers are drawn in turn, and nobody's clock runs while they wait. A request that waits two minutes is refused, and can be sent again.
+- One candidate's starts are answered one after another, whichever sittings they're for. While ten of theirs are waiting, another gets 429 `too_many` and changes nothing.
 - Each section and break starts by itself when the last one ends, whether or not the candidate is connected. Unused time isn't carried over.
 - Clocks run while the server is down. A proctor can make up for an outage in any section that hasn't closed. A sitting that it finishes is scored as it stands.
 - The machine's clock is trusted. If it jumps forward, the sections that it passes are closed for good. If it's set back, a running section gains that time.

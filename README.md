@@ -59,7 +59,7 @@ do all that the earlier ones may. Sections, questions on a paper and choices are
 | | `GET /healthz` | Says whether the server is up |
 | Member | `POST /logout` | Ends the session |
 | Candidate | `GET /sittings`, `GET /sittings/:id` | Their sittings, with `status` and the time left in each section and break |
-| | `POST /sittings/:id/start` | Draws the paper and starts the clock, unless another of theirs is under way. It's safe to repeat |
+| | `POST /sittings/:id/start` | Draws the paper and starts the clock, unless another of theirs is under way. It's safe to repeat, though past ten at once it may get 429 |
 | | `GET /sittings/:id/sections/:n` | The open section's questions, with their answers so far |
 | | `PUT`, `DELETE /sittings/:id/sections/:n/answers/:place` | Sets or clears a `choice` |
 | | `POST /sittings/:id/sections/:n/finish`, `…/end-break` | Ends the section, or the break after it, early |
@@ -188,4 +188,5 @@ What a reply gives away (src/privacy.stet):
 - That a read doesn't show a section or break as over while a pause, a grant or an answer from its last moment is still being saved.
 - That a write that's sent again with its `idempotency-key` is accepted, and isn't done twice.
 - That a hall of 400 can be booked and can start at the same moment, on the largest bank.
+- That one candidate's flood of starts, on up to 8,000 connections, delays another's start or a booking by under two seconds, and that ten at once are all answered.
 - Surviving crashes, disk faults, races and a clock that's set back.

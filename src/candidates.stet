@@ -73,17 +73,21 @@ pub fn sitting_view(state: State, caller: SignedIn<Text>, id: Str, now: Moment) 
 fn start(caller: SignedIn<Text>, request: Request, id: Str) -> Response {
   claim before drawing.ahead_of_change(_, _) { sitting_to_start returned _ }
 
-  now = settling.settled_now((other, row) => other != id and row.candidate == caller.id)
-  (sitting, seed) = (sitting_to_start(database.state(), caller, id, now), draw.fresh_seed())
-  proposed = if sitting.timer.pace is :waiting {
-    some(drawing.ahead_of_change(request, state => state.draw_paper(state.exam_of(sitting), seed)))
-  } else {
-    none
-  }
+  drawing.one_start_at_a_time(caller.id, () => {
+    now = settling.settled_now((other, row) => other != id and row.candidate == caller.id)
+    (sitting, seed) = (sitting_to_start(database.state(), caller, id, now), draw.fresh_seed())
+    proposed = if sitting.timer.pace is :waiting {
+      some(drawing.ahead_of_change(request, state => {
+        state.draw_paper(state.exam_of(sitting), seed)
+      }))
+    } else {
+      none
+    }
 
-  // A stored reply would show a stale time left.
-  database.write(request, rules.caller(caller).ignore_idempotency_key(), (state, tx) => {
-    start_sitting(edit state, tx, id, proposed, seed)
+    // A stored reply would show a stale time left.
+    database.write(request, rules.caller(caller).ignore_idempotency_key(), (state, tx) => {
+      start_sitting(edit state, tx, id, proposed, seed)
+    })
   })
 }
 

@@ -5,6 +5,7 @@ import error
 import semaphore
 import tasks
 import server/http { Request }
+import server/slots
 import ./paper { Paper }
 import ./state { database, State }
 
@@ -17,6 +18,22 @@ pub const at_once = 4
 // slot that an answer needs.
 pub const route_options = http.Options { time_limit: 2m }
 
+const open_starts = slots.Limit { name: "starts", max_per_key: 10 }
+
+// Runs one candidate's starts one after another, whichever sittings they're for. So they take one
+// place in the line for a turn, and each sees what the last one saved. Past ten at once, it fails
+// with 429.
+pub fn one_start_at_a_time(
+  candidate: Str,
+  start: fn() -> http.Response fails error.Error,
+) -> http.Response {
+  slots.try_run(open_starts, candidate, () => {
+    slots.run_when_free(candidate, () => 1, forever, start) else fail too_busy()
+  }) else fail error.new(429, "you have too many starts waiting", code: "too_many")
+}
+
+fn too_busy() -> error.Error { error.unavailable("too many papers are being drawn") }
+
 pub type Attempt = found(Paper) | refused(error.Error)
 
 pub fn ahead_of_change(
@@ -26,7 +43,7 @@ pub fn ahead_of_change(
   semaphore.with_permit(Turns, () => database.read(request, state => {
     Attempt.found(search(state) catch refusal { return Attempt.refused(refusal) })
   })) catch tasks.CancelReason(_) {
-    fail error.unavailable("too many papers are being drawn")
+    fail too_busy()
   }
 }
 

@@ -11,6 +11,7 @@ import server/config
 import server/http
 import server/members
 import server/saved_state
+import server/slots
 import ./access { Role }
 import ./accounts
 import ./candidates
@@ -58,6 +59,7 @@ fn main() {
   http_config.validate(host)
   with saved_state.Store = database.open(),
       settling.Readers = settling.Queue(),
+      slots.Slots = slots.SlotTable.new(),
       drawing.Turns = semaphore.Semaphore(drawing.at_once) {
     members.add_admin_from_env("ADMIN_NAME", "ADMIN_PASSWORD", database, role: Role.admin.level)
     cores.each(config.core_count(port), _ => {

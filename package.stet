@@ -9,4 +9,4 @@ limits src/main.stet
   // A change that skipped its proof could break what `State.rules` proves of the whole store.
   nobody may use saved_state.Tx.skip_proof
   // The clock runs ahead of changes that are still being saved, so a route mustn't read it itself.
-  only src/settling, test/, deps/server may use Clock.now
+  only src/settling, test/, slow/, deps/server may use Clock.now

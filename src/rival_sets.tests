@@ -1,0 +1,62 @@
+// Banks in which one set of questions gives away all of another. slow/marked_bank.stet has the
+// largest bank.
+import json
+import server/scenarios { TestClient }
+import ./scenes { add_question, book, log_in, question_json, short_exam_json, sign_up, with_server }
+
+// Adds `free` questions with no marks among them, and returns their ids. Then adds nine sets of
+// variants, each of which gives away all of those and the rest of its own set.
+fn add_rival_sets(admin: TestClient, free: Size, variants: Size) -> List<Text> {
+  ids = List.filled_by(free, i => add_question(admin, "knots", "Knot {i}?"))
+  for set in 0..9 {
+    var given_away = copy ids
+    for variant in 0..variants {
+      body = question_json("knots", "easy", "Rival {set}.{variant}?")
+        .replace("\{", "\{\"gives_away\":{json.encode(given_away)},")
+      given_away.push(admin.post("/questions", body).text_at("id"))
+    }
+  }
+
+  ids
+}
+
+test "forty candidates get varied papers, and still get one after a withdrawal" with scenarios {
+  set_time_limit(120s)
+  with_server(() => {
+    admin = log_in("admin")
+    ids = add_rival_sets(admin, free: 20, variants: 3)
+    added = List.filled_by(40, _ => admin.post("/exams", short_exam_json("knots", 10)))
+    expect added.count(it => it.status() == 201) == 40
+
+    candidates = List.filled_by(40, at => sign_up("seat{at}"))
+    var papers = Map<List<Text>, Int>(), retakes = List<Text>()
+    for candidate in candidates {
+      sitting = "/sittings/{book(admin, added[0].text_at("id"), candidate.name).text_at("id")}"
+      expect candidate.post("{sitting}/start", "").status() == 200
+      seen = candidate.get("{sitting}/sections/0")
+      papers.increment(List.filled_by(10, at => seen.text_at("questions.{at}.prompt")).sorted())
+      expect candidate.post("{sitting}/sections/0/finish", "").status() == 200
+      retakes.push(book(admin, added[0].text_at("id"), candidate.name).text_at("id"))
+    }
+
+    expect papers.all((_, count) => count < 3)
+    expect admin.post("/questions/{ids[0]}/withdraw", "").status() == 204
+    for at, candidate in candidates {
+      expect candidate.post("/sittings/{retakes[at]}/start", "").status() == 200
+    }
+  })
+}
+
+test "a plan that only one set of questions meets is always accepted" with scenarios {
+  set_time_limit(120s)
+  with_server(() => {
+    admin = log_in("admin")
+    _ = add_rival_sets(admin, free: 10, variants: 1)
+    for _ in 0..100 {
+      expect admin.post("/exams", short_exam_json("knots", 10)).status() == 201
+    }
+
+    refused = admin.post("/exams", short_exam_json("knots", 11))
+    expect refused.status() == 409 and refused.text_at("error") == "no_paper"
+  })
+}

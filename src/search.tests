@@ -82,3 +82,85 @@ test "every item gets its turn" {
 
   expect turns.all(count => 60 <= count <= 140)
 }
+
+// ## Banks that are built around a known choice
+
+// A set of items with no clashes among them, and its rivals. Those come in families that clash
+// within themselves, and each clashes with the whole set. There are fewer families than the set has
+// items to supply, so a choice that goes with them is a dead end.
+data Rivalry { wanted: Few, to_spare: Few, variants: Variants, is_own_group: Bool }
+type Few = Int where 0 <= it <= 10
+type Variants = Int where 1 <= it <= 9
+type Rivalries = List<Rivalry> where 1 <= it.size <= 12
+
+fn bank_with(rivalries: [Rivalry]) -> (List<Group>, List<(Size, Size)>) {
+  var groups = List<Group>(), pairs = List<(Size, Size)>(), size = 0
+  for Rivalry { wanted, to_spare, variants, is_own_group } in rivalries {
+    (first, first_rival) = (size, size + wanted + to_spare)
+    size = first_rival + max(wanted - 1, 0) * variants
+    for rival in first_rival..size {
+      family = rival - (rival - first_rival) % variants
+      for other in first..first_rival { pairs.push((rival, other)) }
+      for other in family..rival { pairs.push((rival, other)) }
+    }
+
+    var group = group_of(first, size, wanted)
+    if not is_own_group and groups.pop() is some(last) {
+      group = Group { items: last.items + group.items, wanted: last.wanted + wanted }
+    }
+
+    groups.push(group)
+  }
+
+  (groups, pairs)
+}
+
+test "it gets past any number of rival sets, in one group or in many" (
+  rivalries: Rivalries,
+  seed: Int,
+) {
+  (groups, pairs) = bank_with(rivalries)
+  expect finds(groups, pairs, seed)
+}
+
+test "it does so on the longest paper, and its choices vary" {
+  rivalry = Rivalry { wanted: 10, to_spare: 10, variants: 3, is_own_group: each(false, true) }
+  (groups, pairs) = bank_with(List.filled(50, rivalry))
+  clashes = clash_lists(groups.sum(group => group.items.size), pairs)
+  var rng = random.new(1), turns = Map<Size, Int>()
+  for _ in 0..40 {
+    found = choose(copy groups, clashes, edit rng, usual_effort) else panic("there's room")
+    for item in found.flat_map(items => items) { turns.increment(item) }
+  }
+
+  expect turns.all((_, count) => count <= 36)
+}
+
+// These need small steps, and some that go backward.
+test "it finds a choice that's hidden among random clashes" (seed: Int) {
+  (size, hidden, group_count, clashes_each) = each((200, 60, 1, 10), (200, 60, 60, 8))
+  var rng = random.new(seed)
+  pairs = List
+    .filled_by(size * clashes_each / 2, _ => (rng.below(size), rng.below(size)))
+    .filter(((a, b)) => a >= hidden or b >= hidden)
+    .map(((a, b)) => (Size(a), Size(b)))
+  groups = List.filled_by(group_count, at => Group {
+    items: group_of(0, size, 0).items.filter(item => item % group_count == at),
+    wanted: hidden / group_count,
+  })
+
+  expect finds(groups, pairs, seed)
+}
+
+test "the size of a bank doesn't use up the effort, if there's plenty to choose from" {
+  set_time_limit(120s)
+  var rng = random.new(1)
+  offsets = rng.sample(List.filled_by(25_000, i => i), 100)
+  clashes = List.filled_by(
+    25_000,
+    i => offsets.map(it => Size(25_000 + (i - it).floor_mod(25_000))),
+  ) + List.filled_by(25_000, i => offsets.map(it => Size((i + it) % 25_000)))
+  for _ in 0..20 {
+    expect choose([group_of(0, 50_000, 500)], clashes, edit rng, usual_effort) is not none
+  }
+}

@@ -36,7 +36,7 @@
 - A mark is refused once a paper has both questions, so later papers can have the pair too. To stop that, the author retires one, and adds it again with the mark.
 - A paper is drawn when its candidate starts. Both the questions in a section and each question's choices are shuffled, so a choice mustn't say "all of the above".
 - If no paper is found, adding the exam, booking and starting are refused, and no clock starts. Staff are told why. A candidate gets 409 `no_paper`, with one fixed message that says to ask a proctor, and no `field`.
-- The search is limited, so it can miss a paper in a very tight bank. A candidate then gets the questions that were found when the exam was added, shuffled anew, if they're still allowed.
+- The search is limited, so it can miss a paper where the marks leave very few, as README.md says. A candidate then gets the questions that were found when the exam was added, shuffled anew, if they're still allowed.
 - When many start at once, their papers are drawn in turn, and nobody's clock runs while they wait. A request that waits two minutes is refused, and can be sent again.
 - One candidate's starts are answered one after another, whichever sittings they're for. While ten of theirs are waiting, another gets 429 `too_many` and changes nothing.
 - Each section and break starts by itself when the last one ends, whether or not the candidate is connected. Unused time isn't carried over.

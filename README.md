@@ -93,6 +93,13 @@ such as extra time.
 A candidate whose start gets `no_paper` isn't told why. To find out, a proctor tries to book them on
 that exam again, which gives the detailed refusal.
 
+`no_paper` doesn't prove that there's none. The search is random, and gives up after some tens of
+milliseconds. It can miss a paper if the plan needs nearly as many questions as the marks allow, and
+hundreds of them are tangled together. One such is a plan for 500 from a chain of 999, where each
+gives away the next. **Trying again can succeed,** and a refused start costs no time. A candidate
+whose search fails gets the questions that were found when the exam was added, if they're still
+allowed, so on such a bank many may share them. Adding questions with few marks cures both.
+
 ### Results
 
 A `percent` is rounded down, and is null if no question counts. A paper meets the mark if it reaches
@@ -174,7 +181,7 @@ What a reply gives away (src/privacy.stet):
 - That booking tells nothing of the right answers, or of the wording of a section that isn't open. Two whole servers that differ in one of those are compared, on every route. A refusal to book does tell the proctor that the bank can't meet the plan, and by how much.
 - The wording of `no_paper`, and that it has no `field`.
 - That data from an earlier version opens with two sittings under way for one candidate, and that both carry on.
-- That the search finds a paper when there is one, on banks of up to 12 questions and a few larger examples. It can miss one even in a bank of a few dozen with questions to spare (REVIEWS.md). Adding the exam, a booking or a start can then be refused, or many candidates get the same questions.
+- That the search finds a paper when there is one, and varied ones. That's tested on generated banks of 12 questions, on larger ones where one set of questions gives away all of another, and on 50,000 questions with 100 marks each.
 - That questions and choices are shuffled.
 - That a question, a mark, a plan, a booking, a withdrawal, a pass mark and a hold are saved as they were asked for, or get the right refusal.
 - Which refusal a key gets, and that the reply to one that's accepted shows the question.
@@ -190,3 +197,10 @@ What a reply gives away (src/privacy.stet):
 - That a hall of 400 can be booked and can start at the same moment, on the largest bank.
 - That one candidate's flood of starts, on up to 8,000 connections, delays another's start or a booking by under two seconds, and that ten at once are all answered.
 - Surviving crashes, disk faults, races and a clock that's set back.
+
+The gate doesn't run slow/marked_bank.stet, which takes a few minutes. After a change to drawing
+papers, build the server and run it on an empty folder:
+
+    stet build && stet build slow/marked_bank.stet --dev -o tmp/marked_bank
+    top=$PWD; cd "$(mktemp -d)"
+    PROGRAM=$top/tmp/main PORT=8081 URL=http://127.0.0.1:8081 $top/tmp/marked_bank

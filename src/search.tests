@@ -24,7 +24,7 @@ fn is_solution(groups: [Group], pairs: [(Size, Size)], chosen: [Size]) -> Bool {
 fn finds(groups: [Group], pairs: [(Size, Size)], seed: Int, effort: Int = usual_effort) -> Bool {
   var rng = random.new(seed)
   clashes = clash_lists(groups.sum(group => group.items.size), pairs)
-  chosen = choose(copy groups, clashes, edit rng, effort) else return false
+  chosen = choose(groups, clashes, edit rng, effort) else return false
   for at, group in groups { expect chosen[at].all(item => group.items.has(item)) }
   expect is_solution(groups, pairs, chosen.flat_map(items => items))
   true
@@ -129,7 +129,7 @@ test "it does so on the longest paper, and its choices vary" {
   clashes = clash_lists(groups.sum(group => group.items.size), pairs)
   var rng = random.new(1), turns = Map<Size, Int>()
   for _ in 0..40 {
-    found = choose(copy groups, clashes, edit rng, usual_effort) else panic("there's room")
+    found = choose(groups, clashes, edit rng, usual_effort) else panic("there's room")
     for item in found.flat_map(items => items) { turns.increment(item) }
   }
 

@@ -1,0 +1,49 @@
+// A write that takes no fields refuses any that it's sent.
+import server/scenarios
+import ./class { fields, is_conflict }
+import ./scenes { Hall, book, short_exam_json, sign_up, with_hall }
+
+test "a step that can't be undone isn't taken if it says more than the server reads"
+    with scenarios {
+  with_hall(Hall { admin, pat, ann, questions, .. } => {
+    exam = admin.post("/exams", short_exam_json("knots", 2)).text_at("id")
+    expect admin.put("/exams/{exam}/pass-mark", `{"percent":50}`).status() == 200
+    (bob, cy) = (sign_up("bob"), sign_up("cy"))
+    ids = [ann, bob, cy].map(candidate => {
+      id = book(pat, exam, candidate.name).text_at("id")
+      expect candidate.post("/sittings/{id}/start", "").status() == 200
+      id
+    })
+
+    finished = [(ann, "/sittings/{ids[0]}"), (bob, "/sittings/{ids[1]}")]
+    for (candidate, sitting) in finished {
+      expect candidate.post("{sitting}/sections/0/finish", "").status() == 200
+    }
+
+    (release, just_anns) = ("/exams/{exam}/release", "\{\"sittings\":[\"{ids[0]}\"]}")
+    expect admin.post(release, just_anns).status() == 400
+    expect admin.post(release, "nonsense").status() == 400
+    expect admin.post("{release}?sitting={ids[0]}", "").status() == 400
+    expect pat.post(release, just_anns).status() == 403
+    expect pat.post("{release}?sitting={ids[0]}", "").status() == 403
+    for (candidate, sitting) in finished {
+      expect is_conflict(candidate.get("{sitting}/result"), "not_released")
+    }
+
+    question = "/questions/{questions[0]}"
+    expect admin.post("{question}/withdraw", "\{\"exam\":\"{exam}\"}").status() == 400
+    expect admin.post("{question}/withdraw?exam={exam}", "").status() == 400
+    expect admin.get(question).text_at("status") == "active"
+
+    cys = "/sittings/{ids[2]}"
+    expect cy.post("{cys}/sections/0/finish", `{"answers":[0]}`).status() == 400
+    expect pat.post("{cys}/pause", `{"minutes":5}`).status() == 400
+    expect pat.put("{cys}/hold", `{"held":false}`).status() == 400
+    expect cy.get(cys).text_at("status") == "in_section"
+
+    counts = admin.post(release, `{}`)
+    expect counts.status() == 200 and fields(counts, "", "released held unfinished") == "2 0 1"
+    expect cy.post("{cys}/sections/0/finish", "").status() == 200
+    expect admin.post(release, "").int_at("released") == 1
+  })
+}

@@ -1,7 +1,8 @@
 // A write that takes no fields refuses any that it's sent.
-import server/scenarios
+import server/scenarios { anonymous, stored_rows }
 import ./class { fields, is_conflict }
 import ./scenes { Hall, book, short_exam_json, sign_up, with_hall }
+import ./writes { every_write }
 
 test "a step that can't be undone isn't taken if it says more than the server reads"
     with scenarios {
@@ -45,5 +46,48 @@ test "a step that can't be undone isn't taken if it says more than the server re
     expect counts.status() == 200 and fields(counts, "", "released held unfinished") == "2 0 1"
     expect cy.post("{cys}/sections/0/finish", "").status() == 200
     expect admin.post(release, "").int_at("released") == 1
+  })
+}
+
+const not_empty: List<Text> = [
+  `{"a":1}`,
+  `{"a":null}`,
+  `{"":{}}`,
+  `[]`,
+  `null`,
+  `0`,
+  `""`,
+  `{}{}`,
+  `{`,
+  "a=1",
+  " ",
+]
+
+// This finds a new route by itself.
+test "every write refuses what it doesn't read, but only once the caller's role is right"
+    with scenarios {
+  set_time_limit(120s)
+  no_fields = each("", `{}`, " \{ }\n")
+  with_hall(hall => {
+    for write in every_write(hall) {
+      (route, method, path) = (write.route, write.method(), write.path)
+      wrong_role = if write.by.name == "ann" { hall.pat } else { hall.ann }
+      takes_fields = not write.body.is_empty()
+      stray = if takes_fields { "\{\"a\":1,{write.body[1..]}" } else { `{"a":1}` }
+      expect (route, anonymous().call(method, path, stray).status()) == (route, 401)
+      expect (route, wrong_role.call(method, path, stray).status()) == (route, 403)
+
+      saved = stored_rows()
+      for body in not_empty + [stray] {
+        expect (route, body, write.by.call(method, path, body).status()) == (route, body, 400)
+      }
+
+      expect write.by.call(method, path, "a=1", :form).status() == 400
+      expect stored_rows() == saved
+      expect write.by.call(method, path, if takes_fields { write.body } else { no_fields }).status()
+        < 300
+    }
+
+    expect hall.ann.post("/logout", `{"a":1}`).status() == 204
   })
 }

@@ -22,6 +22,7 @@
 15. My result isn't released while it's held, before I've finished, or without a pass mark. Nobody holds their own sitting, or lifts its hold.
 16. Correcting a key changes nobody's paper, saved answers or time left.
 17. Another candidate's repeated starts never keep me from starting.
+18. A release, withdrawal or early finish that carries a field it doesn't know changes nothing.
 
 ## Other rules that a user would notice
 - One server is one provider, with one bank. All of its staff serve every exam.
@@ -32,6 +33,7 @@
 - Older data may have two sittings under way for one candidate. Both carry on, and no other starts until both have finished.
 - Exams can't be edited, and nor can a question, except for its key. To reword a question, retire or withdraw it and add another, with its marks.
 - A key that isn't one of the question's choices gets 400, even if the question is withdrawn. So does a body with any field but `correct`.
+- For a write that takes no fields, white space in or around `{}` is allowed, and so is a bare `?` on a release or a withdrawal. Its 400 comes after a 401 or the 403 for a role, and before any other refusal.
 - Topics match exactly, including case. A mark holds both ways and across sections, but isn't passed along: A with B and B with C still allows A with C.
 - A mark is refused once a paper has both questions, so later papers can have the pair too. To stop that, the author retires one, and adds it again with the mark.
 - A paper is drawn when its candidate starts. Both the questions in a section and each question's choices are shuffled, so a choice mustn't say "all of the above".

@@ -90,6 +90,9 @@ error has a code in `error`, such as `closed`, `paused`, `not_open`, `another_si
 `too_few_questions` or `no_paper`. Send an `idempotency-key` header with a write that you may retry,
 such as extra time.
 
+A write that takes no fields gets 400, and changes nothing, unless its body is empty or `{}`. Only
+logging out ignores its body. A release or a withdrawal also refuses a query.
+
 A candidate whose start gets `no_paper` isn't told why. To find out, a proctor tries to book them on
 that exam again, which gives the detailed refusal.
 
@@ -193,6 +196,7 @@ What a reply gives away (src/privacy.stet):
 - That the pages of a list leave nothing out, and repeat nothing.
 - Which roles may book and list an exam's sittings, and use the routes for the bank, exams, scores and members.
 - That a read doesn't show a section or break as over while a pause, a grant or an answer from its last moment is still being saved.
+- That every write, apart from joining and logging in or out, refuses a field that it doesn't know and changes nothing, and that a release or a withdrawal refuses a query.
 - That a write that's sent again with its `idempotency-key` is accepted, and isn't done twice.
 - That a hall of 400 can be booked and can start at the same moment, on the largest bank.
 - That one candidate's flood of starts, on up to 8,000 connections, delays another's start or a booking by under two seconds, and that ten at once are all answered.

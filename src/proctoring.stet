@@ -8,6 +8,7 @@ import ./access { Proctor }
 import ./clocks
 import ./draw
 import ./drawing
+import ./no_fields { NoFields }
 import ./paging { Page, Wanted }
 import ./plan { Minutes }
 import ./settling
@@ -74,7 +75,7 @@ fn has_unfinished_sitting(state: State, candidate: Str, exam: Str, now: Moment) 
   theirs.any(it => it.exam == exam and it.status(now) is not :finished)
 }
 
-fn cancel(proctor: Proctor, request: Request, id: Str) -> Response {
+fn cancel(proctor: Proctor, request: Request, id: Str, _: NoFields) -> Response {
   database.write(request, proctor.caller, (state, tx) => cancel_sitting(edit state, tx, id))
 }
 
@@ -87,13 +88,13 @@ pub fn cancel_sitting(edit state: State, tx: Tx, id: Str) -> Response {
   http.empty(204)
 }
 
-fn pause(proctor: Proctor, request: Request, id: Str) -> Response {
+fn pause(proctor: Proctor, request: Request, id: Str, _: NoFields) -> Response {
   claim before clocks.pause(_, _, sitting) { sitting == id }
 
   database.write(request, proctor.caller, (state, tx) => clocks.pause(edit state, tx, id))
 }
 
-fn resume(proctor: Proctor, request: Request, id: Str) -> Response {
+fn resume(proctor: Proctor, request: Request, id: Str, _: NoFields) -> Response {
   claim before clocks.resume(_, _, sitting) { sitting == id }
 
   database.write(request, proctor.caller, (state, tx) => clocks.resume(edit state, tx, id))

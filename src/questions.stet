@@ -6,6 +6,7 @@ import server/saved_state { Tx }
 import server/verbs { Verbs }
 import ./access { Author, Examiner }
 import ./bank { Choices, Content, Difficulty, Kind, Prompt, Question, Status, Topic }
+import ./no_fields { NoFields }
 import ./paging { Page, Wanted }
 import ./release { Correction, Stamp }
 import ./state { database, State }
@@ -131,21 +132,21 @@ fn correct_key(edit state: State, tx: Tx, id: Str, correct: Size) {
   state.corrections.put(id, state.corrections_of(id) + [Correction { stamp, from, to: correct }])
 }
 
-fn retire(author: Author, request: Request, id: Str) -> Response {
+fn retire(author: Author, request: Request, id: Str, _: NoFields) -> Response {
   database.write(request, author.caller, (state, _) => {
     bank.retire(edit state.questions, id)
     http.empty(204)
   })
 }
 
-fn mark(author: Author, request: Request, id: Str, other: Str) -> Response {
+fn mark(author: Author, request: Request, id: Str, other: Str, _: NoFields) -> Response {
   database.write(request, author.caller, (state, _) => {
     bank.mark(edit state.questions, id, other)
     http.empty(204)
   })
 }
 
-fn unmark(author: Author, request: Request, id: Str, other: Str) -> Response {
+fn unmark(author: Author, request: Request, id: Str, other: Str, _: NoFields) -> Response {
   database.write(request, author.caller, (state, _) => {
     bank.unmark(edit state.questions, id, other)
     http.empty(204)

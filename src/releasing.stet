@@ -5,6 +5,7 @@ import server/http { Request, Response }
 import server/saved_state { Tx }
 import server/verbs { Verbs }
 import ./access { Examiner, Proctor }
+import ./no_fields { NoFields, NoQuery }
 import ./release { Stamp }
 import ./sitting { Sittings }
 import ./state { database, has_started, State }
@@ -19,7 +20,13 @@ pub fn add_routes(edit router: http.Router<Text>) {
 // `released` is how many this call released, and `held` counts only those that have finished.
 data Counts is Json { released: Int = 0, held: Int = 0, unfinished: Int = 0 }
 
-fn release_exam(examiner: Examiner, request: Request, id: Str) -> Response {
+fn release_exam(
+  examiner: Examiner,
+  request: Request,
+  id: Str,
+  _: NoFields,
+  _: NoQuery,
+) -> Response {
   database.write(request, examiner.caller, (state, tx) => {
     http.json_of(200, release_finished(edit state, tx, id))
   })
@@ -68,7 +75,7 @@ fn save_endings(edit sittings: Sittings, exam: Str, now: Moment) {
   }
 }
 
-fn hold(proctor: Proctor, request: Request, id: Str) -> Response {
+fn hold(proctor: Proctor, request: Request, id: Str, _: NoFields) -> Response {
   database.write(request, proctor.caller, (state, tx) => hold_sitting(edit state, tx, id))
 }
 
@@ -83,7 +90,7 @@ pub fn hold_sitting(edit state: State, tx: Tx, id: Str) -> Response {
   http.empty(204)
 }
 
-fn lift(examiner: Examiner, request: Request, id: Str) -> Response {
+fn lift(examiner: Examiner, request: Request, id: Str, _: NoFields) -> Response {
   database.write(request, examiner.caller, (state, tx) => {
     access.check_is_examiner(tx)
     _ = access.proctored_sitting(state, tx, id)

@@ -9,6 +9,7 @@ import ./access { Examiner }
 import ./bank
 import ./history
 import ./marking { Outcome, Score }
+import ./no_fields { NoFields, NoQuery }
 import ./paging { Page, Wanted }
 import ./paper { Item }
 import ./release { ReleaseStatus, Stamp }
@@ -205,7 +206,7 @@ fn show(_: Examiner, request: Request, id: Str) -> MarkedPaper {
   database.read(request, state => marked_paper(state, id, now))
 }
 
-fn withdraw(examiner: Examiner, request: Request, id: Str) -> Response {
+fn withdraw(examiner: Examiner, request: Request, id: Str, _: NoFields, _: NoQuery) -> Response {
   database.write(request, examiner.caller, (state, tx) => {
     withdraw_question(edit state, id, tx.now)
     http.empty(204)

@@ -1,10 +1,13 @@
-// Data from before a candidate was limited to one sitting at a time, and before pass marks.
+// Data from before a candidate was limited to one sitting at a time, before pass marks, and before
+// the admin's password could be changed.
 import tasks
+import server/http
 import server/members
 import server/rules
 import server/saved_state { Tx }
-import server/scenarios { TestClient, wait }
+import server/scenarios { TestClient, anonymous, wait }
 import server/store
+import server/verbs { Verbs }
 import ./bank { Bank, Question }
 import ./class { fields, is_conflict }
 import ./main
@@ -202,5 +205,46 @@ test "two corrections that race a release leave a history that one order explain
     possible: List<List<Int>> = if is_right { [[1], [0, 1]] } else { [[0], [1, 0], [0, 1, 0]] }
     expect possible.has(points) and points.last() == hers.int_at("points")
     expect hers.json_at("passed") == "{points.has(1)}"
+  })
+}
+
+// Serves just logins, after adding the admin as every earlier version did.
+fn serve_older_logins() {
+  with saved_state.Store = unruled.open() {
+    members.add_admin_from_env("ADMIN_NAME", "ADMIN_PASSWORD", unruled, role: 4)
+    http.serve(
+      "127.0.0.1",
+      scenarios.port,
+      http.Config {},
+      request => members.identify_caller(request, unruled.members()),
+      http.coded_errors,
+      router => router.with(members.slow, group => group.write("POST /login", log_in_to_older)),
+      store: unruled.upkeep(),
+    )
+  }
+}
+
+fn log_in_to_older(_: http.Anyone<http.NoLimit>, request: http.Request) -> http.Response {
+  members.log_in_by_name(request, unruled)
+}
+
+fn older_logins_or_server() -> u8 {
+  if Env.get("BUILD") != "older" { return main.main() }
+  serve_older_logins() catch failure { panic("{failure}") }
+  0
+}
+
+test "a new password at the first start on older data shuts out the old one and its tokens"
+    with scenarios {
+  scenarios.run(older_logins_or_server, settings: scenes.admin_settings + ["BUILD=older"], () => {
+    admin = log_in("admin")
+    scenarios.start(["BUILD=newer", "ADMIN_NAME=", "ADMIN_PASSWORD="])
+    expect admin.get("/questions").status() == 200
+
+    scenarios.start(["ADMIN_NAME=admin", "ADMIN_PASSWORD=a better password"])
+    expect admin.get("/questions").status() == 401
+    for (password, status) in [("admin+password", 401), ("a+better+password", 200)] {
+      expect anonymous().post("/login", "name=admin&password={password}", :form).status() == status
+    }
   })
 }

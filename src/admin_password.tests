@@ -1,7 +1,7 @@
 // The admin's password follows the server's settings.
 import json
 import server/scenarios { Reply, TestClient, anonymous, as_user, checkpoint }
-import ./scenes { log_in, sign_up, with_server }
+import ./scenes { hire, log_in, sign_up, with_server }
 
 // An empty setting is one that isn't set.
 fn restart(name: Str, password: Str) {
@@ -37,4 +37,83 @@ test "a new password shuts out the old one and its tokens, and nothing else does
     expect reads_bank(ann) == 403 and try_login("ann", "yet another password").status() == 401
     expect try_login("ann", "ann password").int_at("role") == 0
   })
+}
+
+// ## Any run of restarts, against a plain model
+
+// Ann is a candidate and Ada an author. Root isn't a member until the settings name them.
+table Name | text: Str {
+  admin    | "admin"
+  shouted  | "ADMIN"
+  root     | "root"
+  ann      | "ann"
+  ada      | "ada"
+  unset    | ""
+}
+
+table Password | text: Str          | is_good: Bool {
+  first        | "admin password"   | true
+  second       | "another password" | true
+  spaced       | "admin password "  | true
+  short        | "x"                | false
+  common       | "iloveyou"         | false
+  unset        | ""                 | false
+}
+
+type Restarts = List<(Name, Password)> where it.size <= 6
+
+// `tokens` are those from this password, and `ended` those from earlier ones.
+data Account {
+  role: Int,
+  password: Text,
+  tokens: List<TestClient> = [],
+  ended: List<TestClient> = [],
+}
+
+// After each restart, just each member's latest password and its tokens may work.
+fn check_restarts(restarts: [(Name, Password)]) {
+  with_server(() => {
+    var accounts = Map<Text, Account>()
+    accounts["admin"] = Account { role: 4, password: "admin password", tokens: [log_in("admin")] }
+    accounts["ann"] = Account { role: 0, password: "ann password", tokens: [sign_up("ann")] }
+    accounts["ada"] = Account { role: 3, password: "ada password", tokens: [hire("ada", "author")] }
+    for (name, password) in restarts {
+      scenarios.power_loss()
+      restart(name.text, password.text)
+      if name is not :unset and password.is_good {
+        edit named = accounts.get_or_insert(name.text.lower_ascii(), Account {
+          role: 4,
+          password: password.text,
+        })
+
+        if named.role == 4 and named.password != password.text {
+          named = Account { role: 4, password: password.text, ended: named.ended + named.tokens }
+        }
+      }
+
+      for member in accounts.keys() {
+        edit account = accounts.get(member) else panic("it was just listed")
+        expect account.tokens.all(it => it.get("/sittings").status() == 200)
+        expect account.ended.all(it => it.get("/sittings").status() == 401)
+        for other in Password.all.filter(it => it is not :unset and it.text != account.password) {
+          expect try_login(member, other.text).status() == 401
+        }
+
+        accepted = try_login(member, account.password)
+        expect accepted.int_at("role") == account.role
+        account.tokens.push(as_user(member).with_login(accepted))
+      }
+    }
+  })
+}
+
+test "each name with each password, sent twice and then changed back" with scenarios {
+  set_time_limit(120s)
+  (name, password) = (each(Name.all), each(Password.all))
+  check_restarts([(name, password), (name, password), (name, :first)])
+}
+
+test "any run of restarts" (restarts: Restarts) with scenarios {
+  set_time_limit(120s)
+  check_restarts(restarts)
 }

@@ -23,11 +23,13 @@
 16. Correcting a key changes nobody's paper, saved answers or time left.
 17. Another candidate's repeated starts never keep me from starting.
 18. A release, withdrawal or early finish that carries a field it doesn't know changes nothing.
+19. Once the admin's password is changed, neither the old one nor its tokens work. The settings never change the password or role of a member who isn't an admin.
 
 ## Other rules that a user would notice
 - One server is one provider, with one bank. All of its staff serve every exam.
 - Anyone can join under any free name, even one that looks like another, so the proctor who books a name has to know whose it is. Accounts can't be renamed or deleted.
 - Staff can't be booked or sit an exam. The rules go by account, and staff are trusted not to sit under a second one. An admin comes only from the server's settings.
+- Only an admin's password can be changed. An `ADMIN_PASSWORD` that's missing or has a control character is treated as too weak.
 - A candidate can retake an exam, but has only one unfinished sitting of it at a time.
 - A candidate can be booked on several exams. While one is under way, starting another gets 409 `another_sitting`, whatever their topics, and before any refusal about the bank. So a sitting that's left paused holds up their others until a proctor resumes it.
 - Older data may have two sittings under way for one candidate. Both carry on, and no other starts until both have finished.

@@ -36,6 +36,17 @@ call $admin POST /exams/$exam/release
 call $ann GET /sittings/$sitting/result
 ```
 
+### Changing an admin's password
+
+Restart with their name in `ADMIN_NAME` and a new `ADMIN_PASSWORD`. The old password and all of that
+admin's tokens then get 401. **Check the log,** since a password that's too weak changes nothing. It
+needs at least 8 characters, and can't be a common one. If the new one can't be saved, as on a full
+disk, the server exits.
+
+A restart with the same password, or with neither setting, signs nobody out. The exception is the
+first that names an admin from an earlier version, who has to log in again. A new name adds another
+admin, and the first keeps their password. The name of a member who isn't an admin changes nothing.
+
 ### Before you run a real exam
 
 - **Mark giveaways before anyone starts.** A mark is refused once a paper has both questions, and later papers can still get the pair. The author then has to retire one, and add it again with the mark.
@@ -197,6 +208,7 @@ What a reply gives away (src/privacy.stet):
 - Which roles may book and list an exam's sittings, and use the routes for the bank, exams, scores and members.
 - That a read doesn't show a section or break as over while a pause, a grant or an answer from its last moment is still being saved.
 - That every write, apart from joining and logging in or out, refuses a field that it doesn't know and changes nothing, and that a release or a withdrawal refuses a query.
+- That after any restarts, just each member's latest password and its tokens work, and that the settings change no one but an admin. That's compared with a plain model.
 - That a write that's sent again with its `idempotency-key` is accepted, and isn't done twice.
 - That a hall of 400 can be booked and can start at the same moment, on the largest bank.
 - That one candidate's flood of starts, on up to 8,000 connections, delays another's start or a booking by under two seconds, and that ten at once are all answered.

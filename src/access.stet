@@ -83,6 +83,8 @@ pub fn is_examiner(level: Int) -> Bool {
   level >= Role.examiner.level
 }
 
+pub fn is_admin(level: Int) -> Bool { level >= Role.admin.level }
+
 pub fn is_proctor_of(tx: Tx, sitting: Sitting) -> Bool {
   // The rules and the routes both call this, so only this claim would notice a mistake in it.
   claim if result {

@@ -38,7 +38,7 @@ fn set_role(admin: Admin, request: Request, name: Str, new: NewRole) -> Response
   error.check(new.role is not :admin, "an admin can only be added by the server's settings")
   database.write(request, admin, (_, tx) => {
     member = error.found(tx.members.any_by_name(name))
-    if member.role >= Role.admin.level { fail error.forbidden("an admin's role can't be changed") }
+    if access.is_admin(member.role) { fail error.forbidden("an admin's role can't be changed") }
     members.set_role(edit tx, member.id, new.role.level, members.as_staff(admin), database)
     http.empty(204)
   })

@@ -39,6 +39,31 @@ test "a new password shuts out the old one and its tokens, and nothing else does
   })
 }
 
+test "a server that can't save the new password doesn't go on with the old one" with scenarios {
+  with_server(() => {
+    admin = log_in("admin")
+    scenarios.send_sigterm()
+    scenarios.set_disk_fault(:full)
+    since = checkpoint()
+    restart("admin", "a better password")
+    expect since.exit_codes() == [1]
+
+    scenarios.set_disk_fault(:ok)
+    restart("admin", "a better password")
+    expect reads_bank(admin) == 401 and try_login("admin", "a better password").status() == 200
+  })
+}
+
+test "the password is neither logged nor saved" with scenarios {
+  with_server(() => {
+    since = checkpoint()
+    for password in ["a better password", "tiny pw"] {
+      restart("admin", password)
+      expect not since.was_logged(password) and scenarios.count_writes_containing(password) == 0
+    }
+  })
+}
+
 // ## Any run of restarts, against a plain model
 
 // Ann is a candidate and Ada an author. Root isn't a member until the settings name them.

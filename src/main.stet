@@ -14,6 +14,7 @@ import server/saved_state
 import server/slots
 import ./access { Role }
 import ./accounts
+import ./admin_password
 import ./candidates
 import ./closing
 import ./drawing
@@ -61,7 +62,7 @@ fn main() {
       settling.Readers = settling.Queue(),
       slots.Slots = slots.SlotTable.new(),
       drawing.Turns = semaphore.Semaphore(drawing.at_once) {
-    members.add_admin_from_env("ADMIN_NAME", "ADMIN_PASSWORD", database, role: Role.admin.level)
+    admin_password.apply_settings()
     cores.each(config.core_count(port), _ => {
       http.serve(
         host,

@@ -22,6 +22,9 @@ pub data Exam { title: Title, plan: Plan, spare: Paper }
 // order that the candidate sees.
 pub type Answers = store.Table<(Text, Size, Size), Size>
 
+// By an admin's id, a hash of the password that the server's settings last gave them.
+pub type AdminPasswords = store.Table<Text, Text>
+
 pub data State {
   questions: Bank = store.Table(),
   exams: store.Table<Text, Exam> = store.Table(),
@@ -34,6 +37,7 @@ pub data State {
   withdrawals: Withdrawals = store.Table(),
   corrections: Corrections = store.Table(),
   correction_count: Size = 0,
+  admin_passwords: AdminPasswords = store.Table(),
 }
 
 pub State is store.Tables
@@ -124,6 +128,7 @@ pub State is saved_state.Stored {
       withdrawals,
       corrections,
       correction_count,
+      admin_passwords: _,
     } = after
 
     // ## The bank

@@ -8,12 +8,12 @@ import server/saved_state { Tx }
 import server/scenarios { TestClient, anonymous, wait }
 import server/store
 import server/verbs { Verbs }
-import ./bank { Bank, Question }
+import ./bank { Bank, Content, Question }
 import ./class { fields, is_conflict }
 import ./main
 import ./paper { Item, Paper, Papers }
 import ./samples { paper_of, question, section }
-import ./scenes { choose, hire, log_in, set_key }
+import ./scenes { book_new_exam, choose, hire, log_in, set_key, short_exam_json, sign_up }
 import ./sitting { Sitting, Sittings }
 import ./state { Answers, Exam }
 import ./timer { Timer }
@@ -38,7 +38,8 @@ const unruled = saved_state.Database<Unruled>.new()
 
 // Saves Ann with sitting "a" paused, "b" in its section and "c" waiting. She has finished "d", in
 // which she got k1 and k2 right and missed k3, and k2 has been withdrawn. She has also finished
-// "e" and "f", and chose the bank's choice 1 for their lone question, k4.
+// "e" and "f", and chose the bank's choice 1 for their lone question, k4. The question t1 has two
+// choices that look the same.
 fn save_older_data() {
   with saved_state.Store = unruled.open() {
     // This only adds staff, so the test makes her a candidate.
@@ -72,6 +73,9 @@ fn save_older_data() {
         candidate_name: "ann",
         timer: Timer { left: [0, 0], pace: :running(tx.now) },
       })
+
+      content = Content { ..question("t1").content, choices: ["a", "a "] }
+      tables.questions.insert("t1", Question { content })
 
       tables.questions.insert("k4", question("k4"))
       for (id, order, answer) in [("e", [u8(1), 2, 0], 0), ("f", [0, 2, 1], 2)] {
@@ -180,6 +184,23 @@ test "an older question's key can be corrected, in every exam that drew it" with
     }
 
     expect is_conflict(set_key(admin, "k2", 1), "withdrawn")
+  })
+}
+
+test "an older question whose choices look the same is still drawn, scored and corrected"
+    with scenarios {
+  with_older_data((_, _) => {
+    (admin, bob) = (log_in("admin"), sign_up("bob"))
+    sitting = book_new_exam(admin, "bob", short_exam_json("t", 1))
+    expect bob.post("{sitting}/start", "").status() == 200
+    shown = bob.get("{sitting}/sections/0").json_at("questions.0.choices")
+    spaced = [`["a ","a"]`, `["a","a "]`].find(shown) else panic("the choices have changed")
+    expect choose(bob, sitting, 0, 0, spaced).status() == 204
+    expect bob.post("{sitting}/sections/0/finish", "").status() == 200
+
+    expect fields(admin.get("{sitting}/score"), "score.", "points out_of") == "0 1"
+    expect set_key(admin, "t1", 1).status() == 200
+    expect fields(admin.get("{sitting}/score"), "score.", "points out_of") == "1 1"
   })
 }
 

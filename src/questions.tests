@@ -29,6 +29,47 @@ test "a question that can't be marked fairly is refused" with scenarios {
   })
 }
 
+// `choices` is JSON.
+fn question_with(choices: Str) -> Text {
+  question_json("knots", "easy", "Which knot?").replace(`["wrong","right","worse"]`, choices)
+}
+
+test "choices that differ only in outer white space or in composition are repeats" with scenarios {
+  with_server(() => {
+    admin = log_in("admin")
+    for choices in [
+      `["a","a "]`,
+      `["a","b","\ta"]`,
+      `["\u00e9","e\u0301"]`,
+      `["a","\u00a0a\u3000"]`,
+      `[" \u212b","A\u030a\n"]`,
+      `["q\u0307\u0323","q\u0323\u0307"]`,
+    ] {
+      expect (choices, admin.post("/questions", question_with(choices)).status()) == (choices, 400)
+    }
+
+    expect admin.get("/questions").int_at("items.size") == 0
+  })
+}
+
+test "any other difference counts, and choices are saved as they were typed" with scenarios {
+  with_server(() => {
+    admin = log_in("admin")
+    for (first, second) in [
+      ("Co", "CO"),
+      ("a b", "a  b"),
+      ("a ", "b"),
+      ("e\u{301}", "e"),
+      ("x²", "x2"),
+    ] {
+      added = admin.post("/questions", question_with("[\"{first}\",\"{second}\"]"))
+      expect added.status() == 201
+      saved = admin.get("/questions/{added.text_at("id")}")
+      expect saved.text_at("choices.0") == first and saved.text_at("choices.1") == second
+    }
+  })
+}
+
 test "a mark goes on both questions, and comes off both" with scenarios {
   with_server(() => {
     admin = log_in("admin")

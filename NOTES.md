@@ -36,6 +36,7 @@
 - Exams can't be edited, and nor can a question, except for its key. To reword a question, retire or withdraw it and add another, with its marks.
 - A key that isn't one of the question's choices gets 400, even if the question is withdrawn. So does a body with any field but `correct`.
 - For a write that takes no fields, white space in or around `{}` is allowed, and so is a bare `?` on a release or a withdrawal. Its 400 comes after a 401 or the 403 for a role, and before any other refusal.
+- Two choices that differ only in white space at their ends, or in how Unicode composes a character, get 400 as repeats. Any other difference counts, even a zero-width character or a look-alike letter. Choices are saved as typed, and an older question with such a pair keeps working.
 - Topics match exactly, including case. A mark holds both ways and across sections, but isn't passed along: A with B and B with C still allows A with C.
 - A mark is refused once a paper has both questions, so later papers can have the pair too. To stop that, the author retires one, and adds it again with the mark.
 - A paper is drawn when its candidate starts. Both the questions in a section and each question's choices are shuffled, so a choice mustn't say "all of the above".

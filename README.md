@@ -197,6 +197,7 @@ What a reply gives away (src/privacy.stet):
 - That data from an earlier version opens with two sittings under way for one candidate, and that both carry on.
 - That the search finds a paper when there is one, and varied ones. That's tested on generated banks of 12 questions, on larger ones where one set of questions gives away all of another, and on 50,000 questions with 100 marks each.
 - That questions and choices are shuffled.
+- That a new question is refused if two of its choices differ only in outer white space or in Unicode's composition.
 - That a question, a mark, a plan, a booking, a withdrawal, a pass mark and a hold are saved as they were asked for, or get the right refusal.
 - Which refusal a key gets, and that the reply to one that's accepted shows the question.
 - That a release takes every sitting that's due, and counts them rightly, and that a history has no entry twice. Results are compared with a plain model, over generated steps.

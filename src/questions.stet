@@ -1,6 +1,7 @@
 // The routes for the question bank.
 import error
 import json { Json }
+import unicode
 import server/http { Created, Reply, Request, Response }
 import server/saved_state { Tx }
 import server/verbs { Verbs }
@@ -61,7 +62,7 @@ data NewQuestion is Json {
 fn add(author: Author, request: Request, new: NewQuestion) -> Response {
   NewQuestion { topic, difficulty, prompt, choices, correct, gives_away } = new
   check_key(correct, choices)
-  error.check(Set.of(choices).size == choices.size, "two of the choices are the same")
+  check_no_repeat(choices)
   content = Content { kind: Kind { topic, difficulty }, prompt, choices, correct }
 
   database.write(request, author.caller, (state, tx) => {
@@ -74,6 +75,12 @@ fn add(author: Author, request: Request, new: NewQuestion) -> Response {
 
 fn check_key(correct: Size, choices: Choices) {
   error.check(correct < choices.size, "`correct` must be the index of one of the choices")
+}
+
+// This isn't part of `Choices`, since a question that's already saved may have such a pair.
+fn check_no_repeat(choices: Choices) {
+  looks = Set.of(choices.map(choice => unicode.nfc(unicode.trim(choice))))
+  error.check(looks.size == choices.size, "two of the choices are the same")
 }
 
 data NewKey is Json { correct: Size }

@@ -1,8 +1,7 @@
 # Notes
 
 ## Open questions about the spec
-- What should correcting a key do to a result that's already released? The ticket doesn't say, so rules 11, 13 and 14 decide. Its numbers follow the new key, its earlier entries stay, and a pass is kept. That includes a pass that came from a mistaken correction, even one that's undone at once.
-- Should a correction be in a result's history? It gets an entry when it changes that paper's points, so that the history ends at today's numbers and shows where a pass came from. Any other paper gets none, since its candidate would learn more than their totals (rule 12).
+- Should an early finish refuse a query too? Only a release and a withdrawal were asked to, so `…/finish?answers=0` still ends the section, and rule 18 is taken to mean a finish's body.
 
 ## Rules that must always hold
 1. My paper has exactly the questions of each topic and difficulty that the plan asks for, in each section, and offers each of their choices once.
@@ -52,6 +51,7 @@
 - In a pause or a break, no questions can be read or answered. A pause lasts until a proctor resumes it.
 - A section that was saved as closed stays closed, even if the machine's clock is set back.
 - Every question is worth one point, and a wrong answer costs nothing. A candidate learns of a withdrawal or a corrected key only from a result that was released before it.
+- A correction that doesn't change a paper's points gets no entry in its history, since its candidate would learn more than their totals.
 - A withdrawn question leaves both the points and the total, for everyone who had it.
 - A pass mark's `sections` has one minimum for each of the exam's sections, and can't be null. Leaving it out is the same mark as all 0, and is shown that way. A mark can't be removed.
 - A release that releases nobody doesn't fix the pass mark. Its `unfinished` includes a held sitting that hasn't finished.

@@ -50,12 +50,15 @@ admin, and the first keeps their password. The name of a member who isn't an adm
 ### Before you run a real exam
 
 - **Mark giveaways before anyone starts.** A mark is refused once a paper has both questions, and later papers can still get the pair. The author then has to retire one, and add it again with the mark.
+- **Marks hold within one paper, and not across retakes.** A candidate can get one of a marked pair in one sitting, and the other in the next.
 - **Clocks run while the server is down.** Pause the sittings before you stop it. An outage can close a section or finish a sitting, which is scored as it stands and can't be reopened.
+- **A full disk refuses answers and pauses while the clocks run,** and `/healthz` stays 200. Watch the free space yourself.
 - **Anyone who can reach the server can join,** even under a look-alike name, so check whose name you book. Staff are trusted not to sit under a second account, which they could book and give extra time.
-- **Keep the machine's clock right.** A jump forward closes sections for good, and a clock that's set back gives time.
+- **Keep the machine's clock right.** A jump forward closes sections for good, and a clock that's set back gives time. One that's set back and then put right can close sections too.
 - **An answer is timed when it's saved, with no grace period.** On a busy server or a slow disk, one that's sent in the last second or so can be refused as late.
 - **A result's totals can give an answer away.** A very short section, or a lone answer in a section, can tell a candidate whether that answer was right, and they can pass it on or use it in a retake.
 - **A release can't be undone.** Check the pass mark and place any holds first. The mark is then fixed, and a pass is never taken back.
+- **Make withdrawals and corrections before you release.** Afterward each is judged alone, and a pass is kept, so their order can decide who passes.
 - **Check a corrected key before you send it.** A released result that it turns into a pass stays one, even if the key is put back at once.
 - **An examiner sees every score,** including their own if they sat the exam before they were promoted.
 
@@ -129,8 +132,8 @@ changed its points. The numbers follow every withdrawal and correction, so a fai
 A released pass stays one, and `pass_kept` is true while it doesn't meet the mark.
 
 Earlier data opens, and its keys can be corrected. If it's from before pass marks, it has none, and
-nothing is released. An earlier version won't open data that this one has written to, even if no key
-was corrected, so take a backup before you upgrade.
+nothing is released. An earlier version won't open data that this one has written to, so take a
+backup before you upgrade.
 
 ## What's proved, and what's tested
 

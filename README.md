@@ -141,7 +141,7 @@ What a role may do, the roles above it may do too. These limits apply to all of 
 - They trust the server library, its store, its sign-in and the machine's clock.
 - They're about accounts, so they don't stop a member of staff who also joins as a candidate.
 - A change is timed when its turn comes to be saved, and not when it's sent or arrives.
-- A request that they call accepted can still fail, as when the disk is full or the server is too busy. They say nothing of a request that panics, which saves nothing.
+- A request that they call accepted can still fail, as when the disk is full, the server is too busy, or a candidate already has ten starts waiting. They say nothing of a request that panics, which saves nothing.
 - They take it that data from an earlier version kept the same rules. It isn't checked when it's opened.
 
 **Proved of every route and job,** including any that's added later (src/state.stet):

@@ -111,11 +111,12 @@ A candidate whose start gets `no_paper` isn't told why. To find out, a proctor t
 that exam again, which gives the detailed refusal.
 
 `no_paper` doesn't prove that there's none. The search is random, and gives up after some tens of
-milliseconds. It can miss a paper if the plan needs nearly as many questions as the marks allow, and
-hundreds of them are tangled together. One such is a plan for 500 from a chain of 999, where each
-gives away the next. **Trying again can succeed,** and a refused start costs no time. A candidate
-whose search fails gets the questions that were found when the exam was added, if they're still
-allowed, so on such a bank many may share them. Adding questions with few marks cures both.
+milliseconds. It can miss a paper if the plan needs most of what the marks allow, and hundreds of
+questions are tangled together. In a chain where each question gives away the next, it finds the
+only 151 of 301 about seven times in ten, and the only 500 of 999 hardly ever. **Trying again can
+succeed,** and a refused start costs no time. A candidate whose search fails gets the questions that
+were found when the exam was added, if they're still allowed, so on such a bank many may share them.
+Adding questions with few marks cures both.
 
 ### Results
 

@@ -1,8 +1,5 @@
 # Notes
 
-## Open questions about the spec
-- Should an early finish refuse a query too? Only a release and a withdrawal were asked to, so `…/finish?answers=0` still ends the section, and rule 18 is taken to mean a finish's body.
-
 ## Rules that must always hold
 1. My paper has exactly the questions of each topic and difficulty that the plan asks for, in each section, and offers each of their choices once.
 2. My paper never has two questions that are marked as giving each other away.
@@ -21,7 +18,7 @@
 15. My result isn't released while it's held, before I've finished, or without a pass mark. Nobody holds their own sitting, or lifts its hold.
 16. Correcting a key changes nobody's paper, saved answers or time left.
 17. Another candidate's repeated starts never keep me from starting.
-18. A release, withdrawal or early finish that carries a field it doesn't know changes nothing.
+18. A release, withdrawal or early finish whose body has a field that it doesn't know changes nothing.
 19. Once the admin's password is changed, neither the old one nor its tokens work. The settings never change the password or role of a member who isn't an admin.
 
 ## Other rules that a user would notice
@@ -34,7 +31,7 @@
 - Older data may have two sittings under way for one candidate. Both carry on, and no other starts until both have finished.
 - Exams can't be edited, and nor can a question, except for its key. To reword a question, retire or withdraw it and add another, with its marks.
 - A key that isn't one of the question's choices gets 400, even if the question is withdrawn. So does a body with any field but `correct`.
-- For a write that takes no fields, white space in or around `{}` is allowed, and so is a bare `?` on a release or a withdrawal. Its 400 comes after a 401 or the 403 for a role, and before any other refusal.
+- For a write that takes no fields, white space in or around `{}` is allowed, and so is a bare `?` on a release or a withdrawal. An early finish ignores a query. The 400 comes after a 401 or the 403 for a role, and before any other refusal.
 - Two choices that differ only in white space at their ends, or in how Unicode composes a character, get 400 as repeats. Any other difference counts, even a zero-width character or a look-alike letter. Choices are saved as typed, and an older question with such a pair keeps working.
 - Topics match exactly, including case. A mark holds both ways and across sections, but isn't passed along: A with B and B with C still allows A with C.
 - A mark is refused once a paper has both questions, so later papers can have the pair too. To stop that, the author retires one, and adds it again with the mark.

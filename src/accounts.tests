@@ -1,14 +1,15 @@
 import server/scenarios
-import ./scenes { hire, log_in, question_json, sign_up, with_server }
+import ./bodies { QuestionBody }
+import ./scenes { hire, log_in, send_question, sign_up, with_server }
 
 test "a role applies from the next request, and so does its loss" with scenarios {
   with_server(() => {
-    question = question_json("knots", "easy", "Which knot?")
+    question = QuestionBody {}
     ada = hire("ada", "author")
-    expect ada.post("/questions", question).status() == 201
+    expect send_question(ada, question).status() == 201
 
     expect log_in("admin").put("/members/ada/role", `{"role":"examiner"}`).status() == 204
-    expect ada.post("/questions", question).status() == 403
+    expect send_question(ada, question).status() == 403
   })
 }
 

@@ -1,6 +1,7 @@
 // The class that the tests of pass marks and results follow.
 import server/scenarios { Reply, TestClient }
-import ./scenes { add_question, book, hire, log_in, pick, set_key, sign_up, with_server }
+import ./bodies { ExamBody, NeedBody, SectionBody }
+import ./scenes { add_exam, add_question, book, hire, log_in, pick, set_key, sign_up, with_server }
 
 // `sitting` is the path of their sitting.
 pub data Student { client: TestClient, sitting: Text }
@@ -20,13 +21,12 @@ pub data Class {
   eve: Student,
 }
 
-const class_exam = """
-  \{"title": "Seamanship", "sections": [
-    \{"title": "Knots", "minutes": 60,
-      "needs": [\{"topic": "K", "difficulty": "easy", "count": 5}]},
-    \{"title": "Tides", "minutes": 60,
-      "needs": [\{"topic": "T", "difficulty": "easy", "count": 5}]}]}
-  """
+const class_exam = ExamBody {
+  sections: [
+    SectionBody { title: "Knots", minutes: 60, needs: [NeedBody { topic: "K", count: 5 }] },
+    SectionBody { title: "Tides", minutes: 60, needs: [NeedBody { topic: "T", count: 5 }] },
+  ],
+}
 
 pub fn with_class(scene: fn(Class)) {
   with_server(() => {
@@ -36,7 +36,7 @@ pub fn with_class(scene: fn(Class)) {
       questions[prompt] = add_question(admin, prompt.first_bytes(1), prompt)
     }
 
-    id = admin.post("/exams", class_exam).text_at("id")
+    id = add_exam(admin, class_exam)
     [ann, bob, cy, dee, eve] = ["ann", "bob", "cy", "dee", "eve"].map(
       name => seat(proctor, id, name, sign_up(name))
     ) else panic("there are five")

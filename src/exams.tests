@@ -1,12 +1,15 @@
 import server/scenarios
-import ./scenes { Hall, exam_json, fill_bank, hire, log_in, sign_up, with_hall, with_server }
+import ./bodies { ExamBody, NeedBody, SectionBody, usual_exam }
+import ./scenes {
+  Hall, add_exam, fill_bank, hire, log_in, send_exam, sign_up, with_hall, with_server,
+}
 
 test "an author adds an exam, which staff can read" with scenarios {
   with_server(() => {
     (ada, pat) = (hire("ada", "author"), hire("pat", "proctor"))
     _ = fill_bank(ada)
-    expect hire("eve", "examiner").post("/exams", exam_json).status() == 403
-    id = ada.post("/exams", exam_json).text_at("id")
+    expect send_exam(hire("eve", "examiner"), usual_exam()).status() == 403
+    id = add_exam(ada)
 
     exam = pat.get("/exams/{id}")
     expect exam.int_at("sections.0.break_minutes") == 5
@@ -22,13 +25,13 @@ test "a plan that the bank can't meet is refused, with the reason" with scenario
     ids = fill_bank(admin)
 
     // Each section could be met alone, but they can't share a question.
-    short = admin.post("/exams", exam_json.replace("sails", "knots"))
+    short = send_exam(admin, usual_exam(sails: "knots"))
     expect short.status() == 409 and short.text_at("error") == "too_few_questions"
     expect short.text_at("field") == "sections[0].needs[0]"
     expect short.contains("needs 3 of this topic and difficulty, and the bank has 2")
 
     expect admin.put("/questions/{ids[0]}/gives-away/{ids[2]}", "").status() == 204
-    expect admin.post("/exams", exam_json).text_at("error") == "no_paper"
+    expect send_exam(admin, usual_exam()).text_at("error") == "no_paper"
     expect admin.get("/exams").int_at("items.size") == 0
   })
 }
@@ -37,15 +40,18 @@ test "a malformed plan is refused" with scenarios {
   with_server(() => {
     admin = log_in("admin")
     _ = fill_bank(admin)
-    for bad in [
-      exam_json.replace(`"count": 2`, `"count": 0`),
-      exam_json.replace(`"count": 2`, `"count": 500`),
-      exam_json.replace(`"minutes": 10`, `"minutes": 0`),
-      exam_json.replace(`"minutes": 20`, `"minutes": 20, "break_minutes": 1`),
-      `{"title": "Empty", "sections": []}`,
-      `{"title": "Empty", "sections": [{"title": "A", "minutes": 1, "needs": []}]}`,
-    ] {
-      expect admin.post("/exams", bad).status() == 400
+    [knots, sails] = usual_exam().sections else panic("it has two sections")
+    malformed: List<List<SectionBody>> = [
+      [SectionBody { ..knots, needs: [NeedBody { count: 0 }] }, sails],
+      [SectionBody { ..knots, needs: [NeedBody { count: 500 }] }, sails],
+      [SectionBody { ..knots, minutes: 0 }, sails],
+      [knots, SectionBody { ..sails, break_minutes: 1 }],
+      [],
+      [SectionBody { needs: [] }],
+    ]
+
+    for sections in malformed {
+      expect send_exam(admin, ExamBody { sections }).status() == 400
     }
   })
 }

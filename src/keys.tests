@@ -1,9 +1,9 @@
 // Correcting a question's key, before any result is released.
 import server/scenarios { TestClient, anonymous, kill, start, wait }
+import ./bodies { QuestionBody, short_exam }
 import ./class { Student, fields, is_conflict, seat }
 import ./scenes {
-  add_question, book, hire, log_in, pick, question_json, set_key, short_exam_json, sign_up,
-  with_server,
+  add_exam, add_question, book, hire, log_in, pick, send_question, set_key, sign_up, with_server,
 }
 
 // K1 was added with Reef knot as its key. Ann chose Bowline, Bob chose Clove hitch and Cy chose
@@ -25,14 +25,18 @@ data Group {
 fn with_group(scene: fn(Group)) {
   with_server(() => {
     (admin, examiner, proctor) = (log_in("admin"), hire("xi", "examiner"), hire("pat", "proctor"))
-    mistyped = question_json("K", "easy", "K1")
-      .replace(`"wrong","right","worse"`, `"Reef knot","Bowline","Clove hitch"`)
-      .replace(`"correct":1`, `"correct":0`)
-    k1 = admin.post("/questions", mistyped).text_at("id")
+    mistyped = QuestionBody {
+      topic: "K",
+      prompt: "K1",
+      choices: ["Reef knot", "Bowline", "Clove hitch"],
+      correct: 0,
+    }
+
+    k1 = send_question(admin, mistyped).text_at("id")
     for prompt in "K2 K3 K4 K5".words() { _ = add_question(admin, "K", prompt) }
     _ = admin.put("/questions/{k1}/gives-away/{add_question(admin, "T", "T1")}", "")
-    plan = short_exam_json("K", 5).replace(`"minutes": 1`, `"minutes": 60`)
-    exam = admin.post("/exams", plan).text_at("id")
+    plan = short_exam("K", 5, minutes: 60)
+    exam = add_exam(admin, plan)
     expect examiner.put("/exams/{exam}/pass-mark", `{"percent":60}`).status() == 200
 
     [ann, bob, cy, dee] = ["ann", "bob", "cy", "dee"].map(

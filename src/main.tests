@@ -2,9 +2,10 @@
 import server/access_test { Customer }
 import server/request_search
 import server/scenarios
+import ./bodies { QuestionBody, usual_exam }
 import ./scenes {
-  add_question, book, choose, exam_json, fill_bank, hire, log_in, question_json, set_key, sign_up,
-  with_server,
+  add_exam, add_question, book, choose, fill_bank, hire, log_in, send_exam, send_question, set_key,
+  sign_up, with_server,
 }
 
 // A customer is one candidate, who has a sitting that's finished, one that's under way and one
@@ -20,17 +21,17 @@ fn set_up_customer(name: Str) -> Customer {
   expect author.put("/questions/{ids[0]}/gives-away/{ids[3]}", "").status() == 204
   expect set_key(examiner, ids[0], 2).status() == 200
 
-  their_exam = exam_json.replace("knots", "{name} knots").replace("sails", "{name} sails")
+  (knots, sails) = ("{name} knots", "{name} sails")
   for difficulty in ["medium", "hard"] {
-    for topic in ["knots", "knots", "sails"] {
-      _ = author.post("/questions", question_json("{name} {topic}", difficulty, "Which, {name}?"))
+    for topic in [knots, knots, sails] {
+      _ = send_question(author, QuestionBody { topic, difficulty, prompt: "Which, {name}?" })
     }
 
-    expect author.post("/exams", their_exam.replace("easy", difficulty)).status() == 201
+    expect send_exam(author, usual_exam(knots, sails, difficulty)).status() == 201
   }
 
   for stage in ["finished", "under way", "waiting"] {
-    exam = author.post("/exams", their_exam).text_at("id")
+    exam = add_exam(author, usual_exam(knots, sails))
     sitting = "/sittings/{book(proctor, exam, name).text_at("id")}"
     mark = `{"percent":50,"sections":[0,40]}`
     expect examiner.put("/exams/{exam}/pass-mark", mark).status() == 200
@@ -99,7 +100,7 @@ test "each route keeps candidates apart, and keeps to its role" with scenarios {
 fn set_up_search(name: Str) -> Customer {
   (admin, candidate) = (log_in("admin"), sign_up(name))
   ids = fill_bank(admin)
-  exam = admin.post("/exams", exam_json).text_at("id")
+  exam = add_exam(admin)
   sitting = "/sittings/{book(admin, exam, name).text_at("id")}"
   _ = candidate.post("{sitting}/start", "")
   _ = admin.post("{sitting}/pause", "")

@@ -1,13 +1,14 @@
 // A write that takes no fields refuses any that it's sent.
 import server/scenarios { anonymous, stored_rows }
+import ./bodies { short_exam }
 import ./class { fields, is_conflict }
-import ./scenes { Hall, book, short_exam_json, sign_up, with_hall }
+import ./scenes { Hall, add_exam, book, sign_up, with_hall }
 import ./writes { every_write }
 
 test "a step that can't be undone isn't taken if it says more than the server reads"
     with scenarios {
   with_hall(Hall { admin, pat, ann, questions, .. } => {
-    exam = admin.post("/exams", short_exam_json("knots", 2)).text_at("id")
+    exam = add_exam(admin, short_exam("knots", 2))
     expect admin.put("/exams/{exam}/pass-mark", `{"percent":50}`).status() == 200
     (bob, cy) = (sign_up("bob"), sign_up("cy"))
     ids = [ann, bob, cy].map(candidate => {

@@ -1,6 +1,7 @@
 // A start that's refused for want of a paper.
 import server/scenarios
-import ./scenes { Hall, add_question, book, short_exam_json, sign_up, with_hall }
+import ./bodies { short_exam }
+import ./scenes { Hall, add_exam, add_question, book, send_exam, sign_up, with_hall }
 
 test "a refused start doesn't say how short the bank is" with scenarios {
   with_hall(Hall { admin, ann, questions, sitting, .. } => {
@@ -18,8 +19,8 @@ test "a candidate gets one refusal whatever the cause, and staff get the cause" 
     (bob, cy, _) = (sign_up("bob"), sign_up("cy"), sign_up("dee"))
     tides = List.filled_by(3, i => add_question(admin, "tides", "Tide {i}?"))
     flags = List.filled_by(2, i => add_question(admin, "flags", "Flag {i}?"))
-    short = admin.post("/exams", short_exam_json("tides", 3)).text_at("id")
-    marked = admin.post("/exams", short_exam_json("flags", 2)).text_at("id")
+    short = add_exam(admin, short_exam("tides", 3))
+    marked = add_exam(admin, short_exam("flags", 2))
     bobs = "/sittings/{book(pat, short, "bob").text_at("id")}"
     cys = "/sittings/{book(pat, marked, "cy").text_at("id")}"
     expect admin.post("/questions/{tides[0]}/retire", "").status() == 204
@@ -35,7 +36,7 @@ test "a candidate gets one refusal whatever the cause, and staff get the cause" 
     for told in [
       book(pat, short, "dee"),
       book(pat, short, "bob"),
-      admin.post("/exams", short_exam_json("tides", 3)),
+      send_exam(admin, short_exam("tides", 3)),
     ] {
       expect told.status() == 409 and told.text_at("error") == "too_few_questions"
       expect told.text_at("field") == "sections[0].needs[0]"

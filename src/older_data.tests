@@ -9,11 +9,12 @@ import server/scenarios { TestClient, anonymous, wait }
 import server/store
 import server/verbs { Verbs }
 import ./bank { Bank, Content, Question }
+import ./bodies { short_exam }
 import ./class { fields, is_conflict }
 import ./main
 import ./paper { Item, Paper, Papers }
 import ./samples { paper_of, question, section }
-import ./scenes { book_new_exam, choose, hire, log_in, set_key, short_exam_json, sign_up }
+import ./scenes { admin_settings, book_new_exam, choose, hire, log_in, set_key, sign_up }
 import ./sitting { Sitting, Sittings }
 import ./state { Answers, Exam }
 import ./timer { Timer }
@@ -104,7 +105,7 @@ fn older_program_or_server() -> u8 {
 
 // The scene is given a proctor and Ann.
 fn with_older_data(scene: fn(TestClient, TestClient)) {
-  scenarios.run(older_program_or_server, autostart: false, settings: scenes.admin_settings, () => {
+  scenarios.run(older_program_or_server, autostart: false, settings: admin_settings, () => {
     expect scenarios.run_command("CANDIDATE=ann CANDIDATE_PASSWORD='ann password'").exit_code == 0
     scenarios.start([])
     expect log_in("admin").put("/members/ann/role", `{"role":"candidate"}`).status() == 204
@@ -191,7 +192,7 @@ test "an older question whose choices look the same is still drawn, scored and c
     with scenarios {
   with_older_data((_, _) => {
     (admin, bob) = (log_in("admin"), sign_up("bob"))
-    sitting = book_new_exam(admin, "bob", short_exam_json("t", 1))
+    sitting = book_new_exam(admin, "bob", short_exam("t", 1))
     expect bob.post("{sitting}/start", "").status() == 200
     shown = bob.get("{sitting}/sections/0").json_at("questions.0.choices")
     spaced = [`["a ","a"]`, `["a","a "]`].find(shown) else panic("the choices have changed")
@@ -257,7 +258,7 @@ fn older_logins_or_server() -> u8 {
 
 test "a new password at the first start on older data shuts out the old one and its tokens"
     with scenarios {
-  scenarios.run(older_logins_or_server, settings: scenes.admin_settings + ["BUILD=older"], () => {
+  scenarios.run(older_logins_or_server, settings: admin_settings + ["BUILD=older"], () => {
     admin = log_in("admin")
     scenarios.start(["BUILD=newer", "ADMIN_NAME=", "ADMIN_PASSWORD="])
     expect admin.get("/questions").status() == 200

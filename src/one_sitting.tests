@@ -1,7 +1,8 @@
 // A candidate has one sitting under way at a time.
 import tasks
 import server/scenarios { Reply, kill, wait }
-import ./scenes { Hall, add_question, book, book_new_exam, short_exam_json, sign_up, with_hall }
+import ./bodies { short_exam }
+import ./scenes { Hall, add_exam, add_question, book, book_new_exam, sign_up, with_hall }
 
 fn is_put_off(reply: Reply) -> Bool {
   reply.status() == 409 and reply.text_at("error") == "another_sitting"
@@ -22,7 +23,7 @@ test "a paused candidate can't read her question in another exam" with scenarios
 test "a second sitting waits, with all its time, until she has finished the first" with scenarios {
   with_hall(Hall { admin, pat, ann, sitting, .. } => {
     for i in 0..5 { _ = add_question(admin, "tides", "Tide {i}?") }
-    (bob, exam) = (sign_up("bob"), admin.post("/exams", short_exam_json("tides", 3)).text_at("id"))
+    (bob, exam) = (sign_up("bob"), add_exam(admin, short_exam("tides", 3)))
     other = "/sittings/{book(pat, exam, "ann").text_at("id")}"
     his = "/sittings/{book(pat, exam, "bob").text_at("id")}"
     for (client, step, status) in [
@@ -57,7 +58,7 @@ test "a second sitting waits, with all its time, until she has finished the firs
 test "it can start as soon as the first has run out, extra time and all" with scenarios {
   is_extended = each(false, true)
   with_hall(Hall { admin, pat, ann, sitting, .. } => {
-    first = book_new_exam(admin, "ann", short_exam_json("knots", 1))
+    first = book_new_exam(admin, "ann", short_exam("knots", 1))
     _ = ann.post("{first}/start", "")
     if is_extended {
       expect pat.post("{first}/sections/0/extra-time", `{"minutes":1}`).status() == 200
@@ -72,7 +73,7 @@ test "it can start as soon as the first has run out, extra time and all" with sc
 
 test "nor can it slip in while a last-second pause of the first is being saved" with scenarios {
   with_hall(Hall { admin, pat, ann, sitting, .. } => {
-    first = book_new_exam(admin, "ann", short_exam_json("knots", 1))
+    first = book_new_exam(admin, "ann", short_exam("knots", 1))
     _ = ann.post("{first}/start", "")
     wait(59s)
     scenarios.set_disk_fault(:slow(3s))

@@ -2,9 +2,9 @@
 // find a new route by themselves, and cover booking, which the proofs leave out.
 import server/scenarios { Reply, TestClient, wait }
 import server/two_worlds
+import ./bodies { QuestionBody, short_exam }
 import ./scenes {
-  add_question, book, choose, exam_json, hire, log_in, question_json, short_exam_json, sign_up,
-  with_server,
+  add_exam, add_question, book, choose, hire, log_in, pick, send_question, sign_up, with_server,
 }
 
 // Making up requests for these takes over 250,000 calls, which is more than a test may make. So
@@ -14,25 +14,27 @@ const sent_by_hand = [
   "DELETE /sittings/:id/sections/:section/answers/:place",
 ]
 
+const sail = QuestionBody { topic: "sails", prompt: "Sail A?" }
+
 data Booked { pat: TestClient, ann: TestClient, sitting: Text }
 
 // Books Ann for the usual exam. In the second world, its question on sails is `other_question`.
-fn with_either_question(other_question: Str, scene: concurrent fn(Booked)) {
+fn with_either_question(other_question: QuestionBody, scene: concurrent fn(Booked)) {
   two_worlds.run(with_server, except: sent_by_hand, worlds => {
     (admin, pat, ann) = (log_in("admin"), hire("pat", "proctor"), sign_up("ann"))
     knots = ["Knot A?", "Knot B?"].map(prompt => add_question(admin, "knots", prompt))
     secret = worlds.secretly_either(
       owner: admin,
       outsiders: [ann, pat],
-      () => admin.post("/questions", question_json("sails", "easy", "Sail A?")),
-      () => admin.post("/questions", other_question),
+      () => send_question(admin, sail),
+      () => send_question(admin, other_question),
     )
 
     for outsider in [ann, pat] {
       _ = outsider.put("/questions/{secret.text_at("id")}/gives-away/{knots[0]}", "")
     }
 
-    exam = admin.post("/exams", exam_json).text_at("id")
+    exam = add_exam(admin)
     _ = admin.put("/exams/{exam}/pass-mark", `{"percent":30}`)
     scene(Booked { pat, ann, sitting: "/sittings/{book(pat, exam, "ann").text_at("id")}" })
   })
@@ -56,7 +58,7 @@ fn look_around(clients: [TestClient], sitting: Str) {
 
 test "neither a candidate nor a proctor can tell which choice is right" with scenarios {
   set_time_limit(10m)
-  other = question_json("sails", "easy", "Sail A?").replace(`"correct":1`, `"correct":2`)
+  other = QuestionBody { ..sail, correct: 2 }
   with_either_question(other, Booked { pat, ann, sitting } => {
     for step in ["start", "sections/0/finish", "sections/0/end-break"] {
       expect ann.post("{sitting}/{step}", "").status() == 200
@@ -65,7 +67,7 @@ test "neither a candidate nor a proctor can tell which choice is right" with sce
     look_around([ann, pat], sitting)
 
     // Her answer is right in one world, and wrong in the other, so she passes in just one.
-    scenes.pick(ann, sitting, 1, "Sail A?", "right")
+    pick(ann, sitting, 1, "Sail A?", "right")
     _ = ann.get("{sitting}/sections/1")
     _ = pat.post("{sitting}/pause", "")
     _ = pat.post("{sitting}/sections/1/extra-time", `{"minutes":1}`)
@@ -76,7 +78,12 @@ test "neither a candidate nor a proctor can tell which choice is right" with sce
 
 test "nor what's in a section that isn't open" with scenarios {
   set_time_limit(10m)
-  other = question_json("sails", "easy", "Which sail is it?").replace(`"worse"`, `"jib","main"`)
+  other = QuestionBody {
+    ..sail,
+    prompt: "Which sail is it?",
+    choices: ["wrong", "right", "jib", "main"],
+  }
+
   with_either_question(other, Booked { pat, ann, sitting } => {
     for step in ["start", "sections/0/finish", "sections/0/end-break"] {
       look_around([ann, pat], sitting)
@@ -108,7 +115,7 @@ test "a candidate can't tell that she's held, or which answers her released poin
     )
 
     knot = secret.text_at("id")
-    exam = admin.post("/exams", short_exam_json("knots", 2)).text_at("id")
+    exam = add_exam(admin, short_exam("knots", 2))
     _ = admin.put("/exams/{exam}/pass-mark", `{"percent":50}`)
     for attempt in ["released", "held"] {
       sitting = "/sittings/{book(admin, exam, "ann").text_at("id")}"
@@ -117,7 +124,7 @@ test "a candidate can't tell that she's held, or which answers her released poin
         _ = worlds.secretly(owner: admin, outsiders: [ann], () => admin.put("{sitting}/hold", ""))
       }
 
-      for prompt in ["Knot A?", "Knot B?"] { scenes.pick(ann, sitting, 0, prompt, "right") }
+      for prompt in ["Knot A?", "Knot B?"] { pick(ann, sitting, 0, prompt, "right") }
       _ = ann.post("{sitting}/sections/0/extra-time", `{"minutes":1}`)
       _ = (ann.delete(sitting), ann.put("/questions/{knot}/gives-away/{knot}", ""))
       for step in ["pause", "sections/0/end-break", "sections/0/finish"] {
@@ -133,10 +140,6 @@ test "a candidate can't tell that she's held, or which answers her released poin
 }
 
 fn add_two_knots(admin: TestClient, right_in_a: Int, right_in_b: Int) -> Reply {
-  _ = admin.post("/questions", knot_json("Knot A?", right_in_a))
-  admin.post("/questions", knot_json("Knot B?", right_in_b))
-}
-
-fn knot_json(prompt: Str, correct: Int) -> Text {
-  question_json("knots", "easy", prompt).replace(`"correct":1`, "\"correct\":{correct}")
+  _ = send_question(admin, QuestionBody { prompt: "Knot A?", correct: right_in_a })
+  send_question(admin, QuestionBody { prompt: "Knot B?", correct: right_in_b })
 }

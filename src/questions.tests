@@ -1,13 +1,14 @@
 import server/scenarios { anonymous }
-import ./scenes { add_question, hire, log_in, question_json, sign_up, with_server }
+import ./bodies { QuestionBody }
+import ./scenes { add_question, hire, log_in, send_question, sign_up, with_server }
 
 test "only staff add questions" with scenarios {
   with_server(() => {
-    question = question_json("knots", "easy", "Which knot?")
-    expect anonymous().post("/questions", question).status() == 401
-    expect sign_up("ann").post("/questions", question).status() == 403
+    question = QuestionBody {}
+    expect send_question(anonymous(), question).status() == 401
+    expect send_question(sign_up("ann"), question).status() == 403
 
-    added = log_in("admin").post("/questions", question)
+    added = send_question(log_in("admin"), question)
     expect added.status() == 201 and added.text_at("choices.1") == "right"
   })
 }
@@ -15,37 +16,33 @@ test "only staff add questions" with scenarios {
 test "a question that can't be marked fairly is refused" with scenarios {
   with_server(() => {
     admin = log_in("admin")
-    good = question_json("knots", "easy", "Which knot?")
     for bad in [
-      good.replace(`"correct":1`, `"correct":3`),
-      good.replace(`"correct":1`, `"correct":-1`),
-      good.replace("worse", "right"),
-      good.replace(`"wrong","right","worse"`, `"right"`),
-      good.replace("easy", "trivial"),
-      good.replace("knots", " "),
+      QuestionBody { correct: 3 },
+      QuestionBody { correct: -1 },
+      QuestionBody { choices: ["wrong", "right", "right"] },
+      QuestionBody { choices: ["right"] },
+      QuestionBody { difficulty: "trivial" },
+      QuestionBody { topic: " " },
     ] {
-      expect admin.post("/questions", bad).status() == 400
+      expect send_question(admin, bad).status() == 400
     }
   })
-}
-
-// `choices` is JSON.
-fn question_with(choices: Str) -> Text {
-  question_json("knots", "easy", "Which knot?").replace(`["wrong","right","worse"]`, choices)
 }
 
 test "choices that differ only in outer white space or in composition are repeats" with scenarios {
   with_server(() => {
     admin = log_in("admin")
-    for choices in [
-      `["a","a "]`,
-      `["a","b","\ta"]`,
-      `["\u00e9","e\u0301"]`,
-      `["a","\u00a0a\u3000"]`,
-      `[" \u212b","A\u030a\n"]`,
-      `["q\u0307\u0323","q\u0323\u0307"]`,
-    ] {
-      expect (choices, admin.post("/questions", question_with(choices)).status()) == (choices, 400)
+    repeats: List<List<Text>> = [
+      ["a", "a "],
+      ["a", "b", "\ta"],
+      ["\u{e9}", "e\u{301}"],
+      ["a", "\u{a0}a\u{3000}"],
+      [" \u{212b}", "A\u{30a}\n"],
+      ["q\u{307}\u{323}", "q\u{323}\u{307}"],
+    ]
+
+    for choices in repeats {
+      expect (choices, send_question(admin, QuestionBody { choices }).status()) == (choices, 400)
     }
 
     expect admin.get("/questions").int_at("items.size") == 0
@@ -62,7 +59,7 @@ test "any other difference counts, and choices are saved as they were typed" wit
       ("e\u{301}", "e"),
       ("x²", "x2"),
     ] {
-      added = admin.post("/questions", question_with("[\"{first}\",\"{second}\"]"))
+      added = send_question(admin, QuestionBody { choices: [first, second] })
       expect added.status() == 201
       saved = admin.get("/questions/{added.text_at("id")}")
       expect saved.text_at("choices.0") == first and saved.text_at("choices.1") == second
@@ -94,12 +91,12 @@ test "a question can be added with its marks, up to 100" with scenarios {
   with_server(() => {
     admin = log_in("admin")
     hub = add_question(admin, "knots", "Hub?")
-    body = question_json("knots", "easy", "Spoke?").replace("\{", "\{\"gives_away\":[\"{hub}\"],")
+    body = QuestionBody { prompt: "Spoke?", gives_away: [hub] }
     for _ in 0..100 {
-      expect admin.post("/questions", body).text_at("gives_away.0") == hub
+      expect send_question(admin, body).text_at("gives_away.0") == hub
     }
 
-    expect admin.post("/questions", body).text_at("error") == "too_many_marks"
+    expect send_question(admin, body).text_at("error") == "too_many_marks"
     expect admin.get("/questions?limit=200").int_at("items.size") == 101
   })
 }

@@ -1,7 +1,7 @@
 import tasks
 import server/scenarios { kill, move_clock, start, wait }
 import ./class { is_conflict, usual_mark, with_class }
-import ./scenes { Hall, book, closing_time, with_hall }
+import ./scenes { Hall, add_exam, book, choose, closing_time, log_in, with_hall }
 
 test "a proctor holds a sitting, and only an examiner lifts the hold" with scenarios {
   with_class(class => {
@@ -30,7 +30,7 @@ test "a sitting can be held from its start, and that changes no clock" with scen
     closes_at = closing_time(ann.post("{sitting}/start", ""), 0)
     expect pat.put("{sitting}/hold", "").status() == 204
     expect closing_time(ann.get(sitting), 0) == closes_at
-    expect scenes.choose(ann, sitting, 0, 0, 0).status() == 204
+    expect choose(ann, sitting, 0, 0, 0).status() == 204
   })
 }
 
@@ -38,7 +38,7 @@ test "a candidate who joins the staff can't hold her own sitting, or lift its ho
   with_class(class => {
     expect class.proctor.put("{class.dee.sitting}/hold", "").status() == 204
     expect class.admin.put("/members/dee/role", `{"role":"examiner"}`).status() == 204
-    dee = scenes.log_in("dee")
+    dee = log_in("dee")
     expect dee.put("{class.dee.sitting}/hold", "").status() == 403
     expect dee.delete("{class.dee.sitting}/hold").status() == 403
     expect dee.put("{class.ann.sitting}/hold", "").status() == 204
@@ -82,7 +82,7 @@ test "a release leaves out the held and the unfinished, and is final" with scena
 
 test "a release of nobody leaves the mark free, and another exam's is its own" with scenarios {
   with_hall(Hall { admin, pat, ann, exam, sitting, .. } => {
-    other = admin.post("/exams", scenes.exam_json).text_at("id")
+    other = add_exam(admin)
     for id in [exam, other] { _ = admin.put("/exams/{id}/pass-mark", `{"percent":50}`) }
     _ = ann.post("/sittings/{book(pat, other, "ann").text_at("id")}/start", "")
     wait(35m)
@@ -112,7 +112,7 @@ test "a sitting that runs out as it's released stays finished if the clock is se
     move_clock(2m)
     expect admin.post("/exams/{exam}/release", "").int_at("released") == 1
     move_clock(-2m)
-    expect is_conflict(scenes.choose(ann, sitting, 1, 0, 0), "closed")
+    expect is_conflict(choose(ann, sitting, 1, 0, 0), "closed")
   })
 }
 

@@ -1,6 +1,6 @@
 import server/scenarios { Reply, checkpoint, kill, start, wait }
 import ./class { Class, Student, fields, is_conflict, seat, usual_mark, with_class }
-import ./scenes { add_question, book, sign_up }
+import ./scenes { add_question, book, log_in }
 
 fn result_of(student: Student) -> Reply { student.client.get("{student.sitting}/result") }
 
@@ -164,7 +164,7 @@ test "a retake has its own result" with scenarios {
 test "a candidate who becomes a proctor keeps her own result, and gains nobody's" with scenarios {
   with_results(class => {
     expect class.admin.put("/members/ann/role", `{"role":"proctor"}`).status() == 204
-    ann = scenes.log_in("ann")
+    ann = log_in("ann")
     expect ann.get("{class.ann.sitting}/result").int_at("points") == 6
     expect ann.get("{class.bob.sitting}/result").status() == 404
   })

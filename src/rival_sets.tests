@@ -1,8 +1,8 @@
 // Banks in which one set of questions gives away all of another. slow/marked_bank.stet has the
 // largest bank.
-import json
 import server/scenarios { TestClient }
-import ./scenes { add_question, book, log_in, question_json, short_exam_json, sign_up, with_server }
+import ./bodies { QuestionBody, short_exam }
+import ./scenes { add_question, book, log_in, send_exam, send_question, sign_up, with_server }
 
 // Adds `free` questions with no marks among them, and returns their ids. Then adds nine sets of
 // variants, each of which gives away all of those and the rest of its own set.
@@ -11,9 +11,8 @@ fn add_rival_sets(admin: TestClient, free: Size, variants: Size) -> List<Text> {
   for set in 0..9 {
     var given_away = copy ids
     for variant in 0..variants {
-      body = question_json("knots", "easy", "Rival {set}.{variant}?")
-        .replace("\{", "\{\"gives_away\":{json.encode(given_away)},")
-      given_away.push(admin.post("/questions", body).text_at("id"))
+      body = QuestionBody { prompt: "Rival {set}.{variant}?", gives_away: given_away }
+      given_away.push(send_question(admin, body).text_at("id"))
     }
   }
 
@@ -25,7 +24,7 @@ test "forty candidates get varied papers, and still get one after a withdrawal" 
   with_server(() => {
     admin = log_in("admin")
     ids = add_rival_sets(admin, free: 20, variants: 3)
-    added = List.filled_by(40, _ => admin.post("/exams", short_exam_json("knots", 10)))
+    added = List.filled_by(40, _ => send_exam(admin, short_exam("knots", 10)))
     expect added.count(it => it.status() == 201) == 40
 
     candidates = List.filled_by(40, at => sign_up("seat{at}"))
@@ -53,10 +52,10 @@ test "a plan that only one set of questions meets is always accepted" with scena
     admin = log_in("admin")
     _ = add_rival_sets(admin, free: 10, variants: 1)
     for _ in 0..100 {
-      expect admin.post("/exams", short_exam_json("knots", 10)).status() == 201
+      expect send_exam(admin, short_exam("knots", 10)).status() == 201
     }
 
-    refused = admin.post("/exams", short_exam_json("knots", 11))
+    refused = send_exam(admin, short_exam("knots", 11))
     expect refused.status() == 409 and refused.text_at("error") == "no_paper"
   })
 }

@@ -1,6 +1,7 @@
 // Helpers for the tests that run the real server on a simulated network, disk and clock.
 import json
 import server/scenarios { Reply, TestClient, anonymous, as_user }
+import ./bodies { ExamBody, QuestionBody, usual_bank, usual_exam }
 import ./main
 
 pub const admin_settings = ["ADMIN_NAME=admin", "ADMIN_PASSWORD=admin password"]
@@ -23,51 +24,29 @@ pub fn hire(name: Str, role: Str) -> TestClient {
   member
 }
 
-// The right choice is always the one that says so.
-pub fn question_json(topic: Str, difficulty: Str, prompt: Str) -> Text {
-  choices: List<Text> = ["wrong", "right", "worse"]
-  json.object()
-    .put("topic", topic)
-    .put("difficulty", difficulty)
-    .put("prompt", prompt)
-    .put("choices", choices)
-    .put("correct", 1)
-    .finish()
+pub fn send_question(author: TestClient, question: QuestionBody) -> Reply {
+  author.post("/questions", question.json())
 }
 
 // Adds an easy question, and returns its id.
 pub fn add_question(author: TestClient, topic: Str, prompt: Str) -> Text {
-  author.post("/questions", question_json(topic, "easy", prompt)).text_at("id")
+  send_question(author, QuestionBody { topic, prompt }).text_at("id")
+}
+
+// Adds the questions, and returns their ids.
+pub fn fill_bank(author: TestClient, bank: [QuestionBody] = usual_bank) -> List<Text> {
+  bank.map(question => send_question(author, question).text_at("id"))
 }
 
 pub fn set_key(examiner: TestClient, question: Str, correct: Int) -> Reply {
   examiner.put("/questions/{question}/key", json.object().put("correct", correct).finish())
 }
 
-// Ten minutes for two questions on knots, a break of five, and twenty for one on sails.
-pub const exam_json = """
-  \{"title": "Seamanship", "sections": [
-    \{"title": "Knots", "minutes": 10, "break_minutes": 5,
-      "needs": [\{"topic": "knots", "difficulty": "easy", "count": 2}]},
-    \{"title": "Sails", "minutes": 20,
-      "needs": [\{"topic": "sails", "difficulty": "easy", "count": 1}]}]}
-  """
+pub fn send_exam(author: TestClient, plan: ExamBody) -> Reply { author.post("/exams", plan.json()) }
 
-// One section of one minute, for that many easy questions on the topic.
-pub fn short_exam_json(topic: Str, count: Int) -> Text {
-  """
-    \{"title": "Short", "sections": [\{"title": "All", "minutes": 1,
-      "needs": [\{"topic": "{topic}", "difficulty": "easy", "count": {count}}]}]}
-    """
-}
-
-// Adds just enough questions for that exam, and returns their ids.
-pub fn fill_bank(author: TestClient) -> List<Text> {
-  [
-    add_question(author, "knots", "Knot A?"),
-    add_question(author, "knots", "Knot B?"),
-    add_question(author, "sails", "Sail A?"),
-  ]
+// Returns the new exam's id.
+pub fn add_exam(author: TestClient, plan: ExamBody = usual_exam()) -> Text {
+  send_exam(author, plan).text_at("id")
 }
 
 pub fn book(proctor: TestClient, exam: Str, name: Str) -> Reply {
@@ -75,12 +54,12 @@ pub fn book(proctor: TestClient, exam: Str, name: Str) -> Reply {
 }
 
 // Adds an exam, books the candidate for it, and returns their sitting's path.
-pub fn book_new_exam(author: TestClient, name: Str, plan: Str = exam_json) -> Text {
-  exam = author.post("/exams", plan).text_at("id")
+pub fn book_new_exam(author: TestClient, name: Str, plan: ExamBody = usual_exam()) -> Text {
+  exam = add_exam(author, plan)
   "/sittings/{book(author, exam, name).text_at("id")}"
 }
 
-// That exam, with Ann booked for it by Pat. `sitting` is her sitting's path.
+// The usual exam, with Ann booked for it by Pat. `sitting` is her sitting's path.
 pub data Hall {
   admin: TestClient,
   pat: TestClient,
@@ -94,7 +73,7 @@ pub fn with_hall(scene: fn(Hall)) {
   with_server(() => {
     (admin, pat, ann) = (log_in("admin"), hire("pat", "proctor"), sign_up("ann"))
     questions = fill_bank(admin)
-    exam = admin.post("/exams", exam_json).text_at("id")
+    exam = add_exam(admin)
     sitting = "/sittings/{book(pat, exam, "ann").text_at("id")}"
     scene(Hall { admin, pat, ann, questions, exam, sitting })
   })

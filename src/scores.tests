@@ -1,6 +1,6 @@
 import server/scenarios { Reply, wait }
 import ./class { fields, usual_mark, with_class }
-import ./scenes { Hall, add_question, book, hire, pick, sign_up, with_hall }
+import ./scenes { Hall, add_exam, add_question, book, hire, pick, sign_up, with_hall }
 
 fn fraction(reply: Reply, path: Str) -> Text {
   "{reply.int_at("{path}.points")}/{reply.int_at("{path}.out_of")}"
@@ -88,7 +88,7 @@ test "the pages of scores have each finished sitting once, and a retake is score
     // Neither a sitting that's waiting nor one of another exam belongs in the list.
     _ = sign_up("bo")
     expect book(pat, exam, "bo").status() == 201
-    other_exam = admin.post("/exams", scenes.exam_json).text_at("id")
+    other_exam = add_exam(admin)
     later = [other_exam, exam].map(it => book(pat, it, "ann").text_at("id"))
     for id in later {
       expect ann.post("/sittings/{id}/start", "").status() == 200

@@ -1,6 +1,6 @@
 import tasks
 import server/scenarios { Reply, served_routes, set_disk_fault, wait }
-import ./scenes { Hall, book, choose, sign_up, with_hall }
+import ./scenes { Hall, book, book_new_exam, choose, sign_up, with_hall }
 
 test "a section isn't shown while a pause that came before it is still being saved" with scenarios {
   with_hall(Hall { pat, ann, sitting, .. } => {
@@ -88,7 +88,7 @@ test "while an end can't be saved, only reads of that sitting are put off" with 
 
 test "and so is a start of that candidate's next one, which costs no time" with scenarios {
   with_hall(Hall { admin, ann, sitting, .. } => {
-    next = scenes.book_new_exam(admin, "ann")
+    next = book_new_exam(admin, "ann")
     _ = ann.post("{sitting}/start", "")
     wait(35m - 1s)
     set_disk_fault(:slow(15s))

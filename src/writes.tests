@@ -1,6 +1,7 @@
 // The routes that write, for the tests of what has to hold for all of them.
 import server/scenarios { TestClient, served_routes }
-import ./scenes { Hall, exam_json, question_json, sign_up }
+import ./bodies { QuestionBody, usual_exam }
+import ./scenes { Hall, book, sign_up }
 
 // These make or end a session, so their replies aren't kept.
 const account_routes = ["POST /join", "POST /login", "POST /logout"]
@@ -15,7 +16,7 @@ pub fn Write.method(self) -> Str { @route.cut(' ').0 }
 pub fn every_write(hall: Hall) -> List<Write> {
   Hall { pat, questions, exam, sitting, .. } = hall
   _ = (sign_up("bo"), sign_up("cy"))
-  unwanted = scenes.book(pat, exam, "cy").text_at("id")
+  unwanted = book(pat, exam, "cy").text_at("id")
   writes = listed_writes(hall)
   for (method, pattern) in served_routes() {
     route = "{method} {pattern}"
@@ -40,13 +41,13 @@ pub fn every_write(hall: Hall) -> List<Write> {
 fn listed_writes(hall: Hall) -> List<Write> {
   Hall { admin, pat, ann, .. } = hall
   [
-    Write { by: admin, route: "POST /questions", body: question_json("knots", "easy", "Knot C?") },
+    Write { by: admin, route: "POST /questions", body: QuestionBody {}.json() },
     Write { by: admin, route: "PUT /questions/:id/gives-away/:other" },
     Write { by: admin, route: "DELETE /questions/:id/gives-away/:other" },
     Write { by: admin, route: "PUT /questions/:id/key", body: `{"correct":2}` },
     Write { by: admin, route: "POST /questions/:id/retire" },
     Write { by: admin, route: "POST /questions/:id/withdraw" },
-    Write { by: admin, route: "POST /exams", body: exam_json },
+    Write { by: admin, route: "POST /exams", body: usual_exam().json() },
     Write { by: admin, route: "PUT /exams/:id/pass-mark", body: `{"percent":50}` },
     Write { by: pat, route: "POST /exams/:id/sittings", body: `{"candidate":"bo"}` },
     Write { by: admin, route: "PUT /members/:name/role", body: `{"role":"proctor"}` },

@@ -23,3 +23,15 @@ test "only an admin gives roles, and neither makes nor unmakes an admin" with sc
     expect admin.put("/members/nobody/role", `{"role":"proctor"}`).status() == 404
   })
 }
+
+test "logging out ends just that token, for good" with scenarios {
+  with_server(() => {
+    (first, second) = (sign_up("ann"), log_in("ann"))
+    expect first.post("/logout", "").status() == 204
+    expect [first, second].map(it => it.get("/sittings").status()) == [401, 200]
+
+    scenarios.kill()
+    scenarios.start([])
+    expect [first, second].map(it => it.get("/sittings").status()) == [401, 200]
+  })
+}

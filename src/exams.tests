@@ -1,7 +1,9 @@
 import server/scenarios
-import ./bodies { ExamBody, NeedBody, SectionBody, usual_exam }
+import ./bodies { ExamBody, NeedBody, SectionBody, short_exam, usual_exam }
+import ./class { is_conflict }
 import ./scenes {
-  Hall, add_exam, fill_bank, hire, log_in, send_exam, sign_up, with_hall, with_server,
+  Hall, add_exam, add_question, book, fill_bank, hire, log_in, send_exam, sign_up, with_hall,
+  with_server,
 }
 
 test "an author adds an exam, which staff can read" with scenarios {
@@ -96,5 +98,36 @@ test "a malformed pass mark is refused" with scenarios {
     }
 
     expect admin.get("/exams/{exam}").json_at("pass_mark") == "null"
+  })
+}
+
+fn exam_needing(counts: [Int]) -> ExamBody {
+  ExamBody { sections: [SectionBody { needs: counts.map(count => NeedBody { count }) }] }
+}
+
+test "a section's needs of one kind add up, and a topic has to match exactly" with scenarios {
+  with_server(() => {
+    (admin, ann) = (log_in("admin"), sign_up("ann"))
+    for i in 0..3 { _ = add_question(admin, "knots", "Knot {i}?") }
+    added = send_exam(admin, exam_needing([1, 2]))
+    expect added.status() == 201
+    sitting = "/sittings/{book(admin, added.text_at("id"), "ann").text_at("id")}"
+    _ = ann.post("{sitting}/start", "")
+    expect ann.get("{sitting}/sections/0").int_at("questions.size") == 3
+
+    for plan in [exam_needing([2, 2]), short_exam("Knots", 1)] {
+      expect is_conflict(send_exam(admin, plan), "too_few_questions")
+    }
+  })
+}
+
+test "a plan has at most 50 sections" with scenarios {
+  with_server(() => {
+    admin = log_in("admin")
+    for i in 0..51 { _ = add_question(admin, "knots", "Knot {i}?") }
+    for (count, status) in [(50, 201), (51, 400)] {
+      plan = ExamBody { sections: List.filled(count, SectionBody {}) }
+      expect send_exam(admin, plan).status() == status
+    }
   })
 }

@@ -2,7 +2,7 @@
 import server/scenarios { anonymous, stored_rows }
 import ./bodies { short_exam }
 import ./class { fields, is_conflict }
-import ./scenes { Hall, add_exam, book, sign_up, with_hall }
+import ./scenes { Hall, add_exam, book, book_new_exam, sign_up, with_hall }
 import ./writes { every_write }
 
 test "a step that can't be undone isn't taken if it says more than the server reads"
@@ -94,5 +94,38 @@ test "every write refuses what it doesn't read, but only once the caller's role 
     }
 
     expect hall.ann.post("/logout", `{"a":1}`).status() == 204
+  })
+}
+
+test "a finish ignores a query, and its body is judged after the role and before the sitting"
+    with scenarios {
+  with_hall(Hall { admin, pat, ann, questions, .. } => {
+    (bob, sitting) = (sign_up("bob"), book_new_exam(admin, "ann", short_exam("knots", 1)))
+    _ = ann.post("{sitting}/start", "")
+    finish = "{sitting}/sections/0/finish"
+    expect pat.post(finish, `{"a":1}`).status() == 403
+    expect bob.post(finish, `{"a":1}`).status() == 400
+    expect bob.post(finish, "").status() == 404
+
+    answer = "{sitting}/sections/0/answers/0"
+    expect pat.put(answer, `{"a":1,"choice":0}`).status() == 400
+    expect pat.put(answer, `{"choice":0}`).status() == 403
+
+    finished = ann.post("{finish}?answers=0", "")
+    expect finished.status() == 200 and finished.text_at("status") == "finished"
+    expect admin.post("/questions/{questions[0]}/withdraw?", "").status() == 204
+  })
+}
+
+test "a candidate's path that can't be read gets 404, whatever the role or the body"
+    with scenarios {
+  with_hall(Hall { pat, ann, sitting, .. } => {
+    for client in [ann, pat] {
+      for body in ["", `{"a":1}`] {
+        expect client.post("{sitting}/sections/first/finish", body).status() == 404
+        expect client.post("{sitting}/sections/-1/end-break", body).status() == 404
+        expect client.call("DELETE", "{sitting}/sections/0/answers/first", body).status() == 404
+      }
+    }
   })
 }

@@ -1,6 +1,10 @@
 import tasks
 import server/scenarios { kill, start, wait }
-import ./scenes { Hall, choose, closing_time, hire, sign_up, with_hall }
+import ./bodies { ExamBody, SectionBody, short_exam }
+import ./class { fields, is_conflict }
+import ./scenes {
+  Hall, add_question, book_new_exam, choose, closing_time, hire, sign_up, with_hall,
+}
 
 test "a booked sitting waits, and only its candidate and staff see it" with scenarios {
   with_hall(Hall { pat, ann, exam, sitting, .. } => {
@@ -114,5 +118,42 @@ test "a booking that's sent again is confirmed, even if the bank has since run s
 
     again = scenes.book(with_key, exam, "bo")
     expect again.status() == 201 and again.body == booked.body
+  })
+}
+
+test "a grant is at most a day, and a section can have at most a week left" with scenarios {
+  with_hall(Hall { admin, pat, ann, .. } => {
+    sitting = book_new_exam(admin, "ann", short_exam("knots", 1, minutes: 1_440))
+    extra_time = "{sitting}/sections/0/extra-time"
+    expect pat.post(extra_time, `{"minutes":1441}`).status() == 400
+    for _ in 0..6 {
+      expect pat.post(extra_time, `{"minutes":1440}`).status() == 200
+    }
+
+    expect is_conflict(pat.post(extra_time, `{"minutes":1}`), "too_long")
+    expect ann.get(sitting).int_at("sections.0.left_ms") == 604_800_000
+  })
+}
+
+test "a break can be paused, and one of no minutes is passed at once" with scenarios {
+  with_hall(Hall { admin, pat, ann, .. } => {
+    _ = add_question(admin, "knots", "Knot C?")
+    plain = SectionBody { minutes: 10 }
+    plan = ExamBody { sections: [SectionBody { ..plain, break_minutes: 5 }, plain, plain] }
+    sitting = book_new_exam(admin, "ann", plan)
+    _ = ann.post("{sitting}/start", "")
+    _ = ann.post("{sitting}/sections/0/finish", "")
+
+    paused = pat.post("{sitting}/pause", "")
+    expect fields(ann.get(sitting), "", "status section") == `"paused" 0`
+    expect is_conflict(ann.post("{sitting}/sections/0/end-break", ""), "paused")
+    resumed = pat.post("{sitting}/resume", "")
+    expect resumed.text_at("status") == "on_break"
+    expect resumed.json_at("sections") == paused.json_at("sections")
+
+    expect ann.post("{sitting}/sections/0/end-break", "").status() == 200
+    finished = ann.post("{sitting}/sections/1/finish", "")
+    expect fields(finished, "", "status section") == `"in_section" 2`
+    expect is_conflict(ann.post("{sitting}/sections/1/end-break", ""), "closed")
   })
 }

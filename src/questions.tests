@@ -117,3 +117,35 @@ test "examiners read the bank in pages, retired questions too, and proctors don'
     expect pat.get("/questions").status() == 403 and pat.get("/questions/{ids[0]}").status() == 403
   })
 }
+
+test "a new question's marks are saved all or none, and each once" with scenarios {
+  with_server(() => {
+    admin = log_in("admin")
+    a = add_question(admin, "knots", "A?")
+    expect send_question(admin, QuestionBody { gives_away: [a, "missing"] }).status() == 404
+    listed = admin.get("/questions")
+    expect listed.int_at("items.size") == 1 and listed.json_at("items.0.gives_away") == "[]"
+
+    added = send_question(admin, QuestionBody { gives_away: [a, a] })
+    expect added.status() == 201
+    b = added.text_at("id")
+    expect admin.get("/questions/{a}").json_at("gives_away") == "[\"{b}\"]"
+    expect admin.get("/questions/{b}").json_at("gives_away") == "[\"{a}\"]"
+  })
+}
+
+test "limits on text count bytes, and a question has at most ten choices" with scenarios {
+  with_server(() => {
+    (admin, two_bytes) = (log_in("admin"), "\u{e9}")
+    for (more, count, status) in [("", 10, 201), ("a", 11, 400)] {
+      for question in [
+        QuestionBody { prompt: two_bytes.repeat(5_000) + more },
+        QuestionBody { topic: two_bytes.repeat(100) + more },
+        QuestionBody { choices: [two_bytes.repeat(500) + more, "right"] },
+        QuestionBody { choices: List.filled_by(count, i => "{i}") },
+      ] {
+        expect send_question(admin, question).status() == status
+      }
+    }
+  })
+}

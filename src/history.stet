@@ -2,16 +2,16 @@
 // answers never change, so each entry follows from the order of the revisions, and neither a
 // release nor a revision has to mark a paper.
 import json { Json }
+import ./bank
 import ./marking { Score }
 import ./paper { Item }
 import ./release { Correction, Stamp }
 import ./result_terms {
-  corrected_in, corrections_at, counted, has_passed, is_in_history, met_then, scored, tallies_of,
-  tallies_then, tally_then,
+  corrected_in, corrections_at, has_passed, is_in_history, met_then, tallies_of, tallies_then,
+  tally_then,
 }
-import ./scores { chosen, section_count }
+import ./score_terms { chosen, section_count }
 import ./state { State }
-import ./bank
 
 // `passed` is whether the paper met the mark at this entry or an earlier one.
 pub data Entry { at_ms: Int, points: Int, out_of: Int, percent: Int?, passed: Bool }

@@ -1,5 +1,4 @@
-// Works out scores. None is stored: each comes from the answers and the bank as they are when it's
-// asked for, so a withdrawal or a corrected key reaches every score at once.
+// The arithmetic of a score, which scoring.stet applies to a whole sitting.
 import json { Json }
 import ./bank { Bank }
 import ./paper { Item }

@@ -5,7 +5,7 @@ import ./result_terms {
   affecting, corrections_at, corrections_to, has_passed, is_a_pass, is_in_history, meets_now,
   met_then, scored, tallies_now, tallies_then, tally_then, was_right,
 }
-import ./scores { chosen, points_earned, points_possible, section_count }
+import ./score_terms { chosen, points_earned, points_possible, section_count }
 import ./state { State }
 
 // A new server starts with this, and every change keeps it true.

@@ -4,7 +4,7 @@ import ./marking { Score }
 import ./paper { Item }
 import ./pass_mark { PassMark }
 import ./release { Correction, Stamp }
-import ./scores { chosen, points_earned, points_possible, section_count }
+import ./score_terms { chosen, points_earned, points_possible, section_count }
 import ./state { State }
 
 // One section's score.

@@ -5,12 +5,13 @@ import server/http { Request, SignedIn }
 import server/verbs { Verbs }
 import ./access
 import ./history { Entry }
+import ./marking
 import ./pass_mark { PassMark }
 import ./result_terms { is_a_pass, meets_now }
-import ./scores { MarkedPaper, points_earned, points_possible, section_count }
+import ./score_terms { points_earned, points_possible, section_count }
+import ./scoring { DetailedScore }
 import ./sitting { Sitting }
 import ./state { database, State }
-import ./marking
 
 pub fn add_routes(edit router: http.Router<Text>) { router.read("GET /sittings/:id/result", show) }
 
@@ -56,7 +57,7 @@ pub fn released_result(state: State, caller: SignedIn<Text>, id: Str) -> ResultV
     fail error.conflict("the result hasn't been released", code: "not_released")
   }
 
-  MarkedPaper { score, sections } = scores.score_paper(state, id, sitting)
+  DetailedScore { score, sections } = scoring.detailed_score(state, id, sitting)
   plan = state.exam_of(sitting).plan
   ResultView {
     points: score.points,

@@ -181,7 +181,7 @@ Sitting an exam (src/candidates.stet, src/answering.stet, src/clocks.stet, src/t
 - A grant adds exactly the minutes asked for, to the section named. Neither a grant nor ending a section or a break early moves any other clock.
 - A grant, an early end, a pause and a resume are each accepted exactly when they're allowed.
 
-Keys, scores and results (src/questions.stet, src/scores.stet, src/results.stet, src/history.stet):
+Keys, scores and results (src/revisions.stet, src/scoring.stet, src/scores.stet, src/results.stet, src/history.stet):
 - A key is accepted exactly when an examiner sends one of the choices of a question that isn't withdrawn. The question then has that key, and is otherwise the same. No other question changes, and nobody's paper, answers or clocks. A refused key, or the one that it already has, changes nothing.
 - A sitting has a score exactly when it has finished. An exam's list of scores has only its own sittings.
 - An answer earns a point just when it's the choice that the key now names, wherever that stood on the paper. A withdrawn question is left out of both `points` and `out_of`, and every other counts once. Each `percent` is rounded down.

@@ -19,6 +19,10 @@ pub type Choices = List<Choice> where 2 <= it.size <= 10
 pub data Content { kind: Kind, prompt: Prompt, choices: Choices, correct: Size }
   where correct < choices.size
 
+pub fn check_key(correct: Size, choices: Choices) {
+  error.check(correct < choices.size, "`correct` must be the index of one of the choices")
+}
+
 // They're the same, except perhaps for the key.
 pub fn Content.is_worded_like(self, other: Content) -> Bool {
   Content { kind, prompt, choices, correct: _ } = self

@@ -5,12 +5,12 @@ import json { Json }
 import ./bank
 import ./marking { Score }
 import ./paper { Item }
-import ./release { Correction, Stamp }
 import ./result_terms {
   corrected_in, corrections_at, has_passed, is_in_history, met_then, tallies_of, tallies_then,
   tally_then,
 }
 import ./score_terms { chosen, section_count }
+import ./stamps { Correction, Stamp }
 import ./state { State }
 
 // `passed` is whether the paper met the mark at this entry or an earlier one.

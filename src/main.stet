@@ -24,6 +24,7 @@ import ./proctoring
 import ./questions
 import ./releasing
 import ./results
+import ./revisions
 import ./scores
 import ./settling
 import ./state { database }
@@ -31,6 +32,7 @@ import ./state { database }
 fn add_routes(edit router: http.Router<Text>) {
   accounts.add_routes(edit router)
   questions.add_routes(edit router)
+  revisions.add_routes(edit router)
   exams.add_routes(edit router)
   proctoring.add_routes(edit router)
   candidates.add_routes(edit router)

@@ -1,11 +1,11 @@
 // Proves that no change takes back a released pass, or alters how a released result once stood.
 // `State.rules` shows that every change meets these lemmas' conditions. Nothing here runs.
-import ./release { Correction, Stamp }
 import ./result_terms {
   affecting, corrections_at, corrections_to, has_passed, is_a_pass, is_in_history, meets_now,
   met_then, scored, tallies_now, tallies_then, tally_then, was_right,
 }
 import ./score_terms { chosen, points_earned, points_possible, section_count }
+import ./stamps { Correction, Stamp }
 import ./state { State }
 
 // A new server starts with this, and every change keeps it true.

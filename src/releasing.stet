@@ -6,8 +6,8 @@ import server/saved_state { Tx }
 import server/verbs { Verbs }
 import ./access { Examiner, Proctor }
 import ./no_fields { NoFields, NoQuery }
-import ./release { Stamp }
 import ./sitting { Sittings }
+import ./stamps { Stamp }
 import ./state { database, has_started, State }
 import ./timer
 

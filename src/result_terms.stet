@@ -3,8 +3,8 @@
 import ./marking { Score }
 import ./paper { Item }
 import ./pass_mark { PassMark }
-import ./release { Correction, Stamp }
 import ./score_terms { chosen, points_earned, points_possible, section_count }
+import ./stamps { Correction, Stamp }
 import ./state { State }
 
 // One section's score.

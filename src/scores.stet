@@ -1,13 +1,10 @@
 // The routes by which examiners read scores.
 import error
-import server/http { Request, Response }
+import server/http { Request }
 import server/verbs { Verbs }
 import ./access { Examiner }
-import ./bank
 import ./marking
-import ./no_fields { NoFields, NoQuery }
 import ./paging { Page, Wanted }
-import ./release { Stamp }
 import ./score_terms { section_count }
 import ./scoring { DetailedScore, ScoreView, counted_in, is_score_of, marks_section, points_in }
 import ./settling
@@ -17,12 +14,11 @@ import ./state { database, State }
 pub fn add_routes(edit router: http.Router<Text>) {
   router.read("GET /exams/:id/scores", list)
   router.read("GET /sittings/:id/score", show)
-  router.write("POST /questions/:id/withdraw", withdraw)
 }
 
 // Only finished sittings are scored, or a score would tell which answers are right while they can
 // still be changed.
-fn final_overall_score(state: State, id: Str, sitting: Sitting, now: Moment) -> ScoreView? {
+fn final_score(state: State, id: Str, sitting: Sitting, now: Moment) -> ScoreView? {
   claim (result is not none) == has_run_out(sitting, now)
   claim if result is some(score) { is_score_of(score, state, id, sitting) }
 
@@ -43,13 +39,7 @@ fn page_of_scores(state: State, exam: Str, wanted: Wanted, now: Moment) -> Page<
 
   _ = error.found(state.exams.get(exam))
   rows = state.sittings.all_with_key(it => it.exam, exam)
-  Page(
-    rows.page(
-      wanted.from,
-      wanted.limit,
-      (id, sitting) => final_overall_score(state, id, sitting, now),
-    )
-  )
+  Page(rows.page(wanted.from, wanted.limit, (id, sitting) => final_score(state, id, sitting, now)))
 }
 
 fn final_detailed_score(state: State, id: Str, now: Moment) -> DetailedScore {
@@ -93,19 +83,6 @@ fn show(_: Examiner, request: Request, id: Str) -> DetailedScore {
 
   now = settling.settled_now((shown, _) => shown == id)
   database.read(request, state => final_detailed_score(state, id, now))
-}
-
-fn withdraw(examiner: Examiner, request: Request, id: Str, _: NoFields, _: NoQuery) -> Response {
-  database.write(request, examiner.caller, (state, tx) => {
-    withdraw_question(edit state, id, tx.now)
-    http.empty(204)
-  })
-}
-
-fn withdraw_question(edit state: State, id: Str, now: Moment) {
-  if state.questions.get(id)?.status == :withdrawn { return }
-  bank.withdraw(edit state.questions, id)
-  state.withdrawals.insert(id, Stamp { at: now, revisions: state.revisions() + 1 })
 }
 
 spec fn has_run_out(sitting: Sitting, now: Moment) -> Bool {

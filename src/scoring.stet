@@ -4,7 +4,6 @@
 import json { Json }
 import ./history
 import ./marking { Outcome, Score }
-import ./release { ReleaseStatus }
 import ./result_terms { is_a_pass, meets_now, tallies_now, tallies_of }
 import ./score_terms {
   chosen, earns_a_point, is_withdrawn, points_earned, points_possible, section_count,
@@ -18,6 +17,9 @@ MarkedItem is Json { writes_null = true }
 
 pub data SectionScore { points: Int, out_of: Int, percent: Int?, questions: List<MarkedItem> }
 SectionScore is Json { writes_null = true }
+
+pub type ReleaseStatus = pending | held | released
+pub ReleaseStatus is Json
 
 // `passed` is none if the exam has no pass mark. `pass_kept` is true while a released result that
 // has been a pass doesn't meet the mark.
@@ -129,8 +131,13 @@ fn judge(state: State, id: Str, sitting: Sitting, marked: [List<MarkedItem>]) ->
     percent: score.percent(),
     passed: if pass_kept { true } else { meets_mark },
     pass_kept,
-    release: state.release_status(sitting.exam, id),
+    release: release_status(state, sitting.exam, id),
   }
+}
+
+fn release_status(state: State, exam: Str, id: Str) -> ReleaseStatus {
+  if state.releases.has((exam, id)) { return :released }
+  if state.holds.has(id) { :held } else { :pending }
 }
 
 // ## What the claims measure by

@@ -11,8 +11,8 @@ import ./paper { Item, Paper, Papers }
 import ./pass_for_good { are_results_in_order }
 import ./pass_mark { PassMark, PassMarks }
 import ./plan { Plan, Title }
-import ./release { Correction, Corrections, Holds, Releases, ReleaseStatus, Stamp, Withdrawals }
 import ./sitting { Sitting, Sittings, SittingView }
+import ./stamps { Correction, Corrections, Stamp, Withdrawals }
 import ./timer { Timer }
 
 // `spare` is a paper that met the plan when the exam was added (see `draw.new_paper_or_spare`).
@@ -21,6 +21,12 @@ pub data Exam { title: Title, plan: Plan, spare: Paper }
 // By sitting, section and place in the section. Each has the place of the chosen choice, in the
 // order that the candidate sees.
 pub type Answers = store.Table<(Text, Size, Size), Size>
+
+// By the exam's id and the sitting's.
+pub type Releases = store.Table<(Text, Text), Stamp>
+
+// The ids of the sittings that are held. They're kept apart from sittings, which candidates see.
+pub type Holds = store.Table<Text, ()>
 
 // By an admin's id, a hash of the password that the server's settings last gave them.
 pub type AdminPasswords = store.Table<Text, Text>
@@ -76,11 +82,6 @@ pub fn State.sittings_under_way(self, candidate: Str, now: Moment) -> List<Text>
 // This is one of the candidate's sittings, and they've started it and have yet to finish.
 pub spec fn State.is_sitting(self, candidate: Str, id: Str, now: Moment) -> Bool {
   @sittings.row(id) is some(row) and row.candidate == candidate and row.timer.is_mid_exam(now)
-}
-
-pub fn State.release_status(self, exam: Str, id: Str) -> ReleaseStatus {
-  if @releases.has((exam, id)) { return :released }
-  if @holds.has(id) { :held } else { :pending }
 }
 
 // How many revisions have been stamped.

@@ -1,11 +1,13 @@
-// What's saved about the release of results.
-import json { Json }
+// What's saved of each revision, and the stamp that puts revisions and releases in order. A
+// revision is a question's withdrawal, or a correction of its key.
 import server/store
 
-// When a release or a revision was made. A revision is a question's withdrawal, or a correction of
-// its key. The machine's clock can be set back, so they're put in order by how many revisions there
-// had been. A revision counts itself.
+// When a release or a revision was made. The machine's clock can be set back, so they're put in
+// order by how many revisions there had been. A revision counts itself.
 pub data Stamp { at: Moment, revisions: Size }
+
+// The field was first saved when withdrawals were the only revisions. It keeps that name on the
+// disk, so that existing data still opens.
 pub Stamp is store.Row { revisions as "withdrawals" }
 
 // By the question's id. Older data has withdrawn questions that aren't here.
@@ -19,12 +21,3 @@ pub fn Correction.affects(self, choice: Int?) -> Bool { choice == @from or choic
 
 // By the question's id, oldest first.
 pub type Corrections = store.Table<Text, List<Correction>>
-
-// By the exam's id and the sitting's.
-pub type Releases = store.Table<(Text, Text), Stamp>
-
-// The ids of the sittings that are held. They're kept apart from sittings, which candidates see.
-pub type Holds = store.Table<Text, ()>
-
-pub type ReleaseStatus = pending | held | released
-pub ReleaseStatus is Json

@@ -78,7 +78,7 @@ test "a mark is refused once a paper has both questions, and the way round it wo
     expect ann.get("{sitting}/sections/0").contains("Knot A?")
 
     bo = sign_up("bo")
-    his = "/sittings/{book(pat, exam, "bo").text_at("id")}"
+    his = book(pat, exam, "bo")
     _ = bo.post("{his}/start", "")
     seen = bo.get("{his}/sections/0")
     expect seen.contains("Knot C?") and not seen.contains("Knot A?")

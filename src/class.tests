@@ -1,7 +1,9 @@
 // The class that the tests of pass marks and results follow.
 import server/scenarios { Reply, TestClient }
 import ./bodies { ExamBody, NeedBody, SectionBody }
-import ./scenes { add_exam, add_question, book, hire, log_in, pick, set_key, sign_up, with_server }
+import ./scenes {
+  add_exam, add_question, book, fields, hire, log_in, pick, set_key, sign_up, with_server,
+}
 
 // `sitting` is the path of their sitting.
 pub data Student { client: TestClient, sitting: Text }
@@ -52,7 +54,7 @@ pub fn with_class(scene: fn(Class)) {
 
 // Books the candidate, who starts.
 pub fn seat(proctor: TestClient, exam: Str, name: Str, client: TestClient) -> Student {
-  sitting = "/sittings/{book(proctor, exam, name).text_at("id")}"
+  sitting = book(proctor, exam, name)
   expect client.post("{sitting}/start", "").status() == 200
   Student { client, sitting }
 }
@@ -97,15 +99,6 @@ pub fn Class.withdraw(self, prompts: Str) {
 // Each question is added with 1 as its key.
 pub fn Class.set_key(self, prompt: Str, correct: Int) -> Int {
   set_key(@examiner, @question(prompt), correct).status()
-}
-
-pub fn is_conflict(reply: Reply, code: Str) -> Bool {
-  reply.status() == 409 and reply.text_at("error") == code
-}
-
-// Those fields of the object at `prefix`, as JSON, with spaces between them.
-pub fn fields(reply: Reply, prefix: Str, names: Str) -> Text {
-  names.words().map(name => reply.json_at("{prefix}{name}")).join(" ")
 }
 
 // Those fields of the examiner's score, which the exam's list has to agree with.

@@ -17,7 +17,7 @@ test "ten starts that are sent together are all answered, and draw one paper" wi
 test "past ten, her starts get 429 and change nothing, and another's doesn't" with scenarios {
   with_hall(Hall { admin, pat, ann, exam, sitting, .. } => {
     (bob, other) = (sign_up("bob"), book_new_exam(admin, "ann", short_exam("knots", 1)))
-    his = "/sittings/{book(pat, exam, "bob").text_at("id")}"
+    his = book(pat, exam, "bob")
 
     // Her first start is still being saved when the rest arrive.
     set_disk_fault(:slow(2s))

@@ -1,9 +1,8 @@
 import server/scenarios
 import ./bodies { ExamBody, NeedBody, SectionBody, short_exam, usual_exam }
-import ./class { is_conflict }
 import ./scenes {
-  Hall, add_exam, add_question, book, fill_bank, hire, log_in, send_exam, sign_up, with_hall,
-  with_server,
+  Hall, add_exam, add_question, book, fill_bank, hire, is_conflict, log_in, send_exam, sign_up,
+  with_hall, with_server,
 }
 
 test "an author adds an exam, which staff can read" with scenarios {
@@ -28,7 +27,7 @@ test "a plan that the bank can't meet is refused, with the reason" with scenario
 
     // Each section could be met alone, but they can't share a question.
     short = send_exam(admin, usual_exam(sails: "knots"))
-    expect short.status() == 409 and short.text_at("error") == "too_few_questions"
+    expect is_conflict(short, "too_few_questions")
     expect short.text_at("field") == "sections[0].needs[0]"
     expect short.contains("needs 3 of this topic and difficulty, and the bank has 2")
 
@@ -111,7 +110,7 @@ test "a section's needs of one kind add up, and a topic has to match exactly" wi
     for i in 0..3 { _ = add_question(admin, "knots", "Knot {i}?") }
     added = send_exam(admin, exam_needing([1, 2]))
     expect added.status() == 201
-    sitting = "/sittings/{book(admin, added.text_at("id"), "ann").text_at("id")}"
+    sitting = book(admin, added.text_at("id"), "ann")
     _ = ann.post("{sitting}/start", "")
     expect ann.get("{sitting}/sections/0").int_at("questions.size") == 3
 

@@ -1,9 +1,10 @@
 // Correcting a question's key, before any result is released.
 import server/scenarios { TestClient, anonymous, kill, start, wait }
 import ./bodies { QuestionBody, short_exam }
-import ./class { Student, fields, is_conflict, seat }
+import ./class { Student, seat }
 import ./scenes {
-  add_exam, add_question, book, hire, log_in, pick, send_question, set_key, sign_up, with_server,
+  add_exam, add_question, book, fields, hire, is_conflict, log_in, pick, send_question, set_key,
+  sign_up, with_server,
 }
 
 // K1 was added with Reef knot as its key. Ann chose Bowline, Bob chose Clove hitch and Cy chose
@@ -52,7 +53,7 @@ fn with_group(scene: fn(Group)) {
     expect proctor.post("{dee.sitting}/pause", "").status() == 200
 
     client = sign_up("eve")
-    eve = Student { client, sitting: "/sittings/{book(proctor, exam, "eve").text_at("id")}" }
+    eve = Student { client, sitting: book(proctor, exam, "eve") }
     scene(Group { admin, examiner, proctor, exam, k1, ann, bob, cy, dee, eve, shown_to_dee })
   })
 }

@@ -32,7 +32,7 @@ fn set_up_customer(name: Str) -> Customer {
 
   for stage in ["finished", "under way", "waiting"] {
     exam = add_exam(author, usual_exam(knots, sails))
-    sitting = "/sittings/{book(proctor, exam, name).text_at("id")}"
+    sitting = book(proctor, exam, name)
     mark = `{"percent":50,"sections":[0,40]}`
     expect examiner.put("/exams/{exam}/pass-mark", mark).status() == 200
     if stage == "waiting" { continue }
@@ -101,7 +101,7 @@ fn set_up_search(name: Str) -> Customer {
   (admin, candidate) = (log_in("admin"), sign_up(name))
   ids = fill_bank(admin)
   exam = add_exam(admin)
-  sitting = "/sittings/{book(admin, exam, name).text_at("id")}"
+  sitting = book(admin, exam, name)
   _ = candidate.post("{sitting}/start", "")
   _ = admin.post("{sitting}/pause", "")
   _ = admin.post("{sitting}/resume", "")

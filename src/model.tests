@@ -1,7 +1,8 @@
 // Compares results with a plain model, which rescores every released paper at each withdrawal or
 // correction, and keeps what it found. No result is read until the last step.
 import server/scenarios { kill, start }
-import ./class { Class, Student, fields, is_conflict, picks_of, seat, with_class }
+import ./class { Class, Student, picks_of, seat, with_class }
+import ./scenes { fields, is_conflict }
 
 const prompts: List<Text> = ["K1", "K2", "K3", "K4", "K5", "T1", "T2", "T3", "T4", "T5"]
 const choices: List<Text> = ["wrong", "right", "worse"]

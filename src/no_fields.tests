@@ -1,8 +1,7 @@
 // A write that takes no fields refuses any that it's sent.
 import server/scenarios { anonymous, stored_rows }
 import ./bodies { short_exam }
-import ./class { fields, is_conflict }
-import ./scenes { Hall, add_exam, book, book_new_exam, sign_up, with_hall }
+import ./scenes { Hall, add_exam, book, book_new_exam, fields, is_conflict, sign_up, with_hall }
 import ./writes { every_write }
 
 test "a step that can't be undone isn't taken if it says more than the server reads"
@@ -11,23 +10,24 @@ test "a step that can't be undone isn't taken if it says more than the server re
     exam = add_exam(admin, short_exam("knots", 2))
     expect admin.put("/exams/{exam}/pass-mark", `{"percent":50}`).status() == 200
     (bob, cy) = (sign_up("bob"), sign_up("cy"))
-    ids = [ann, bob, cy].map(candidate => {
-      id = book(pat, exam, candidate.name).text_at("id")
-      expect candidate.post("/sittings/{id}/start", "").status() == 200
-      id
+    sittings = [ann, bob, cy].map(candidate => {
+      sitting = book(pat, exam, candidate.name)
+      expect candidate.post("{sitting}/start", "").status() == 200
+      sitting
     })
 
-    finished = [(ann, "/sittings/{ids[0]}"), (bob, "/sittings/{ids[1]}")]
+    finished = [(ann, sittings[0]), (bob, sittings[1])]
     for (candidate, sitting) in finished {
       expect candidate.post("{sitting}/sections/0/finish", "").status() == 200
     }
 
-    (release, just_anns) = ("/exams/{exam}/release", "\{\"sittings\":[\"{ids[0]}\"]}")
+    anns_id = ann.get(sittings[0]).text_at("id")
+    (release, just_anns) = ("/exams/{exam}/release", "\{\"sittings\":[\"{anns_id}\"]}")
     expect admin.post(release, just_anns).status() == 400
     expect admin.post(release, "nonsense").status() == 400
-    expect admin.post("{release}?sitting={ids[0]}", "").status() == 400
+    expect admin.post("{release}?sitting={anns_id}", "").status() == 400
     expect pat.post(release, just_anns).status() == 403
-    expect pat.post("{release}?sitting={ids[0]}", "").status() == 403
+    expect pat.post("{release}?sitting={anns_id}", "").status() == 403
     for (candidate, sitting) in finished {
       expect is_conflict(candidate.get("{sitting}/result"), "not_released")
     }
@@ -37,7 +37,7 @@ test "a step that can't be undone isn't taken if it says more than the server re
     expect admin.post("{question}/withdraw?exam={exam}", "").status() == 400
     expect admin.get(question).text_at("status") == "active"
 
-    cys = "/sittings/{ids[2]}"
+    cys = sittings[2]
     expect cy.post("{cys}/sections/0/finish", `{"answers":[0]}`).status() == 400
     expect pat.post("{cys}/pause", `{"minutes":5}`).status() == 400
     expect pat.put("{cys}/hold", `{"held":false}`).status() == 400

@@ -1,14 +1,16 @@
 // A start that's refused for want of a paper.
 import server/scenarios
 import ./bodies { short_exam }
-import ./scenes { Hall, add_exam, add_question, book, send_exam, sign_up, with_hall }
+import ./scenes {
+  Hall, add_exam, add_question, book, is_conflict, send_booking, send_exam, sign_up, with_hall,
+}
 
 test "a refused start doesn't say how short the bank is" with scenarios {
   with_hall(Hall { admin, ann, questions, sitting, .. } => {
     expect admin.post("/questions/{questions[2]}/retire", "").status() == 204
     refused = ann.post("{sitting}/start", "")
     expect not refused.contains("the bank has") and not refused.contains("sections[1]")
-    expect refused.status() == 409 and refused.text_at("error") == "no_paper"
+    expect is_conflict(refused, "no_paper")
   })
 }
 
@@ -21,8 +23,8 @@ test "a candidate gets one refusal whatever the cause, and staff get the cause" 
     flags = List.filled_by(2, i => add_question(admin, "flags", "Flag {i}?"))
     short = add_exam(admin, short_exam("tides", 3))
     marked = add_exam(admin, short_exam("flags", 2))
-    bobs = "/sittings/{book(pat, short, "bob").text_at("id")}"
-    cys = "/sittings/{book(pat, marked, "cy").text_at("id")}"
+    bobs = book(pat, short, "bob")
+    cys = book(pat, marked, "cy")
     expect admin.post("/questions/{tides[0]}/retire", "").status() == 204
     expect admin.put("/questions/{flags[0]}/gives-away/{flags[1]}", "").status() == 204
 
@@ -34,19 +36,19 @@ test "a candidate gets one refusal whatever the cause, and staff get the cause" 
     }
 
     for told in [
-      book(pat, short, "dee"),
-      book(pat, short, "bob"),
+      send_booking(pat, short, "dee"),
+      send_booking(pat, short, "bob"),
       send_exam(admin, short_exam("tides", 3)),
     ] {
-      expect told.status() == 409 and told.text_at("error") == "too_few_questions"
+      expect is_conflict(told, "too_few_questions")
       expect told.text_at("field") == "sections[0].needs[0]"
       expect told.contains("needs 3 of this topic and difficulty, and the bank has 2")
     }
 
-    expect book(pat, marked, "dee").contains("keeps the marked questions apart")
+    expect send_booking(pat, marked, "dee").contains("keeps the marked questions apart")
 
     // A refused start holds up no other, and one that's under way comes before the bank.
-    expect bob.post("/sittings/{book(pat, exam, "bob").text_at("id")}/start", "").status() == 200
+    expect bob.post("{book(pat, exam, "bob")}/start", "").status() == 200
     expect bob.post("{bobs}/start", "").text_at("error") == "another_sitting"
   })
 }

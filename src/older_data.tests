@@ -10,11 +10,12 @@ import server/store
 import server/verbs { Verbs }
 import ./bank { Bank, Content, Question }
 import ./bodies { short_exam }
-import ./class { fields, is_conflict }
 import ./main
 import ./paper { Item, Paper, Papers }
 import ./samples { paper_of, question, section }
-import ./scenes { admin_settings, book_new_exam, choose, hire, log_in, set_key, sign_up }
+import ./scenes {
+  admin_settings, book_new_exam, choose, fields, hire, is_conflict, log_in, set_key, sign_up,
+}
 import ./sitting { Sitting, Sittings }
 import ./state { Answers, Exam }
 import ./timer { Timer }

@@ -1,11 +1,9 @@
 // A candidate has one sitting under way at a time.
 import tasks
-import server/scenarios { Reply, kill, wait }
+import server/scenarios { kill, wait }
 import ./bodies { short_exam }
-import ./scenes { Hall, add_exam, add_question, book, book_new_exam, sign_up, with_hall }
-
-fn is_put_off(reply: Reply) -> Bool {
-  reply.status() == 409 and reply.text_at("error") == "another_sitting"
+import ./scenes {
+  Hall, add_exam, add_question, book, book_new_exam, is_conflict, sign_up, with_hall,
 }
 
 test "a paused candidate can't read her question in another exam" with scenarios {
@@ -16,7 +14,7 @@ test "a paused candidate can't read her question in another exam" with scenarios
 
     refused = ann.post("{other}/start", "")
     expect not ann.get("{other}/sections/0").contains("Knot A?")
-    expect is_put_off(refused)
+    expect is_conflict(refused, "another_sitting")
   })
 }
 
@@ -24,8 +22,8 @@ test "a second sitting waits, with all its time, until she has finished the firs
   with_hall(Hall { admin, pat, ann, sitting, .. } => {
     for i in 0..5 { _ = add_question(admin, "tides", "Tide {i}?") }
     (bob, exam) = (sign_up("bob"), add_exam(admin, short_exam("tides", 3)))
-    other = "/sittings/{book(pat, exam, "ann").text_at("id")}"
-    his = "/sittings/{book(pat, exam, "bob").text_at("id")}"
+    other = book(pat, exam, "ann")
+    his = book(pat, exam, "bob")
     for (client, step, status) in [
       (ann, "start", "in_section"),
       (pat, "pause", "paused"),
@@ -34,7 +32,7 @@ test "a second sitting waits, with all its time, until she has finished the firs
       (ann, "sections/0/end-break", "in_section"),
     ] {
       expect client.post("{sitting}/{step}", "").text_at("status") == status
-      expect is_put_off(ann.post("{other}/start", ""))
+      expect is_conflict(ann.post("{other}/start", ""), "another_sitting")
       seen = ann.get(other)
       expect seen.text_at("status") == "waiting"
       expect seen.json_at("sections") == `[{"title":"All","left_ms":60000,"break_left_ms":0}]`
@@ -65,7 +63,7 @@ test "it can start as soon as the first has run out, extra time and all" with sc
     }
 
     wait(if is_extended { 119s } else { 59s })
-    expect is_put_off(ann.post("{sitting}/start", ""))
+    expect is_conflict(ann.post("{sitting}/start", ""), "another_sitting")
     wait(2s)
     expect ann.post("{sitting}/start", "").status() == 200
   })
@@ -85,7 +83,7 @@ test "nor can it slip in while a last-second pause of the first is being saved" 
       },
     )
 
-    expect paused.text_at("status") == "paused" and is_put_off(second)
+    expect paused.text_at("status") == "paused" and is_conflict(second, "another_sitting")
   })
 }
 
@@ -95,13 +93,17 @@ test "of five starts that are sent together, just one is accepted" with scenario
     sittings = List.filled_by(4, _ => book_new_exam(admin, "ann")) + [sitting]
     replies =
       simulate(only: [], () => tasks.map_index(5, at => ann.post("{sittings[at]}/start", "")))
-    expect replies.count(it => it.status() == 200) == 1 and replies.count(is_put_off) == 4
+    expect replies.count(it => it.status() == 200) == 1
+    expect replies.count(it => is_conflict(it, "another_sitting")) == 4
 
     waiting = sittings.filter(it => ann.get(it).text_at("status") == "waiting")
     expect waiting.size == 4
     kill()
     scenarios.start([])
-    for other in waiting { expect is_put_off(ann.post("{other}/start", "")) }
+    for other in waiting {
+      expect is_conflict(ann.post("{other}/start", ""), "another_sitting")
+    }
+
     expect pat.delete(waiting[0]).status() == 204
   })
 }

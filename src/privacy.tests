@@ -36,7 +36,7 @@ fn with_either_question(other_question: QuestionBody, scene: concurrent fn(Booke
 
     exam = add_exam(admin)
     _ = admin.put("/exams/{exam}/pass-mark", `{"percent":30}`)
-    scene(Booked { pat, ann, sitting: "/sittings/{book(pat, exam, "ann").text_at("id")}" })
+    scene(Booked { pat, ann, sitting: book(pat, exam, "ann") })
   })
 }
 
@@ -118,7 +118,7 @@ test "a candidate can't tell that she's held, or which answers her released poin
     exam = add_exam(admin, short_exam("knots", 2))
     _ = admin.put("/exams/{exam}/pass-mark", `{"percent":50}`)
     for attempt in ["released", "held"] {
-      sitting = "/sittings/{book(admin, exam, "ann").text_at("id")}"
+      sitting = book(admin, exam, "ann")
       _ = ann.post("{sitting}/start", "")
       if attempt == "held" {
         _ = worlds.secretly(owner: admin, outsiders: [ann], () => admin.put("{sitting}/hold", ""))

@@ -1,9 +1,9 @@
 import tasks
 import server/scenarios { kill, start, wait }
 import ./bodies { ExamBody, SectionBody, short_exam }
-import ./class { fields, is_conflict }
 import ./scenes {
-  Hall, add_question, book_new_exam, choose, closing_time, hire, sign_up, with_hall,
+  Hall, add_question, book_new_exam, choose, closing_time, fields, hire, is_conflict, send_booking,
+  sign_up, with_hall,
 }
 
 test "a booked sitting waits, and only its candidate and staff see it" with scenarios {
@@ -23,15 +23,15 @@ test "a booked sitting waits, and only its candidate and staff see it" with scen
 
 test "a proctor books candidates, one sitting of an exam at a time" with scenarios {
   with_hall(Hall { pat, ann, exam, sitting, .. } => {
-    expect scenes.book(ann, exam, "ann").status() == 403
-    expect scenes.book(pat, exam, "pat").text_at("error") == "is_staff"
-    expect scenes.book(pat, exam, "nobody").status() == 404
-    expect scenes.book(pat, "missing", "ann").status() == 404
-    expect scenes.book(pat, exam, "ANN").text_at("error") == "already_booked"
+    expect send_booking(ann, exam, "ann").status() == 403
+    expect send_booking(pat, exam, "pat").text_at("error") == "is_staff"
+    expect send_booking(pat, exam, "nobody").status() == 404
+    expect send_booking(pat, "missing", "ann").status() == 404
+    expect send_booking(pat, exam, "ANN").text_at("error") == "already_booked"
 
     expect ann.delete(sitting).status() == 403 and pat.delete(sitting).status() == 204
     statuses =
-      simulate(only: [], () => tasks.map_index(2, _ => scenes.book(pat, exam, "ann").status()))
+      simulate(only: [], () => tasks.map_index(2, _ => send_booking(pat, exam, "ann").status()))
     expect statuses.sorted() == [201, 409]
   })
 }
@@ -40,7 +40,7 @@ test "nobody is booked for a plan that the bank can no longer meet" with scenari
   with_hall(Hall { admin, pat, questions, exam, .. } => {
     _ = sign_up("bo")
     expect admin.post("/questions/{questions[2]}/retire", "").status() == 204
-    expect scenes.book(pat, exam, "bo").text_at("error") == "too_few_questions"
+    expect send_booking(pat, exam, "bo").text_at("error") == "too_few_questions"
   })
 }
 
@@ -113,10 +113,10 @@ test "a booking that's sent again is confirmed, even if the bank has since run s
   with_hall(Hall { admin, pat, questions, exam, .. } => {
     _ = sign_up("bo")
     with_key = pat.with_header("idempotency-key", "book bo")
-    booked = scenes.book(with_key, exam, "bo")
+    booked = send_booking(with_key, exam, "bo")
     expect admin.post("/questions/{questions[2]}/retire", "").status() == 204
 
-    again = scenes.book(with_key, exam, "bo")
+    again = send_booking(with_key, exam, "bo")
     expect again.status() == 201 and again.body == booked.body
   })
 }

@@ -1,7 +1,7 @@
 import tasks
 import server/scenarios { kill, move_clock, start, wait }
-import ./class { is_conflict, usual_mark, with_class }
-import ./scenes { Hall, add_exam, book, choose, closing_time, log_in, with_hall }
+import ./class { usual_mark, with_class }
+import ./scenes { Hall, add_exam, book, choose, closing_time, is_conflict, log_in, with_hall }
 
 test "a proctor holds a sitting, and only an examiner lifts the hold" with scenarios {
   with_class(class => {
@@ -22,7 +22,7 @@ test "a proctor holds a sitting, and only an examiner lifts the hold" with scena
 test "a sitting can be held from its start, and that changes no clock" with scenarios {
   with_hall(Hall { admin, pat, ann, sitting, .. } => {
     early = pat.put("{sitting}/hold", "")
-    expect early.status() == 409 and early.text_at("error") == "not_started"
+    expect is_conflict(early, "not_started")
     expect admin.delete("{sitting}/hold").status() == 204
     expect pat.put("/sittings/other/hold", "").status() == 404
     expect admin.delete("/sittings/other/hold").status() == 404
@@ -84,7 +84,7 @@ test "a release of nobody leaves the mark free, and another exam's is its own" w
   with_hall(Hall { admin, pat, ann, exam, sitting, .. } => {
     other = add_exam(admin)
     for id in [exam, other] { _ = admin.put("/exams/{id}/pass-mark", `{"percent":50}`) }
-    _ = ann.post("/sittings/{book(pat, other, "ann").text_at("id")}/start", "")
+    _ = ann.post("{book(pat, other, "ann")}/start", "")
     wait(35m)
 
     // Her sitting is unfinished while it waits, and while it's held and paused.

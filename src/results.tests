@@ -1,6 +1,6 @@
 import server/scenarios { Reply, checkpoint, kill, start, wait }
-import ./class { Class, Student, fields, is_conflict, seat, usual_mark, with_class }
-import ./scenes { add_question, book, log_in }
+import ./class { Class, Student, seat, usual_mark, with_class }
+import ./scenes { add_question, book, fields, is_conflict, log_in }
 
 fn result_of(student: Student) -> Reply { student.client.get("{student.sitting}/result") }
 
@@ -57,8 +57,8 @@ test "until its release, a result has one refusal, whatever the reason" with sce
     expect class.examiner.get("{class.dee.sitting}/result").body == refusal.body
     expect class.proctor.get("{class.dee.sitting}/result").status() == 404
 
-    waiting = book(class.proctor, class.exam.trim_prefix("/exams/"), "ann").text_at("id")
-    expect class.ann.client.get("/sittings/{waiting}/result").body == refusal.body
+    waiting = book(class.proctor, class.exam.trim_prefix("/exams/"), "ann")
+    expect class.ann.client.get("{waiting}/result").body == refusal.body
     _ = class.examiner.delete("{class.dee.sitting}/hold")
     class.eve.sit("")
     for student in [class.dee, class.eve] { expect result_of(student).body == refusal.body }

@@ -2,7 +2,9 @@
 // largest bank.
 import server/scenarios { TestClient }
 import ./bodies { QuestionBody, short_exam }
-import ./scenes { add_question, book, log_in, send_exam, send_question, sign_up, with_server }
+import ./scenes {
+  add_question, book, is_conflict, log_in, send_exam, send_question, sign_up, with_server,
+}
 
 // Adds `free` questions with no marks among them, and returns their ids. Then adds nine sets of
 // variants, each of which gives away all of those and the rest of its own set.
@@ -27,21 +29,22 @@ test "forty candidates get varied papers, and still get one after a withdrawal" 
     added = List.filled_by(40, _ => send_exam(admin, short_exam("knots", 10)))
     expect added.count(it => it.status() == 201) == 40
 
+    exam = added[0].text_at("id")
     candidates = List.filled_by(40, at => sign_up("seat{at}"))
     var papers = Map<List<Text>, Int>(), retakes = List<Text>()
     for candidate in candidates {
-      sitting = "/sittings/{book(admin, added[0].text_at("id"), candidate.name).text_at("id")}"
+      sitting = book(admin, exam, candidate.name)
       expect candidate.post("{sitting}/start", "").status() == 200
       seen = candidate.get("{sitting}/sections/0")
       papers.increment(List.filled_by(10, at => seen.text_at("questions.{at}.prompt")).sorted())
       expect candidate.post("{sitting}/sections/0/finish", "").status() == 200
-      retakes.push(book(admin, added[0].text_at("id"), candidate.name).text_at("id"))
+      retakes.push(book(admin, exam, candidate.name))
     }
 
     expect papers.all((_, count) => count < 3)
     expect admin.post("/questions/{ids[0]}/withdraw", "").status() == 204
     for at, candidate in candidates {
-      expect candidate.post("/sittings/{retakes[at]}/start", "").status() == 200
+      expect candidate.post("{retakes[at]}/start", "").status() == 200
     }
   })
 }
@@ -56,6 +59,6 @@ test "a plan that only one set of questions meets is always accepted" with scena
     }
 
     refused = send_exam(admin, short_exam("knots", 11))
-    expect refused.status() == 409 and refused.text_at("error") == "no_paper"
+    expect is_conflict(refused, "no_paper")
   })
 }

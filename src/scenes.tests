@@ -1,4 +1,7 @@
 // Helpers for the tests that run the real server on a simulated network, disk and clock.
+//
+// A `send_` helper returns the reply, for a test that looks at it. The helpers refer to
+// a question or an exam by its id, and to a sitting by its path.
 import json
 import server/scenarios { Reply, TestClient, anonymous, as_user }
 import ./bodies { ExamBody, QuestionBody, usual_bank, usual_exam }
@@ -7,6 +10,8 @@ import ./main
 pub const admin_settings = ["ADMIN_NAME=admin", "ADMIN_PASSWORD=admin password"]
 
 pub fn with_server(scene: fn()) { scenarios.run(main.main, settings: admin_settings, scene) }
+
+// ## Members
 
 pub fn sign_up(name: Str) -> TestClient {
   as_user(name).with_login(anonymous().post("/join", "name={name}&password={name}+password", :form))
@@ -23,6 +28,8 @@ pub fn hire(name: Str, role: Str) -> TestClient {
   expect log_in("admin").put("/members/{name}/role", body).status() == 204
   member
 }
+
+// ## Questions, exams and bookings
 
 pub fn send_question(author: TestClient, question: QuestionBody) -> Reply {
   author.post("/questions", question.json())
@@ -49,14 +56,20 @@ pub fn add_exam(author: TestClient, plan: ExamBody = usual_exam()) -> Text {
   send_exam(author, plan).text_at("id")
 }
 
-pub fn book(proctor: TestClient, exam: Str, name: Str) -> Reply {
+pub fn send_booking(proctor: TestClient, exam: Str, name: Str) -> Reply {
   proctor.post("/exams/{exam}/sittings", json.object().put("candidate", name).finish())
+}
+
+pub fn sitting_path(id: Str) -> Text { "/sittings/{id}" }
+
+// Returns the new sitting's path.
+pub fn book(proctor: TestClient, exam: Str, name: Str) -> Text {
+  sitting_path(send_booking(proctor, exam, name).text_at("id"))
 }
 
 // Adds an exam, books the candidate for it, and returns their sitting's path.
 pub fn book_new_exam(author: TestClient, name: Str, plan: ExamBody = usual_exam()) -> Text {
-  exam = add_exam(author, plan)
-  "/sittings/{book(author, exam, name).text_at("id")}"
+  book(author, add_exam(author, plan), name)
 }
 
 // The usual exam, with Ann booked for it by Pat. `sitting` is her sitting's path.
@@ -74,15 +87,12 @@ pub fn with_hall(scene: fn(Hall)) {
     (admin, pat, ann) = (log_in("admin"), hire("pat", "proctor"), sign_up("ann"))
     questions = fill_bank(admin)
     exam = add_exam(admin)
-    sitting = "/sittings/{book(pat, exam, "ann").text_at("id")}"
+    sitting = book(pat, exam, "ann")
     scene(Hall { admin, pat, ann, questions, exam, sitting })
   })
 }
 
-// When the section that's running in this view of a sitting will close.
-pub fn closing_time(view: Reply, section: Int) -> Int {
-  view.int_at("as_of_ms") + view.int_at("sections.{section}.left_ms")
-}
+// ## Answers
 
 pub fn choose(client: TestClient, sitting: Str, section: Int, place: Int, choice: Int) -> Reply {
   body = json.object().put("choice", choice).finish()
@@ -103,4 +113,25 @@ pub fn pick(client: TestClient, sitting: Str, section: Int, prompt: Str, choice:
   }
 
   panic("the paper doesn't have it")
+}
+
+// ## Reading replies
+
+pub fn is_conflict(reply: Reply, code: Str) -> Bool {
+  reply.status() == 409 and reply.text_at("error") == code
+}
+
+// Those fields of the object at `prefix`, as JSON, with spaces between them.
+pub fn fields(reply: Reply, prefix: Str, names: Str) -> Text {
+  names.words().map(name => reply.json_at("{prefix}{name}")).join(" ")
+}
+
+// The points and the total of the score at `path`, as in "2/5".
+pub fn fraction(reply: Reply, path: Str) -> Text {
+  "{reply.int_at("{path}.points")}/{reply.int_at("{path}.out_of")}"
+}
+
+// When the section that's running in this view of a sitting will close.
+pub fn closing_time(view: Reply, section: Int) -> Int {
+  view.int_at("as_of_ms") + view.int_at("sections.{section}.left_ms")
 }

@@ -1,15 +1,14 @@
-import server/scenarios { Reply, wait }
-import ./class { fields, usual_mark, with_class }
-import ./scenes { Hall, add_exam, add_question, book, hire, pick, sign_up, with_hall }
-
-fn fraction(reply: Reply, path: Str) -> Text {
-  "{reply.int_at("{path}.points")}/{reply.int_at("{path}.out_of")}"
+import server/scenarios { wait }
+import ./class { usual_mark, with_class }
+import ./scenes {
+  Hall, add_exam, add_question, book, fields, fraction, hire, pick, send_booking, sign_up,
+  sitting_path, with_hall,
 }
 
 test "scores follow the shuffled choices, and are recalculated at each withdrawal" with scenarios {
   with_hall(Hall { admin, pat, ann, questions, exam, sitting } => {
     (eve, bo) = (hire("eve", "examiner"), sign_up("bo"))
-    his = "/sittings/{book(pat, exam, "bo").text_at("id")}"
+    his = book(pat, exam, "bo")
     _ = (ann.post("{sitting}/start", ""), bo.post("{his}/start", ""))
     pick(ann, sitting, 0, "Knot A?", "right")
     pick(ann, sitting, 0, "Knot B?", "right")
@@ -49,7 +48,7 @@ test "a withdrawal leaves a paper that's under way alone, and keeps the question
     with scenarios {
   with_hall(Hall { admin, pat, ann, questions, exam, sitting } => {
     bo = sign_up("bo")
-    his = "/sittings/{book(pat, exam, "bo").text_at("id")}"
+    his = book(pat, exam, "bo")
     _ = ann.post("{sitting}/start", "")
     paper = ann.get("{sitting}/sections/0").json_at("questions")
     expect admin.post("/questions/{questions[0]}/withdraw", "").status() == 204
@@ -87,19 +86,20 @@ test "the pages of scores have each finished sitting once, and a retake is score
 
     // Neither a sitting that's waiting nor one of another exam belongs in the list.
     _ = sign_up("bo")
-    expect book(pat, exam, "bo").status() == 201
+    expect send_booking(pat, exam, "bo").status() == 201
     other_exam = add_exam(admin)
-    later = [other_exam, exam].map(it => book(pat, it, "ann").text_at("id"))
-    for id in later {
-      expect ann.post("/sittings/{id}/start", "").status() == 200
+    later = [other_exam, exam].map(it => book(pat, it, "ann"))
+    for next in later {
+      expect ann.post("{next}/start", "").status() == 200
       wait(35m)
     }
 
     first = admin.get("/exams/{exam}/scores?limit=1")
-    expect "/sittings/{first.text_at("items.0.sitting")}" == sitting
+    expect sitting_path(first.text_at("items.0.sitting")) == sitting
     expect fraction(first, "items.0") == "1/3"
     second = admin.get("/exams/{exam}/scores?limit=1&from={first.text_at("next")}")
-    expect second.text_at("items.0.sitting") == later[1] and fraction(second, "items.0") == "0/3"
+    expect sitting_path(second.text_at("items.0.sitting")) == later[1]
+    expect fraction(second, "items.0") == "0/3"
     expect second.json_at("next") == "null"
   })
 }

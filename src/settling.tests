@@ -73,7 +73,7 @@ test "a full disk doesn't stop a sitting from being read once its section has cl
 test "while an end can't be saved, only reads of that sitting are put off" with scenarios {
   with_hall(Hall { pat, ann, exam, sitting, .. } => {
     bo = sign_up("bo")
-    his = "/sittings/{book(pat, exam, "bo").text_at("id")}"
+    his = book(pat, exam, "bo")
     _ = ann.post("{sitting}/start", "")
     wait(10m - 1s)
     _ = bo.post("{his}/start", "")

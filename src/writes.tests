@@ -16,7 +16,7 @@ pub fn Write.method(self) -> Str { @route.cut(' ').0 }
 pub fn every_write(hall: Hall) -> List<Write> {
   Hall { pat, questions, exam, sitting, .. } = hall
   _ = (sign_up("bo"), sign_up("cy"))
-  unwanted = book(pat, exam, "cy").text_at("id")
+  unwanted = book(pat, exam, "cy")
   writes = listed_writes(hall)
   for (method, pattern) in served_routes() {
     route = "{method} {pattern}"
@@ -28,7 +28,7 @@ pub fn every_write(hall: Hall) -> List<Write> {
       .replace("/questions/:id", "/questions/{questions[0]}")
       .replace("/exams/:id", "/exams/{exam}")
       .replace("/sittings/:id/", "{sitting}/")
-      .replace(":id", unwanted)
+      .replace("/sittings/:id", unwanted)
       .replace(":other", questions[1])
       .replace(":name", "bo")
       .replace(":section", "0")

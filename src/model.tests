@@ -1,7 +1,7 @@
 // Compares results with a plain model, which rescores every released paper at each withdrawal or
 // correction, and keeps what it found. No result is read until the last step.
 import server/scenarios { kill, start }
-import ./class { Class, Student, picks_of, seat, with_class }
+import ./class { Class, Student, picks_of, with_class }
 import ./scenes { fields, is_conflict }
 
 const prompts: List<Text> = ["K1", "K2", "K3", "K4", "K5", "T1", "T2", "T3", "T4", "T5"]
@@ -128,7 +128,7 @@ fn Model.take_step(edit self, class: Class, step: Step) {
         if chosen[at] is some(choice) { picks[prompt] = choices[choice] }
       }
 
-      student = seat(class.proctor, class.exam.trim_prefix("/exams/"), "ann", class.ann.client)
+      student = class.retake(class.ann)
       student.sit_with(picks)
       @attempts.push(Attempt { student, picks })
     }

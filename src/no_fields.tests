@@ -1,7 +1,7 @@
 // A write that takes no fields refuses any that it's sent.
 import server/scenarios { anonymous, stored_rows }
 import ./bodies { short_exam }
-import ./scenes { Hall, add_exam, book, book_new_exam, fields, is_conflict, sign_up, with_hall }
+import ./scenes { Hall, add_exam, book, fields, is_conflict, sign_up, with_hall }
 import ./writes { every_write }
 
 test "a step that can't be undone isn't taken if it says more than the server reads"
@@ -99,8 +99,8 @@ test "every write refuses what it doesn't read, but only once the caller's role 
 
 test "a finish ignores a query, and its body is judged after the role and before the sitting"
     with scenarios {
-  with_hall(Hall { admin, pat, ann, questions, .. } => {
-    (bob, sitting) = (sign_up("bob"), book_new_exam(admin, "ann", short_exam("knots", 1)))
+  with_hall(plan: short_exam("knots", 1), Hall { admin, pat, ann, questions, sitting, .. } => {
+    bob = sign_up("bob")
     _ = ann.post("{sitting}/start", "")
     finish = "{sitting}/sections/0/finish"
     expect pat.post(finish, `{"a":1}`).status() == 403

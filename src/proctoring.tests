@@ -1,9 +1,8 @@
 import tasks
 import server/scenarios { kill, start, wait }
-import ./bodies { ExamBody, SectionBody, short_exam }
+import ./bodies { ExamBody, QuestionBody, SectionBody, short_exam }
 import ./scenes {
-  Hall, add_question, book_new_exam, choose, closing_time, fields, hire, is_conflict, send_booking,
-  sign_up, with_hall,
+  Hall, choose, closing_time, fields, hire, is_conflict, send_booking, sign_up, with_hall,
 }
 
 test "a booked sitting waits, and only its candidate and staff see it" with scenarios {
@@ -122,8 +121,7 @@ test "a booking that's sent again is confirmed, even if the bank has since run s
 }
 
 test "a grant is at most a day, and a section can have at most a week left" with scenarios {
-  with_hall(Hall { admin, pat, ann, .. } => {
-    sitting = book_new_exam(admin, "ann", short_exam("knots", 1, minutes: 1_440))
+  with_hall(plan: short_exam("knots", 1, minutes: 1_440), Hall { pat, ann, sitting, .. } => {
     extra_time = "{sitting}/sections/0/extra-time"
     expect pat.post(extra_time, `{"minutes":1441}`).status() == 400
     for _ in 0..6 {
@@ -136,11 +134,9 @@ test "a grant is at most a day, and a section can have at most a week left" with
 }
 
 test "a break can be paused, and one of no minutes is passed at once" with scenarios {
-  with_hall(Hall { admin, pat, ann, .. } => {
-    _ = add_question(admin, "knots", "Knot C?")
-    plain = SectionBody { minutes: 10 }
-    plan = ExamBody { sections: [SectionBody { ..plain, break_minutes: 5 }, plain, plain] }
-    sitting = book_new_exam(admin, "ann", plan)
+  plain = SectionBody { minutes: 10 }
+  plan = ExamBody { sections: [SectionBody { ..plain, break_minutes: 5 }, plain, plain] }
+  with_hall(List.filled(3, QuestionBody {}), plan, Hall { pat, ann, sitting, .. } => {
     _ = ann.post("{sitting}/start", "")
     _ = ann.post("{sitting}/sections/0/finish", "")
 

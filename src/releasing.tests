@@ -48,10 +48,10 @@ test "a candidate who joins the staff can't hold her own sitting, or lift its ho
 
 test "a release needs an examiner and a pass mark" with scenarios {
   with_class(class => {
-    expect is_conflict(class.examiner.post("{class.exam}/release", ""), "no_pass_mark")
+    expect is_conflict(class.examiner.post("/exams/{class.exam}/release", ""), "no_pass_mark")
     expect class.examiner.post("/exams/other/release", "").status() == 404
     expect class.set_mark(usual_mark).status() == 200
-    expect class.proctor.post("{class.exam}/release", "").status() == 403
+    expect class.proctor.post("/exams/{class.exam}/release", "").status() == 403
     expect class.score(class.ann, "release") == `"pending"`
   })
 }
@@ -120,7 +120,7 @@ test "a release is all or none, whatever fails" with scenarios {
   set_time_limit(120s)
   with_class(class => {
     _ = class.set_mark(usual_mark)
-    reply = simulate(() => class.examiner.post("{class.exam}/release", ""))
+    reply = simulate(() => class.examiner.post("/exams/{class.exam}/release", ""))
     scenarios.power_loss()
     start([])
     again = class.release()

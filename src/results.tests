@@ -1,5 +1,5 @@
 import server/scenarios { Reply, checkpoint, kill, start, wait }
-import ./class { Class, Student, seat, usual_mark, with_class }
+import ./class { Class, Student, usual_mark, with_class }
 import ./scenes { add_question, book, fields, is_conflict, log_in }
 
 fn result_of(student: Student) -> Reply { student.client.get("{student.sitting}/result") }
@@ -57,7 +57,7 @@ test "until its release, a result has one refusal, whatever the reason" with sce
     expect class.examiner.get("{class.dee.sitting}/result").body == refusal.body
     expect class.proctor.get("{class.dee.sitting}/result").status() == 404
 
-    waiting = book(class.proctor, class.exam.trim_prefix("/exams/"), "ann")
+    waiting = book(class.proctor, class.exam, "ann")
     expect class.ann.client.get("{waiting}/result").body == refusal.body
     _ = class.examiner.delete("{class.dee.sitting}/hold")
     class.eve.sit("")
@@ -153,7 +153,7 @@ test "a result follows each corrected key, and keeps its history and its pass" w
 test "a retake has its own result" with scenarios {
   with_results(class => {
     first = result_of(class.cy).body
-    retake = seat(class.proctor, class.exam.trim_prefix("/exams/"), "cy", class.cy.client)
+    retake = class.retake(class.cy)
     retake.sit("K1 K2 K3 K4 K5 T1 T2")
     expect is_conflict(result_of(retake), "not_released")
     expect class.release() == "1 1 1"

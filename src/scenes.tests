@@ -1,7 +1,7 @@
 // Helpers for the tests that run the real server on a simulated network, disk and clock.
 //
-// A `send_` helper returns the reply, for a test that looks at it. The helpers refer to
-// a question or an exam by its id, and to a sitting by its path.
+// A `send_` helper returns the reply, for a test that looks at it. All of them refer to a question
+// or an exam by its id, and to a sitting by its path.
 import json
 import server/scenarios { Reply, TestClient, anonymous, as_user }
 import ./bodies { ExamBody, QuestionBody, usual_bank, usual_exam }
@@ -72,26 +72,6 @@ pub fn book_new_exam(author: TestClient, name: Str, plan: ExamBody = usual_exam(
   book(author, add_exam(author, plan), name)
 }
 
-// The usual exam, with Ann booked for it by Pat. `sitting` is her sitting's path.
-pub data Hall {
-  admin: TestClient,
-  pat: TestClient,
-  ann: TestClient,
-  questions: List<Text>,
-  exam: Text,
-  sitting: Text,
-}
-
-pub fn with_hall(scene: fn(Hall)) {
-  with_server(() => {
-    (admin, pat, ann) = (log_in("admin"), hire("pat", "proctor"), sign_up("ann"))
-    questions = fill_bank(admin)
-    exam = add_exam(admin)
-    sitting = book(pat, exam, "ann")
-    scene(Hall { admin, pat, ann, questions, exam, sitting })
-  })
-}
-
 // ## Answers
 
 pub fn choose(client: TestClient, sitting: Str, section: Int, place: Int, choice: Int) -> Reply {
@@ -134,4 +114,29 @@ pub fn fraction(reply: Reply, path: Str) -> Text {
 // When the section that's running in this view of a sitting will close.
 pub fn closing_time(view: Reply, section: Int) -> Int {
   view.int_at("as_of_ms") + view.int_at("sections.{section}.left_ms")
+}
+
+// ## A server that has an exam
+
+// Pat is a proctor, and has booked Ann for the exam. `questions` are in the order of the bank.
+pub data Hall {
+  admin: TestClient,
+  pat: TestClient,
+  ann: TestClient,
+  questions: List<Text>,
+  exam: Text,
+  sitting: Text,
+}
+
+pub fn with_hall(
+  bank: [QuestionBody] = usual_bank,
+  plan: ExamBody = usual_exam(),
+  scene: fn(Hall),
+) {
+  with_server(() => {
+    (admin, pat, ann) = (log_in("admin"), hire("pat", "proctor"), sign_up("ann"))
+    questions = fill_bank(admin, bank)
+    exam = add_exam(admin, plan)
+    scene(Hall { admin, pat, ann, questions, exam, sitting: book(pat, exam, "ann") })
+  })
 }

@@ -1,7 +1,10 @@
+import tasks
 import server/scenarios { kill, move_clock, start }
+import ./bodies { QuestionBody, short_exam }
 import ./class { usual_mark, with_class }
 import ./pass_mark { PassMark }
 import ./samples { bank_of, paper_of }
+import ./scenes { Hall, pick, set_key, with_hall }
 
 test "a released pass is kept, even one that came and went while nobody looked" with scenarios {
   with_class(class => {
@@ -50,6 +53,35 @@ test "so do corrections among them" with scenarios {
     }
 
     expect class.score(class.cy, "points out_of passed") == "4 8 {passed}"
+  })
+}
+
+test "two corrections that race a release leave a history that one order explains" with scenarios {
+  set_time_limit(120s)
+  bank = [QuestionBody { correct: 0 }]
+  with_hall(bank, short_exam("knots", 1), Hall { admin, ann, questions, exam, sitting, .. } => {
+    _ = ann.post("{sitting}/start", "")
+    pick(ann, sitting, 0, bank[0].prompt, "right")
+    _ = ann.post("{sitting}/sections/0/finish", "")
+    expect admin.put("/exams/{exam}/pass-mark", `{"percent":100}`).status() == 200
+
+    (to_hers, to_other, release) = simulate(
+      only: [],
+      () => tasks.all(
+        () => set_key(admin, questions[0], 1),
+        () => set_key(admin, questions[0], 2),
+        () => admin.post("/exams/{exam}/release", ""),
+      ),
+    )
+
+    expect to_hers.int_at("correct") == 1 and to_other.int_at("correct") == 2
+    expect release.int_at("released") == 1
+    hers = ann.get("{sitting}/result")
+    points = List.filled_by(hers.int_at("history.size"), at => hers.int_at("history.{at}.points"))
+    is_right = admin.get("/questions/{questions[0]}").int_at("correct") == 1
+    possible: List<List<Int>> = if is_right { [[1], [0, 1]] } else { [[0], [1, 0], [0, 1, 0]] }
+    expect possible.has(points) and points.last() == hers.int_at("points")
+    expect hers.json_at("passed") == "{points.has(1)}"
   })
 }
 

@@ -1,6 +1,5 @@
 // Data from before a candidate was limited to one sitting at a time, before pass marks, and before
 // the admin's password could be changed.
-import tasks
 import server/http
 import server/members
 import server/rules
@@ -14,7 +13,7 @@ import ./main
 import ./paper { Item, Paper, Papers }
 import ./samples { paper_of, question, section }
 import ./scenes {
-  admin_settings, book_new_exam, choose, fields, hire, is_conflict, log_in, set_key, sign_up,
+  admin_settings, book_new_exam, choose, fields, hire, is_conflict, log_in, set_key,
 }
 import ./sitting { Sitting, Sittings }
 import ./state { Answers, Exam }
@@ -38,88 +37,95 @@ Unruled is saved_state.Stored {
 
 const unruled = saved_state.Database<Unruled>.new()
 
-// Saves Ann with sitting "a" paused, "b" in its section and "c" waiting. She has finished "d", in
-// which she got k1 and k2 right and missed k3, and k2 has been withdrawn. She has also finished
-// "e" and "f", and chose the bank's choice 1 for their lone question, k4. The question t1 has two
-// choices that look the same.
-fn save_older_data() {
+// ## What each test finds saved
+
+type Fixture = two_under_way | withdrawal | shared_question | same_choices
+
+fn Unruled.fill(edit self, fixture: Fixture, ann: Str, now: Moment) {
+  finished = Timer { left: [0, 0], pace: :running(now) }
+  match fixture {
+    // Each of Ann's sittings is named for its pace.
+    :two_under_way => {
+      @questions.insert("k1", question("k1"))
+      fresh = Timer([section([("k", 1)])])
+      @add_sitting("paused", ann, paper_of("k1"), Timer { ..fresh, pace: :paused })
+      @add_sitting("running", ann, paper_of("k1"), Timer { ..fresh, pace: :running(now) })
+      @add_sitting("waiting", ann, paper_of("k1"), fresh)
+    }
+
+    // She got k1 and k2 right and missed k3, and k2 has been withdrawn.
+    :withdrawal => {
+      for id in ["k1", "k3"] { @questions.insert(id, question(id)) }
+      @questions.insert("k2", Question { ..question("k2"), status: :withdrawn })
+      @add_sitting("finished", ann, paper_of("k1 k2 k3"), finished)
+      for place in 0..2 { @answers.insert(("finished", 0, place), 0) }
+    }
+
+    // Two exams asked her k1, with its choices in different orders. She chose the bank's choice 1.
+    :shared_question => {
+      @questions.insert("k1", question("k1"))
+      for (id, order, answer) in [("first", [u8(1), 2, 0], 0), ("second", [0, 2, 1], 2)] {
+        drawn = Paper { sections: [[Item { question: "k1", order: copy order[..] }]] }
+        @add_sitting(id, ann, drawn, finished)
+        @answers.insert((id, 0, 0), answer)
+      }
+    }
+
+    :same_choices => {
+      content = Content { ..question("t1").content, choices: ["a", "a "] }
+      @questions.insert("t1", Question { content })
+    }
+  }
+}
+
+// Adds a sitting of Ann's, and an exam with the same id that this paper fits.
+fn Unruled.add_sitting(edit self, id: Str, ann: Str, drawn: Paper, clocks: Timer) {
+  plan = section([("k", drawn.question_ids().size)])
+  @exams.insert(id, Exam { title: "Sea", plan: [plan], spare: drawn })
+  @sittings.insert(id, Sitting { exam: id, candidate: ann, candidate_name: "ann", timer: clocks })
+  if clocks.pace is not :waiting { @papers.insert(id, drawn) }
+}
+
+fn save_older_data(fixture: Fixture) {
   with saved_state.Store = unruled.open() {
     // This only adds staff, so the test makes her a candidate.
     members.add_admin_from_env("CANDIDATE", "CANDIDATE_PASSWORD", unruled)
     unruled.change(rules.no_caller(), (tables, tx) => {
       ann = tx.members.any_by_name("ann") else panic("she was just added")
-      exam = Exam { title: "Sea", plan: [section([("k", 1)])], spare: paper_of("k1") }
-      tables.questions.insert("k1", question("k1"))
-      for (id, pace) in [("a", timer.Pace.paused), ("b", :running(tx.now)), ("c", :waiting)] {
-        clocks = Timer { ..Timer(exam.plan), pace }
-        tables.exams.insert(id, exam)
-        tables.sittings.insert(id, Sitting {
-          exam: id,
-          candidate: ann.id,
-          candidate_name: "ann",
-          timer: clocks,
-        })
-
-        if pace is not :waiting { tables.papers.insert(id, exam.spare) }
-      }
-
-      longer = Exam { title: "Sea", plan: [section([("k", 3)])], spare: paper_of("k1 k2 k3") }
-      tables.questions.insert("k2", Question { ..question("k2"), status: :withdrawn })
-      tables.questions.insert("k3", question("k3"))
-      tables.exams.insert("d", longer)
-      tables.papers.insert("d", longer.spare)
-      for place in 0..2 { tables.answers.insert(("d", 0, place), 0) }
-      tables.sittings.insert("d", Sitting {
-        exam: "d",
-        candidate: ann.id,
-        candidate_name: "ann",
-        timer: Timer { left: [0, 0], pace: :running(tx.now) },
-      })
-
-      content = Content { ..question("t1").content, choices: ["a", "a "] }
-      tables.questions.insert("t1", Question { content })
-
-      tables.questions.insert("k4", question("k4"))
-      for (id, order, answer) in [("e", [u8(1), 2, 0], 0), ("f", [0, 2, 1], 2)] {
-        tables.exams.insert(id, exam)
-        tables.papers.insert(id, Paper {
-          sections: [[Item { question: "k4", order: copy order[..] }]],
-        })
-
-        tables.answers.insert((id, 0, 0), answer)
-        tables.sittings.insert(id, Sitting {
-          exam: id,
-          candidate: ann.id,
-          candidate_name: "ann",
-          timer: Timer { left: [0, 0], pace: :running(tx.now) },
-        })
-      }
+      tables.fill(fixture, ann.id, tx.now)
     })
   }
 }
 
 fn older_program_or_server() -> u8 {
-  if Env.get("CANDIDATE") is none { return main.main() }
-  save_older_data() catch failure { panic("{failure}") }
+  name = Env.get("FIXTURE") else return main.main()
+  fixture = Fixture.from_name(name) else panic("there's no such fixture")
+  save_older_data(fixture) catch failure { panic("{failure}") }
   0
 }
 
-// The scene is given a proctor and Ann.
-fn with_older_data(scene: fn(TestClient, TestClient)) {
+// The scene is given the admin and Ann.
+fn with_older_data(fixture: Fixture, scene: fn(TestClient, TestClient)) {
   scenarios.run(older_program_or_server, autostart: false, settings: admin_settings, () => {
-    expect scenarios.run_command("CANDIDATE=ann CANDIDATE_PASSWORD='ann password'").exit_code == 0
+    command = "FIXTURE={fixture.name} CANDIDATE=ann CANDIDATE_PASSWORD='ann password'"
+    expect scenarios.run_command(command).exit_code == 0
     scenarios.start([])
-    expect log_in("admin").put("/members/ann/role", `{"role":"candidate"}`).status() == 204
-    scene(hire("pat", "proctor"), log_in("ann"))
+    admin = log_in("admin")
+    expect admin.put("/members/ann/role", `{"role":"candidate"}`).status() == 204
+    scene(admin, log_in("ann"))
   })
 }
 
+// ## Sittings, results and questions
+
 test "two sittings that were saved as under way both carry on, and hold up a third" with scenarios {
-  order = each(["/sittings/a", "/sittings/b"], ["/sittings/b", "/sittings/a"])
-  with_older_data((pat, ann) => {
-    expect ann.get("/sittings/a").text_at("status") == "paused"
-    expect choose(ann, "/sittings/b", 0, 0, 1).status() == 204
-    expect pat.post("/sittings/a/resume", "").text_at("status") == "in_section"
+  (paused, running, waiting) = ("/sittings/paused", "/sittings/running", "/sittings/waiting")
+  order = each([paused, running], [running, paused])
+  with_older_data(:two_under_way, (_, ann) => {
+    pat = hire("pat", "proctor")
+    expect ann.get(paused).text_at("status") == "paused"
+    expect choose(ann, running, 0, 0, 1).status() == 204
+    expect pat.post("{paused}/resume", "").text_at("status") == "in_section"
     for sitting in order {
       expect ann.post("{sitting}/start", "").text_at("status") == "in_section"
       expect choose(ann, sitting, 0, 0, 2).status() == 204
@@ -128,77 +134,75 @@ test "two sittings that were saved as under way both carry on, and hold up a thi
     }
 
     for sitting in order {
-      expect ann.post("/sittings/c/start", "").text_at("error") == "another_sitting"
+      expect ann.post("{waiting}/start", "").text_at("error") == "another_sitting"
       expect pat.post("{sitting}/resume", "").status() == 200
       wait(16m)
       expect ann.get(sitting).text_at("status") == "finished"
     }
 
-    expect ann.post("/sittings/c/start", "").status() == 200
+    expect ann.post("{waiting}/start", "").status() == 200
   })
 }
 
-test "an older sitting isn't released, and a hold that races its release wins or is refused"
+test "an older exam has no pass mark, and its sitting can be held and then released"
     with scenarios {
-  set_time_limit(120s)
-  with_older_data((pat, ann) => {
-    admin = log_in("admin")
-    expect pat.get("/exams/d").json_at("pass_mark") == "null"
-    expect is_conflict(ann.get("/sittings/d/result"), "not_released")
-    expect admin.put("/exams/d/pass-mark", `{"percent":50}`).status() == 200
+  with_older_data(:withdrawal, (admin, ann) => {
+    (pat, exam, sitting) = (hire("pat", "proctor"), "/exams/finished", "/sittings/finished")
+    expect pat.get(exam).json_at("pass_mark") == "null"
+    expect is_conflict(ann.get("{sitting}/result"), "not_released")
+    expect admin.put("{exam}/pass-mark", `{"percent":50}`).status() == 200
 
-    (hold, release) = simulate(only: [], () => {
-      tasks.all(() => pat.put("/sittings/d/hold", ""), () => admin.post("/exams/d/release", ""))
-    })
-
-    is_held = hold.status() == 204
-    expect is_held or is_conflict(hold, "released")
-    expect release.int_at("released") == if is_held { 0 } else { 1 }
-    expect ann.get("/sittings/d/result").status() == if is_held { 409 } else { 200 }
+    expect pat.put("{sitting}/hold", "").status() == 204
+    expect admin.post("{exam}/release", "").int_at("released") == 0
+    expect admin.delete("{sitting}/hold").status() == 204
+    expect admin.post("{exam}/release", "").int_at("released") == 1
+    expect ann.get("{sitting}/result").status() == 200
   })
 }
 
 test "an older withdrawal is in no history, even if it's sent again" with scenarios {
-  with_older_data((_, ann) => {
-    admin = log_in("admin")
-    _ = (admin.put("/exams/d/pass-mark", `{"percent":60}`), admin.post("/exams/d/release", ""))
+  with_older_data(:withdrawal, (admin, ann) => {
+    _ = admin.put("/exams/finished/pass-mark", `{"percent":60}`)
+    _ = admin.post("/exams/finished/release", "")
     for id in ["k2", "k3"] {
       expect admin.post("/questions/{id}/withdraw", "").status() == 204
     }
 
-    hers = ann.get("/sittings/d/result")
+    hers = ann.get("/sittings/finished/result")
     expect hers.int_at("history.size") == 2
     expect fields(hers, "history.0.", "points out_of passed") == "1 2 false"
     expect fields(hers, "history.1.", "points out_of passed") == "1 1 true"
   })
 }
 
+test "a question that was withdrawn in older data can't be corrected" with scenarios {
+  with_older_data(:withdrawal, (admin, _) => {
+    expect is_conflict(set_key(admin, "k2", 1), "withdrawn")
+  })
+}
+
 test "an older question's key can be corrected, in every exam that drew it" with scenarios {
-  with_older_data((_, _) => {
-    admin = log_in("admin")
-    for id in ["e", "f"] {
+  with_older_data(:shared_question, (admin, _) => {
+    for id in ["first", "second"] {
       expect fields(admin.get("/sittings/{id}/score"), "score.", "points out_of") == "0 1"
     }
 
-    expect set_key(admin, "k4", 1).status() == 200
-    for id in ["e", "f"] {
+    expect set_key(admin, "k1", 1).status() == 200
+    for id in ["first", "second"] {
       expect fields(admin.get("/sittings/{id}/score"), "score.", "points out_of") == "1 1"
     }
-
-    expect is_conflict(set_key(admin, "k2", 1), "withdrawn")
   })
 }
 
 test "an older question whose choices look the same is still drawn, scored and corrected"
     with scenarios {
-  with_older_data((_, _) => {
-    (admin, bob) = (log_in("admin"), sign_up("bob"))
-    sitting = book_new_exam(admin, "bob", short_exam("t", 1))
-    expect bob.post("{sitting}/start", "").status() == 200
-    shown = bob.get("{sitting}/sections/0").json_at("questions.0.choices")
+  with_older_data(:same_choices, (admin, ann) => {
+    sitting = book_new_exam(admin, "ann", short_exam("t", 1))
+    expect ann.post("{sitting}/start", "").status() == 200
+    shown = ann.get("{sitting}/sections/0").json_at("questions.0.choices")
     spaced = [`["a ","a"]`, `["a","a "]`].find(shown) else panic("the choices have changed")
-    expect choose(bob, sitting, 0, 0, spaced).status() == 204
-    expect bob.post("{sitting}/sections/0/finish", "").status() == 200
+    expect choose(ann, sitting, 0, 0, spaced).status() == 204
+    expect ann.post("{sitting}/sections/0/finish", "").status() == 200
 
     expect fields(admin.get("{sitting}/score"), "score.", "points out_of") == "0 1"
     expect set_key(admin, "t1", 1).status() == 200
@@ -206,30 +210,7 @@ test "an older question whose choices look the same is still drawn, scored and c
   })
 }
 
-test "two corrections that race a release leave a history that one order explains" with scenarios {
-  set_time_limit(120s)
-  with_older_data((_, ann) => {
-    admin = log_in("admin")
-    expect admin.put("/exams/e/pass-mark", `{"percent":100}`).status() == 200
-    (to_hers, to_other, release) = simulate(
-      only: [],
-      () => tasks.all(
-        () => set_key(admin, "k4", 1),
-        () => set_key(admin, "k4", 2),
-        () => admin.post("/exams/e/release", ""),
-      ),
-    )
-
-    expect to_hers.int_at("correct") == 1 and to_other.int_at("correct") == 2
-    expect release.int_at("released") == 1
-    hers = ann.get("/sittings/e/result")
-    points = List.filled_by(hers.int_at("history.size"), at => hers.int_at("history.{at}.points"))
-    is_right = admin.get("/questions/k4").int_at("correct") == 1
-    possible: List<List<Int>> = if is_right { [[1], [0, 1]] } else { [[0], [1, 0], [0, 1, 0]] }
-    expect possible.has(points) and points.last() == hers.int_at("points")
-    expect hers.json_at("passed") == "{points.has(1)}"
-  })
-}
+// ## The admin's password
 
 // Serves just logins, after adding the admin as every earlier version did.
 fn serve_older_logins() {

@@ -1,5 +1,6 @@
 import tasks
 import server/scenarios { kill, move_clock, start, wait }
+import ./bodies { short_exam }
 import ./class { usual_mark, with_class }
 import ./scenes { Hall, add_exam, book, choose, closing_time, is_conflict, log_in, with_hall }
 
@@ -139,5 +140,22 @@ test "a new mark that races a release is either in time for it, or refused" with
     expect counts == "4 0 1"
     expect lowered.status() == 200 or is_conflict(lowered, "released")
     expect class.score(class.cy, "passed") == "{lowered.status() == 200}"
+  })
+}
+
+test "a hold that races a release wins or is refused" with scenarios {
+  set_time_limit(120s)
+  with_hall(plan: short_exam("knots", 1), Hall { admin, pat, ann, exam, sitting, .. } => {
+    _ = (ann.post("{sitting}/start", ""), ann.post("{sitting}/sections/0/finish", ""))
+    expect admin.put("/exams/{exam}/pass-mark", `{"percent":50}`).status() == 200
+
+    (hold, release) = simulate(only: [], () => {
+      tasks.all(() => pat.put("{sitting}/hold", ""), () => admin.post("/exams/{exam}/release", ""))
+    })
+
+    is_held = hold.status() == 204
+    expect is_held or is_conflict(hold, "released")
+    expect release.int_at("released") == if is_held { 0 } else { 1 }
+    expect ann.get("{sitting}/result").status() == if is_held { 409 } else { 200 }
   })
 }

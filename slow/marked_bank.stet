@@ -3,7 +3,7 @@
 import json { Json }
 import random
 import tasks
-import ../test/built { add_exam, add_question, book, signed_in, start, stop }
+import ../test/built { add_exam, add_question, book, finish, signed_in, start, stop }
 
 const half = 25_000
 const seats = 60
@@ -27,7 +27,7 @@ fn main() {
   papers = tasks.map_index(seats, at => {
     id = book(admin, exams[0], "seat{at}")
     _ = candidates[at].post("/sittings/{id}/start", :empty)
-    _ = candidates[at].post("/sittings/{id}/sections/0/finish", :empty)
+    finish(candidates[at], id)
     score = admin.get_json<Score>("/sittings/{id}/score")
     score.sections[0].questions.map(it => it.question).sorted()
   })

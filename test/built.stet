@@ -7,9 +7,9 @@ import web
 
 data Login is Json { name: Text, password: Text }
 data Joined is Json { token: Text }
-pub data Added is Json { id: Text }
+data Added is Json { id: Text }
 
-pub data Question is Json {
+data Question is Json {
   topic: Text,
   difficulty: Text,
   prompt: Text,
@@ -18,9 +18,9 @@ pub data Question is Json {
   gives_away: List<Text>,
 }
 
-pub data Need is Json { topic: Text, difficulty: Text, count: Int }
-pub data Section is Json { title: Text, minutes: Int, needs: List<Need> }
-pub data Exam is Json { title: Text, sections: List<Section> }
+data Need is Json { topic: Text, difficulty: Text, count: Int }
+data Section is Json { title: Text, minutes: Int, needs: List<Need> }
+data Exam is Json { title: Text, sections: List<Section> }
 
 // Starts the server on the folder `data`, and waits until it says that it's ready.
 pub fn start(data: Setting = "data") -> exec.Child {
@@ -54,17 +54,29 @@ pub fn signed_in(name: Str, is_new: Bool) -> web.Client {
   api
 }
 
-// Adds a short, hard question. This and the next two return the new id.
-pub fn add_question(admin: web.Client, topic: Str, gives_away: [Text] = []) -> Text {
-  question = Question {
-    topic,
-    difficulty: "hard",
-    prompt: "Which knot?",
-    choices: ["Bowline", "Reef knot"],
-    correct: 0,
-    gives_away: copy gives_away,
-  }
+pub fn put(client: web.Client, path: Url, body: Text = "\{}") {
+  _ = client.request(path, web.Request { method: "PUT", body: :json(body) })
+}
 
+pub fn delete(client: web.Client, path: Url) {
+  _ = client.request(path, web.Request { method: "DELETE" })
+}
+
+pub data Wording {
+  prompt: Text = "Which knot?",
+  choices: List<Text> = ["Bowline", "Reef knot"],
+  correct: Int = 0,
+}
+
+// Adds a hard question. This and the next two return the new id.
+pub fn add_question(
+  admin: web.Client,
+  topic: Str,
+  gives_away: [Text] = [],
+  wording: Wording = Wording {},
+) -> Text {
+  Wording { prompt, choices, correct } = wording
+  question = Question { topic, difficulty: "hard", prompt, choices, correct, gives_away }
   admin.post_json<Added>("/questions", json.encode(question)).id
 }
 
@@ -78,4 +90,18 @@ pub fn add_exam(admin: web.Client, counts: [(Str, Int)]) -> Text {
 pub fn book(admin: web.Client, exam: Str, name: Str) -> Text {
   booking = json.object().put("candidate", name).finish()
   admin.post_json<Added>("/exams/{exam}/sittings", booking).id
+}
+
+pub fn answer(candidate: web.Client, sitting: Str, place: Int, choice: Int) {
+  body = json.object().put("choice", choice).finish()
+  put(candidate, "/sittings/{sitting}/sections/0/answers/{place}", body)
+}
+
+// This fails unless the sitting has started.
+pub fn finish(candidate: web.Client, sitting: Str) {
+  _ = candidate.post("/sittings/{sitting}/sections/0/finish", :empty)
+}
+
+pub fn set_key(admin: web.Client, question: Str, correct: Int) {
+  put(admin, "/questions/{question}/key", json.object().put("correct", correct).finish())
 }

@@ -3,7 +3,7 @@
 import json { Json }
 import tasks
 import web
-import ./built { Added, add_exam, add_question, book, signed_in, start, stop }
+import ./built { add_exam, add_question, book, delete, finish, put, signed_in, start, stop }
 
 data Refusal is Json { error: Text }
 
@@ -56,13 +56,8 @@ fn wait_behind(flood: Flood, hall: Hall, exam: Str) -> Duration {
 
   Console.print("behind {flood.name}, a start took {to_start} and a booking {to_book}")
   finish(bob, his)
-  _ = admin.request("/sittings/{cys}", web.Request { method: "DELETE" })
+  delete(admin, "/sittings/{cys}")
   max(to_start, to_book)
-}
-
-// This fails unless the sitting has started.
-fn finish(candidate: web.Client, sitting: Str) {
-  _ = candidate.post("/sittings/{sitting}/sections/0/finish", :empty)
 }
 
 // Returns how long the request took, and its result.
@@ -84,10 +79,6 @@ fn open_hall() -> Hall {
   }
 }
 
-fn change_mark(admin: web.Client, method: Str, first: Str, second: Str) {
-  _ = admin.request("/questions/{first}/gives-away/{second}", web.Request { method })
-}
-
 fn flood_a_tiny_bank() -> Duration {
   server = start(data: "tiny")
   hall = open_hall()
@@ -95,7 +86,9 @@ fn flood_a_tiny_bank() -> Duration {
   flags = List.filled_by(3, _ => add_question(admin, "flags"))
   _ = add_question(admin, "tides")
   hers = book(admin, add_exam(admin, [("flags", 2)]), "ann")
-  for at in 0..3 { change_mark(admin, "PUT", flags[at], flags[(at + 1) % 3]) }
+  for at in 0..3 {
+    put(admin, "/questions/{flags[at]}/gives-away/{flags[(at + 1) % 3]}")
+  }
 
   burst = Flood {
     name: "8,000 starts that find no paper",
@@ -106,7 +99,7 @@ fn flood_a_tiny_bank() -> Duration {
   }
 
   waited = wait_behind(burst, hall, add_exam(admin, [("tides", 1)]))
-  change_mark(admin, "DELETE", flags[0], flags[1])
+  delete(admin, "/questions/{flags[0]}/gives-away/{flags[1]}")
   if send_start(ann, hers) != "200" { panic("Ann was shut out") }
   stop(server)
   waited
@@ -123,7 +116,7 @@ fn flood_the_largest_bank() -> List<Duration> {
   })
 
   unmeetable = book_exams(admin, [("knots", 60), ("flags", 2)])
-  change_mark(admin, "PUT", flags[0], flags[1])
+  put(admin, "/questions/{flags[0]}/gives-away/{flags[1]}")
   (exam, others) = (add_exam(admin, [("knots", 60)]), book_exams(admin, [("knots", 60)]))
   hers = book(admin, exam, "ann")
   (dee, dees) = (signed_in("dee", is_new: true), book(admin, exam, "dee"))

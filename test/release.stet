@@ -3,7 +3,9 @@
 import json { Json }
 import tasks
 import web
-import ./built { add_exam, add_question, book, signed_in, start, stop }
+import ./built {
+  add_exam, add_question, answer, book, finish, put, set_key, signed_in, start, stop,
+}
 
 const paper_size = 60
 
@@ -14,10 +16,6 @@ const retakes = 50
 data Counts is Json { released: Int, held: Int, unfinished: Int }
 data Entry is Json { out_of: Int }
 data Result is Json { out_of: Int, history: List<Entry> }
-
-fn put(client: web.Client, path: Url, body: Text) {
-  _ = client.request(path, web.Request { method: "PUT", body: :json(body) })
-}
 
 // Returns the sitting's id.
 fn book_and_start(admin: web.Client, exam: Str, name: Str, candidate: web.Client) -> Text {
@@ -33,7 +31,7 @@ fn keep_answering(candidate: web.Client, id: Str) -> Duration {
   while Clock.monotonic() - began < 2s {
     sent = Clock.monotonic()
     choice = 1 - choice
-    put(candidate, "/sittings/{id}/sections/0/answers/0", "\{\"choice\":{choice}}")
+    answer(candidate, id, 0, choice)
     slowest = max(slowest, Clock.monotonic() - sent)
   }
 
@@ -50,11 +48,8 @@ fn main() {
   candidates = tasks.map_index(seats, max_tasks: 2, at => signed_in("seat{at}", is_new: true))
   sittings = tasks.map_index(seats, at => List.filled_by(retakes, _ => {
     id = book_and_start(admin, exam, "seat{at}", candidates[at])
-    for place in 0..paper_size {
-      put(candidates[at], "/sittings/{id}/sections/0/answers/{place}", `{"choice":0}`)
-    }
-
-    _ = candidates[at].post("/sittings/{id}/sections/0/finish", :empty)
+    for place in 0..paper_size { answer(candidates[at], id, place, 0) }
+    finish(candidates[at], id)
     id
   }))
 
@@ -65,10 +60,8 @@ fn main() {
   )
 
   // Whichever choice a paper has, this gives it the point or takes it.
-  (in_correction, _) = tasks.all(
-    () => keep_answering(candidates[0], live),
-    () => put(admin, "/questions/{questions[0]}/key", `{"correct":1}`),
-  )
+  (in_correction, _) =
+    tasks.all(() => keep_answering(candidates[0], live), () => set_key(admin, questions[0], 1))
 
   (in_withdrawal, _) = tasks.all(
     () => keep_answering(candidates[0], live),

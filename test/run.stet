@@ -4,8 +4,9 @@
 import exec
 import json { Json }
 import tasks
-import web
-import ./built { Added, Exam, Need, Question, Section, signed_in, start, stop }
+import ./built {
+  Wording, add_exam, add_question, answer, book, finish, put, set_key, signed_in, start, stop,
+}
 
 const paper_size = 500
 
@@ -18,17 +19,12 @@ data Scores is Json { items: List<Score> }
 data Result is Json { pass_kept: Bool, history: List<Score> }
 
 // Every text is as long as it may be. A prompt begins with its family, and the right choice with 7.
-fn add_question(admin: web.Client, family: Int, gives_away: [Text]) -> Text {
-  question = Question {
-    topic: "knots",
-    difficulty: "hard",
+fn longest_wording(family: Int) -> Wording {
+  Wording {
     prompt: "{family} ".pad_end(10_000, '?'),
     choices: List.filled_by(10, i => "{i}".pad_end(1_000, '.')),
     correct: 7,
-    gives_away: copy gives_away,
   }
-
-  admin.post_json<Added>("/questions", json.encode(question)).id
 }
 
 fn closing_time(sitting: Sitting) -> Int { sitting.as_of_ms + sitting.sections[0].left_ms }
@@ -38,12 +34,11 @@ fn main() {
   (admin, ann) = (signed_in("admin", is_new: false), signed_in("ann", is_new: true))
 
   // The two questions of a family give each other away, so the paper needs one from every family.
-  ids = List.filled_by(paper_size, family => add_question(admin, family, []))
-  twins = List.filled_by(paper_size, family => add_question(admin, family, [ids[family]]))
-  needs: List<Need> = [Need { topic: "knots", difficulty: "hard", count: paper_size }]
-  plan = Exam { title: "Long", sections: [Section { title: "All", minutes: 60, needs }] }
-  exam = admin.post_json<Added>("/exams", json.encode(plan)).id
-  id = admin.post_json<Added>("/exams/{exam}/sittings", `{"candidate":"ann"}`).id
+  wordings = List.filled_by(paper_size, longest_wording)
+  ids = wordings.map(wording => add_question(admin, "knots", [], wording))
+  twins = List.filled_by(paper_size, at => add_question(admin, "knots", [ids[at]], wordings[at]))
+  exam = add_exam(admin, [("knots", paper_size)])
+  id = book(admin, exam, "ann")
 
   closes_at = closing_time(ann.post_json<Sitting>("/sittings/{id}/start", "\{}"))
   paper = ann.get_json<Paper>("/sittings/{id}/sections/0")
@@ -55,12 +50,7 @@ fn main() {
     first => for place in first..paper_size by 10 {
       choice =
         paper.questions[place].choices.find_where(it => it.starts_with("7")) else panic("lost")
-      request = web.Request {
-        method: "PUT",
-        body: :json(json.object().put("choice", choice).finish()),
-      }
-
-      _ = ann.request("/sittings/{id}/sections/0/answers/{place}", request)
+      answer(ann, id, place, choice)
     },
   )
 
@@ -71,20 +61,16 @@ fn main() {
     panic("the clock changed")
   }
 
-  _ = ann.post("/sittings/{id}/sections/0/finish", :empty)
+  finish(ann, id)
   for faulty in [ids[0], twins[0]] { _ = admin.post("/questions/{faulty}/withdraw", :empty) }
   scores = admin.get_json<Scores>("/exams/{exam}/scores").items
   if scores != [Score { points: paper_size - 1, out_of: paper_size - 1 }] { panic("a wrong score") }
 
-  mark = web.Request { method: "PUT", body: :json(`{"percent":100}`) }
-  _ = admin.request("/exams/{exam}/pass-mark", mark)
+  put(admin, "/exams/{exam}/pass-mark", `{"percent":100}`)
   _ = admin.post("/exams/{exam}/release", :empty)
   for correct in [0, 7] {
-    key = web.Request { method: "PUT", body: :json(json.object().put("correct", correct).finish()) }
     for family in 1..paper_size {
-      for question in [ids[family], twins[family]] {
-        _ = admin.request("/questions/{question}/key", key)
-      }
+      for question in [ids[family], twins[family]] { set_key(admin, question, correct) }
     }
   }
 

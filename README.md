@@ -145,7 +145,7 @@ What a role may do, the roles above it may do too. These limits apply to all of 
 - A request that they call accepted can still fail, as when the disk is full, the server is too busy, or a candidate already has ten starts waiting. They say nothing of a request that panics, which saves nothing.
 - They take it that data from an earlier version kept the same rules. It isn't checked when it's opened.
 
-**Proved of every route and job,** including any that's added later (src/state.stet):
+**Proved of every route and job,** including any that's added later (src/rules/):
 - A new sitting is waiting, with just its plan's times. Only its candidate starts it, and only once.
 - A sitting never starts while another of its candidate's is under way. So nobody has two under way, unless they already did in data from an earlier version, or the machine's clock is set back.
 - A sitting has a paper exactly when it has started.

@@ -4,6 +4,7 @@ import server/http { Response }
 import server/saved_state { Tx }
 import ./access
 import ./plan { Minutes }
+import ./sitting { Sitting }
 import ./state { State }
 import ./timer { Pace }
 
@@ -18,7 +19,7 @@ pub fn pause(edit state: State, tx: Tx, id: Str) -> Response {
 
   var sitting = access.proctored_sitting(state, tx, id)
   sitting.timer.pause(tx.now)
-  state.save_and_show(id, sitting, tx.now)
+  save_and_show(edit state, id, sitting, tx.now)
 }
 
 pub fn resume(edit state: State, tx: Tx, id: Str) -> Response {
@@ -29,7 +30,7 @@ pub fn resume(edit state: State, tx: Tx, id: Str) -> Response {
 
   var sitting = access.proctored_sitting(state, tx, id)
   sitting.timer.resume(tx.now)
-  state.save_and_show(id, sitting, tx.now)
+  save_and_show(edit state, id, sitting, tx.now)
 }
 
 pub fn grant(edit state: State, tx: Tx, id: Str, section: Size, minutes: Minutes) -> Response {
@@ -42,7 +43,7 @@ pub fn grant(edit state: State, tx: Tx, id: Str, section: Size, minutes: Minutes
 
   var sitting = access.proctored_sitting(state, tx, id)
   sitting.timer.extend(sitting.section_stage(section), minutes, tx.now)
-  state.save_and_show(id, sitting, tx.now)
+  save_and_show(edit state, id, sitting, tx.now)
 }
 
 pub fn finish_section(edit state: State, tx: Tx, id: Str, section: Size) -> Response {
@@ -51,7 +52,7 @@ pub fn finish_section(edit state: State, tx: Tx, id: Str, section: Size) -> Resp
 
   var sitting = access.own_sitting_to_change(state, tx, id)
   sitting.timer.end_early(sitting.section_stage(section), tx.now)
-  state.save_and_show(id, sitting, tx.now)
+  save_and_show(edit state, id, sitting, tx.now)
 }
 
 pub fn end_break(edit state: State, tx: Tx, id: Str, section: Size) -> Response {
@@ -60,7 +61,12 @@ pub fn end_break(edit state: State, tx: Tx, id: Str, section: Size) -> Response 
 
   var sitting = access.own_sitting_to_change(state, tx, id)
   sitting.timer.end_early(sitting.break_stage(section), tx.now)
-  state.save_and_show(id, sitting, tx.now)
+  save_and_show(edit state, id, sitting, tx.now)
+}
+
+fn save_and_show(edit state: State, id: Str, sitting: Sitting, now: Moment) -> Response {
+  state.sittings.put(id, sitting)
+  http.json_of(200, state.view_of(id, sitting, now))
 }
 
 // ## What the claims measure by

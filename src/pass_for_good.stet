@@ -58,13 +58,13 @@ pub spec fn knows_its_questions(state: State) -> Bool {
 // the earlier ones.
 pub spec fn only_revises(before: State, after: State) -> Bool {
   before.revisions() <= after.revisions() and every id: Text {
-    if before.questions.row(id) is some(was) {
-      after.questions.row(id) is some(now)
-        and records_its_key(before, after, id, was.content.correct, now.content.correct)
-        and if was.status is :withdrawn {
-          now.status is :withdrawn and after.withdrawals.row(id) == before.withdrawals.row(id)
+    if before.questions.row(id) is some(old_row) {
+      after.questions.row(id) is some(new_row)
+        and records_its_key(before, after, id, old_row.content.correct, new_row.content.correct)
+        and if old_row.status is :withdrawn {
+          new_row.status is :withdrawn and after.withdrawals.row(id) == before.withdrawals.row(id)
         } else {
-          now.status is not :withdrawn
+          new_row.status is not :withdrawn
             or (after.withdrawals.row(id) is some(stamp) and stamp.revisions > before.revisions())
         }
     }
@@ -202,9 +202,9 @@ proof fn a_place_keeps_its_past(
   item = before.items_of(id, section).get(place) else return
   choice = chosen(before, id, section, place)
   prove chosen(after, id, section, place) == choice
-  was = before.questions.row(item.question) else return
-  now = after.questions.row(item.question) else return
-  if was.content.correct == now.content.correct { return }
+  old_row = before.questions.row(item.question) else return
+  new_row = after.questions.row(item.question) else return
+  if old_row.content.correct == new_row.content.correct { return }
   last = corrections_to(after, item.question).last() else return
   a_correction_keeps_the_past(corrections_to(before, item.question), last, choice, revisions)
 }

@@ -51,16 +51,16 @@ fn set_key(examiner: Examiner, request: Request, id: Str, new: NewKey) -> Respon
 fn correct_key(edit state: State, tx: Tx, id: Str, correct: Size) {
   claim succeeds
     == (tx.role >= 2
-      and (old state).questions.row(id) is some(was)
-      and was.status is not :withdrawn
-      and correct < was.content.choices.size)
+      and (old state).questions.row(id) is some(old_row)
+      and old_row.status is not :withdrawn
+      and correct < old_row.content.choices.size)
   claim if succeeds {
-    (old state).questions.row(id) is some(was)
-      and state.questions.row(id) is some(now)
-      and now.content.correct == correct
-      and now.content.is_worded_like(was.content)
-      and now.status == was.status
-      and now.gives_away == was.gives_away
+    (old state).questions.row(id) is some(old_row)
+      and state.questions.row(id) is some(new_row)
+      and new_row.content.correct == correct
+      and new_row.content.is_worded_like(old_row.content)
+      and new_row.status == old_row.status
+      and new_row.gives_away == old_row.gives_away
   }
 
   claim if fails or (old state).questions.row(id)?.content.correct == correct {

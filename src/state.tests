@@ -90,7 +90,7 @@ test "a mark is on both of its questions" {
 test "no paper has both questions of a new mark" {
   expect broken_rule("author", start, state => add_mark(edit state, "k1", "s2")) == ""
   expect broken_rule("author", start, state => add_mark(edit state, "k1", "s1"))
-    .starts_with("A paper already has both")
+    == "A paper already has both questions. Retire one, and add it again with the mark."
 }
 
 test "an exam is never changed or removed" {

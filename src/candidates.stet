@@ -1,7 +1,7 @@
 // The routes by which a candidate sits an exam.
 import error
 import json { Json }
-import server/http { Later, Request, Response, SignedIn }
+import server/http { Request, Response, SignedIn }
 import server/rules
 import server/saved_state { Tx }
 import server/verbs { Verbs }
@@ -10,7 +10,7 @@ import ./answering { SectionView }
 import ./clocks
 import ./draw
 import ./drawing { Attempt }
-import ./no_fields { NoFields }
+import ./no_fields { AsCandidate, NoFields }
 import ./paging { Page, Wanted }
 import ./paper { Paper }
 import ./settling
@@ -71,10 +71,10 @@ pub fn sitting_view(state: State, caller: SignedIn<Text>, id: Str, now: Moment) 
 
 // Draws the paper and starts the first section. A client that isn't sure whether it has started can
 // safely ask again.
-fn start(caller: SignedIn<Text>, request: Request, id: Str, body: Later<NoFields>) -> Response {
+fn start(candidate: AsCandidate, request: Request, id: Str, _: NoFields) -> Response {
   claim before drawing.ahead_of_change(_, _) { sitting_to_start returned _ }
 
-  check_no_fields(caller, body)
+  caller = candidate.caller
   drawing.one_start_at_a_time(caller.id, () => {
     now = settling.settled_now((other, row) => other != id and row.candidate == caller.id)
     (sitting, seed) = (sitting_to_start(database.state(), caller, id, now), draw.fresh_seed())
@@ -225,54 +225,51 @@ fn answer(
 }
 
 fn clear_answer(
-  caller: SignedIn<Text>,
+  candidate: AsCandidate,
   request: Request,
   id: Str,
   section: Size,
   place: Size,
-  body: Later<NoFields>,
+  _: NoFields,
 ) -> Response {
   claim before answering.clear_answer(_, _, sitting, at, item) {
     sitting == id and at == section and item == place
   }
 
-  check_no_fields(caller, body)
-  database.write(request, caller, (state, tx) => {
+  database.write(request, candidate.caller, (state, tx) => {
     answering.clear_answer(edit state, tx, id, section, place)
   })
 }
 
 // The path names the section, so a request that's repeated or late can't end the next one.
 fn finish_section(
-  caller: SignedIn<Text>,
+  candidate: AsCandidate,
   request: Request,
   id: Str,
   section: Size,
-  body: Later<NoFields>,
+  _: NoFields,
 ) -> Response {
   claim before clocks.finish_section(_, _, sitting, at) { sitting == id and at == section }
 
-  check_no_fields(caller, body)
-  database.write(request, caller, (state, tx) => clocks.finish_section(edit state, tx, id, section))
+  database.write(
+    request,
+    candidate.caller,
+    (state, tx) => clocks.finish_section(edit state, tx, id, section),
+  )
 }
 
 fn end_break(
-  caller: SignedIn<Text>,
+  candidate: AsCandidate,
   request: Request,
   id: Str,
   section: Size,
-  body: Later<NoFields>,
+  _: NoFields,
 ) -> Response {
   claim before clocks.end_break(_, _, sitting, at) { sitting == id and at == section }
 
-  check_no_fields(caller, body)
-  database.write(request, caller, (state, tx) => clocks.end_break(edit state, tx, id, section))
-}
-
-// These routes let anyone in who's signed in, so it's here that staff get their 403 before a 400.
-fn check_no_fields(caller: SignedIn<Text>, body: Later<NoFields>) {
-  _ = body.read() catch refusal {
-    access.check_may_sit(caller.role)
-    fail refusal
-  }
+  database.write(
+    request,
+    candidate.caller,
+    (state, tx) => clocks.end_break(edit state, tx, id, section),
+  )
 }

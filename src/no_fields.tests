@@ -129,3 +129,19 @@ test "a candidate's path that can't be read gets 404, whatever the role or the b
     }
   })
 }
+
+test "a candidate who joins the staff can repeat her finish, but not with a body" with scenarios {
+  with_hall(Hall { admin, ann, sitting, .. } => {
+    _ = ann.post("{sitting}/start", "")
+    (with_key, finish) =
+      (ann.with_header("idempotency-key", "finish"), "{sitting}/sections/0/finish")
+    first = with_key.post(finish, `{}`)
+    expect admin.put("/members/ann/role", `{"role":"proctor"}`).status() == 204
+
+    again = with_key.post(finish, `{}`)
+    expect again.status() == 200 and again.body == first.body
+    expect with_key.post(finish, `{"a":1}`).status() == 403
+    expect ann.with_slow_body(10s).post(finish, `{"a":1}`).status() == 403
+    expect ann.post(finish, " ".repeat(300_000)).status() == 413
+  })
+}

@@ -171,7 +171,7 @@ request, telling that function the caller and the time, and writing the reply's 
 For clock changes, sections, answers, scores and results, it's also proved that the function gets the
 request's own ids, minutes and choice, and that a section, score or result is sent as it was worked out.
 
-Sitting an exam (src/candidates.stet, src/answering.stet, src/clocks.stet, src/timer.stet):
+Sitting an exam (src/starting.stet, src/candidates.stet, src/answering.stet, src/clocks.stet, src/timer.stet):
 - A first start gets 409 `another_sitting` exactly when another of the candidate's is under way. Otherwise it's accepted or gets 409 `no_paper`. It's accepted if the search found a paper that's still allowed, and its clock runs from that moment.
 - A refused start changes nothing, and nor does starting again.
 - `GET /sittings` and `GET /sittings/:id` show a candidate only their own sittings, with the true time left.

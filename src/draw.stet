@@ -1,4 +1,5 @@
-// Draws a paper for a plan from the bank.
+// Draws a paper for a plan from the bank. It knows nothing of requests, which take their turns at
+// it in draw_queue.stet.
 import error
 import random { Rng }
 import ./bank { Bank, Kind }

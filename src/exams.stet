@@ -7,7 +7,7 @@ import server/verbs { Verbs }
 import ./access { Author, Examiner, Proctor }
 import ./bank { Difficulty, Kind, Topic }
 import ./draw
-import ./drawing
+import ./draw_queue
 import ./paging { Page, Wanted }
 import ./pass_mark { Minimum, PassMark, PassPercent }
 import ./plan { BreakMinutes, Count, Minutes, Need, Plan, Section, Title }
@@ -16,7 +16,7 @@ import ./state { database, Exam, State }
 pub fn add_routes(edit router: http.Router<Text>) {
   router.read("GET /exams", list)
   router.read("GET /exams/:id", show)
-  router.with(drawing.route_options, group => group.write("POST /exams", add))
+  router.with(draw_queue.route_options, group => group.write("POST /exams", add))
   router.write("PUT /exams/:id/pass-mark", set_pass_mark)
 }
 
@@ -85,7 +85,8 @@ fn NewExam.plan(self) -> Plan {
 // A plan that the bank can't meet is refused now, and not when a candidate starts.
 fn add(author: Author, request: Request, new: NewExam) -> Response {
   (sections, seed) = (new.plan(), draw.fresh_seed())
-  spare = drawing.ahead_of_change(request, state => draw.new_paper(sections, state.questions, seed))
+  spare =
+    draw_queue.ahead_of_change(request, state => draw.new_paper(sections, state.questions, seed))
 
   database.write(request, author.caller, (state, tx) => {
     exam = Exam { title: new.title, plan: sections, spare: spare.paper() }

@@ -17,7 +17,7 @@ import ./accounts
 import ./admin_password
 import ./candidates
 import ./closing
-import ./drawing
+import ./draw_queue
 import ./exams
 import ./privacy
 import ./proctoring
@@ -27,6 +27,7 @@ import ./results
 import ./revisions
 import ./scores
 import ./settling
+import ./starting
 import ./state { database }
 
 fn add_routes(edit router: http.Router<Text>) {
@@ -35,6 +36,7 @@ fn add_routes(edit router: http.Router<Text>) {
   revisions.add_routes(edit router)
   exams.add_routes(edit router)
   proctoring.add_routes(edit router)
+  starting.add_routes(edit router)
   candidates.add_routes(edit router)
   scores.add_routes(edit router)
   releasing.add_routes(edit router)
@@ -63,7 +65,7 @@ fn main() {
   with saved_state.Store = database.open(),
       settling.Readers = settling.Queue(),
       slots.Slots = slots.SlotTable.new(),
-      drawing.Turns = semaphore.Semaphore(drawing.at_once) {
+      draw_queue.Turns = semaphore.Semaphore(draw_queue.at_once) {
     admin_password.apply_settings()
     cores.each(config.core_count(port), _ => {
       http.serve(

@@ -16,7 +16,7 @@ import server/saved_state { Tx }
 import ./answering
 import ./candidates
 import ./clocks
-import ./drawing { Attempt }
+import ./draw_queue { Attempt }
 import ./exams
 import ./paging { Wanted }
 import ./paper { Item }
@@ -24,6 +24,7 @@ import ./plan { Minutes }
 import ./proctoring
 import ./releasing
 import ./results
+import ./starting
 import ./state { State }
 
 // The routes that a candidate or a proctor may call. Add a case for each new one.
@@ -65,7 +66,7 @@ fn reply_to_read(
     :exam => http.json_of(200, exams.exam_view(state, id))
     :sittings_of_exam(wanted) => http.json_of(200, proctoring.sittings_of(state, id, wanted, now))
     :ahead_of_start => {
-      _ = candidates.sitting_to_start(state, caller, id, now)
+      _ = starting.sitting_to_start(state, caller, id, now)
       http.empty(204)
     }
   }
@@ -144,9 +145,9 @@ pub fn a_start_tells_no_secret(
   claim result
 
   spec were_alike = share_a_timetable(one, other)
-  spec both_draw = candidates.may_start(one, tx, id) and candidates.may_start(other, tx, id)
-  first = outcome(() => candidates.start_sitting(edit one, tx, id, searches.0, seeds.0))
-  second = outcome(() => candidates.start_sitting(edit other, tx, id, searches.1, seeds.1))
+  spec both_draw = starting.may_start(one, tx, id) and starting.may_start(other, tx, id)
+  first = outcome(() => starting.start_sitting(edit one, tx, id, searches.0, seeds.0))
+  second = outcome(() => starting.start_sitting(edit other, tx, id, searches.1, seeds.1))
   proof_only(
     match (first, second) {
       (:replied(_), :replied(_)) =>

@@ -7,7 +7,7 @@ import server/verbs { Verbs }
 import ./access { Proctor }
 import ./clocks
 import ./draw
-import ./drawing
+import ./draw_queue
 import ./no_fields { NoFields }
 import ./paging { Page, Wanted }
 import ./plan { Minutes }
@@ -18,7 +18,7 @@ import ./timer { Timer }
 
 pub fn add_routes(edit router: http.Router<Text>) {
   router.read("GET /exams/:id/sittings", list)
-  router.with(drawing.route_options, group => group.write("POST /exams/:id/sittings", book))
+  router.with(draw_queue.route_options, group => group.write("POST /exams/:id/sittings", book))
   router.write("DELETE /sittings/:id", cancel)
   router.write("POST /sittings/:id/pause", pause)
   router.write("POST /sittings/:id/resume", resume)
@@ -42,7 +42,7 @@ fn book(proctor: Proctor, request: Request, id: Str, booking: Booking) -> Respon
   // The bank may have changed since the exam was added. If it can no longer meet the plan, the
   // proctor should find out before the candidate does.
   seed = draw.fresh_seed()
-  trial = drawing.ahead_of_change(request, state => {
+  trial = draw_queue.ahead_of_change(request, state => {
     state.draw_paper(error.found(state.exams.get(id)), seed)
   })
 

@@ -1,11 +1,12 @@
-// How a route draws a paper. It searches ahead of its change, since every other write waits for a
-// change, but leaves any refusal to the change. The request may repeat one that was saved, and then
-// it mustn't be refused.
+// The queue in which routes take turns to draw a paper, which draw.stet then does.
+//
+// A route searches ahead of its change, since every other write waits for a change. It leaves any
+// refusal to the change, since the request may repeat one that was saved, and then it mustn't be
+// refused.
 import error
 import semaphore
 import tasks
 import server/http { Request }
-import server/slots
 import ./paper { Paper }
 import ./state { database, State }
 
@@ -18,21 +19,7 @@ pub const at_once = 4
 // slot that an answer needs.
 pub const route_options = http.Options { time_limit: 2m }
 
-const open_starts = slots.Limit { name: "starts", max_per_key: 10 }
-
-// Runs one candidate's starts one after another, whichever sittings they're for. So they take one
-// place in the line for a turn, and each sees what the last one saved. Past ten at once, it fails
-// with 429.
-pub fn one_start_at_a_time(
-  candidate: Str,
-  start: fn() -> http.Response fails error.Error,
-) -> http.Response {
-  slots.try_run(open_starts, candidate, () => {
-    slots.run_when_free(candidate, () => 1, forever, start) else fail too_busy()
-  }) else fail error.new(429, "you have too many starts waiting", code: "too_many")
-}
-
-fn too_busy() -> error.Error { error.unavailable("too many papers are being drawn") }
+pub fn too_busy() -> error.Error { error.unavailable("too many papers are being drawn") }
 
 pub type Attempt = found(Paper) | refused(error.Error)
 

@@ -5,7 +5,7 @@ import random { Rng }
 import ./bank { Bank, Kind }
 import ./paper { Item, Paper }
 import ./plan { Section }
-import ./search { Group }
+import ./search { Pool }
 
 pub fn fresh_seed() -> u64 { Random.bytes(8).load_le64(0) }
 
@@ -19,13 +19,13 @@ pub fn new_paper(
 ) -> Paper {
   check_supply(sections, questions)
   var rng = random.new(seed)
-  var chosen = choose_ids(plan.totals(sections), questions, edit rng, effort)
+  var selected = select_ids(plan.totals(sections), questions, edit rng, effort)
   var drawn = Paper { sections: [] }
   for section in sections {
     var items = List<Item>()
     for need in section.needs {
       for _ in 0..need.count {
-        id = chosen.get(need.kind)?.pop() else panic("enough of each kind were chosen")
+        id = selected.get(need.kind)?.pop() else panic("enough of each kind were selected")
         choice_count = bank.known(questions, id).content.choices.size
         items.push(Item { question: id, order: List.filled_by(choice_count, i => u8(i)) })
       }
@@ -72,28 +72,28 @@ fn check_supply(sections: [Section], questions: Bank) {
   }
 }
 
-// All of the sections are chosen together, since a mark also holds between sections.
-fn choose_ids(
+// All of the sections are selected together, since a mark also holds between sections.
+fn select_ids(
   totals: Map<Kind, Int>,
   questions: Bank,
   edit rng: Rng,
   effort: Int,
 ) -> Map<Kind, List<Text>> {
-  var ids = List<Text>(), groups = List<Group>()
+  var ids = List<Text>(), pools = List<Pool>()
   for kind, wanted in totals {
     available = bank.active_ids(questions, kind)
-    groups.push(Group { items: List.filled_by(available.size, i => Size(ids.size + i)), wanted })
+    pools.push(Pool(List.filled_by(available.size, i => Size(ids.size + i)), wanted))
     ids += available
   }
 
-  chosen = search.choose(groups, clashes_among(ids, questions), edit rng, effort)
+  selected = search.select(pools, clashes_among(ids, questions), edit rng, effort)
     else fail error.conflict(
       "no paper was found that meets the plan and keeps the marked questions apart",
       code: "no_paper",
     )
 
   var by_kind = Map<Kind, List<Text>>()
-  for at, kind in totals.keys() { by_kind[kind] = chosen[at].map(item => ids[item]) }
+  for at, kind in totals.keys() { by_kind[kind] = selected[at].map(number => ids[number]) }
   by_kind
 }
 

@@ -1,101 +1,85 @@
-// Chooses a given number of items from each of several groups, so that no two of them clash.
+// Selects a given number of questions from each of several pools, so that no two of them clash.
+// Here a question is just a number, from 0, and two clash if they give each other away.
 //
-// That's NP-hard. This takes random items for as long as any fit, which is usually enough. At a
-// dead end it forces an item in, drops all those that clash with it, and fills up again. So one
-// step can trade a whole set of items for a rival set. It can miss a choice that exists.
+// That's NP-hard. This takes random questions for as long as any fit, which is usually enough. At a
+// dead end it forces a question in, drops all those that clash with it, and fills up again. So one
+// step can trade a whole set of questions for a rival set. It can miss a selection that exists.
 import random { Rng }
 
-// Items are numbered from 0, and each is in one group.
-pub data Group { items: List<Size>, wanted: Size } where wanted <= items.size
+// The questions of one kind, and how many of them are wanted. Each question is in one pool.
+//
+// The search keeps them in three runs: the selected, then those that would fit beside them, and
+// from `first_blocked` on, those that clash with a selected question.
+pub type Pool { questions: List<Size>, wanted: Size, selected: Size = 0, first_blocked: Size }
 
-// How many groups and clashes the search may look at before it gives up. That's some tens of
+pub fn Pool.new(take questions: List<Size>, wanted: Size) -> Pool {
+  require wanted <= questions.size
+
+  Pool { first_blocked: questions.size, questions, wanted }
+}
+
+fn Pool.is_short(self) -> Bool { @selected < @wanted }
+fn Pool.unselected(self) -> [Size] { @questions[@selected..] }
+fn Pool.fitting(self) -> [Size] { @questions[@selected..@first_blocked] }
+
+// How many pools and clashes the search may look at before it gives up. That's some tens of
 // milliseconds.
 pub const usual_effort = 10_000_000
 
 // The fixed cost of a step, so that giving up takes about as long in a tiny bank as in a large one.
 const step_overhead = 200
 
-// How many items are compared, to find one that clashes with few of the chosen.
-const items_compared = 32
+// How many questions are compared, to find one that clashes with few of the selected.
+const questions_compared = 32
 
-// Returns each group's chosen items in random order, or none if no choice was found. `clashes` has
-// the items that each item clashes with, and lists every clash from both sides.
-pub fn choose(
-  groups: [Group],
+// Returns each pool's selected questions in random order, or none if no selection was found.
+// `clashes` has the questions that each one clashes with, and lists every clash from both sides.
+pub fn select(
+  take pools: List<Pool>,
   clashes: [List<Size>],
   edit rng: Rng,
   effort: Int,
 ) -> List<List<Size>>? {
-  var choice = Choice(groups, clashes), setbacks = 0
-  _ = choice.fill(choice.short_pools(), edit rng)
+  var search = Search(pools, clashes, effort)
+  _ = search.fill(search.short_pools(), edit rng)
   loop {
-    short = choice.short_pools()
-    at = rng.choice(short) else break
-    if choice.effort_spent >= effort { return none }
-    choice.effort_spent += groups.size + step_overhead
+    short = search.short_pools()
+    pool = rng.choice(short) else return search.shuffled_selection(edit rng)
+    if not search.pay_for_step() { return none }
 
-    forced = choice.item_to_force(at, edit rng)
-    dropped = choice.force(forced)
-    reopened = dropped.map(item => choice.standings[item].pool)
-    added = choice.fill(short + reopened, edit rng) + [forced]
-    if added.size > dropped.size { setbacks = 0 }
-    if added.size >= dropped.size { continue }
-
-    // A step that loses items is undone, unless so many have that it may be the only way on.
-    setbacks += 1
-    spares = short.sum(pool => choice.pools[pool].unchosen().size)
-    if F64(setbacks) > F64(spares) * patience(choice.effort_spent, effort) {
-      setbacks = 0
-    } else {
-      for item in added { choice.drop(item) }
-      for item in dropped { choice.add(item) }
-    }
+    step = search.take_step(pool, short, edit rng)
+    if not search.accepts(step, short) { search.undo(step) }
   }
-
-  choice.pools.map(pool => {
-    // The items that were forced in aren't in random places.
-    var chosen = copy pool.items[..pool.chosen]
-    rng.shuffle(edit chosen)
-    chosen
-  })
 }
 
-// This rises from 0 to 1, slowly at first. Some banks need a search that wanders, and others one
-// that holds on to what it has.
-fn patience(effort_spent: Int, effort: Int) -> F64 { (F64(effort_spent) / F64(effort)).powi(3) }
+// ## A search that's under way
 
-// ## A choice that's being made
-
-// No two of its chosen items ever clash, and no pool has more than are wanted.
-type Choice {
+// No two of its selected questions ever clash, and no pool has more than are wanted. `setbacks`
+// counts the steps that have lost questions, since the last that gained some or was kept anyway.
+type Search {
   clashes: [List<Size>],
   pools: List<Pool>,
   standings: List<Standing>,
+  effort_allowed: Int,
   effort_spent: Int = 0,
+  setbacks: Int = 0,
 }
 
-// A group's items, in three runs: the chosen, then those that would fit beside them, and from
-// `first_blocked` on, those that clash with a chosen item.
-type Pool { items: List<Size>, wanted: Size, chosen: Size = 0, first_blocked: Size }
+// Where a question is. Its `trouble` is how many of the selected questions it clashes with.
+type Standing { pool: Size = 0, index: Size = 0, trouble: Size = 0 }
 
-// Where an item is. Its `trouble` is how many of the chosen items it clashes with.
-type Standing { pool: Size = 0, place: Size = 0, trouble: Size = 0 }
+type Step { added: List<Size>, dropped: List<Size> }
 
-fn Pool.is_short(self) -> Bool { @chosen < @wanted }
-fn Pool.unchosen(self) -> [Size] { @items[@chosen..] }
-fn Pool.fitting(self) -> [Size] { @items[@chosen..@first_blocked] }
-
-fn Choice.new(groups: [Group], clashes: [List<Size>]) -> Choice {
+fn Search.new(take pools: List<Pool>, clashes: [List<Size>], effort_allowed: Int) -> Search {
   var standings = List.filled(clashes.size, Standing {})
-  for pool, group in groups {
-    for place, item in group.items { standings[item] = Standing { pool, place } }
+  for at, pool in pools {
+    for index, question in pool.questions { standings[question] = Standing { pool: at, index } }
   }
 
-  pools = groups.map(Group { items, wanted } => Pool { items, wanted, first_blocked: items.size })
-  Choice { clashes, pools, standings }
+  Search { clashes, pools, standings, effort_allowed }
 }
 
-fn Choice.short_pools(self) -> List<Size> {
+fn Search.short_pools(self) -> List<Size> {
   var short = List<Size>()
   for at, pool in @pools {
     if pool.is_short() { short.push(at) }
@@ -104,15 +88,64 @@ fn Choice.short_pools(self) -> List<Size> {
   short
 }
 
-// Adds random items to these pools until each is full or has none that fit, and returns them.
-fn Choice.fill(edit self, take open: List<Size>, edit rng: Rng) -> List<Size> {
+// The questions that were forced in aren't in a random order.
+fn Search.shuffled_selection(self, edit rng: Rng) -> List<List<Size>> {
+  @pools.map(pool => {
+    var selected = copy pool.questions[..pool.selected]
+    rng.shuffle(edit selected)
+    selected
+  })
+}
+
+// ## Steps
+
+// Returns false if the effort has run out. `add` and `drop` charge for the clashes that they visit.
+fn Search.pay_for_step(edit self) -> Bool {
+  if @effort_spent >= @effort_allowed { return false }
+  @effort_spent += @pools.size + step_overhead
+  true
+}
+
+// Forces a question into this pool, and then refills it and any others that are short.
+fn Search.take_step(edit self, pool: Size, short: List<Size>, edit rng: Rng) -> Step {
+  forced = @question_to_force(pool, edit rng)
+  dropped = @force(forced)
+  reopened = dropped.map(question => @standings[question].pool)
+  Step { added: @fill(short + reopened, edit rng) + [forced], dropped }
+}
+
+// A step that loses questions is turned down, unless so many have that it may be the only way on.
+fn Search.accepts(edit self, step: Step, short: [Size]) -> Bool {
+  if step.added.size > step.dropped.size { @setbacks = 0 }
+  if step.added.size >= step.dropped.size { return true }
+
+  @setbacks += 1
+  alternatives = short.sum(pool => @pools[pool].unselected().size)
+  is_stuck = F64(@setbacks) > F64(alternatives) * @patience()
+  if is_stuck { @setbacks = 0 }
+  is_stuck
+}
+
+// This rises from 0 to 1, slowly at first. Some banks need a search that wanders, and others one
+// that holds on to what it has.
+fn Search.patience(self) -> F64 { (F64(@effort_spent) / F64(@effort_allowed)).powi(3) }
+
+fn Search.undo(edit self, step: Step) {
+  for question in step.added { @drop(question) }
+  for question in step.dropped { @add(question) }
+}
+
+// ## Adding and dropping questions
+
+// Adds random questions to these pools until each is full or has none that fit, and returns them.
+fn Search.fill(edit self, take open: List<Size>, edit rng: Rng) -> List<Size> {
   var added = List<Size>()
   while not open.is_empty() {
     at = rng.below(open.size)
     pool = @pools[open[at]]
-    if pool.is_short() and rng.choice(pool.fitting()) is some(item) {
-      @add(item)
-      added.push(item)
+    if pool.is_short() and rng.choice(pool.fitting()) is some(question) {
+      @add(question)
+      added.push(question)
     } else {
       _ = open.swap_remove(at)
     }
@@ -123,31 +156,31 @@ fn Choice.fill(edit self, take open: List<Size>, edit rng: Rng) -> List<Size> {
 
 // Half the time it's one with little trouble, for a small step. Otherwise it's any of the pool's,
 // since those of a rival set have the most.
-fn Choice.item_to_force(self, pool: Size, edit rng: Rng) -> Size {
-  unchosen = @pools[pool].unchosen()
-  count = if rng.chance(0.5) { items_compared } else { 1 }
-  compared = List.filled_by(count, _ => unchosen[rng.below(unchosen.size)])
-  compared.min_by(item => @standings[item].trouble) else panic("one was compared")
+fn Search.question_to_force(self, pool: Size, edit rng: Rng) -> Size {
+  unselected = @pools[pool].unselected()
+  count = if rng.chance(0.5) { questions_compared } else { 1 }
+  compared = List.filled_by(count, _ => unselected[rng.below(unselected.size)])
+  compared.min_by(question => @standings[question].trouble) else panic("one was compared")
 }
 
-// Adds the item in place of those that it clashes with, and returns them.
-fn Choice.force(edit self, item: Size) -> List<Size> {
-  rivals = @clashes[item].filter(other => {
-    Standing { pool, place, .. } = @standings[other]
-    place < @pools[pool].chosen
+// Adds the question in place of those that it clashes with, and returns them.
+fn Search.force(edit self, question: Size) -> List<Size> {
+  rivals = @clashes[question].filter(other => {
+    Standing { pool, index, .. } = @standings[other]
+    index < @pools[pool].selected
   })
 
   for rival in rivals { @drop(rival) }
-  @add(item)
+  @add(question)
   rivals
 }
 
-// The item has to fit.
-fn Choice.add(edit self, item: Size) {
-  own = @standings[item].pool
-  @move(item, @pools[own].chosen)
-  @pools[own].chosen += 1
-  for other in @clashes[item] {
+// The question has to fit.
+fn Search.add(edit self, question: Size) {
+  own = @standings[question].pool
+  @move(question, @pools[own].selected)
+  @pools[own].selected += 1
+  for other in @clashes[question] {
     @standings[other].trouble += 1
     Standing { pool, trouble, .. } = @standings[other]
     if trouble == 1 {
@@ -156,14 +189,14 @@ fn Choice.add(edit self, item: Size) {
     }
   }
 
-  @effort_spent += @clashes[item].size
+  @effort_spent += @clashes[question].size
 }
 
-fn Choice.drop(edit self, item: Size) {
-  own = @standings[item].pool
-  @pools[own].chosen -= 1
-  @move(item, @pools[own].chosen)
-  for other in @clashes[item] {
+fn Search.drop(edit self, question: Size) {
+  own = @standings[question].pool
+  @pools[own].selected -= 1
+  @move(question, @pools[own].selected)
+  for other in @clashes[question] {
     @standings[other].trouble -= 1
     Standing { pool, trouble, .. } = @standings[other]
     if trouble == 0 {
@@ -172,13 +205,13 @@ fn Choice.drop(edit self, item: Size) {
     }
   }
 
-  @effort_spent += @clashes[item].size
+  @effort_spent += @clashes[question].size
 }
 
-// Swaps the item with the one at that place in its pool.
-fn Choice.move(edit self, item: Size, to: Size) {
-  Standing { pool, place, .. } = @standings[item]
-  @standings[@pools[pool].items[to]].place = place
-  @standings[item].place = to
-  @pools[pool].items.swap(place, to)
+// Swaps the question with the one at that index in its pool.
+fn Search.move(edit self, question: Size, to: Size) {
+  Standing { pool, index, .. } = @standings[question]
+  @standings[@pools[pool].questions[to]].index = index
+  @standings[question].index = to
+  @pools[pool].questions.swap(index, to)
 }

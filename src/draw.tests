@@ -1,4 +1,4 @@
-import ./samples { bank_of, kind_of, paper_of, section }
+import ./samples { bank_of, paper_of, section }
 
 const ids: List<Text> = ["k1", "k2", "k3", "k4", "k5!", "k6!", "s1", "s2", "s3"]
 

@@ -19,7 +19,7 @@ import ./candidates
 import ./closing
 import ./draw_queue
 import ./exams
-import ./privacy
+import ./privacy  // Nothing calls it, but this has its proofs checked.
 import ./proctoring
 import ./questions
 import ./releasing

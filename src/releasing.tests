@@ -1,5 +1,5 @@
 import tasks
-import server/scenarios { kill, move_clock, start, wait }
+import server/scenarios { move_clock, start, wait }
 import ./bodies { short_exam }
 import ./class { usual_mark, with_class }
 import ./scenes { Hall, add_exam, book, choose, closing_time, is_conflict, log_in, with_hall }

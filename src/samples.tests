@@ -1,5 +1,5 @@
 // Small banks and plans for tests that need no server.
-import ./bank { Bank, Content, Difficulty, Kind, Question }
+import ./bank { Bank, Content, Kind, Question }
 import ./paper { Item, Paper }
 import ./plan { Count, Need, Section }
 

@@ -11,10 +11,9 @@ import random { Rng }
 // The search keeps them in three runs: the selected, then those that would fit beside them, and
 // from `first_blocked` on, those that clash with a selected question.
 pub type Pool { questions: List<Size>, wanted: Size, selected: Size = 0, first_blocked: Size }
+  where wanted <= questions.size
 
 pub fn Pool.new(take questions: List<Size>, wanted: Size) -> Pool {
-  require wanted <= questions.size
-
   Pool { first_blocked: questions.size, questions, wanted }
 }
 
